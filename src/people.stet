@@ -8,12 +8,22 @@ pub type WaterTime = Duration where it >= 0s
 // A tired child is still at the pond, and is counted. One who is away isn't.
 pub type Readiness = ready | tired | away
 
+// A child in the group goes from `called` to `water` to `out`, and back to `bank` at the head
+// count.
+pub type Place = bank | called | water | out
+
 pub data Child {
   name: Text,
   skill: Text,
   readiness: Readiness = :ready,
+  place: Place = :bank,
   today: WaterTime = 0s,
   earlier: WaterTime = 0s,  // in all the lessons before today's
 }
+
+pub fn Child.is_in_group(self) -> Bool { @place is not :bank }
+
+// A child who was called may have gone in unseen, so they have to be checked out too.
+pub fn Child.needs_check_out(self) -> Bool { @place is :called | :water }
 
 pub data Instructor { name: Text, limit: Limit, is_here: Bool = true }

@@ -1,0 +1,195 @@
+// The course of a lesson: count heads, call a group, check it in, time it, check it out, and count
+// again. Children are named by their positions in `children`.
+import ./groups
+import ./people { Child, Instructor, Limit }
+
+pub data Settings { places: Limit, turn_length: Duration }
+
+// A turn lasts until the head count after it matches. `time_left` is negative in overtime.
+pub data Turn {
+  instructor: Instructor,
+  skill: Text,
+  time_left: Duration,
+  has_started: Bool = false,
+}
+
+pub type Stage = uncounted | counted | turn(Turn)
+
+pub type Lesson {
+  pub readonly settings: Settings,
+  pub readonly children: List<Child>,
+  pub readonly instructors: List<Instructor>,
+  pub readonly stage: Stage = :uncounted,
+  // The position of the instructor who leads the next turn, if they're here.
+  rota: Size = 0,
+}
+  // There are never more children off the bank than the turn's instructor may take.
+  claim if @stage is :turn(turn) {
+    @children.count(child => child.place is not :bank) <= turn.instructor.limit
+  } else {
+    @children.all(child => child.place is :bank)
+  }
+
+  // Only a check-out confirms that a child is out.
+  claim every method except [check_out] { keeps_unconfirmed(old @children, @children) }
+
+  // Only a call takes a child from the bank, and only a head count allows a call.
+  claim every method except [call] { keeps_bank(old @children, @children) }
+  claim every method except [count_heads] {
+    if @stage is :counted { old @stage is :counted }
+  }
+
+spec fn keeps_unconfirmed(before: [Child], after: [Child]) -> Bool {
+  after.size == before.size and every at in 0..before.size {
+    if before[at].place is :called | :water { after[at].place is :called | :water }
+  }
+}
+
+spec fn keeps_bank(before: [Child], after: [Child]) -> Bool {
+  after.size == before.size and every at in 0..before.size {
+    if before[at].place is :bank { after[at].place is :bank }
+  }
+}
+
+pub type Refusal = not_counted | not_all_out | not_in_group
+
+pub data Miscount { counted: Int, expected: Size }
+
+pub fn Lesson.new(
+  settings: Settings,
+  take children: List<Child>,
+  take instructors: List<Instructor>,
+) -> Lesson {
+  require children.all(child => child.place is :bank)
+
+  Lesson { settings, children, instructors }
+}
+
+pub fn Lesson.turn(self) -> Turn? {
+  if @stage is :turn(turn) { turn } else { none }
+}
+
+// Returns the positions of the children in this turn's group.
+pub fn Lesson.group(self) -> List<Size> {
+  var members = List<Size>()
+  for at, child in @children {
+    if child.is_in_group() { members.push(at) }
+  }
+
+  members
+}
+
+pub fn Lesson.is_everyone_out(self) -> Bool { not @children.any(child => child.needs_check_out()) }
+
+// `counted` is the number of children that the helper sees on the bank.
+pub fn Lesson.count_heads(edit self, counted: Int) {
+  claim succeeds
+    == ((old @children).all(child => child.place is :bank | :out)
+      and counted == (old @children).count(child => child.readiness is :ready | :tired))
+  claim if succeeds { @stage is :counted }
+  claim if fails { (@stage is :counted) == false }
+
+  if not @is_everyone_out() { fail Refusal.not_all_out }
+
+  expected = @children.count(child => child.readiness is not :away)
+  if counted != expected {
+    if @stage is :counted { @stage = :uncounted }
+    fail Miscount { counted, expected }
+  }
+
+  for edit child in @children { child.place = :bank }
+  @stage = :counted
+}
+
+pub fn Lesson.call(edit self) {
+  claim succeeds
+    == (old @stage is :counted
+      and (old @instructors).any(one => one.is_here)
+      and (old @children).any(child => child.readiness is :ready))
+  claim if fails { identical(self, old self) }
+  claim if succeeds { (old @children).all(child => child.place is :bank) }
+  claim if succeeds {
+    1 <= @children.count(child => child.place is not :bank) <= @settings.places
+  }
+
+  claim if succeeds {
+    @stage is :turn(turn) and turn.instructor.is_here and @instructors.has(turn.instructor)
+  }
+
+  claim if succeeds {
+    @stage is :turn(turn) and is_fair_call(@children, turn.skill)
+  }
+
+  if @stage is not :counted { fail Refusal.not_counted }
+
+  group = groups.next(@children, @instructors, @rota, @settings.places)
+  for done, member in group.members {
+    invariant @children.size == (old @children).size
+    invariant @children.count(child => child.place is not :bank) <= done
+    invariant every at in 0..@children.size {
+      @children[at] == Child {
+        ..(old @children)[at],
+        place: if group.members[..done].has(at) { :called } else { :bank },
+      }
+    }
+
+    @children[member].place = :called
+  }
+
+  @rota = group.instructor + 1
+  @stage = :turn(Turn {
+    instructor: @instructors[group.instructor],
+    skill: group.skill,
+    time_left: @settings.turn_length,
+  })
+}
+
+// Everyone who's called is ready for this skill, and has had no more water time than anyone who's
+// ready for it and left on the bank.
+spec fn is_fair_call(children: [Child], skill: Text) -> Bool {
+  every chosen in children {
+    if chosen.place is not :bank {
+      chosen.readiness is :ready and chosen.skill == skill and every left in children {
+        if left.place is :bank and left.readiness is :ready and left.skill == skill {
+          chosen.today <= left.today
+        }
+      }
+    }
+  }
+}
+
+// The first check-in starts the clock, so that nobody is ever in the water untimed. A child who was
+// checked out can be checked in again until the head count, in case that was a slip.
+pub fn Lesson.check_in(edit self, who: Size) {
+  require who < @children.size
+
+  if not @children[who].is_in_group() { fail Refusal.not_in_group }
+
+  @children[who].place = :water
+  if edit @stage is :turn(turn) { turn.has_started = true }
+}
+
+pub fn Lesson.check_out(edit self, who: Size) {
+  require who < @children.size
+  claim @children.size == (old @children).size
+  claim every at in 0..@children.size {
+    if at != who { @children[at] == (old @children)[at] }
+  }
+
+  if not @children[who].is_in_group() { fail Refusal.not_in_group }
+  @children[who].place = :out
+}
+
+pub fn Lesson.pass_time(edit self, elapsed: Duration) {
+  require elapsed >= 0s
+  claim every at in 0..@children.size {
+    @children[at].today
+      == (old @children)[at].today + if @children[at].place is :water { elapsed } else { 0s }
+  }
+
+  for edit child in @children {
+    if child.place is :water { child.today += elapsed }
+  }
+
+  if edit @stage is :turn(turn) and turn.has_started { turn.time_left -= elapsed }
+}

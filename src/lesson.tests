@@ -1,0 +1,66 @@
+import ./samples { first_turn, new_lesson }
+
+test "even the first group waits for a head count" {
+  var current = new_lesson()
+  expect current.call() fails Refusal.not_counted
+  expect current.count_heads(4) fails Miscount { counted: 4, expected: 5 }
+  expect current.call() fails Refusal.not_counted
+  expect first_turn().group() == [0, 1]
+}
+
+test "the next group waits for every check-out, and then for a head count" {
+  var current = first_turn()
+  current.check_in(0)
+  current.pass_time(2h)
+  current.check_out(0)
+
+  // Ben was never checked in, but he was called.
+  expect current.count_heads(5) fails Refusal.not_all_out
+  expect current.call() fails Refusal.not_counted
+
+  current.check_out(1)
+  expect current.call() fails Refusal.not_counted
+  expect current.count_heads(each(4, 6)) fails Miscount { expected: 5, .. }
+  current.count_heads(5)
+  current.call()
+  expect current.group() == [0, 1, 3] and current.turn()?.instructor.name == "Tom"
+}
+
+test "a wrong count cancels a right one" {
+  var current = new_lesson()
+  current.count_heads(5)
+  expect current.count_heads(4) fails Miscount { .. }
+  expect current.call() fails Refusal.not_counted
+}
+
+test "the clock starts at the first check-in, and each child is timed by their own" {
+  var current = first_turn()
+  current.pass_time(1m)
+  expect current.turn()?.time_left == 5m
+
+  current.check_in(0)
+  current.pass_time(10s)
+  current.check_in(1)
+  current.pass_time(5m)
+  current.check_out(1)
+  current.pass_time(20s)
+  expect current.children.map(child => child.today) == [330s, 300s, 0s, 0s, 0s]
+  expect current.turn()?.time_left == -30s
+}
+
+test "only a child who was called can be checked in or out" {
+  var current = first_turn()
+  expect current.check_in(2) fails Refusal.not_in_group
+  expect current.check_out(2) fails Refusal.not_in_group
+}
+
+test "a check-out can be taken back until the head count" {
+  var current = first_turn()
+  for who in [0, 1] { current.check_out(who) }
+  current.check_in(1)
+  expect current.count_heads(5) fails Refusal.not_all_out
+
+  current.check_out(1)
+  current.count_heads(5)
+  expect current.check_in(1) fails Refusal.not_in_group
+}

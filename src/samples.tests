@@ -1,0 +1,25 @@
+// A small class for the tests.
+import ./lesson { Lesson, Settings }
+import ./people { Child, Instructor }
+
+pub const settings = Settings { places: 4, turn_length: 5m }
+
+pub fn children() -> List<Child> {
+  [("Ada", "Float"), ("Ben", "Float"), ("Cy", "Kick"), ("Di", "Float"), ("Eli", "Kick")].map(
+    ((name, skill)) => Child { name, skill }
+  )
+}
+
+pub fn instructors() -> List<Instructor> {
+  [Instructor { name: "Maria", limit: 2 }, Instructor { name: "Tom", limit: 3 }]
+}
+
+pub fn new_lesson() -> Lesson { Lesson.new(settings, children(), instructors()) }
+
+// Ada and Ben have been called, to float with Maria.
+pub fn first_turn() -> Lesson {
+  var current = new_lesson()
+  current.count_heads(5)
+  current.call()
+  current
+}
