@@ -1,7 +1,7 @@
 // The course of a lesson: count heads, call a group, check it in, time it, check it out, and count
 // again. Children are named by their positions in `children`.
 import ./groups
-import ./people { Child, Instructor, Limit }
+import ./people { Child, Instructor, Limit, Readiness }
 
 pub data Settings { places: Limit, turn_length: Duration }
 
@@ -30,6 +30,9 @@ pub type Lesson {
     @children.all(child => child.place is :bank)
   }
 
+  // Nobody can be left out of the head count while they may be in the water.
+  claim @children.all(child => child.readiness is not :away or child.place is :bank | :out)
+
   // Only a check-out confirms that a child is out.
   claim every method except [check_out] { keeps_unconfirmed(old @children, @children) }
 
@@ -51,7 +54,13 @@ spec fn keeps_bank(before: [Child], after: [Child]) -> Bool {
   }
 }
 
-pub type Refusal = not_counted | not_all_out | not_in_group
+spec fn keeps_attendance(before: [Child], after: [Child]) -> Bool {
+  after.size == before.size and every at in 0..before.size {
+    (before[at].readiness is :away) == (after[at].readiness is :away)
+  }
+}
+
+pub type Refusal = not_counted | not_all_out | not_in_group | is_away | not_out | is_teaching
 
 pub data Miscount { counted: Int, expected: Size }
 
@@ -79,6 +88,8 @@ pub fn Lesson.group(self) -> List<Size> {
   members
 }
 
+pub fn Lesson.children_here(self) -> Size { @children.count(child => child.readiness is not :away) }
+
 pub fn Lesson.is_everyone_out(self) -> Bool { not @children.any(child => child.needs_check_out()) }
 
 // `counted` is the number of children that the helper sees on the bank.
@@ -91,7 +102,7 @@ pub fn Lesson.count_heads(edit self, counted: Int) {
 
   if not @is_everyone_out() { fail Refusal.not_all_out }
 
-  expected = @children.count(child => child.readiness is not :away)
+  expected = @children_here()
   if counted != expected {
     if @stage is :counted { @stage = :uncounted }
     fail Miscount { counted, expected }
@@ -164,6 +175,7 @@ pub fn Lesson.check_in(edit self, who: Size) {
   require who < @children.size
 
   if not @children[who].is_in_group() { fail Refusal.not_in_group }
+  if @children[who].readiness is :away { fail Refusal.is_away }
 
   @children[who].place = :water
   if edit @stage is :turn(turn) { turn.has_started = true }
@@ -178,6 +190,35 @@ pub fn Lesson.check_out(edit self, who: Size) {
 
   if not @children[who].is_in_group() { fail Refusal.not_in_group }
   @children[who].place = :out
+}
+
+// Runs the clock down at once. The children still have to be checked out.
+pub fn Lesson.end_turn(edit self) {
+  if edit @stage is :turn(turn) {
+    turn.has_started = true
+    turn.time_left = min(turn.time_left, 0s)
+  }
+}
+
+// A child who tires in the water stays there until they're checked out.
+pub fn Lesson.set_readiness(edit self, who: Size, readiness: Readiness) {
+  require who < @children.size
+
+  if readiness is :away and @children[who].needs_check_out() { fail Refusal.not_out }
+
+  changes_attendance = (readiness is :away) != (@children[who].readiness is :away)
+  if changes_attendance and @stage is :counted { @stage = :uncounted }
+  @children[who].readiness = readiness
+}
+
+pub fn Lesson.set_instructor_here(edit self, who: Size, is_here: Bool) {
+  require who < @instructors.size
+
+  if not is_here and @stage is :turn(turn) and turn.instructor.name == @instructors[who].name {
+    fail Refusal.is_teaching
+  }
+
+  @instructors[who].is_here = is_here
 }
 
 pub fn Lesson.pass_time(edit self, elapsed: Duration) {

@@ -64,3 +64,52 @@ test "a check-out can be taken back until the head count" {
   current.count_heads(5)
   expect current.check_in(1) fails Refusal.not_in_group
 }
+
+test "ending a turn early checks nobody out" {
+  var current = first_turn()
+  current.check_in(0)
+  current.end_turn()
+  expect current.turn()?.time_left == 0s and not current.is_everyone_out()
+
+  current.pass_time(10s)
+  current.end_turn()
+  expect current.turn()?.time_left == -10s
+}
+
+test "a tired child is still in the water, and is still counted" {
+  var current = first_turn()
+  current.check_in(0)
+  current.set_readiness(0, :tired)
+  expect current.children[0].place is :water and current.children_here() == 5
+}
+
+test "a child can't be marked away in place of a check-out" {
+  var current = first_turn()
+  current.check_in(0)
+  expect current.set_readiness(each(0, 1), :away) fails Refusal.not_out
+
+  current.check_out(0)
+  current.set_readiness(0, :away)
+  expect current.check_in(0) fails Refusal.is_away
+  expect current.children_here() == 4
+}
+
+test "heads are counted again when a child leaves or arrives" {
+  var current = new_lesson()
+  current.count_heads(5)
+  current.set_readiness(0, :tired)
+  expect current.stage is :counted
+
+  current.set_readiness(0, :away)
+  expect current.call() fails Refusal.not_counted
+  current.count_heads(4)
+  current.set_readiness(0, :ready)
+  expect current.call() fails Refusal.not_counted
+}
+
+test "an instructor can't leave during their own turn" {
+  var current = first_turn()
+  expect current.set_instructor_here(0, false) fails Refusal.is_teaching
+  current.set_instructor_here(1, false)
+  expect not current.instructors[1].is_here
+}
