@@ -1,0 +1,40 @@
+import ./people { Child, Instructor }
+import ./samples { first_turn, new_lesson }
+
+fn outline(current: Lesson, count: Size) -> List<Text> {
+  later_turns(current, count).map(turn => "{turn.skill}, {turn.instructor}: {turn.names.join(" ")}")
+}
+
+test "later turns go round the skills and the instructors" {
+  expect outline(new_lesson(), 3)
+    == ["Float, Maria: Ada Ben", "Kick, Tom: Cy Eli", "Float, Maria: Ada Di"]
+}
+
+test "the rest of the present turn is allowed for" {
+  expect outline(first_turn(), 2) == ["Kick, Tom: Cy Eli", "Float, Maria: Ada Di"]
+}
+
+test "later turns are reshuffled when someone tires, and again when they've rested" {
+  var current = first_turn()
+  current.set_readiness(2, :tired)
+  expect outline(current, 2) == ["Float, Tom: Ada Ben Di", "Kick, Maria: Eli"]
+
+  current.set_readiness(2, :ready)
+  expect outline(current, 2) == outline(first_turn(), 2)
+}
+
+test "there are no later turns without an instructor" {
+  var current = new_lesson()
+  for who in [0, 1] { current.set_instructor_here(who, false) }
+  expect outline(current, 3) == []
+}
+
+test "children with one skill stay within a turn of each other" (size: u8, first: u8, second: u8) {
+  children = List.filled_by(Int(size) % 20 + 1, at => Child { name: "{at}", skill: "Float" })
+  instructors = [first, second].map(limit => Instructor { name: "", limit: Int(limit) % 6 + 1 })
+  var turns_had = Map.of(children, child => (child.name, 0))
+  for turn in later_turns(Lesson.new(samples.settings, children, instructors), 15) {
+    for name in turn.names { turns_had.increment(name) }
+    expect turns_had.all((_, most) => turns_had.all((_, fewest) => most - fewest <= 1))
+  }
+}
