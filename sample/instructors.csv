@@ -1,0 +1,3 @@
+name,limit
+Maria,3
+Tom,2

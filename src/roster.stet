@@ -1,0 +1,79 @@
+// Reads the class list and the list of instructors, which people write by hand or in a spreadsheet.
+import csv
+import unicode
+import ./people { Child, Instructor, Limit }
+
+pub data Roster { children: List<Child>, instructors: List<Instructor> }
+
+pub data BadList { reason: Text }
+
+data ChildRow is csv.Csv { name: Text, skill: Text }
+data InstructorRow is csv.Csv { name: Text, limit: Limit }
+
+pub fn children(text: Str) -> List<Child> {
+  var found = List<Child>(), names = Set<Text>(), skills = Map<Text, Text>()
+  for (line, row) in rows<ChildRow>(text) {
+    name = new_name(row.name, line, edit names)
+
+    // "Kicking" and "kicking" are one skill, which is spelled as it first was.
+    spelling = cell(row.skill, "skill", line)
+    found.push(Child { name, skill: skills.get_or_insert(unicode.name_key(spelling), spelling) })
+  }
+
+  found
+}
+
+pub fn instructors(text: Str) -> List<Instructor> {
+  var found = List<Instructor>(), names = Set<Text>()
+  for (line, row) in rows<InstructorRow>(text) {
+    found.push(Instructor { name: new_name(row.name, line, edit names), limit: row.limit })
+  }
+
+  found
+}
+
+// Returns each row with its line number, apart from the empty rows that a spreadsheet leaves.
+fn rows<T: csv.Csv + Owned>(text: Str) -> List<(Size, T)> {
+  var found = List<(Size, T)>()
+  {
+    var reader = csv.named_reader(text, csv.guess_separator(text))
+    reader.rename_columns(name => name.trim().lower_ascii())
+    while reader.next() {
+      if reader.row.all(value => value.is_blank()) { continue }
+      found.push((reader.line, reader.decode<T>(csv.RecordOptions { trim_cells: true })))
+    }
+  } catch e {
+    fail BadList { reason: "{e}" }
+  }
+
+  if found.is_empty() {
+    fail BadList { reason: "nobody is listed below the headings" }
+  }
+
+  found
+}
+
+// Children are checked out by name, so two with one name could be taken for each other.
+fn new_name(typed: Str, line: Size, edit seen: Set<Text>) -> Text {
+  name = cell(typed, "name", line)
+  if not seen.add(unicode.name_key(name)) {
+    fail BadList {
+      reason: "line {line}: {name} is listed twice. Add an initial to tell them apart",
+    }
+  }
+
+  name
+}
+
+fn cell(typed: Str, column: Str, line: Size) -> Text {
+  value = unicode.trim(typed)
+  if value.is_empty() {
+    fail BadList { reason: "line {line}: the {column} is blank" }
+  }
+
+  if value.char_list().any(char => char.is_unsafe_to_print()) {
+    fail BadList { reason: "line {line}: the {column} has a character that can't be shown" }
+  }
+
+  value
+}

@@ -1,0 +1,51 @@
+fn children_problem(text: Str) -> Text {
+  _ = children(text) catch e { return e.reason }
+  "none"
+}
+
+fn instructors_problem(text: Str) -> Text {
+  _ = instructors(text) catch e { return e.reason }
+  "none"
+}
+
+test "both lists are read" {
+  expect children("name,skill\nAda,Float\n\"Ng, Bo\",Kick\n")
+    == [Child { name: "Ada", skill: "Float" }, Child { name: "Ng, Bo", skill: "Kick" }]
+  expect instructors("name,limit\nMaria, 3") == [Instructor { name: "Maria", limit: 3 }]
+}
+
+test "a spreadsheet's habits are allowed for" {
+  expect children("\u{feff}Skill ; Age; Name\r\nFloat;6; Zoë \r\n;;\r\n")
+    == [Child { name: "Zoë", skill: "Float" }]
+}
+
+test "a skill is the same in capitals" {
+  expect children("name,skill\nAda,Float\nBen,FLOAT").map(child => child.skill)
+    == ["Float", "Float"]
+}
+
+test "a mistake in the class list is reported with its line" {
+  expect children_problem("name,skill\nAda,Float\nada,Kick")
+    .starts_with("line 3: ada is listed twice")
+  expect children_problem("name,skill\nAda,\u{a0}") == "line 2: the skill is blank"
+  expect children_problem("name,skill\n,Float") == "line 2: the name is blank"
+  expect children_problem("name,skill\nA\x1bda,Float")
+    == "line 2: the name has a character that can't be shown"
+  expect children_problem("name,skill\n") == "nobody is listed below the headings"
+  expect children_problem("name,skill\nAda")
+    == "a row has a different number of cells than the header, on line 2"
+  expect children_problem("Ada,Float\nBen,Float")
+    .starts_with("name: there's no column with this name")
+}
+
+test "an instructor's limit has to be a whole number from 1 up" {
+  expect instructors_problem("name,limit\nMaria,{each("0", "-1")}")
+    == "limit: must be at least 1, on line 2"
+  expect instructors_problem("name,limit\nMaria,{each("2.5", "", "two")}")
+    .ends_with("must be a whole number, on line 2")
+}
+
+test "any text is read or refused" (text: Text) {
+  _ = children_problem("name,skill\n{text}")
+  _ = instructors_problem(text)
+}
