@@ -1,0 +1,69 @@
+#!/usr/bin/env python3
+"""Types into the built program, $PROGRAM, on a pseudo-terminal."""
+import fcntl
+import os
+import pty
+import re
+import select
+import struct
+import subprocess
+import termios
+import time
+from pathlib import Path
+
+ESCAPE_SEQUENCE = re.compile(rb"\x1b\[[0-9;?<>]*[A-Za-z]")
+
+
+class Pond:
+    def __init__(self, *arguments):
+        self.keyboard, terminal = pty.openpty()
+        fcntl.ioctl(terminal, termios.TIOCSWINSZ, struct.pack("4H", 24, 80, 0, 0))
+        command = [os.environ["PROGRAM"], *arguments]
+        self.process = subprocess.Popen(command, stdin=terminal, stdout=terminal, stderr=terminal)
+        os.close(terminal)
+
+    def __enter__(self):
+        return self
+
+    def __exit__(self, *_):
+        self.process.kill()
+        self.process.wait()
+        os.close(self.keyboard)
+
+    def press(self, keys, expected):
+        """Types the keys, and waits for the program to draw the expected text."""
+        os.write(self.keyboard, keys.encode())
+        drawn, deadline = b"", time.monotonic() + 30
+        while expected.encode() not in ESCAPE_SEQUENCE.sub(b"", drawn):
+            assert time.monotonic() < deadline, f"{expected!r} isn't in {drawn!r}"
+            if select.select([self.keyboard], [], [], 1)[0]:
+                drawn += os.read(self.keyboard, 65536)
+
+    def quit(self):
+        os.write(self.keyboard, b"q")
+        try:
+            while os.read(self.keyboard, 65536):
+                pass
+        except OSError:
+            pass  # On Linux, this is how a read says that the program has closed the terminal.
+        assert self.process.wait() == 0
+
+
+def write_class(folder, children, instructors):
+    Path(folder).mkdir()
+    Path(folder, "children.csv").write_text("\n".join(["name,skill", *children]))
+    Path(folder, "instructors.csv").write_text("\n".join(["name,limit", *instructors]))
+
+
+def one_turn():
+    write_class("small", ["Ada,Float", "Ben,Float", "Cy,Kick"], ["Maria,2"])
+    with Pond("small", "--places", "4") as pond:
+        pond.press("", "HEAD COUNT")
+        pond.press("3\r ", "Float, with Maria")
+        pond.press("1i2i", "2 Ben  in the water")
+        pond.press("1o2o", "HEAD COUNT")
+        pond.press("3\r", "All 3 are counted")
+        pond.quit()
+
+
+one_turn()
