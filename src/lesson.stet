@@ -42,6 +42,11 @@ pub type Lesson {
     if @stage is :counted { old @stage is :counted }
   }
 
+  // A head count stands only for as long as the same children are here.
+  claim every method {
+    if @stage is :counted { keeps_attendance(old @children, @children) }
+  }
+
 spec fn keeps_unconfirmed(before: [Child], after: [Child]) -> Bool {
   after.size == before.size and every at in 0..before.size {
     if before[at].place is :called | :water { after[at].place is :called | :water }
