@@ -8,6 +8,7 @@ pub data App {
   // The time that the lesson has been brought up to.
   now: Moment,
   selected_child: Size = 0,
+  selected_instructor: Size = 0,
   typed_count: Text = "",
   // The last head count, if it was wrong. Only a right one clears it.
   miscount: Miscount? = none,
@@ -18,7 +19,15 @@ pub data App {
 // What the helper has to do next.
 pub type Step = count_heads | call | check_in | watch | check_out
 
-pub type Action = count_heads(Int) | call | check_in | check_out | end_turn
+pub type Action =
+  | count_heads(Int)
+  | call
+  | check_in
+  | check_out
+  | end_turn
+  | toggle_tired
+  | toggle_away
+  | toggle_instructor
 
 pub fn App.step(self) -> Step {
   if @lesson.stage is :counted { return :call }
@@ -58,6 +67,19 @@ fn App.apply(edit self, action: Action) {
     :check_in => @lesson.check_in(@selected_child)
     :check_out => @lesson.check_out(@selected_child)
     :end_turn => @lesson.end_turn()
+    :toggle_tired => match @lesson.children[@selected_child].readiness {
+      :ready => @lesson.set_readiness(@selected_child, :tired)
+      :tired => @lesson.set_readiness(@selected_child, :ready)
+      :away => fail Refusal.is_away
+    }
+    :toggle_away => {
+      is_away = @lesson.children[@selected_child].readiness is :away
+      @lesson.set_readiness(@selected_child, if is_away { :ready } else { :away })
+    }
+    :toggle_instructor => {
+      is_here = @lesson.instructors[@selected_instructor].is_here
+      @lesson.set_instructor_here(@selected_instructor, not is_here)
+    }
   }
 }
 

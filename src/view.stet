@@ -3,11 +3,13 @@ import extra/term_ui as ui
 import extra/tui { Run, Style }
 import ./app { App, Step }
 import ./clock_face
+import ./forecast
 import ./lesson { Lesson, Miscount }
-import ./people { Child }
+import ./people { Child, Place, Readiness }
 
 const tick = 200ms
 
+const dim = Style { dim: true }
 const alarm = Style { color: :red, bold: true, reverse: true }
 
 // This runs again after every key or timer. Apart from the time, change the state only inside a
@@ -17,7 +19,14 @@ pub fn show(edit state: App, now: Moment) {
   state.advance_to(now)
 
   turn_panel(state)
-  class_panel(edit state)
+  ui.row(() => {
+    class_panel(edit state)
+    ui.column(width: :percent(37), () => {
+      later_panel(state.lesson)
+      instructor_panel(edit state)
+    })
+  })
+
   if not state.notice.is_empty() {
     ui.label(state.notice, style: Style { color: :red, bold: true })
   }
@@ -29,7 +38,10 @@ pub fn show(edit state: App, now: Moment) {
 fn lesson_keys(edit state: App) {
   step = state.step()
   for digit, char in "0123456789".char_list() {
-    if ui.is_pressed(:char(char)) { state.press_digit(digit) }
+    if ui.is_pressed(:char(char)) {
+      state.press_digit(digit)
+      ui.focus("class")
+    }
   }
 
   if step is :count_heads {
@@ -80,12 +92,12 @@ fn group_list(state: App) {
   current = state.lesson
   if current.turn() is none {
     ui.label("No group is called.")
-    ui.label("The fenced area holds {current.settings.places}.", style: Style { dim: true })
+    ui.label("The fenced area holds {current.settings.places}.", style: dim)
   }
 
   for position, who in current.group() {
     child = current.children[who]
-    (words, style) = status(child)
+    (words, style) = status(child.place, child.readiness)
     name_style = Style { bold: true, reverse: who == state.selected_child }
     ui.styled_text(
       [
@@ -119,22 +131,26 @@ fn miscount_warning(miscount: Miscount) -> Text {
   "You counted {miscount.counted}, but {miscount.expected} should be here. {advice}"
 }
 
-table status(child: Child) -> (Str, Style) {
-  Child { place: :called, .. } => ("called", Style { color: :yellow })
-  Child { place: :water, .. }  => ("in the water", Style { color: :cyan, bold: true })
-  Child { place: :out, .. }    => ("out", Style { color: :green })
-  else                         => ("ready", Style {})
+table status(place: Place, readiness: Readiness) -> (Str, Style) {
+  _       | :away  => ("away", dim)
+  :bank   | :ready => ("ready", Style {})
+  :bank   | :tired => ("resting", Style { color: :magenta })
+  :called | :ready => ("called", Style { color: :yellow })
+  :water  | :ready => ("in the water", Style { color: :cyan, bold: true })
+  :out    | :ready => ("out", Style { color: :green })
+  :out    | :tired => ("out, resting", Style { color: :green })
+  _       | :tired => ("TIRED: get out", alarm)
 }
 
 const class_columns = [
-  ui.TableColumn { title: "Name" },
-  ui.TableColumn { title: "Next skill" },
+  ui.TableColumn { title: "Name", width: :weighted(2) },
+  ui.TableColumn { title: "Next skill", width: :weighted(3) },
   ui.TableColumn { title: "Today", width: :fit, align: :right },
-  ui.TableColumn { title: "Now", width: :fixed(12) },
+  ui.TableColumn { title: "Now", width: :fixed(14) },
 ]
 
 fn class_panel(edit state: App) {
-  ui.panel("Class", () => {
+  ui.panel("Class (↑ ↓)", () => {
     children = state.lesson.children
     state.selected_child = ui.table_list(
       "class",
@@ -146,15 +162,53 @@ fn class_panel(edit state: App) {
 
     if ui.is_pressed(:char('i'), help: "in") { state.act(:check_in) }
     if ui.is_pressed(:char('o'), help: "out") { state.act(:check_out) }
+    if ui.is_pressed(:char('t'), help: "tired/rested") { state.act(:toggle_tired) }
+    if ui.is_pressed(:char('a'), help: "away/here") { state.act(:toggle_away) }
   })
 }
 
 fn class_cell(child: Child, column: Size) {
-  (words, style) = status(child)
+  (words, style) = status(child.place, child.readiness)
   match column {
     0 => ui.label(child.name)
     1 => ui.label(child.skill)
     2 => ui.label(clock_face.minutes_and_seconds(child.today), align: :right)
     else => ui.label(words, style: style)
   }
+}
+
+fn later_panel(current: Lesson) {
+  ui.panel("Later turns", () => ui.with_size((_, rows) => {
+    turns = forecast.later_turns(current, max(rows / 2, 1))
+    if turns.is_empty() {
+      ui.text("None, until a child and an instructor are ready.", style: dim)
+    }
+
+    for position, turn in turns {
+      ui.label("{turn.skill}, with {turn.instructor}", style: Style {
+        bold: position == 0,
+        dim: position > 0,
+      })
+
+      ui.label("  {turn.names.join(", ")}", style: Style { bold: position == 0 })
+    }
+  }))
+}
+
+fn instructor_panel(edit state: App) {
+  instructors = state.lesson.instructors
+  ui.panel("Instructors (Tab)", height: :fixed(min(instructors.size, 4) + 2), () => {
+    state.selected_instructor = ui.list(
+      "instructors",
+      instructors.size,
+      state.selected_instructor,
+      row => {
+        instructor = instructors[row]
+        detail = if instructor.is_here { "up to {instructor.limit}" } else { "away" }
+        ui.label("{instructor.name}, {detail}", style: Style { dim: not instructor.is_here })
+      },
+    )
+
+    if ui.is_pressed(:char('a'), help: "away/here") { state.act(:toggle_instructor) }
+  })
 }
