@@ -30,7 +30,7 @@ pub type Action =
   | toggle_instructor
 
 pub fn App.step(self) -> Step {
-  if @lesson.stage is :counted { return :call }
+  if @lesson.stage is :counted and @typed_count.is_empty() { return :call }
   turn = @lesson.turn() else return :count_heads
   if @lesson.is_everyone_out() { return :count_heads }
   if turn.time_left <= 0s { return :check_out }
@@ -38,8 +38,7 @@ pub fn App.step(self) -> Step {
 }
 
 pub fn App.advance_to(edit self, now: Moment) {
-  // If the computer's clock is set back, the turn carries on from where it was.
-  if now > @now { @lesson.pass_time(now - @now) }
+  @lesson.catch_up(now - @now)
   @now = now
 }
 
@@ -94,10 +93,10 @@ fn explain(refusal: Refusal, name: Str) -> Text {
   }
 }
 
-// A digit is part of the head count if one is due, and otherwise picks a child of the group.
+// A digit is part of the head count if everyone is out, and otherwise picks a child of the group.
 pub fn App.press_digit(edit self, digit: Int) {
   @notice.clear()
-  if @step() is :count_heads {
+  if @lesson.is_everyone_out() {
     @typed_count.add_int(digit)
   } else if @lesson.group().get(digit - 1) is some(who) {
     @selected_child = who

@@ -239,3 +239,22 @@ pub fn Lesson.pass_time(edit self, elapsed: Duration) {
 
   if edit @stage is :turn(turn) and turn.has_started { turn.time_left -= elapsed }
 }
+
+// The screen looks at the clock several times a second, so a longer gap than this means that the
+// computer was asleep, or the program wasn't running.
+const longest_watched_gap = 1m
+
+// Allows for the time since the lesson was last brought up to date. That's negative if the
+// computer's clock has been set back, and the turn then carries on from where it was.
+pub fn Lesson.catch_up(edit self, gap: Duration) {
+  claim every at in 0..@children.size { @children[at].today >= (old @children)[at].today }
+
+  if gap <= 0s { return }
+  if gap <= longest_watched_gap { return @pass_time(gap) }
+
+  // A laptop that's shut on a group mustn't credit it with a week of practice.
+  match @stage {
+    :turn(turn) => @pass_time(min(gap, max(turn.time_left, 0s)))
+    :counted | :uncounted => @stage = :uncounted
+  }
+}

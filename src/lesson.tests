@@ -113,3 +113,26 @@ test "an instructor can't leave during their own turn" {
   current.set_instructor_here(1, false)
   expect not current.instructors[1].is_here
 }
+
+test "time that nobody watched counts only to the end of the turn" {
+  var current = first_turn()
+  current.check_in(0)
+  current.catch_up(2m)
+  expect current.children[0].today == 2m
+
+  current.catch_up(24h * 7)
+  current.catch_up(24h)
+  expect current.children[0].today == 5m and current.children[0].place is :water
+
+  current.catch_up(1s)
+  expect current.children[0].today == 301s
+}
+
+test "a head count doesn't outlast the computer's sleep" {
+  var current = new_lesson()
+  current.count_heads(5)
+  current.catch_up(1m)
+  expect current.stage is :counted
+  current.catch_up(61s)
+  expect current.call() fails Refusal.not_counted
+}

@@ -130,3 +130,8 @@ test "a child's number works from the instructors' list too" {
 test "it says so if everyone is tired" {
   expect screen_after("t{down}".repeat(5) + call_first).contains("No child is ready.")
 }
+
+test "heads can be counted again during a break" {
+  expect screen_after("5\r4\r ").contains("CHECK THE WATER")
+  expect screen_after("5\r5\r ").contains("1 Ada  called")
+}
