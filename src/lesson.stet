@@ -1,15 +1,17 @@
 // The course of a lesson: count heads, call a group, check it in, time it, check it out, and count
 // again. Children are named by their positions in `children`.
+import json { Json }
+import time
 import ./groups
-import ./people { Child, Instructor, Limit, Readiness }
+import ./people { Child, Instructor, Limit, Readiness, is_same_name }
 
-pub data Settings { places: Limit, turn_length: Duration }
+pub data Settings { places: Limit, turn_length: time.Seconds }
 
 // A turn lasts until the head count after it matches. `time_left` is negative in overtime.
 pub data Turn {
   instructor: Instructor,
   skill: Text,
-  time_left: Duration,
+  time_left: time.Seconds,
   has_started: Bool = false,
 }
 
@@ -47,6 +49,8 @@ pub type Lesson {
     if @stage is :counted { keeps_attendance(old @children, @children) }
   }
 
+pub Lesson is Json
+
 spec fn keeps_unconfirmed(before: [Child], after: [Child]) -> Bool {
   after.size == before.size and every at in 0..before.size {
     if before[at].place is :called | :water { after[at].place is :called | :water }
@@ -77,6 +81,49 @@ pub fn Lesson.new(
   require children.all(child => child.place is :bank)
 
   Lesson { settings, children, instructors }
+}
+
+// Starts again from an earlier lesson, with lists that may have been edited since. Its turn carries
+// on if it had one, and `listed` has to include that turn's group.
+pub fn resume(
+  previous: Lesson,
+  settings: Settings,
+  take listed: List<Child>,
+  take instructors: List<Instructor>,
+) -> Lesson {
+  require listed.all(child => child.place is :bank)
+  claim result.stage is not :counted
+  claim every member in previous.children {
+    if member.place is not :bank {
+      any child in result.children {
+        is_same_name(child.name, member.name) and child.place == member.place
+      }
+    }
+  }
+
+  turn = previous.turn()
+    else return Lesson { settings, children: listed, instructors, rota: previous.rota }
+  for done, member in previous.children {
+    invariant listed.count(child => child.place is not :bank)
+      == previous.children[..done].count(child => child.place is not :bank)
+    invariant listed.all(child => child.readiness is not :away or child.place is :bank | :out)
+    invariant every earlier in previous.children[..done] {
+      if earlier.place is not :bank {
+        any child in listed {
+          is_same_name(child.name, earlier.name) and child.place == earlier.place
+        }
+      }
+    }
+
+    if not member.is_in_group() { continue }
+    at = listed.find_where(
+      child => not child.is_in_group() and is_same_name(child.name, member.name)
+    ) else panic("everyone in the group is listed")
+    listed[at].place = member.place
+    listed[at].readiness = member.readiness
+  }
+
+  Lesson { settings, children: listed, instructors, stage: :turn(turn), rota: previous.rota }
 }
 
 pub fn Lesson.turn(self) -> Turn? {

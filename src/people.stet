@@ -1,9 +1,11 @@
 // The children and the instructors.
+import time
+import unicode
 
 // A number of children that may be in the water together.
 pub type Limit = Int where it >= 1, "must be at least 1"
 
-pub type WaterTime = Duration where it >= 0s
+pub type WaterTime = time.Seconds where it >= 0s
 
 // A tired child is still at the pond, and is counted. One who is away isn't.
 pub type Readiness = ready | tired | away
@@ -27,3 +29,8 @@ pub fn Child.is_in_group(self) -> Bool { @place is not :bank }
 pub fn Child.needs_check_out(self) -> Bool { @place is :called | :water }
 
 pub data Instructor { name: Text, limit: Limit, is_here: Bool = true }
+
+// Names that differ only in capitals, or in how an accent was typed, are one person's.
+pub fn is_same_name(first: Str, second: Str) -> Bool {
+  unicode.name_key(first) == unicode.name_key(second)
+}

@@ -1,0 +1,127 @@
+import ./lesson { Refusal }
+import ./samples { first_turn }
+
+const saved_at = Moment.from_seconds(1_799_316_000)  // 2027-01-07, at 10:00
+
+fn lists() -> Roster {
+  Roster { children: samples.children(), instructors: samples.instructors() }
+}
+
+fn reopen(logbook: Logbook, current: Lesson, gap: Duration, edited: Roster) -> (Logbook, Lesson) {
+  now = saved_at + gap
+  open(logbook.to_json(current, saved_at).bytes, edited, samples.settings, time.date(now), now)
+}
+
+fn first_logbook() -> Logbook { Logbook { date: time.date(saved_at) } }
+
+// Ada has been in for 90 seconds, and Ben is called.
+fn mid_turn() -> Lesson {
+  var current = first_turn()
+  current.check_in(0)
+  current.pass_time(90s)
+  current
+}
+
+fn after_turn() -> Lesson {
+  var current = mid_turn()
+  for who in [0, 1] { current.check_out(who) }
+  current.count_heads(5)
+  current
+}
+
+fn rows(logbook: Logbook, current: Lesson) -> List<Text> {
+  logbook.to_csv(current).lines()[1..].map(line => "{line}")
+}
+
+test "a turn carries on after a restart, with the time that has passed" {
+  (_, resumed) = reopen(first_logbook(), mid_turn(), 30s, lists())
+  var expected = mid_turn()
+  expected.pass_time(30s)
+  expect resumed == expected
+}
+
+test "a restart needs a new head count, and keeps the rota and who is away" {
+  var current = after_turn()
+  current.set_readiness(2, :tired)
+  current.set_readiness(4, :away)
+  current.set_instructor_here(0, false)
+  current.count_heads(4)
+
+  var resumed = reopen(first_logbook(), current, 1s, lists()).1
+  expect resumed.call() fails Refusal.not_counted
+  resumed.count_heads(4)
+  expect resumed == current
+}
+
+test "on a new day everyone is here again, and the last lesson's time is kept apart" {
+  var current = after_turn()
+  current.set_readiness(0, :away)
+  current.set_instructor_here(0, false)
+  (logbook, next_week) = reopen(first_logbook(), current, 24h * 7, lists())
+  expect next_week.children[0] == Child { name: "Ada", skill: "Float", earlier: 90s }
+  expect next_week.instructors == samples.instructors()
+  expect rows(logbook, next_week) == ["2027-01-07,Ada,1.5"]
+}
+
+test "a group that was never checked out still has to be, a week later" {
+  (logbook, next_week) = reopen(first_logbook(), mid_turn(), 24h * 7, lists())
+  expect next_week.group() == [0, 1] and not next_week.is_everyone_out()
+  expect rows(logbook, next_week) == ["2027-01-07,Ada,5.0"]
+}
+
+test "editing the lists doesn't get anyone out of the water" {
+  edited = Roster {
+    children: [Child { name: "Zed", skill: "Dive" }, Child { name: "BEN", skill: "Dive" }],
+    instructors: [Instructor { name: "Maria", limit: 1 }],
+  }
+
+  (_, resumed) = reopen(first_logbook(), mid_turn(), 0s, edited)
+  expect resumed.children.map(child => (child.name, child.place, child.today))
+    == [("Zed", :bank, 0s), ("BEN", :called, 0s), ("Ada", :water, 90s)]
+}
+
+test "a child keeps their minutes while they're off the list" {
+  without_ada = Roster { ..lists(), children: copy samples.children()[1..] }
+  (logbook, current) = reopen(first_logbook(), after_turn(), 0s, without_ada)
+  expect rows(logbook, current) == ["2027-01-07,Ada,1.5"]
+
+  (later_logbook, later) = reopen(logbook, current, 0s, lists())
+  expect later.children[0].today == 90s and rows(later_logbook, later) == ["2027-01-07,Ada,1.5"]
+}
+
+test "the rota starts again if the list of instructors gets shorter" {
+  var current = after_turn()
+  current.call()
+  for who in current.group() { current.check_out(who) }
+
+  var resumed = reopen(first_logbook(), current, 0s, Roster {
+    ..lists(),
+    instructors: [samples.instructors()[0]],
+  }).1
+
+  resumed.count_heads(5)
+  resumed.call()
+  expect resumed.turn()?.instructor.name == "Maria"
+}
+
+test "minutes are rounded, and a name can't run as a formula" {
+  children = [
+    Child { name: "=Al", skill: "", today: 2999ms },
+    Child { name: "Ng, Bo", skill: "", today: 597s },
+  ]
+  expect first_logbook().to_csv(Lesson.new(samples.settings, children, []))
+    == "\u{feff}date,name,minutes\r\n\"2027-01-07\",\"'=Al\",\"0.0\"\r\n2027-01-07,\"Ng, Bo\",10.0\r\n"
+}
+
+test "a saved lesson that breaks a rule is refused" {
+  text = first_logbook().to_json(mid_turn(), saved_at)
+  (from, to) =
+    each((`"limit":2`, `"limit":1`), (`"ready"`, `"away"`), (`"today":90`, `"today":-90`))
+  expect open(
+    text.replace(from, to).bytes,
+    lists(),
+    samples.settings,
+    time.date(saved_at),
+    saved_at,
+  ) fails json.Error { .. }
+}
