@@ -14,6 +14,9 @@ pub data App {
   miscount: Miscount? = none,
   // Why the last key did nothing.
   notice: Text = "",
+  // It's true at the start, so that a folder that can't be written to is noticed at once.
+  needs_saving: Bool = true,
+  save_problem: Text? = none,
 }
 
 // What the helper has to do next.
@@ -46,6 +49,7 @@ pub fn App.advance_to(edit self, now: Moment) {
 pub fn App.act(edit self, action: Action) {
   @notice.clear()
   @typed_count.clear()
+  @needs_saving = true
   @apply(action) catch e {
     match e {
       Miscount(miscount) => @miscount = miscount

@@ -6,17 +6,19 @@ import io
 import screen_io { ScreenIo }
 import system
 import terminal
+import zone
 import extra/term_ui as ui
 import ./app { App }
-import ./folder
-import ./lesson { Lesson, Settings }
+import ./folder { Unusable }
+import ./lesson { Settings }
+import ./logbook { Logbook }
 import ./people { Limit }
 import ./view
 
 type Minutes = Int where it >= 1, "must be at least 1"
 
 // Shares out a swimming lesson's water time. FOLDER has children.csv, with the columns name and
-// skill, and instructors.csv, with name and limit.
+// skill, and instructors.csv, with name and limit. Practice is saved there in minutes.csv.
 data Options {
   folder: cli.File,
   places: Limit,         // how many children the fenced area holds
@@ -28,33 +30,57 @@ Options is cli.Cli { folder as "FOLDER" }
 // How long the program has to finish after a signal such as SIGTERM.
 const time_to_stop = 5s
 
+const save_interval = 10s
+
+// A change is saved before it's drawn, so that a crash can't forget a group that has been called.
+// The lesson goes on after a failure, since children may be in the water, and the save is retried.
+fn autosave(path: Path, book: Logbook, edit state: App) {
+  is_due = ui.every("save", save_interval)
+    and (state.save_problem is not none or not state.lesson.is_everyone_out())
+  if not (is_due or state.needs_saving) { return }
+
+  state.needs_saving = false
+  state.save_problem = none
+  folder.save(path, book, state.lesson, state.now) catch e { state.save_problem = "{e.unquoted()}" }
+}
+
 // Takes over the terminal, runs the view until it ends, and then puts the terminal back.
-fn run_on_screen(edit app: App) -> ui.Ending {
+fn run_on_screen(path: Path, book: Logbook, edit state: App) -> ui.Ending {
   (ending, received) = terminal.full_screen(time_to_stop, screen => with ScreenIo = screen.io() {
-    ui.run(edit app, (edit draft, edit provider) => with ui.View = edit provider {
+    ui.run(edit state, (edit draft, edit provider) => with ui.View = edit provider {
       view.show(edit draft, Clock.now())
+      autosave(path, book, edit draft)
     })
-  })
+  }) catch e {
+    fail Unusable { message: "can't use the terminal: {e}" }
+  }
 
   // If a signal stopped the program, it exits by that signal once main has returned.
   if received is some(signal) { Signals.exit_with_signal(signal) }
   ending
 }
 
+fn run(path: Path, settings: Settings) -> ui.Ending {
+  _lock = folder.lock(path)
+  local = zone.local(system.time_zone()) catch e { fail Unusable { message: "{e}" } }
+  now = Clock.now()
+  (book, current) = folder.load(path, settings, local.to_local(now).date, now)
+  var state = App { lesson: current, now }
+  ending = run_on_screen(path, book, edit state)
+
+  folder.save(path, book, state.lesson, state.now) catch e {
+    Console.print(book.to_csv(state.lesson))
+    fail Unusable { message: "can't save the minutes, so they're printed above: {e.unquoted()}" }
+  }
+
+  ending
+}
+
 fn main() -> u8 {
   options = cli.read<Options>("pond") catch e { return cli.report(e) }
-  lists = folder.read_roster(options.folder.path()) catch e {
-    return io.report(1, "pond: {system.unquoted_line(e.message)}")
-  }
-
   settings = Settings { places: options.places, turn_length: 1m * options.minutes }
-  var app = App {
-    lesson: Lesson.new(settings, lists.children, lists.instructors),
-    now: Clock.now(),
-  }
-
-  ending = run_on_screen(edit app) catch e {
-    return io.report(1, "pond: can't use the terminal: {e}")
+  ending = run(options.folder.path(), settings) catch e {
+    return io.report(1, "pond: {system.unquoted_line(e.message)}")
   }
 
   match ending {

@@ -1,59 +1,156 @@
-// These tests run the real main on a fake terminal. Time is simulated, so waiting takes no time.
-import sockets { FakeSignals }
-import system { FakeDisk, FakeEnv, FakeLog, FakeStdin, FakeStdout }
-import unix { FakeTerminal }
-
-fn class_folder() -> FakeDisk {
-  var disk = FakeDisk.new()
-  disk.files["class/children.csv"] = copy "name,skill\nAda,Float\nBen,Float\nCy,Kick\n".bytes
-  disk.files["class/instructors.csv"] = copy "name,limit\nMaria,2\n".bytes
-  disk
+// These tests run the real main on a simulated machine, where waiting takes no time.
+import extra/tui
+import server/scenarios {
+  CommandResult, HostProcess, becomes_true, read_file, run_command, start_command, write_file,
 }
 
-with Env = FakeEnv { vars: Map(), arguments: ["class", "--places", "4"] },
-  Fs, Disk, FileInfo, FileControl = class_folder(),
-  Log = FakeLog.new(),
-  Signals = FakeSignals.new(),
-  Stdin = FakeStdin { input: [], stays_open: true },
-  Stdout, Console = FakeStdout.new(),
-  Terminal = FakeTerminal.new()
+const arguments = "class --places 4"
+const leave_full_screen = "\x1b[?1049l"
 
-test "q quits, and the terminal is put back" {
-  // If the q were lost, the program would rightly keep running.
-  run_as_written()
-  Stdin.after(1s, "3\r")
-  Stdin.after(2s, "q")
-  expect main() == 0 and Terminal.mode is :normal
-  expect Stdout.out.contains("3 are counted")
+fn write_class() {
+  write_file("class/children.csv", "name,skill\nAda,Float\nBen,Float\nCy,Kick\n")
+  write_file("class/instructors.csv", "name,limit\nMaria,2\n")
 }
 
-test "Ctrl-C isn't a success" {
-  run_as_written()
-  Stdin.after(1s, "\x03")
-  expect main() == 130
+fn screen(pond: HostProcess) -> Text {
+  var pane = tui.Pane.new(80, 24, 0)
+  _ = pane.push(pond.terminal_output().bytes)
+  pane.frame(0).text()
 }
 
-test "the terminal is put back after SIGTERM" {
-  run_as_written()  // If the signal were lost, the program would rightly keep running.
-  Signals.after(1s, :term)
-  _ = main()
-  expect Terminal.mode is :normal and Signals.exit_signal == :term
+// Types the keys, and waits for the screen to show the text.
+fn press(pond: HostProcess, keys: Str, expected: Str) {
+  pond.type_text(keys)
+  expect becomes_true(5s, () => screen(pond).contains(expected))
 }
 
-test "it says so if there's no terminal" {
-  Terminal.attached = false
-  expect main() == 1 and Log.lines.any(line => line.contains("can't use the terminal"))
+fn start(expected: Str) -> HostProcess {
+  pond = start_command(arguments, has_terminal: true)
+  press(pond, "", expected)
+  pond
 }
 
-test "a mistake in a list stops it from starting" {
-  run_as_written()
-  Fs.files["class/instructors.csv"] = copy "name,limit\nMaria,0\n".bytes
-  expect main() == 1
-    and Log.lines == ["pond: instructors.csv: limit: must be at least 1, on line 2"]
+// Returns once Ada and Ben are in the water.
+fn start_first_turn() -> HostProcess {
+  write_class()
+  pond = start("HEAD COUNT")
+  press(pond, "3\r 1i2i", "2 Ben  in the water")
+  pond
 }
 
-test "the size of the area has to be given" {
-  run_as_written()
-  Env.arguments = ["class"]
-  expect main() == 2
+// Returns the rows of minutes.csv, without their dates.
+fn saved_minutes() -> List<Text> {
+  text = read_file("class/minutes.csv") else return []
+  text.lines()[1..].map(line => "{line.cut(',').1 else line}")
+}
+
+test "a turn is timed, and each child's minutes are saved" with scenarios {
+  scenarios.run(main, autostart: false, () => {
+    pond = start_first_turn()
+    scenarios.wait(30s)
+    press(pond, "1o", "1 Ada  out")
+    scenarios.wait(30s)
+    press(pond, "2o3\r", "All 3 are counted")
+    pond.type_text("q")
+    expect pond.wait_for_exit(5s) == 0
+    expect saved_minutes() == ["Ada,0.5", "Ben,1.0"]
+  })
+}
+
+test "after a kill, a signal or a power cut, the group is still in the water" with scenarios {
+  scenarios.run(main, autostart: false, () => {
+    first = start_first_turn()
+    scenarios.wait(15s)
+    match each(0..3) {
+      0 => first.signal(:kill)
+      1 => first.signal(:term)
+      else => scenarios.power_loss()
+    }
+
+    scenarios.wait(15s)
+    second = start("2 Ben  in the water")
+    press(second, " ", "The next group waits")
+    press(second, "1o2o3\r ", "Kick, with Maria ─")
+    expect saved_minutes() == ["Ada,0.5", "Ben,0.5"]
+  })
+}
+
+test "a second copy can't open the same class" with scenarios {
+  scenarios.run(main, autostart: false, () => {
+    first = start_first_turn()
+    expect run_command(arguments) == CommandResult {
+      exit_code: 1,
+      stderr: "pond: this class is already open in another window\n",
+    }
+
+    press(first, "1o", "1 Ada  out")
+  })
+}
+
+test "the lesson goes on while the disk is full, and is saved once there's room" with scenarios {
+  scenarios.run(main, autostart: false, () => {
+    pond = start_first_turn()
+    scenarios.set_disk_fault(:full)
+    scenarios.wait(30s)
+    press(pond, "1o2o3\r", "All 3 are counted")
+    expect screen(pond).contains("NOT SAVED")
+
+    scenarios.set_disk_fault(:ok)
+    expect becomes_true(15s, () => not screen(pond).contains("NOT SAVED"))
+    expect saved_minutes() == ["Ada,0.5", "Ben,0.5"]
+  })
+}
+
+test "minutes that can't be saved are printed at the end" with scenarios {
+  scenarios.run(main, autostart: false, () => {
+    pond = start_first_turn()
+    scenarios.set_disk_fault(:full)
+    scenarios.wait(30s)
+    pond.type_text("1o2o3\rq")
+    expect pond.wait_for_exit(5s) == 1 and pond.terminal_output().contains(",Ben,0.5")
+  })
+}
+
+test "a damaged logbook is left alone" with scenarios {
+  scenarios.run(main, autostart: false, () => {
+    write_class()
+    write_file("class/logbook.json", "shopping list")
+    result = run_command(arguments)
+    expect result.exit_code == 1 and result.stderr.contains("logbook.json is damaged")
+    expect read_file("class/logbook.json") == "shopping list"
+  })
+}
+
+test "the terminal is put back after q, Ctrl-C or SIGTERM" with scenarios {
+  scenarios.run(main, autostart: false, () => {
+    write_class()
+    pond = start("HEAD COUNT")
+    exit_code = each(0, 130, 143)
+    match exit_code {
+      0 => pond.type_text("q")
+      130 => pond.type_text("\x03")
+      else => pond.signal(:term)
+    }
+
+    expect pond.wait_for_exit(5s) == exit_code
+      and pond.terminal_output().contains(leave_full_screen)
+  })
+}
+
+test "it says why it can't start" with scenarios {
+  scenarios.run(main, autostart: false, () => {
+    expect run_command(arguments)
+      == CommandResult { exit_code: 1, stderr: "pond: class: no such file or folder\n" }
+
+    write_class()
+    expect run_command(each("class", "class --places 0", "{arguments} --minutes 0")).exit_code == 2
+    result = run_command(arguments)
+    expect result.exit_code == 1 and result.stderr.contains("can't use the terminal")
+
+    write_file("class/instructors.csv", "name,limit\nMaria,0\n")
+    expect run_command(arguments) == CommandResult {
+      exit_code: 1,
+      stderr: "pond: instructors.csv: limit: must be at least 1, on line 2\n",
+    }
+  })
 }

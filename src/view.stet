@@ -27,6 +27,7 @@ pub fn show(edit state: App, now: Moment) {
     })
   })
 
+  if state.save_problem is some(problem) { ui.label("NOT SAVED: {problem}", style: alarm) }
   if not state.notice.is_empty() {
     ui.label(state.notice, style: Style { color: :red, bold: true })
   }

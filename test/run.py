@@ -47,6 +47,7 @@ class Pond:
         except OSError:
             pass  # On Linux, this is how a read says that the program has closed the terminal.
         assert self.process.wait() == 0
+        assert termios.tcgetattr(self.keyboard)[3] & termios.ICANON, "the terminal wasn't put back"
 
 
 def write_class(folder, children, instructors):
@@ -55,15 +56,22 @@ def write_class(folder, children, instructors):
     Path(folder, "instructors.csv").write_text("\n".join(["name,limit", *instructors]))
 
 
-def one_turn():
+def one_turn_with_a_crash():
     write_class("small", ["Ada,Float", "Ben,Float", "Cy,Kick"], ["Maria,2"])
     with Pond("small", "--places", "4") as pond:
         pond.press("", "HEAD COUNT")
         pond.press("3\r ", "Float, with Maria")
         pond.press("1i2i", "2 Ben  in the water")
+
+    # The first copy has been killed.
+    with Pond("small", "--places", "4") as pond:
+        pond.press("", "2 Ben  in the water")
         pond.press("1o2o", "HEAD COUNT")
         pond.press("3\r", "All 3 are counted")
         pond.quit()
 
+    rows = Path("small/minutes.csv").read_text().splitlines()[1:]
+    assert [row.split(",")[1] for row in rows] == ["Ada", "Ben"], rows
 
-one_turn()
+
+one_turn_with_a_crash()
