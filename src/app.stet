@@ -14,6 +14,7 @@ pub data App {
   miscount: Miscount? = none,
   // Why the last key did nothing.
   notice: Text = "",
+  is_confirming_quit: Bool = false,
   // It's true at the start, so that a folder that can't be written to is noticed at once.
   needs_saving: Bool = true,
   save_problem: Text? = none,
@@ -38,6 +39,15 @@ pub fn App.step(self) -> Step {
   if @lesson.is_everyone_out() { return :count_heads }
   if turn.time_left <= 0s { return :check_out }
   if @lesson.children.any(child => child.place is :called) { :check_in } else { :watch }
+}
+
+// Says what's unfinished, if it isn't safe to walk away.
+pub fn App.unfinished_business(self) -> Text? {
+  names = @lesson.children.filter(child => child.needs_check_out()).map(child => child.name)
+  if not names.is_empty() { return "Not checked out: {names.join(", ")}." }
+  if @miscount is not none { return "The last head count was wrong." }
+  if @lesson.turn() is not none { return "Heads haven't been counted since the last turn." }
+  none
 }
 
 pub fn App.advance_to(edit self, now: Moment) {

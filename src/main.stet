@@ -31,6 +31,15 @@ Options is cli.Cli { folder as "FOLDER" }
 const time_to_stop = 5s
 
 const save_interval = 10s
+const bell_interval = 3s
+
+// The helper is watching the water and not the screen, so this rings until the group is out.
+fn ring_at_time(state: App) {
+  if state.step() is not :check_out { return }
+
+  is_first = ui.after("first bell", 0s)
+  if ui.every("bell", bell_interval) or is_first { ScreenIo.write("\x07") }
+}
 
 // A change is saved before it's drawn, so that a crash can't forget a group that has been called.
 // The lesson goes on after a failure, since children may be in the water, and the save is retried.
@@ -50,6 +59,7 @@ fn run_on_screen(path: Path, book: Logbook, edit state: App) -> ui.Ending {
     ui.run(edit state, (edit draft, edit provider) => with ui.View = edit provider {
       view.show(edit draft, Clock.now())
       autosave(path, book, edit draft)
+      ring_at_time(draft)
     })
   }) catch e {
     fail Unusable { message: "can't use the terminal: {e}" }
@@ -67,6 +77,7 @@ fn run(path: Path, settings: Settings) -> ui.Ending {
   (book, current) = folder.load(path, settings, local.to_local(now).date, now)
   var state = App { lesson: current, now }
   ending = run_on_screen(path, book, edit state)
+  if state.unfinished_business() is some(warning) { io.print_error("CHECK THE WATER. {warning}") }
 
   folder.save(path, book, state.lesson, state.now) catch e {
     Console.print(book.to_csv(state.lesson))

@@ -24,16 +24,18 @@ fn press(pond: HostProcess, keys: Str, expected: Str) {
   expect becomes_true(5s, () => screen(pond).contains(expected))
 }
 
-fn start(expected: Str) -> HostProcess {
-  pond = start_command(arguments, has_terminal: true)
+fn bells(pond: HostProcess) -> Int { pond.terminal_output().count("\x07") }
+
+fn start(expected: Str, options: Str = "") -> HostProcess {
+  pond = start_command("{arguments} {options}", has_terminal: true)
   press(pond, "", expected)
   pond
 }
 
 // Returns once Ada and Ben are in the water.
-fn start_first_turn() -> HostProcess {
+fn start_first_turn(options: Str = "") -> HostProcess {
   write_class()
-  pond = start("HEAD COUNT")
+  pond = start("HEAD COUNT", options)
   press(pond, "3\r 1i2i", "2 Ben  in the water")
   pond
 }
@@ -152,5 +154,33 @@ test "it says why it can't start" with scenarios {
       exit_code: 1,
       stderr: "pond: instructors.csv: limit: must be at least 1, on line 2\n",
     }
+  })
+}
+
+test "the bell rings from the end of the turn until the last check-out" with scenarios {
+  scenarios.run(main, autostart: false, () => {
+    pond = start_first_turn("--minutes 1")
+    scenarios.wait(58s)
+    expect bells(pond) == 0
+    scenarios.wait(3s)
+    expect bells(pond) == 1
+
+    // Ctrl-Z doesn't stop it.
+    press(pond, "\x1a1o", "1 Ada  out")
+    scenarios.wait(6s)
+    expect bells(pond) == 3
+
+    press(pond, "2o", "HEAD COUNT")
+    scenarios.wait(10s)
+    expect bells(pond) == 3
+  })
+}
+
+test "leaving in the middle of a turn prints who is still in" with scenarios {
+  scenarios.run(main, autostart: false, () => {
+    pond = start_first_turn()
+    pond.type_text("1oqy")
+    expect pond.wait_for_exit(5s) == 0
+    expect pond.terminal_output().contains("CHECK THE WATER. Not checked out: Ben.")
   })
 }

@@ -33,6 +33,7 @@ pub fn show(edit state: App, now: Moment) {
   }
 
   lesson_keys(edit state)
+  quit_keys(edit state)
   ui.key_help()
 }
 
@@ -54,8 +55,32 @@ fn lesson_keys(edit state: App) {
   if step is :check_in | :watch and ui.is_pressed(:char('e'), help: "end turn") {
     state.act(:end_turn)
   }
+}
 
-  if ui.is_pressed(:char('q'), help: "quit") { ui.quit() }
+fn quit_keys(edit state: App) {
+  warning = state.unfinished_business() else {
+    if ui.is_pressed(:char('q'), help: "quit") { ui.quit() }
+    return
+  }
+
+  if ui.is_pressed(:char('q'), help: "quit") or ui.is_pressed(:char('c'), mods: :ctrl) {
+    state.is_confirming_quit = true
+  }
+
+  // Ctrl-Z would suspend the program, and silence its bell.
+  ui.intercept_keys(event => event is :key(:char('z'), :ctrl))
+
+  if state.is_confirming_quit {
+    ui.dialog("quit", "Quit before everyone is counted?", () => {
+      ui.text(warning, style: Style { color: :red, bold: true })
+      if ui.is_pressed(:char('y'), help: "quit anyway") { ui.quit() }
+      if ui.is_pressed(:char('n'), help: "stay") or ui.is_pressed(:escape) {
+        state.is_confirming_quit = false
+      }
+
+      ui.key_help()
+    })
+  }
 }
 
 fn turn_panel(state: App) {

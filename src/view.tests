@@ -135,3 +135,22 @@ test "heads can be counted again during a break" {
   expect screen_after("5\r4\r ").contains("CHECK THE WATER")
   expect screen_after("5\r5\r ").contains("1 Ada  called")
 }
+
+test "quitting asks first, unless everyone is accounted for" {
+  (keys, warning) = each(
+    (both_in, "Not checked out: Ada, Ben."),
+    ("{both_in}1o2o", "Heads haven't been counted"),
+    ("4\r", "The last head count was wrong."),
+  )
+  var helper = Helper()
+  expect helper.press(keys + each("q", "\x03")).contains(warning)
+  expect not helper.press("qn").contains(warning) and not helper.session.has_quit()
+  _ = helper.press("qy")
+  expect helper.session.has_quit()
+}
+
+test "q quits at once after a head count" {
+  var helper = Helper()
+  _ = helper.press("{both_in}1o2o5\rq")
+  expect helper.session.has_quit()
+}
