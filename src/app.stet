@@ -15,6 +15,7 @@ pub data App {
   // Why the last key did nothing.
   notice: Text = "",
   is_confirming_quit: Bool = false,
+  is_day_over: Bool = false,
   // It's true at the start, so that a folder that can't be written to is noticed at once.
   needs_saving: Bool = true,
   save_problem: Text? = none,
@@ -49,6 +50,8 @@ pub fn App.unfinished_business(self) -> Text? {
   if @lesson.turn() is not none { return "Heads haven't been counted since the last turn." }
   none
 }
+
+pub fn App.can_close_day(self) -> Bool { @unfinished_business() is none and @save_problem is none }
 
 pub fn App.advance_to(edit self, now: Moment) {
   @lesson.catch_up(now - @now)

@@ -6,7 +6,7 @@ import io
 import screen_io { ScreenIo }
 import system
 import terminal
-import zone
+import zone { Zone }
 import extra/term_ui as ui
 import ./app { App }
 import ./folder { Unusable }
@@ -53,13 +53,21 @@ fn autosave(path: Path, book: Logbook, edit state: App) {
   folder.save(path, book, state.lesson, state.now) catch e { state.save_problem = "{e.unquoted()}" }
 }
 
+type Outcome = ended(ui.Ending) | new_day
+
 // Takes over the terminal, runs the view until it ends, and then puts the terminal back.
-fn run_on_screen(path: Path, book: Logbook, edit state: App) -> ui.Ending {
+fn run_on_screen(path: Path, book: Logbook, local: Zone, edit state: App) -> Outcome {
   (ending, received) = terminal.full_screen(time_to_stop, screen => with ScreenIo = screen.io() {
     ui.run(edit state, (edit draft, edit provider) => with ui.View = edit provider {
       view.show(edit draft, Clock.now())
       autosave(path, book, edit draft)
       ring_at_time(draft)
+
+      // A laptop may be shut after one lesson and opened at the next, with this still running.
+      if local.to_local(draft.now).date != book.date and draft.can_close_day() {
+        draft.is_day_over = true
+        ui.quit()
+      }
     })
   }) catch e {
     fail Unusable { message: "can't use the terminal: {e}" }
@@ -67,16 +75,14 @@ fn run_on_screen(path: Path, book: Logbook, edit state: App) -> ui.Ending {
 
   // If a signal stopped the program, it exits by that signal once main has returned.
   if received is some(signal) { Signals.exit_with_signal(signal) }
-  ending
+  if state.is_day_over and received is none { :new_day } else { :ended(ending) }
 }
 
-fn run(path: Path, settings: Settings) -> ui.Ending {
-  _lock = folder.lock(path)
-  local = zone.local(system.time_zone()) catch e { fail Unusable { message: "{e}" } }
+fn run_day(path: Path, settings: Settings, local: Zone) -> Outcome {
   now = Clock.now()
   (book, current) = folder.load(path, settings, local.to_local(now).date, now)
   var state = App { lesson: current, now }
-  ending = run_on_screen(path, book, edit state)
+  outcome = run_on_screen(path, book, local, edit state)
   if state.unfinished_business() is some(warning) { io.print_error("CHECK THE WATER. {warning}") }
 
   folder.save(path, book, state.lesson, state.now) catch e {
@@ -84,7 +90,15 @@ fn run(path: Path, settings: Settings) -> ui.Ending {
     fail Unusable { message: "can't save the minutes, so they're printed above: {e.unquoted()}" }
   }
 
-  ending
+  outcome
+}
+
+fn run(path: Path, settings: Settings) -> ui.Ending {
+  _lock = folder.lock(path)
+  local = zone.local(system.time_zone()) catch e { fail Unusable { message: "{e}" } }
+  loop {
+    if run_day(path, settings, local) is :ended(ending) { return ending }
+  }
 }
 
 fn main() -> u8 {

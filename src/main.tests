@@ -184,3 +184,23 @@ test "leaving in the middle of a turn prints who is still in" with scenarios {
     expect pond.terminal_output().contains("CHECK THE WATER. Not checked out: Ben.")
   })
 }
+
+test "if it's left running, a new lesson begins once the last one's heads are counted"
+    with scenarios {
+  scenarios.run(main, autostart: false, () => {
+    pond = start_first_turn()
+    scenarios.move_clock(24h * 7)
+    press(pond, "", "TIME!")
+    pond.type_text("1o2o3\r")
+    expect becomes_true(5s, () => screen(pond).contains("Ada        Float             0:00 ready"))
+
+    press(pond, "3\r 1i", "1 Cy  in the water")
+    scenarios.wait(30s)
+    press(pond, "o", "HEAD COUNT")
+    expect saved_minutes() == ["Ada,5.0", "Ben,5.0", "Cy,0.5"]
+
+    rows = (read_file("class/minutes.csv") else panic("it was just read")).lines()
+      .map(row => "{row.cut(',').0}")
+    expect rows[1] == rows[2] and rows[2] < rows[3]
+  })
+}
