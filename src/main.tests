@@ -204,3 +204,27 @@ test "if it's left running, a new lesson begins once the last one's heads are co
     expect rows[1] == rows[2] and rows[2] < rows[3]
   })
 }
+
+test "whatever fails during a save, what the screen has shown isn't lost" with scenarios {
+  set_time_limit(120s)
+  scenarios.run(main, autostart: false, () => {
+    first = start_first_turn()
+    scenarios.wait(30s)
+    press(first, "1o2o3\r", "All 3 are counted")
+
+    simulate(() => {
+      first.type_text(" ")
+      scenarios.wait(1s)
+    })
+
+    shown = screen(first)
+    first.signal(:kill)
+    second = start("Class")
+    expect saved_minutes() == ["Ada,0.5", "Ben,0.5"]
+    if shown.contains("1 Cy  called") and not shown.contains("NOT SAVED") {
+      expect screen(second).contains("1 Cy  called")
+    } else {
+      expect screen(second).contains("1 Cy  called") or screen(second).contains("HEAD COUNT")
+    }
+  })
+}

@@ -1,4 +1,7 @@
 // A Session runs the view with no terminal.
+import time
+import ./logbook
+import ./roster { Roster }
 import ./samples
 
 const down = "\x1b[B"
@@ -153,4 +156,122 @@ test "q quits at once after a head count" {
   var helper = Helper()
   _ = helper.press("{both_in}1o2o5\rq")
   expect helper.session.has_quit()
+}
+
+// Someone on the bank who keeps their own notes, from the spec's words, of what the helper says.
+type Observer {
+  unconfirmed: Set<Size> = Set(),
+  swimming: Set<Size> = Set(),
+  has_counted: Bool = false,
+  water_time: List<Duration> = List.filled(5, 0s),
+}
+
+type Pupil = Int where 0 <= it < 5
+
+type Move =
+  | call
+  | count(Pupil)
+  | go_in(Pupil)
+  | come_out(Pupil)
+  | all_out
+  | tire(Pupil)
+  | leave(Pupil)
+  | end
+  | wait(u8)
+  | restart
+
+fn Helper.press_on(edit self, who: Size, key: Str) { _ = @press("\x1b[H{down.repeat(who)}{key}") }
+
+fn Helper.restart(edit self) {
+  today = time.date(@now)
+  lists = Roster { children: samples.children(), instructors: samples.instructors() }
+  (book, _) = logbook.open(none, lists, samples.settings, today, @now)
+  saved = book.to_json(@state.lesson, @now)
+  @state = App {
+    lesson: logbook.open(saved.bytes, lists, samples.settings, today, @now).1,
+    now: @now,
+  }
+
+  @session = ui.Session.new((80, 24))
+}
+
+fn Observer.check_call(edit self, current: Lesson) {
+  expect @unconfirmed.is_empty() and @has_counted
+  turn = current.turn() else panic("a group has been called")
+  group = current.group()
+  expect 1 <= group.size <= (if turn.instructor.name == "Maria" { 2 } else { 3 })
+  for who in group {
+    expect current.children[who].readiness is :ready and current.children[who].skill == turn.skill
+    for other, child in current.children {
+      if child.readiness is :ready and child.skill == turn.skill and not group.has(other) {
+        expect @water_time[who] <= @water_time[other]
+      }
+    }
+  }
+
+  @unconfirmed = Set.of(group)
+  @has_counted = false
+}
+
+fn Observer.see_out(edit self, edit helper: Helper, who: Size) {
+  helper.press_on(who, "o")
+  _ = @unconfirmed.swap_remove(who)
+  _ = @swimming.swap_remove(who)
+}
+
+fn Observer.follow(edit self, edit helper: Helper, move: Move) {
+  before = helper.state.lesson
+  match move {
+    :call => {
+      _ = helper.press(" ")
+      if helper.state.lesson != before {
+        @check_call(helper.state.lesson)
+        promised = forecast.later_turns(before, 1)[0].names
+        expect helper.state.lesson.group().map(who => before.children[who].name) == promised
+      }
+    }
+    :count(error) => {
+      // Most counts are right, so that the lesson gets somewhere.
+      missed = if error == 4 { 1 } else { 0 }
+      here = before.children.count(child => child.readiness is not :away)
+      _ = helper.press("{here + missed}\r")
+      if @unconfirmed.is_empty() { @has_counted = missed == 0 }
+    }
+    :go_in(who) => {
+      helper.press_on(who, "i")
+      if helper.state.notice.is_empty() {
+        _ = @unconfirmed.add(who)
+        _ = @swimming.add(who)
+      }
+    }
+    :come_out(who) => @see_out(edit helper, who)
+    :all_out => for who in before.group() { @see_out(edit helper, who) }
+    :tire(who) => helper.press_on(who, "t")
+    :leave(who) => {
+      helper.press_on(who, "a")
+      if helper.state.notice.is_empty() { @has_counted = false }
+    }
+    :end => _ = helper.press("e")
+    :wait(seconds) => {
+      _ = helper.wait(1s * Int(seconds))
+      for who in @swimming { @water_time[who] += 1s * Int(seconds) }
+    }
+    :restart => {
+      helper.restart()
+      @has_counted = false
+    }
+  }
+
+  expect helper.state.lesson.children.map(child => child.today) == @water_time
+}
+
+// Random moves alone would seldom finish a turn, so they're put between the moves of ordinary ones.
+test "whatever the helper does, an observer sees the rules kept" (interruptions: List<Move?>) {
+  set_time_limit(120s)
+  routine: List<Move> = [:count(0), :call, :go_in(0), :go_in(2), :go_in(3), :wait(200), :all_out]
+  var helper = Helper(), observer = Observer {}
+  for position, interruption in interruptions.first_items(40) {
+    observer.follow(edit helper, routine[position % routine.size])
+    if interruption is some(move) { observer.follow(edit helper, move) }
+  }
 }

@@ -74,4 +74,20 @@ def one_turn_with_a_crash():
     assert [row.split(",")[1] for row in rows] == ["Ada", "Ben"], rows
 
 
+def huge_class():
+    children = [f"Child {number},Skill {number % 7}" for number in range(10_000)]
+    write_class("huge", children, [f"Instructor {number},12" for number in range(100)])
+    with Pond("huge", "--places", "9") as pond:
+        pond.press("", "HEAD COUNT")
+        pond.press("10000\r ", "9 Child 56  called")
+        pond.press("9i", "9 Child 56  in the water")
+
+    with Pond("huge", "--places", "9") as pond:
+        pond.press("", "9 Child 56  in the water")
+        pond.press("".join(f"{number}o" for number in range(1, 10)), "HEAD COUNT")
+        pond.press("10000\r", "All 10000 are counted")
+        pond.quit()
+
+
 one_turn_with_a_crash()
+huge_class()
