@@ -49,6 +49,9 @@ pub type Lesson {
     if @stage is :counted { keeps_attendance(old @children, @children) }
   }
 
+  // Only the passing of time changes anyone's water time.
+  claim every method except [pass_time, catch_up] { keeps_water_time(old @children, @children) }
+
 pub Lesson is Json
 
 spec fn keeps_unconfirmed(before: [Child], after: [Child]) -> Bool {
@@ -67,6 +70,10 @@ spec fn keeps_attendance(before: [Child], after: [Child]) -> Bool {
   after.size == before.size and every at in 0..before.size {
     (before[at].readiness is :away) == (after[at].readiness is :away)
   }
+}
+
+spec fn keeps_water_time(before: [Child], after: [Child]) -> Bool {
+  after.size == before.size and every at in 0..before.size { after[at].today == before[at].today }
 }
 
 pub type Refusal = not_counted | not_all_out | not_in_group | is_away | not_out | is_teaching
@@ -150,7 +157,7 @@ pub fn Lesson.count_heads(edit self, counted: Int) {
     == ((old @children).all(child => child.place is :bank | :out)
       and counted == (old @children).count(child => child.readiness is :ready | :tired))
   claim if succeeds { @stage is :counted }
-  claim if fails { (@stage is :counted) == false }
+  claim if fails { @stage is not :counted }
 
   if not @is_everyone_out() { fail Refusal.not_all_out }
 
@@ -170,6 +177,11 @@ pub fn Lesson.call(edit self) {
       and (old @instructors).any(one => one.is_here)
       and (old @children).any(child => child.readiness is :ready))
   claim if fails { identical(self, old self) }
+  claim @instructors == old @instructors and @settings == old @settings
+  claim every at in 0..@children.size {
+    @children[at] == Child { ..(old @children)[at], place: @children[at].place }
+  }
+
   claim if succeeds { (old @children).all(child => child.place is :bank) }
   claim if succeeds {
     1 <= @children.count(child => child.place is not :bank) <= @settings.places
