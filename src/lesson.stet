@@ -113,14 +113,6 @@ pub fn resume(
   for done, member in previous.children {
     invariant listed.count(child => child.place is not :bank)
       == previous.children[..done].count(child => child.place is not :bank)
-    invariant listed.all(child => child.readiness is not :away or child.place is :bank | :out)
-    invariant every earlier in previous.children[..done] {
-      if earlier.place is not :bank {
-        any child in listed {
-          is_same_name(child.name, earlier.name) and child.place == earlier.place
-        }
-      }
-    }
 
     if not member.is_in_group() { continue }
     at = listed.find_where(
@@ -237,6 +229,7 @@ spec fn is_fair_call(children: [Child], skill: Text) -> Bool {
 // checked out can be checked in again until the head count, in case that was a slip.
 pub fn Lesson.check_in(edit self, who: Size) {
   require who < @children.size
+  claim if succeeds { @children[who].place is :water }
 
   if not @children[who].is_in_group() { fail Refusal.not_in_group }
   if @children[who].readiness is :away { fail Refusal.is_away }
@@ -247,6 +240,7 @@ pub fn Lesson.check_in(edit self, who: Size) {
 
 pub fn Lesson.check_out(edit self, who: Size) {
   require who < @children.size
+  claim if (old @children)[who].place is not :bank { succeeds and @children[who].place is :out }
   claim @children.size == (old @children).size
   claim every at in 0..@children.size {
     if at != who { @children[at] == (old @children)[at] }
