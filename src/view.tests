@@ -266,12 +266,35 @@ fn Observer.follow(edit self, edit helper: Helper, move: Move) {
 }
 
 // Random moves alone would seldom finish a turn, so they're put between the moves of ordinary ones.
-test "whatever the helper does, an observer sees the rules kept" (interruptions: List<Move?>) {
-  set_time_limit(120s)
+fn observe(interruptions: [Move?]) {
   routine: List<Move> = [:count(0), :call, :go_in(0), :go_in(2), :go_in(3), :wait(200), :all_out]
   var helper = Helper(), observer = Observer {}
-  for position, interruption in interruptions.first_items(40) {
+  for position, interruption in interruptions {
     observer.follow(edit helper, routine[position % routine.size])
     if interruption is some(move) { observer.follow(edit helper, move) }
   }
+}
+
+test "whatever the helper does, an observer sees the rules kept" (interruptions: List<Move?>) {
+  set_time_limit(120s)
+  observe(interruptions.first_items(40))
+}
+
+// Generated lists are mostly short, so this has each kind of move at each point of a turn.
+test "an observer sees the rules kept through a long lesson" {
+  set_time_limit(120s)
+  moves: List<Move?> = [
+    :restart,
+    :tire(0),
+    :call,
+    :go_in(1),
+    :leave(4),
+    :count(4),
+    :wait(7),
+    :end,
+    :come_out(2),
+    none,
+  ]
+
+  observe(List.filled_by(70, position => moves[position % moves.size]))
 }
