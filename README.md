@@ -48,7 +48,7 @@ These hold for the lesson's rules, in src/lesson.stet and src/groups.stet:
 - No group is called until each child of the last has been checked out, and then a head count has matched the children who are here. A count lapses when a child arrives or leaves. After a matching count, a group can always be called if a child and an instructor are ready.
 - No group is larger than its instructor's limit, or than the area held when it was called.
 - Everyone who's called is ready for the group's skill, and has had no more water time today than anyone who's ready for it and left on the bank. Their instructor is here.
-- Water time grows by just the time that passes while a child is checked in.
+- A child's water time grows only while they're checked in, and by exactly the time that passes. A gap of over a minute, as when the computer sleeps, may count for less. That it counts up to the end of the turn is only tested.
 - A lesson that's resumed keeps its group's children where they were, and needs a new head count.
 
 The rest is only tested: the keys and the screen, reading the clock and the lists, the bell, breaking ties, the instructors' rota, the forecast of later turns, and saving and restoring minutes, including through crashes, power cuts and a full disk. A logbook is checked against the group's limit whenever it's read.

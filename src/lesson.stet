@@ -300,7 +300,9 @@ const longest_watched_gap = 1m
 // Allows for the time since the lesson was last brought up to date. That's negative if the
 // computer's clock has been set back, and the turn then carries on from where it was.
 pub fn Lesson.catch_up(edit self, gap: Duration) {
-  claim every at in 0..@children.size { @children[at].today >= (old @children)[at].today }
+  claim every at in 0..@children.size {
+    is_fair_credit((old @children)[at], @children[at].today, gap)
+  }
 
   if gap <= 0s { return }
   if gap <= longest_watched_gap { return @pass_time(gap) }
@@ -310,4 +312,9 @@ pub fn Lesson.catch_up(edit self, gap: Duration) {
     :turn(turn) => @pass_time(min(gap, max(turn.time_left, 0s)))
     :counted | :uncounted => @stage = :uncounted
   }
+}
+
+spec fn is_fair_credit(before: Child, today: Duration, gap: Duration) -> Bool {
+  if before.place is not :water or gap <= 0s { return today == before.today }
+  if gap <= 1m { today == before.today + gap } else { before.today <= today <= before.today + gap }
 }
