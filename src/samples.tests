@@ -23,3 +23,24 @@ pub fn first_turn() -> Lesson {
   current.call()
   current
 }
+
+// The class in sample/. Its first group is Ada, Ben and Elif, with Maria.
+pub fn class_of_ten() -> Lesson {
+  listed = [
+    ("Ada", "Back float"),
+    ("Ben", "Back float"),
+    ("Chidi", "Kicking"),
+    ("Dara", "Blowing bubbles"),
+    ("Elif", "Back float"),
+    ("Femi", "Kicking"),
+    ("Greta", "Blowing bubbles"),
+    ("Hugo", "Kicking"),
+    ("Ines", "Back float"),
+    ("Jun", "Kicking"),
+  ].map(((name, skill)) => Child { name, skill })
+
+  Lesson.new(settings, listed, [
+    Instructor { name: "Maria", limit: 3 },
+    Instructor { name: "Tom", limit: 2 },
+  ])
+}

@@ -4,6 +4,7 @@ import ./logbook
 import ./roster { Roster }
 import ./samples
 
+const up = "\x1b[A"
 const down = "\x1b[B"
 
 // The keys for the first head count and call, and for checking Ada and Ben in.
@@ -156,6 +157,42 @@ test "q quits at once after a head count" {
   var helper = Helper()
   _ = helper.press("{both_in}1o2o5\rq")
   expect helper.session.has_quit()
+}
+
+// Ada, Ben and Elif are in the water, as numbers 1 to 3, and Elif was the last to be chosen.
+fn three_in_the_water() -> Helper {
+  var helper = Helper()
+  helper.state.lesson = samples.class_of_ten()
+  _ = helper.press("10\r 1i2i3i")
+  helper
+}
+
+fn Helper.names_in(self, place: Place) -> List<Text> {
+  @state.lesson.children.filter(child => child.place == place).map(child => child.name)
+}
+
+fn Helper.names_marked(self, readiness: Readiness) -> List<Text> {
+  @state.lesson.children.filter(child => child.readiness == readiness).map(child => child.name)
+}
+
+test "after a number that nobody has, letters change nobody until the next number" {
+  var helper = three_in_the_water()
+  for keys in ["4o", "o"] {
+    expect helper.press(keys).contains("Nobody has the number 4.")
+    expect helper.names_in(:water) == ["Ada", "Ben", "Elif"]
+  }
+
+  expect helper.wait(30s).contains("Nobody has the number 4.")
+  expect not helper.press("2o").contains("Nobody has")
+  expect helper.names_in(:out) == ["Ben"] and helper.names_in(:water) == ["Ada", "Elif"]
+}
+
+test "after a number that nobody has, an arrow goes on from the last child" {
+  var helper = three_in_the_water()
+  expect helper.press("0t").contains("Nobody has the number 0.")
+  expect helper.names_marked(:tired).is_empty()
+  _ = helper.press("{up}t")
+  expect helper.names_marked(:tired) == ["Dara"]
 }
 
 // Someone on the bank who keeps their own notes, from the spec's words, of what the helper says.
