@@ -1,4 +1,5 @@
 // A Session runs the view with no terminal.
+import random
 import time
 import ./logbook
 import ./roster { Roster }
@@ -334,4 +335,114 @@ test "an observer sees the rules kept through a long lesson" {
   ]
 
   observe(List.filled_by(70, position => moves[position % moves.size]))
+}
+
+// Few digits, so that they're often somebody's number.
+type Digit = Int where 0 <= it <= 4
+type Letter = i | o | t | a
+
+table Arrow | keys: Str | rows: Int {
+  up        | "\x1b[A"  | -1
+  down      | "\x1b[B"  | 1
+  home      | "\x1b[H"  | -100
+  end       | "\x1b[F"  | 100
+}
+
+type Keystroke = digit(Digit) | letter(Letter) | arrow(Arrow) | tab | space | enter | backspace
+
+// Keeps track of whom the helper has chosen, from just their keys and the numbers on the screen.
+type Typist { helper: Helper, row: Int, unknown_number: Text? = none, is_on_class: Bool = true }
+
+fn Typist.give_number(edit self, number: Str) {
+  screen = @helper.press("")
+  listed =
+    @helper.state.lesson.children.find_where(child => screen.contains(" {number} {child.name}  "))
+
+  @unknown_number = if listed is none { number } else { none }
+  if listed is some(row) { @row = row }
+}
+
+// What the lesson should be after the letter. It stays as it was if it refuses the change.
+fn after_letter(take current: Lesson, letter: Letter, who: Size) -> Lesson {
+  {
+    match (letter, current.children[who].readiness) {
+      (:i, _) => current.check_in(who)
+      (:o, _) => current.check_out(who)
+      (:t, :ready) => current.set_readiness(who, :tired)
+      (:t, :tired) | (:a, :away) => current.set_readiness(who, :ready)
+      (:t, :away) => {}
+      (:a, _) => current.set_readiness(who, :away)
+    }
+  } catch _ {}
+
+  current
+}
+
+fn Typist.press_letter(edit self, letter: Letter) {
+  before = @helper.state.lesson
+  screen = @helper.press(letter.name)
+  after = @helper.state.lesson
+  if not @is_on_class {
+    expect after.children == before.children and after.stage == before.stage
+  } else if @unknown_number is some(number) {
+    expect after == before and screen.contains("Nobody has the number {number}.")
+  } else {
+    expect after == after_letter(before, letter, @row) and not screen.contains("Nobody has")
+  }
+}
+
+fn Typist.press(edit self, key: Keystroke) {
+  before = @helper.state.lesson
+  match key {
+    :letter(letter) => return @press_letter(letter)
+    :digit(digit) => {
+      _ = @helper.press("{digit}")
+      @is_on_class = true
+      @give_number("{digit}")
+    }
+    :arrow(arrow) => {
+      _ = @helper.press(arrow.keys)
+      if @is_on_class {
+        @row = (@row + arrow.rows).clamp(0, before.children.size - 1)
+        @unknown_number = none
+      }
+    }
+    :tab => {
+      _ = @helper.press("\t")
+      @is_on_class = not @is_on_class
+    }
+    :space => _ = @helper.press(" ")
+    :enter => _ = @helper.press("\r")
+    :backspace => _ = @helper.press("\x7f")
+  }
+
+  expect @helper.state.lesson == before
+}
+
+fn check_typing(keys: [Keystroke]) {
+  var typist = Typist { helper: three_in_the_water(), row: 4 }
+  for key in keys {
+    if typist.helper.state.lesson.is_everyone_out() { return }
+    typist.press(key)
+  }
+}
+
+test "whatever is typed, a letter changes just the child last chosen" (keys: List<Keystroke>) {
+  set_time_limit(120s)
+  check_typing(keys.first_items(40))
+}
+
+// Generated lists are mostly short.
+test "through long runs of typing, a letter changes just the child last chosen" {
+  set_time_limit(120s)
+  others: List<Keystroke> = [:tab, :space, :enter, :backspace]
+  var rng = random.new(1)
+  for _ in 0..20 {
+    check_typing(List.filled_by(50, _ => match rng.below(6) {
+      0 | 1 => Keystroke.digit(rng.below(5))
+      2 | 3 => Keystroke.letter(Letter.all[rng.below(Letter.all.size)])
+      4 => Keystroke.arrow(Arrow.all[rng.below(Arrow.all.size)])
+      else => others[rng.below(others.size)]
+    }))
+  }
 }
