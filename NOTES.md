@@ -13,8 +13,10 @@
 4. Among children ready for the same skill, those with the least water time go first.
 5. A child who is tired or away is never called, and nor is an instructor who is away.
 6. Each child is credited with the time from their check-in to their check-out, apart from overtime while the program was stopped, and saved minutes are never lost.
+7. A letter changes only the child whom the helper last chose, and nobody if they last gave a number that nobody has.
 
 ## Other rules
+- After a number that nobody has, each of `i`, `o`, `t` and `a` says so, until a child is chosen by number, arrow or mouse. The arrows go on from the last child chosen. Each start and each new date begins with the first child chosen.
 - The ready child with the least water time decides the next skill. Ties go to less practice in earlier lessons, and then to the class list's order.
 - A group is as large as its limits allow, so a child may swim twice running to fill one.
 - Instructors lead in the order of their list. One can't be marked away until the head count after their turn.

@@ -7,7 +7,10 @@ pub data App {
   lesson: Lesson,
   // The time that the lesson has been brought up to.
   now: Moment,
+  // The class list's row, which the arrows move from. To change a child, ask `chosen_child`.
   selected_child: Size = 0,
+  // The last number that the helper gave, if nobody had it and no child has been chosen since.
+  unknown_number: Text? = none,
   selected_instructor: Size = 0,
   typed_count: Text = "",
   // The last head count, if it was wrong. Only a right one clears it.
@@ -33,6 +36,8 @@ pub type Action =
   | toggle_tired
   | toggle_away
   | toggle_instructor
+
+type UnknownNumber { number: Text }
 
 pub fn App.step(self) -> Step {
   if @lesson.stage is :counted and @typed_count.is_empty() { return :call }
@@ -67,6 +72,7 @@ pub fn App.act(edit self, action: Action) {
     match e {
       Miscount(miscount) => @miscount = miscount
       Refusal(refusal) => @notice = explain(refusal, @lesson.children[@selected_child].name)
+      UnknownNumber(unknown) => @notice = nobody_has(unknown.number)
       NoGroup(:no_instructor) => @notice = "No instructor is here."
       NoGroup(:nobody_ready) => @notice = "No child is ready."
     }
@@ -80,17 +86,21 @@ fn App.apply(edit self, action: Action) {
       @miscount = none
     }
     :call => @lesson.call()
-    :check_in => @lesson.check_in(@selected_child)
-    :check_out => @lesson.check_out(@selected_child)
+    :check_in => @lesson.check_in(@chosen_child())
+    :check_out => @lesson.check_out(@chosen_child())
     :end_turn => @lesson.end_turn()
-    :toggle_tired => match @lesson.children[@selected_child].readiness {
-      :ready => @lesson.set_readiness(@selected_child, :tired)
-      :tired => @lesson.set_readiness(@selected_child, :ready)
-      :away => fail Refusal.is_away
+    :toggle_tired => {
+      who = @chosen_child()
+      match @lesson.children[who].readiness {
+        :ready => @lesson.set_readiness(who, :tired)
+        :tired => @lesson.set_readiness(who, :ready)
+        :away => fail Refusal.is_away
+      }
     }
     :toggle_away => {
-      is_away = @lesson.children[@selected_child].readiness is :away
-      @lesson.set_readiness(@selected_child, if is_away { :ready } else { :away })
+      who = @chosen_child()
+      is_away = @lesson.children[who].readiness is :away
+      @lesson.set_readiness(who, if is_away { :ready } else { :away })
     }
     :toggle_instructor => {
       is_here = @lesson.instructors[@selected_instructor].is_here
@@ -110,15 +120,28 @@ fn explain(refusal: Refusal, name: Str) -> Text {
   }
 }
 
+fn nobody_has(number: Str) -> Text { "Nobody has the number {number}." }
+
+fn App.chosen_child(self) -> Size {
+  if @unknown_number is some(number) { fail UnknownNumber { number } }
+  @selected_child
+}
+
+pub fn App.choose_child(edit self, who: Size) {
+  @selected_child = who
+  @unknown_number = none
+}
+
 // A digit is part of the head count if everyone is out, and otherwise picks a child of the group.
 pub fn App.press_digit(edit self, digit: Int) {
   @notice.clear()
   if @lesson.is_everyone_out() {
     @typed_count.add_int(digit)
   } else if @lesson.group().get(digit - 1) is some(who) {
-    @selected_child = who
+    @choose_child(who)
   } else {
-    @notice = "Nobody has the number {digit}."
+    @unknown_number = "{digit}"
+    @notice = nobody_has("{digit}")
   }
 }
 

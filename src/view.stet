@@ -124,7 +124,8 @@ fn group_list(state: App) {
   for position, who in current.group() {
     child = current.children[who]
     (words, style) = status(child.place, child.readiness)
-    name_style = Style { bold: true, reverse: who == state.selected_child }
+    is_chosen = who == state.selected_child and state.unknown_number is none
+    name_style = Style { bold: true, reverse: is_chosen }
     ui.styled_text(
       [
         Run { text: " {position + 1} {child.name} ", style: name_style },
@@ -177,20 +178,39 @@ const class_columns = [
 
 fn class_panel(edit state: App) {
   ui.panel("Class (↑ ↓)", () => {
-    children = state.lesson.children
-    state.selected_child = ui.table_list(
-      "class",
-      class_columns,
-      children.size,
-      state.selected_child,
-      (row, column) => class_cell(children[row], column),
-    )
+    if class_list(state.lesson.children, state.selected_child) is some(who) {
+      state.choose_child(who)
+    }
 
     if ui.is_pressed(:char('i'), help: "in") { state.act(:check_in) }
     if ui.is_pressed(:char('o'), help: "out") { state.act(:check_out) }
     if ui.is_pressed(:char('t'), help: "tired/rested") { state.act(:toggle_tired) }
     if ui.is_pressed(:char('a'), help: "away/here") { state.act(:toggle_away) }
   })
+}
+
+// Returns the child whom the helper has just chosen, if any. An arrow at the end of the list, or a
+// click on the selected child, chooses without moving the selection.
+fn class_list(children: [Child], selected: Size) -> Size? {
+  var is_choosing = false
+  ui.intercept_keys(event => {
+    if is_arrow(event) and ui.has_focus("class") { is_choosing = true }
+    false
+  })
+
+  moved_to = ui.table_list("class", class_columns, children.size, selected, (row, column) => {
+    class_cell(children[row], column)
+    ui.on_event(event => {
+      if event is :mouse(mouse) and mouse.act is :press(:left) { is_choosing = true }
+      false
+    })
+  })
+
+  if is_choosing or moved_to != selected { moved_to } else { none }
+}
+
+fn is_arrow(event: tui.Event) -> Bool {
+  event is :key(:up | :down | :home | :end | :page_up | :page_down, :plain)
 }
 
 fn class_cell(child: Child, column: Size) {

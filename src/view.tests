@@ -196,6 +196,29 @@ test "after a number that nobody has, an arrow goes on from the last child" {
   expect helper.names_marked(:tired) == ["Dara"]
 }
 
+test "after a number that nobody has, an arrow chooses a child even at the end of the list" {
+  var helper = three_in_the_water()
+  _ = helper.press("14{each(up, "\x1b[H", "\x1b[5~")}o")
+  expect helper.names_in(:out) == ["Ada"]
+}
+
+fn click(column: Int, row: Int) -> Text { "\x1b[<0;{column};{row}M\x1b[<0;{column};{row}m" }
+
+test "after a number that nobody has, a click chooses a child, even the selected one" {
+  (screen_row, name) = each((10, "Ben"), (13, "Elif"))
+  column = each(2, 13, 48)
+  var helper = three_in_the_water()
+  _ = helper.press("4{click(column, screen_row)}o")
+  expect helper.names_in(:out) == [name]
+}
+
+test "no child is chosen among the instructors, in the question about quitting or below the list" {
+  var helper = three_in_the_water()
+  keys = each("\t{down}\t", "q{down}n", click(2, 21))
+  expect helper.press("4{keys}o").contains("Nobody has the number 4.")
+  expect helper.names_in(:out).is_empty()
+}
+
 // Someone on the bank who keeps their own notes, from the spec's words, of what the helper says.
 type Observer {
   unconfirmed: Set<Size> = Set(),
