@@ -219,6 +219,76 @@ test "no child is chosen among the instructors, in the question about quitting o
   expect helper.names_in(:out).is_empty()
 }
 
+fn all_out() -> Helper {
+  var helper = three_in_the_water()
+  _ = helper.press("1o2o3o")
+  helper
+}
+
+test "once everyone is out, a number and t marks that child, and leaves the head count empty" {
+  var helper = all_out()
+  screen = helper.press("1t")
+  expect screen.contains("1 Ada  out, resting") and screen.contains("then Enter: _")
+  expect helper.names_marked(:tired) == ["Ada"] and helper.names_in(:out) == ["Ada", "Ben", "Elif"]
+  expect helper.press("10\r").contains("All 10 are counted.")
+}
+
+test "once everyone is out, a number and i puts that child back in" {
+  var helper = all_out()
+  _ = helper.press("1i")
+  expect helper.names_in(:water) == ["Ada"] and helper.names_in(:out) == ["Ben", "Elif"]
+  expect helper.press(" ").contains("The next group waits") and helper.names_in(:called).is_empty()
+}
+
+test "once everyone is out, a number and a marks that child away" {
+  var helper = all_out()
+  _ = helper.press("2a")
+  expect helper.names_marked(:away) == ["Ben"]
+  expect helper.press("9\r").contains("All 9 are counted.")
+}
+
+test "a head count's digits are one number, which a letter doesn't take as the count" {
+  number = each("10", "04", "99999999999999999999")
+  var helper = all_out()
+  screen = helper.press("{number}t")
+  expect screen.contains("Nobody has the number {number}.") and screen.contains("then Enter: _")
+  expect helper.names_marked(:tired).is_empty() and helper.state.lesson.stage is :turn(_)
+  expect helper.press("10\r").contains("All 10 are counted.")
+}
+
+test "with no group listed, nobody has a number, and the count stands" {
+  var helper = all_out()
+  expect helper.press("10\r1t").contains("Nobody has the number 1.")
+  expect helper.names_marked(:tired).is_empty()
+  expect helper.press(" ").contains("╭ Kicking, with Tom")
+  expect helper.names_in(:called) == ["Chidi", "Femi"]
+}
+
+test "in a head count, a letter goes to whichever came last, the number or the arrow" {
+  (keys, name) = each(
+    ("1{up}", "Dara"),
+    ("{up}1", "Ada"),
+    ("12\x7f", "Ada"),
+    ("1\x7f", "Elif"),
+    ("1 ", "Ada"),
+    ("10\r", "Elif"),
+  )
+  var helper = all_out()
+  _ = helper.press("{keys}t")
+  expect helper.names_marked(:tired) == [name]
+}
+
+test "an arrow leaves a head count's digits for Enter" {
+  var helper = all_out()
+  expect helper.press("1{up}0{up}\r").contains("All 10 are counted.")
+}
+
+test "Tab and then a acts on the instructor, even after a number" {
+  var helper = all_out()
+  expect helper.press("{each("1", "4", "4t")}\t{down}a").contains("Tom, away")
+  expect helper.names_marked(:away).is_empty()
+}
+
 // Someone on the bank who keeps their own notes, from the spec's words, of what the helper says.
 type Observer {
   unconfirmed: Set<Size> = Set(),
