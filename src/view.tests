@@ -444,7 +444,15 @@ table Arrow | keys: Str | rows: Int {
 type Keystroke = digit(Digit) | letter(Letter) | arrow(Arrow) | tab | space | enter | backspace
 
 // Keeps track of whom the helper has chosen, from just their keys and the numbers on the screen.
-type Typist { helper: Helper, row: Int, unknown_number: Text? = none, is_on_class: Bool = true }
+type Typist {
+  helper: Helper,
+  row: Int,
+  unknown_number: Text? = none,
+  is_on_class: Bool = true,
+  count: Text = "",
+  // The same digits as `count`, unless an arrow has come after the last of them.
+  number: Text = "",
+}
 
 fn Typist.give_number(edit self, number: Str) {
   screen = @helper.press("")
@@ -453,6 +461,11 @@ fn Typist.give_number(edit self, number: Str) {
 
   @unknown_number = if listed is none { number } else { none }
   if listed is some(row) { @row = row }
+}
+
+fn Typist.finish_number(edit self) {
+  if not @number.is_empty() { @give_number(@number) }
+  (@count, @number) = ("", "")
 }
 
 // What the lesson should be after the letter. It stays as it was if it refuses the change.
@@ -472,6 +485,7 @@ fn after_letter(take current: Lesson, letter: Letter, who: Size) -> Lesson {
 }
 
 fn Typist.press_letter(edit self, letter: Letter) {
+  if @is_on_class or letter is :a { @finish_number() }
   before = @helper.state.lesson
   screen = @helper.press(letter.name)
   after = @helper.state.lesson
@@ -484,39 +498,73 @@ fn Typist.press_letter(edit self, letter: Letter) {
   }
 }
 
+fn Typist.press_digit(edit self, digit: Int) {
+  _ = @helper.press("{digit}")
+  @is_on_class = true
+  if @helper.state.lesson.is_everyone_out() {
+    @count.add_int(digit)
+    @number = @count
+  } else {
+    @give_number("{digit}")
+  }
+}
+
+fn Typist.press_arrow(edit self, arrow: Arrow) {
+  _ = @helper.press(arrow.keys)
+  if not @is_on_class { return }
+
+  @row = (@row + arrow.rows).clamp(0, @helper.state.lesson.children.size - 1)
+  (@unknown_number, @number) = (none, "")
+}
+
 fn Typist.press(edit self, key: Keystroke) {
-  before = @helper.state.lesson
+  before = @helper.state
+  var expected = copy before.lesson
   match key {
-    :letter(letter) => return @press_letter(letter)
-    :digit(digit) => {
-      _ = @helper.press("{digit}")
-      @is_on_class = true
-      @give_number("{digit}")
-    }
-    :arrow(arrow) => {
-      _ = @helper.press(arrow.keys)
-      if @is_on_class {
-        @row = (@row + arrow.rows).clamp(0, before.children.size - 1)
-        @unknown_number = none
-      }
-    }
+    :letter(letter) => @press_letter(letter)
+    :digit(digit) => @press_digit(digit)
+    :arrow(arrow) => @press_arrow(arrow)
     :tab => {
       _ = @helper.press("\t")
       @is_on_class = not @is_on_class
     }
-    :space => _ = @helper.press(" ")
-    :enter => _ = @helper.press("\r")
-    :backspace => _ = @helper.press("\x7f")
+    :space => {
+      @finish_number()
+      _ = @helper.press(" ")
+      expected.call() catch _ {}
+    }
+    :enter => {
+      _ = @helper.press("\r")
+      if @count.to_int() is some(counted) {
+        expected.count_heads(counted) catch _ {}
+      }
+
+      (@count, @number) = ("", "")
+    }
+    :backspace => {
+      _ = @helper.press("\x7f")
+      _ = (@count.pop(), @number.pop())
+    }
   }
 
-  expect @helper.state.lesson == before
+  after = @helper.state
+  if key is not :letter(_) { expect after.lesson == expected }
+  if key is not :enter {
+    expect after.miscount == before.miscount
+    expect after.lesson.stage is not :counted or before.lesson.stage is :counted
+  }
+
+  if after.step() is :count_heads or not @count.is_empty() {
+    expect @helper.press("").contains("then Enter: {@count}_")
+  }
 }
 
+// Types the keys in a turn, in the head count after it, and once that count has been taken.
 fn check_typing(keys: [Keystroke]) {
-  var typist = Typist { helper: three_in_the_water(), row: 4 }
-  for key in keys {
-    if typist.helper.state.lesson.is_everyone_out() { return }
-    typist.press(key)
+  for start in ["", "1o2o3o", "1o2o3o10\r"] {
+    var typist = Typist { helper: three_in_the_water(), row: 4 }
+    _ = typist.helper.press(start)
+    for key in keys { typist.press(key) }
   }
 }
 
