@@ -14,8 +14,12 @@
 5. A child who is tired or away is never called, and nor is an instructor who is away.
 6. Each child is credited with the time from their check-in to their check-out, apart from overtime while the program was stopped, and saved minutes are never lost.
 7. A letter changes only the child whom the helper last chose, and nobody if they last gave a number that nobody has.
+8. Only Enter gives a head count.
 
 ## Other rules
+- A child keeps their number for as long as the group is listed, even once everyone is out. With no group listed, nobody has a number.
+- During a head count, the digits typed so far are one number. Enter takes it as the count. `i`, `o`, `t` or `a` takes it as a child's number, and empties the count. If Space or an instructor's `a` empties the count first, the number still stands as a child's.
+- An arrow after a head count's digits chooses a child in their place, and leaves them in the count for Enter.
 - After a number that nobody has, each of `i`, `o`, `t` and `a` says so, until a child is chosen by number, arrow or mouse. The arrows go on from the last child chosen. Each start and each new date begins with the first child chosen.
 - The ready child with the least water time decides the next skill. Ties go to less practice in earlier lessons, and then to the class list's order.
 - A group is as large as its limits allow, so a child may swim twice running to fill one.

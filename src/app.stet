@@ -12,7 +12,10 @@ pub data App {
   // The last number that the helper gave, if nobody had it and no child has been chosen since.
   unknown_number: Text? = none,
   selected_instructor: Size = 0,
-  typed_count: Text = "",
+  // Enter takes these as the head count, and any other action takes them as a child's number.
+  digits: Text = "",
+  // Whether a digit has been typed since a child was last chosen. If not, that choice stands.
+  has_new_digit: Bool = false,
   // The last head count, if it was wrong. Only a right one clears it.
   miscount: Miscount? = none,
   // Why the last key did nothing.
@@ -40,7 +43,7 @@ pub type Action =
 type UnknownNumber { number: Text }
 
 pub fn App.step(self) -> Step {
-  if @lesson.stage is :counted and @typed_count.is_empty() { return :call }
+  if @lesson.stage is :counted and @digits.is_empty() { return :call }
   turn = @lesson.turn() else return :count_heads
   if @lesson.is_everyone_out() { return :count_heads }
   if turn.time_left <= 0s { return :check_out }
@@ -66,7 +69,8 @@ pub fn App.advance_to(edit self, now: Moment) {
 // Applies the action to the lesson, or says why it can't be.
 pub fn App.act(edit self, action: Action) {
   @notice.clear()
-  @typed_count.clear()
+  if @has_new_digit and not @digits.is_empty() { @choose_number(@digits) }
+  @digits.clear()
   @needs_saving = true
   @apply(action) catch e {
     match e {
@@ -130,23 +134,33 @@ fn App.chosen_child(self) -> Size {
 pub fn App.choose_child(edit self, who: Size) {
   @selected_child = who
   @unknown_number = none
+  @has_new_digit = false
 }
 
-// A digit is part of the head count if everyone is out, and otherwise picks a child of the group.
+// The group's children are numbered from 1, until the head count after their turn.
+fn App.choose_number(edit self, number: Str) {
+  if number.to_int() is some(value) and @lesson.group().get(value - 1) is some(who) {
+    @choose_child(who)
+  } else {
+    @unknown_number = number
+  }
+}
+
+// If everyone is out, the next key decides what the digits are for. Otherwise a digit picks a child
+// of the group at once.
 pub fn App.press_digit(edit self, digit: Int) {
   @notice.clear()
   if @lesson.is_everyone_out() {
-    @typed_count.add_int(digit)
-  } else if @lesson.group().get(digit - 1) is some(who) {
-    @choose_child(who)
+    @digits.add_int(digit)
+    @has_new_digit = true
   } else {
-    @unknown_number = "{digit}"
-    @notice = nobody_has("{digit}")
+    @choose_number("{digit}")
+    if @unknown_number is some(number) { @notice = nobody_has(number) }
   }
 }
 
 pub fn App.enter_count(edit self) {
-  if @typed_count.to_int() is some(counted) { return @act(:count_heads(counted)) }
-  @typed_count.clear()
+  typed = replace(edit @digits, "")
+  if typed.to_int() is some(counted) { return @act(:count_heads(counted)) }
   @notice = "Type the number of children that you see on the bank."
 }

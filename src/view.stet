@@ -47,7 +47,7 @@ fn lesson_keys(edit state: App) {
   }
 
   if step is :count_heads {
-    if ui.is_pressed(:backspace) { _ = state.typed_count.pop() }
+    if ui.is_pressed(:backspace) { _ = state.digits.pop() }
     if ui.is_pressed(:enter) { state.enter_count() }
   }
 
@@ -140,7 +140,7 @@ fn group_list(state: App) {
 fn prompt(state: App) -> Text {
   match state.step() {
     :count_heads =>
-      "HEAD COUNT. Type how many children are on the bank, then Enter: {state.typed_count}_"
+      "HEAD COUNT. Type how many children are on the bank, then Enter: {state.digits}_"
     :call => "All {state.lesson.children_here()} are counted. Press Space to call the next group."
     :check_in => "Call these names. As each goes in, press their number and then i."
     :watch => "If someone comes out early, press their number and then o."

@@ -165,6 +165,7 @@ fn three_in_the_water() -> Helper {
   var helper = Helper()
   helper.state.lesson = samples.class_of_ten()
   _ = helper.press("10\r 1i2i3i")
+  _ = helper.wait(10s)
   helper
 }
 
@@ -268,6 +269,7 @@ test "in a head count, a letter goes to whichever came last, the number or the a
   (keys, name) = each(
     ("1{up}", "Dara"),
     ("{up}1", "Ada"),
+    ("02", "Ben"),
     ("12\x7f", "Ada"),
     ("1\x7f", "Elif"),
     ("1 ", "Ada"),
@@ -446,6 +448,7 @@ type Keystroke = digit(Digit) | letter(Letter) | arrow(Arrow) | tab | space | en
 // Keeps track of whom the helper has chosen, from just their keys and the numbers on the screen.
 type Typist {
   helper: Helper,
+  screen: Text,
   row: Int,
   unknown_number: Text? = none,
   is_on_class: Bool = true,
@@ -455,9 +458,9 @@ type Typist {
 }
 
 fn Typist.give_number(edit self, number: Str) {
-  screen = @helper.press("")
-  listed =
-    @helper.state.lesson.children.find_where(child => screen.contains(" {number} {child.name}  "))
+  listed = @helper.state.lesson.children.find_where(
+    child => number.to_int() is some(value) and @screen.contains(" {value} {child.name}  ")
+  )
 
   @unknown_number = if listed is none { number } else { none }
   if listed is some(row) { @row = row }
@@ -487,19 +490,19 @@ fn after_letter(take current: Lesson, letter: Letter, who: Size) -> Lesson {
 fn Typist.press_letter(edit self, letter: Letter) {
   if @is_on_class or letter is :a { @finish_number() }
   before = @helper.state.lesson
-  screen = @helper.press(letter.name)
+  @screen = @helper.press(letter.name)
   after = @helper.state.lesson
   if not @is_on_class {
     expect after.children == before.children and after.stage == before.stage
   } else if @unknown_number is some(number) {
-    expect after == before and screen.contains("Nobody has the number {number}.")
+    expect after == before and @screen.contains("Nobody has the number {number}.")
   } else {
-    expect after == after_letter(before, letter, @row) and not screen.contains("Nobody has")
+    expect after == after_letter(before, letter, @row) and not @screen.contains("Nobody has")
   }
 }
 
 fn Typist.press_digit(edit self, digit: Int) {
-  _ = @helper.press("{digit}")
+  @screen = @helper.press("{digit}")
   @is_on_class = true
   if @helper.state.lesson.is_everyone_out() {
     @count.add_int(digit)
@@ -510,7 +513,7 @@ fn Typist.press_digit(edit self, digit: Int) {
 }
 
 fn Typist.press_arrow(edit self, arrow: Arrow) {
-  _ = @helper.press(arrow.keys)
+  @screen = @helper.press(arrow.keys)
   if not @is_on_class { return }
 
   @row = (@row + arrow.rows).clamp(0, @helper.state.lesson.children.size - 1)
@@ -525,16 +528,16 @@ fn Typist.press(edit self, key: Keystroke) {
     :digit(digit) => @press_digit(digit)
     :arrow(arrow) => @press_arrow(arrow)
     :tab => {
-      _ = @helper.press("\t")
+      @screen = @helper.press("\t")
       @is_on_class = not @is_on_class
     }
     :space => {
       @finish_number()
-      _ = @helper.press(" ")
+      @screen = @helper.press(" ")
       expected.call() catch _ {}
     }
     :enter => {
-      _ = @helper.press("\r")
+      @screen = @helper.press("\r")
       if @count.to_int() is some(counted) {
         expected.count_heads(counted) catch _ {}
       }
@@ -542,7 +545,7 @@ fn Typist.press(edit self, key: Keystroke) {
       (@count, @number) = ("", "")
     }
     :backspace => {
-      _ = @helper.press("\x7f")
+      @screen = @helper.press("\x7f")
       _ = (@count.pop(), @number.pop())
     }
   }
@@ -554,16 +557,15 @@ fn Typist.press(edit self, key: Keystroke) {
     expect after.lesson.stage is not :counted or before.lesson.stage is :counted
   }
 
-  if after.step() is :count_heads or not @count.is_empty() {
-    expect @helper.press("").contains("then Enter: {@count}_")
-  }
+  if after.step() is :count_heads or not @count.is_empty() { expect @screen.contains(" {@count}_") }
 }
 
 // Types the keys in a turn, in the head count after it, and once that count has been taken.
 fn check_typing(keys: [Keystroke]) {
   for start in ["", "1o2o3o", "1o2o3o10\r"] {
-    var typist = Typist { helper: three_in_the_water(), row: 4 }
-    _ = typist.helper.press(start)
+    var helper = three_in_the_water()
+    screen = helper.press(start)
+    var typist = Typist { helper, screen, row: 4 }
     for key in keys { typist.press(key) }
   }
 }
