@@ -44,3 +44,17 @@ pub fn class_of_ten() -> Lesson {
     Instructor { name: "Tom", limit: 2 },
   ])
 }
+
+// Thirteen children, of whom all but the first are called together. So "Child 7" has the number 7.
+pub fn large_group() -> Lesson {
+  var current = Lesson.new(
+    Settings { ..settings, places: 12 },
+    List.filled_by(13, at => Child { name: "Child {at}", skill: "Float" }),
+    [Instructor { name: "Maria", limit: 12 }],
+  )
+
+  current.set_readiness(0, :tired)
+  current.count_heads(13)
+  current.call()
+  current
+}

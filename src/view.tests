@@ -291,6 +291,32 @@ test "Tab and then a acts on the instructor, even after a number" {
   expect helper.names_marked(:away).is_empty()
 }
 
+fn twelve_called() -> Helper {
+  var helper = Helper((80, 30))
+  helper.state.lesson = samples.large_group()
+  helper
+}
+
+test "in a group of twelve, each child's number acts on that child" {
+  number = each(1..=12)
+  var helper = twelve_called()
+  expect helper.press("{number}i").contains(" {number} Child {number}  in the water")
+  expect helper.names_in(:water) == ["Child {number}"]
+}
+
+test "in a group of twelve, 13 isn't taken for 3" {
+  var helper = twelve_called()
+  expect helper.press("13o").contains("Nobody has the number 13.")
+  expect helper.names_in(:out).is_empty()
+}
+
+test "in a turn, a digit starts a new number unless the last could begin a child's" {
+  (keys, number) = each(("22", 2), ("03", 3), ("132", 2), ("1t2", 2), ("1{down}2", 2), ("1212", 12))
+  var helper = twelve_called()
+  _ = helper.press("{keys}o")
+  expect helper.names_in(:out) == ["Child {number}"]
+}
+
 // Someone on the bank who keeps their own notes, from the spec's words, of what the helper says.
 type Observer {
   unconfirmed: Set<Size> = Set(),
