@@ -481,6 +481,8 @@ type Typist {
   count: Text = "",
   // The same digits as `count`, unless an arrow has come after the last of them.
   number: Text = "",
+  // In a turn, the digits so far of a longer number that's listed.
+  begun: Text = "",
 }
 
 fn Typist.give_number(edit self, number: Str) {
@@ -494,7 +496,7 @@ fn Typist.give_number(edit self, number: Str) {
 
 fn Typist.finish_number(edit self) {
   if not @number.is_empty() { @give_number(@number) }
-  (@count, @number) = ("", "")
+  (@count, @number, @begun) = ("", "", "")
 }
 
 // What the lesson should be after the letter. It stays as it was if it refuses the change.
@@ -534,7 +536,11 @@ fn Typist.press_digit(edit self, digit: Int) {
     @count.add_int(digit)
     @number = @count
   } else {
-    @give_number("{digit}")
+    typed = "{@begun}{digit}"
+    @give_number(typed)
+    can_go_on =
+      @helper.state.lesson.children.any(child => @screen.contains(" {typed}0 {child.name}  "))
+    @begun = if can_go_on { typed } else { "" }
   }
 }
 
@@ -543,7 +549,7 @@ fn Typist.press_arrow(edit self, arrow: Arrow) {
   if not @is_on_class { return }
 
   @row = (@row + arrow.rows).clamp(0, @helper.state.lesson.children.size - 1)
-  (@unknown_number, @number) = (none, "")
+  (@unknown_number, @number, @begun) = (none, "", "")
 }
 
 fn Typist.press(edit self, key: Keystroke) {
@@ -586,14 +592,21 @@ fn Typist.press(edit self, key: Keystroke) {
   if after.step() is :count_heads or not @count.is_empty() { expect @screen.contains(" {@count}_") }
 }
 
-// Types the keys in a turn, in the head count after it, and once that count has been taken.
+// Types the keys in a turn, in the head count after it, once that count has been taken, and in a
+// group whose numbers run to two digits.
 fn check_typing(keys: [Keystroke]) {
   for start in ["", "1o2o3o", "1o2o3o10\r"] {
-    var helper = three_in_the_water()
-    screen = helper.press(start)
-    var typist = Typist { helper, screen, row: 4 }
-    for key in keys { typist.press(key) }
+    check_typing_after(three_in_the_water(), start, keys)
   }
+
+  check_typing_after(twelve_called(), "4i", keys)
+}
+
+// The keys in `start` have to leave the class's fifth child chosen.
+fn check_typing_after(take helper: Helper, start: Str, keys: [Keystroke]) {
+  screen = helper.press(start)
+  var typist = Typist { helper, screen, row: 4 }
+  for key in keys { typist.press(key) }
 }
 
 test "whatever is typed, a letter changes just the child last chosen" (keys: List<Keystroke>) {
