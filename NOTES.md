@@ -18,6 +18,7 @@
 
 ## Other rules
 - A child keeps their number for as long as the group is listed, even once everyone is out. With no group listed, nobody has a number.
+- Until everyone is out, a digit starts a new number, unless the digits before it begin a longer number in the group. So in a group of twelve, `1` `2` is 12, `1` `3` is nobody, and `2` `3` is 3.
 - During a head count, the digits typed so far are one number. Enter takes it as the count. `i`, `o`, `t` or `a` takes it as a child's number, and empties the count. If Space or an instructor's `a` empties the count first, the number still stands as a child's.
 - An arrow after a head count's digits chooses a child in their place, and leaves them in the count for Enter.
 - After a number that nobody has, each of `i`, `o`, `t` and `a` says so, until a child is chosen by number, arrow or mouse. The arrows go on from the last child chosen. Each start and each new date begins with the first child chosen.

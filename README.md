@@ -32,7 +32,7 @@ A full-screen terminal timer for a swimming lesson. It forms small groups of chi
 
 | Key | What it does |
 |-|-|
-| ↑ ↓, or 1 to 9 | Chooses a child in the class, or in the group |
+| ↑ ↓, or a number | Chooses a child in the class, or in the group that's listed, even during its head count. After a number that nobody has, the letters change no child until you choose again |
 | `i`, `o` | Checks that child in, or out |
 | `t` | Marks them tired, or rested. Later turns are reshuffled |
 | `a` | Marks them away, or here. After Tab, it does that for an instructor |

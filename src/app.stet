@@ -12,9 +12,10 @@ pub data App {
   // The last number that the helper gave, if nobody had it and no child has been chosen since.
   unknown_number: Text? = none,
   selected_instructor: Size = 0,
-  // Enter takes these as the head count, and any other action takes them as a child's number.
+  // In a head count, Enter takes these as the count. Any other action takes them as a child's
+  // number.
   digits: Text = "",
-  // Whether a digit has been typed since a child was last chosen. If not, that choice stands.
+  // Whether the last digit came after the last arrow or click. If not, that choice stands.
   has_new_digit: Bool = false,
   // The last head count, if it was wrong. Only a right one clears it.
   miscount: Miscount? = none,
@@ -146,17 +147,24 @@ fn App.choose_number(edit self, number: Str) {
   }
 }
 
-// If everyone is out, the next key decides what the digits are for. Otherwise a digit picks a child
-// of the group at once.
+// If everyone is out, the next key decides what the digits are for. Otherwise they pick a child of
+// the group at once.
 pub fn App.press_digit(edit self, digit: Int) {
   @notice.clear()
-  if @lesson.is_everyone_out() {
-    @digits.add_int(digit)
-    @has_new_digit = true
-  } else {
-    @choose_number("{digit}")
+  is_counting = @lesson.is_everyone_out()
+  if not is_counting and not @has_begun_longer_number() { @digits.clear() }
+  @digits.add_int(digit)
+  if not is_counting {
+    @choose_number(@digits)
     if @unknown_number is some(number) { @notice = nobody_has(number) }
   }
+
+  @has_new_digit = true
+}
+
+// In a group of twelve, 1 may be the start of 12, but 2 is a whole number.
+fn App.has_begun_longer_number(self) -> Bool {
+  @has_new_digit and @digits.to_int() is some(value) and 1 <= value <= @lesson.group().size / 10
 }
 
 pub fn App.enter_count(edit self) {

@@ -79,6 +79,7 @@ def huge_class():
     write_class("huge", children, [f"Instructor {number},12" for number in range(100)])
     with Pond("huge", "--places", "9") as pond:
         pond.press("", "HEAD COUNT")
+        pond.press("10000t", "Nobody has the number 10000.")
         pond.press("10000\r ", "9 Child 56  called")
         pond.press("9i", "9 Child 56  in the water")
 
@@ -89,5 +90,18 @@ def huge_class():
         pond.quit()
 
 
+def group_of_twelve():
+    write_class("twelve", [f"Child {number},Float" for number in range(1, 13)], ["Maria,12"])
+    with Pond("twelve", "--places", "12") as pond:
+        pond.press("", "HEAD COUNT")
+        pond.press("12\r 12i", "12 Child 12  in the water")
+        pond.press("13o", "Nobody has the number 13.")
+        pond.press("".join(f"{number}o" for number in range(1, 13)), "HEAD COUNT")
+        pond.press("10t", "10 Child 10  out, resting")
+        pond.press("12\r", "All 12 are counted")
+        pond.quit()
+
+
 one_turn_with_a_crash()
+group_of_twelve()
 huge_class()
