@@ -51,6 +51,11 @@ These hold for the lesson's rules, in src/lesson.stet and src/groups.stet:
 - A child's water time grows only while they're checked in, and by exactly the time that passes. A gap of over a minute, as when the computer sleeps, may count for less. That it counts up to the end of the turn is only tested.
 - A lesson that's resumed keeps its group's children where they were, and needs a new head count.
 
+These hold for the helper's actions, in src/app.stet:
+
+- Checking in or out, or marking a child tired or away, changes no child but the chosen one, and nobody while the choice is a number that nobody has. That the keys choose the right child is only tested.
+- No action but a head count leaves heads counted if they weren't already. That Enter is its only key is only tested.
+
 The rest is only tested: the keys and the screen, reading the clock and the lists, the bell, breaking ties, the instructors' rota, the forecast of later turns, and saving and restoring minutes, including through crashes, power cuts and a full disk. A logbook is checked against the group's limit whenever it's read.
 
 The program knows only what it's told. It doesn't replace someone watching the water.

@@ -69,6 +69,20 @@ pub fn App.advance_to(edit self, now: Moment) {
 
 // Applies the action to the lesson, or says why it can't be.
 pub fn App.act(edit self, action: Action) {
+  // A letter changes no child but the chosen one, and nobody after a number that nobody has.
+  claim if action is :check_in | :check_out | :toggle_tired | :toggle_away {
+    every at in 0..@lesson.children.size {
+      if at != @selected_child or @unknown_number is not none {
+        @lesson.children[at] == (old @lesson).children[at]
+      }
+    }
+  }
+
+  // Whatever digits are waiting, no other action passes for a head count.
+  claim if action is not :count_heads(_) and @lesson.stage is :counted {
+    (old @lesson).stage is :counted
+  }
+
   @notice.clear()
   if @has_new_digit and not @digits.is_empty() { @choose_number(@digits) }
   @digits.clear()
