@@ -203,6 +203,17 @@ test "after a number that nobody has, an arrow chooses a child even at the end o
   expect helper.names_in(:out) == ["Ada"]
 }
 
+test "after a number that nobody has, the group's list highlights nobody" {
+  (keys, is_highlighted) = each(("3", true), ("4", false))
+  var helper = three_in_the_water()
+  helper.session.send_keys(keys)
+  frame = helper.session.render((edit provider) => with ui.View = edit provider {
+    show(edit helper.state, helper.now)
+  })
+
+  expect ui.highlighted_text(frame).contains("3 Elif") == is_highlighted
+}
+
 fn click(column: Int, row: Int) -> Text { "\x1b[<0;{column};{row}M\x1b[<0;{column};{row}m" }
 
 test "after a number that nobody has, a click chooses a child, even the selected one" {
