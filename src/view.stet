@@ -200,10 +200,10 @@ fn class_list(children: [Child], selected: Size) -> Size? {
 
   moved_to = ui.table_list("class", class_columns, children.size, selected, (row, column) => {
     class_cell(children[row], column)
-    ui.on_event(event => {
-      if event is :mouse(mouse) and mouse.act is :press(:left) { is_choosing = true }
-      false
-    })
+    if row == selected and ui.is_clicked() {
+      is_choosing = true
+      ui.focus("class")
+    }
   })
 
   if is_choosing or moved_to != selected { moved_to } else { none }

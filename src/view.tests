@@ -220,7 +220,7 @@ test "after a number that nobody has, a click chooses a child, even the selected
   (screen_row, name) = each((10, "Ben"), (13, "Elif"))
   column = each(2, 13, 48)
   var helper = three_in_the_water()
-  _ = helper.press("4{click(column, screen_row)}o")
+  _ = helper.press("4{each("", "\t")}{click(column, screen_row)}o")
   expect helper.names_in(:out) == [name]
 }
 
