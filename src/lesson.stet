@@ -272,7 +272,9 @@ pub fn Lesson.set_readiness(edit self, who: Size, readiness: Readiness) {
 pub fn Lesson.set_instructor_here(edit self, who: Size, is_here: Bool) {
   require who < @instructors.size
 
-  if not is_here and @stage is :turn(turn) and turn.instructor.name == @instructors[who].name {
+  if not is_here
+      and @stage is :turn(turn)
+      and is_same_name(turn.instructor.name, @instructors[who].name) {
     fail Refusal.is_teaching
   }
 

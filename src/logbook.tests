@@ -125,3 +125,9 @@ test "a saved lesson that breaks a rule is refused" {
     saved_at,
   ) fails json.Error { .. }
 }
+
+test "an instructor can't leave their turn because their name's capitals were edited" {
+  edited = Roster { ..lists(), instructors: [Instructor { name: "MARIA", limit: 2 }] }
+  var resumed = reopen(first_logbook(), mid_turn(), 0s, edited).1
+  expect resumed.set_instructor_here(0, false) fails Refusal.is_teaching
+}
