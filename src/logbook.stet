@@ -4,7 +4,7 @@ import json { Json }
 import time { Date }
 import unicode { name_key }
 import ./lesson { Lesson, Settings }
-import ./people { Child, Instructor, WaterTime }
+import ./people { Child, Instructor, WaterTime, is_same_name }
 import ./roster { Roster }
 
 data Practice { date: Date, name: Text, seconds: WaterTime }
@@ -47,7 +47,12 @@ fn unlisted_group(previous: Lesson, listed: [Child]) -> List<Child> {
   names = Set.of(listed.map(child => name_key(child.name)))
   previous.children
     .filter(child => child.is_in_group() and not names.has(name_key(child.name)))
-    .map(child => Child { name: child.name, skill: child.skill })
+    .map(child => Child { name: child.name, skill: spelling(child.skill, listed) })
+}
+
+// Groups compare skills exactly, so a skill has to be spelled as the list now spells it.
+fn spelling(skill: Text, listed: [Child]) -> Text {
+  listed.first_where(child => is_same_name(child.skill, skill))?.skill else skill
 }
 
 fn restore_attendance(

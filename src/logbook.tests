@@ -131,3 +131,13 @@ test "an instructor can't leave their turn because their name's capitals were ed
   var resumed = reopen(first_logbook(), mid_turn(), 0s, edited).1
   expect resumed.set_instructor_here(0, false) fails Refusal.is_teaching
 }
+
+test "a child who's off the list keeps their place in the queue when the skill's capitals change" {
+  // Ben is in the group, so he stays for this run, and he has had less time than Ada.
+  edited = Roster { ..lists(), children: [Child { name: "Ada", skill: "FLOAT" }] }
+  var resumed = reopen(first_logbook(), mid_turn(), 0s, edited).1
+  for who in [0, 1] { resumed.check_out(who) }
+  resumed.count_heads(2)
+  resumed.call()
+  expect resumed.group() == [0, 1] and resumed.turn()?.skill == "FLOAT"
+}
