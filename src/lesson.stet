@@ -119,7 +119,9 @@ pub fn resume(
       child => not child.is_in_group() and is_same_name(child.name, member.name)
     ) else panic("everyone in the group is listed")
     listed[at].place = member.place
-    listed[at].readiness = member.readiness
+
+    // `listed` says who is tired or away, but can't leave a swimmer out of the head count.
+    if member.needs_check_out() and listed[at].readiness is :away { listed[at].readiness = :ready }
   }
 
   Lesson { settings, children: listed, instructors, stage: :turn(turn), rota: previous.rota }

@@ -141,3 +141,25 @@ test "a child who's off the list keeps their place in the queue when the skill's
   resumed.call()
   expect resumed.group() == [0, 1] and resumed.turn()?.skill == "FLOAT"
 }
+
+// Ada is tired and still in the water. Ben was checked out, and has gone home.
+fn unfinished_turn() -> Lesson {
+  var current = mid_turn()
+  current.set_readiness(0, :tired)
+  current.check_out(1)
+  current.set_readiness(1, :away)
+  current
+}
+
+test "an unfinished group is still tired or away on the same date, even off the list" {
+  edited = Roster { ..lists(), children: copy samples.children()[each(0, 2)..] }
+  (_, resumed) = reopen(first_logbook(), unfinished_turn(), 0s, edited)
+  expect resumed.group().map(who => resumed.children[who]) == unfinished_turn().children[..2]
+}
+
+test "an unfinished group is here and rested on a new date" {
+  (_, next_week) = reopen(first_logbook(), unfinished_turn(), 24h * 7, lists())
+  expect next_week.children[..2].map(child => (child.place, child.readiness))
+    == [(:water, :ready), (:out, :ready)]
+  expect next_week.children_here() == 5
+}
