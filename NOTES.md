@@ -35,3 +35,4 @@
 - A child who's taken off the list keeps their saved minutes. If they're in the group, they stay in the class for that run.
 - If a save fails, the lesson goes on under a warning, and the save is retried every 10 seconds. Minutes that still can't be saved are printed at the end.
 - A damaged list or logbook stops the program from starting, and so does another copy that has the same folder open.
+- It also won't start if minutes.csv is there without logbook.json, since a save would then erase those minutes. To start afresh, move both away.

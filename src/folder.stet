@@ -28,6 +28,12 @@ pub fn load(folder: Path, settings: Settings, today: Date, now: Moment) -> (Logb
   }
 
   saved = read_logbook(folder)
+  if saved is none and has_minutes(folder) {
+    fail Unusable {
+      message: "logbook.json is missing. Put it back, or move minutes.csv away to start afresh",
+    }
+  }
+
   logbook.open(saved, lists, settings, today, now) catch e {
     fail Unusable { message: "logbook.json is damaged, and has been left as it is: {e}" }
   }
@@ -43,6 +49,11 @@ fn read_logbook(folder: Path) -> List<u8>? {
     if e.reason is :missing { return none }
     fail Unusable { message: "{e.unquoted()}" }
   }
+}
+
+// Without a logbook, this is the only record of the minutes, and the first save would empty it.
+fn has_minutes(folder: Path) -> Bool {
+  io.exists("{folder}/minutes.csv") catch e { fail Unusable { message: "{e.unquoted()}" } }
 }
 
 // minutes.csv is never read, so if a crash leaves it behind the logbook, the next save mends it.

@@ -123,6 +123,18 @@ test "a damaged logbook is left alone" with scenarios {
   })
 }
 
+test "minutes.csv isn't overwritten once its logbook has gone" with scenarios {
+  scenarios.run(main, autostart: false, () => {
+    write_class()
+    write_file("class/minutes.csv", "date,name,minutes\n2026-12-31,Ada,5.0\n")
+    pond = start_command(arguments, has_terminal: true)
+    scenarios.wait(5s)
+    expect saved_minutes() == ["Ada,5.0"]
+    expect pond.wait_for_exit(5s) == 1
+    expect pond.terminal_output().contains("logbook.json is missing")
+  })
+}
+
 test "the terminal is put back after q, Ctrl-C or SIGTERM" with scenarios {
   scenarios.run(main, autostart: false, () => {
     write_class()
