@@ -4,7 +4,7 @@ import json { Json }
 import time { Date }
 import unicode { name_key }
 import ./lesson { Lesson, Settings }
-import ./people { Child, Instructor, WaterTime, is_same_name }
+import ./people { Child, Instructor, WaterTime, has_distinct_names, is_same_name }
 import ./roster { Roster }
 
 data Practice { date: Date, name: Text, seconds: WaterTime }
@@ -14,6 +14,13 @@ data Practice { date: Date, name: Text, seconds: WaterTime }
 pub type Logbook { pub readonly date: Date, other_practice: List<Practice> = [] }
 
 data Saved { saved_at: Moment, logbook: Logbook, lesson: Lesson }
+
+// A lesson is matched to the lists by name, so it can't be resumed if two children share one.
+pub data NameTwice {}
+
+NameTwice is Shown {
+  fn text(self) -> LogLine { "two children have the same name" }
+}
 
 Logbook is Json
 Saved is Json { is_saved = true }
@@ -29,6 +36,7 @@ pub fn open(
   text = contents
     else return (Logbook { date: today }, Lesson.new(settings, lists.children, lists.instructors))
   var saved = json.decode_saved<Saved>(text)
+  if not has_distinct_names(saved.lesson.children) { fail NameTwice {} }
   saved.lesson.catch_up(now - saved.saved_at)
 
   var children = lists.children + unlisted_group(saved.lesson, lists.children)

@@ -163,3 +163,14 @@ test "an unfinished group is here and rested on a new date" {
     == [(:water, :ready), (:out, :ready)]
   expect next_week.children_here() == 5
 }
+
+test "a saved lesson in which two children share a name is refused" {
+  text = first_logbook().to_json(mid_turn(), saved_at).replace(each("Ben", "Cy"), "ADA")
+  expect open(
+    text.bytes,
+    lists(),
+    samples.settings,
+    time.date(saved_at),
+    saved_at,
+  ) fails NameTwice {}
+}

@@ -34,3 +34,7 @@ pub data Instructor { name: Text, limit: Limit, is_here: Bool = true }
 pub fn is_same_name(first: Str, second: Str) -> Bool {
   unicode.name_key(first) == unicode.name_key(second)
 }
+
+pub fn has_distinct_names(children: [Child]) -> Bool {
+  Set.of(children.map(child => unicode.name_key(child.name))).size == children.size
+}
