@@ -52,7 +52,30 @@ pub type Lesson {
   // Only the passing of time changes anyone's water time.
   claim every method except [pass_time, catch_up] { keeps_water_time(old @children, @children) }
 
+  // A turn keeps the instructor, the limit and the skill that it was called with, and lasts until a
+  // head count. Only a call begins one.
+  claim every method except [call, count_heads] { keeps_turn(old @stage, @stage) }
+
+  // Nothing changes the settings, or who the instructors are and how many each may take.
+  claim every method {
+    @settings == old @settings and keeps_limits(old @instructors, @instructors)
+  }
+
 pub Lesson is Json
+
+pub spec fn keeps_turn(before: Stage, after: Stage) -> Bool {
+  match before {
+    :turn(was) =>
+      after is :turn(turn) and turn.instructor == was.instructor and turn.skill == was.skill
+    :counted | :uncounted => after is not :turn(_)
+  }
+}
+
+pub spec fn keeps_limits(before: [Instructor], after: [Instructor]) -> Bool {
+  after.size == before.size and every at in 0..before.size {
+    after[at].name == before[at].name and after[at].limit == before[at].limit
+  }
+}
 
 spec fn keeps_unconfirmed(before: [Child], after: [Child]) -> Bool {
   after.size == before.size and every at in 0..before.size {
@@ -99,7 +122,13 @@ pub fn resume(
   take instructors: List<Instructor>,
 ) -> Lesson {
   require listed.all(child => child.place is :bank)
-  claim result.stage is not :counted
+  claim result.settings == settings and result.instructors == instructors
+
+  // The turn keeps its own instructor, limit and clock, whatever the lists now say, and its group
+  // doesn't grow.
+  claim result.stage == if previous.stage is :counted { Stage.uncounted } else { previous.stage }
+  claim result.children.count(child => child.place is not :bank)
+    == previous.children.count(child => child.place is not :bank)
   claim every member in previous.children {
     if member.place is not :bank {
       any child in result.children {
@@ -151,7 +180,10 @@ pub fn Lesson.count_heads(edit self, counted: Int) {
     == ((old @children).all(child => child.place is :bank | :out)
       and counted == (old @children).count(child => child.readiness is :ready | :tired))
   claim if succeeds { @stage is :counted }
-  claim if fails { @stage is not :counted }
+  claim if fails {
+    @children == old @children
+      and @stage == if old @stage is :counted { Stage.uncounted } else { old @stage }
+  }
 
   if not @is_everyone_out() { fail Refusal.not_all_out }
 
@@ -183,6 +215,10 @@ pub fn Lesson.call(edit self) {
 
   claim if succeeds {
     @stage is :turn(turn) and turn.instructor.is_here and @instructors.has(turn.instructor)
+  }
+
+  claim if succeeds {
+    @stage is :turn(turn) and turn.time_left == @settings.turn_length and not turn.has_started
   }
 
   claim if succeeds {
@@ -273,6 +309,16 @@ pub fn Lesson.set_readiness(edit self, who: Size, readiness: Readiness) {
 
 pub fn Lesson.set_instructor_here(edit self, who: Size, is_here: Bool) {
   require who < @instructors.size
+
+  // The one refusal is for the instructor whose turn it is, who can't leave.
+  claim fails
+    == (not is_here
+      and old @stage is :turn(turn)
+      and is_same_name(turn.instructor.name, (old @instructors)[who].name))
+  claim if fails { identical(self, old self) } else { @instructors[who].is_here == is_here }
+  claim every at in 0..@instructors.size {
+    if at != who { @instructors[at] == (old @instructors)[at] }
+  }
 
   if not is_here
       and @stage is :turn(turn)
