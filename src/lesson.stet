@@ -52,6 +52,23 @@ pub type Lesson {
   // Only the passing of time changes anyone's water time.
   claim every method except [pass_time, catch_up] { keeps_water_time(old @children, @children) }
 
+  // Only a check-in puts a child in the water, and only a check-out takes them out of it.
+  claim every method except [check_in, check_out] { keeps_swimmers(old @children, @children) }
+
+  // A child stays tired or away, and an instructor away, until the helper says otherwise.
+  claim every method except [set_readiness] { keeps_readiness(old @children, @children) }
+  claim every method except [set_instructor_here] { @instructors == old @instructors }
+
+  // Nothing changes who is in the class, what they need, or their practice in earlier lessons.
+  claim every method { keeps_class(old @children, @children) }
+
+  // Nothing stops a turn's clock, or winds it back.
+  claim every method {
+    if old @stage is :turn(was) and @stage is :turn(turn) {
+      turn.time_left <= was.time_left and (turn.has_started or not was.has_started)
+    }
+  }
+
   // A turn keeps the instructor, the limit and the skill that it was called with, and lasts until a
   // head count. Only a call begins one.
   claim every method except [call, count_heads] { keeps_turn(old @stage, @stage) }
@@ -97,6 +114,30 @@ spec fn keeps_attendance(before: [Child], after: [Child]) -> Bool {
 
 spec fn keeps_water_time(before: [Child], after: [Child]) -> Bool {
   after.size == before.size and every at in 0..before.size { after[at].today == before[at].today }
+}
+
+spec fn keeps_swimmers(before: [Child], after: [Child]) -> Bool {
+  after.size == before.size
+    and every at in 0..before.size { (before[at].place is :water) == (after[at].place is :water) }
+}
+
+spec fn keeps_readiness(before: [Child], after: [Child]) -> Bool {
+  after.size == before.size
+    and every at in 0..before.size { after[at].readiness == before[at].readiness }
+}
+
+spec fn keeps_class(before: [Child], after: [Child]) -> Bool {
+  after.size == before.size and every at in 0..before.size {
+    after[at].name == before[at].name
+      and after[at].skill == before[at].skill
+      and after[at].earlier == before[at].earlier
+  }
+}
+
+pub spec fn keeps_others(before: [Child], after: [Child], who: Int) -> Bool {
+  after.size == before.size and every at in 0..before.size {
+    if at != who { after[at] == before[at] }
+  }
 }
 
 pub type Refusal = not_counted | not_all_out | not_in_group | is_away | not_out | is_teaching
@@ -267,7 +308,10 @@ spec fn is_fair_call(children: [Child], skill: Text) -> Bool {
 // checked out can be checked in again until the head count, in case that was a slip.
 pub fn Lesson.check_in(edit self, who: Size) {
   require who < @children.size
-  claim if succeeds { @children[who].place is :water }
+  claim fails == ((old @children)[who].place is :bank or (old @children)[who].readiness is :away)
+  claim if fails { identical(self, old self) } else { @children[who].place is :water }
+  claim if succeeds { @stage is :turn(turn) and turn.has_started }
+  claim keeps_others(old @children, @children, who)
 
   if not @children[who].is_in_group() { fail Refusal.not_in_group }
   if @children[who].readiness is :away { fail Refusal.is_away }
@@ -279,10 +323,7 @@ pub fn Lesson.check_in(edit self, who: Size) {
 pub fn Lesson.check_out(edit self, who: Size) {
   require who < @children.size
   claim if (old @children)[who].place is not :bank { succeeds and @children[who].place is :out }
-  claim @children.size == (old @children).size
-  claim every at in 0..@children.size {
-    if at != who { @children[at] == (old @children)[at] }
-  }
+  claim keeps_others(old @children, @children, who)
 
   if not @children[who].is_in_group() { fail Refusal.not_in_group }
   @children[who].place = :out
@@ -299,6 +340,14 @@ pub fn Lesson.end_turn(edit self) {
 // A child who tires in the water stays there until they're checked out.
 pub fn Lesson.set_readiness(edit self, who: Size, readiness: Readiness) {
   require who < @children.size
+  claim fails == (readiness is :away and (old @children)[who].place is :called | :water)
+  claim if fails {
+    identical(self, old self)
+  } else {
+    @children[who] == Child { ..(old @children)[who], readiness }
+  }
+
+  claim keeps_others(old @children, @children, who)
 
   if readiness is :away and @children[who].needs_check_out() { fail Refusal.not_out }
 
@@ -351,8 +400,22 @@ const longest_watched_gap = 1m
 // computer's clock has been set back, and the turn then carries on from where it was.
 pub fn Lesson.catch_up(edit self, gap: Duration) {
   claim every at in 0..@children.size {
-    is_fair_credit((old @children)[at], @children[at].today, gap)
+    @children[at] == caught_up((old @children)[at], old @stage, gap)
   }
+
+  // However long the gap, nobody loses time, or gains more than has passed.
+  claim every at, before in old @children {
+    before.today <= @children[at].today <= before.today + max(gap, 0s)
+  }
+
+  // The turn's clock runs down by the same time, so setting the clock back doesn't lengthen it.
+  claim if old @stage is :turn(was) {
+    @stage is :turn(turn)
+      and turn.time_left
+        == was.time_left - if was.has_started { counted_time(old @stage, gap) } else { 0s }
+  }
+
+  claim if gap > 1m { @stage is not :counted }
 
   if gap <= 0s { return }
   if gap <= longest_watched_gap { return @pass_time(gap) }
@@ -364,7 +427,22 @@ pub fn Lesson.catch_up(edit self, gap: Duration) {
   }
 }
 
-spec fn is_fair_credit(before: Child, today: Duration, gap: Duration) -> Bool {
-  if before.place is not :water or gap <= 0s { return today == before.today }
-  if gap <= 1m { today == before.today + gap } else { before.today <= today <= before.today + gap }
+// All of a gap of up to a minute counts, and a longer one counts up to the end of the turn.
+pub spec fn counted_time(stage: Stage, gap: Duration) -> Duration {
+  claim result >= 0s
+
+  if gap <= 0s { return 0s }
+  if gap > 1m and stage is :turn(turn) and turn.time_left < gap {
+    max(turn.time_left, 0s)
+  } else {
+    gap
+  }
+}
+
+pub spec fn caught_up(child: Child, stage: Stage, gap: Duration) -> Child {
+  if child.place is :water {
+    Child { ..child, today: child.today + counted_time(stage, gap) }
+  } else {
+    child
+  }
 }
