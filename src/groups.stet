@@ -17,6 +17,8 @@ pub fn next(children: [Child], instructors: [Instructor], rota: Size, places: Li
       and 1 <= result.members.size <= min(instructors[result.instructor].limit, places)
   }
 
+  claim if succeeds { is_next_in_rota(instructors, rota, result.instructor) }
+  claim if succeeds { result.members.all_distinct(member => member) }
   claim if succeeds {
     every member in result.members {
       member < children.size and is_ready_for(children[member], result.skill)
@@ -28,15 +30,17 @@ pub fn next(children: [Child], instructors: [Instructor], rota: Size, places: Li
     every left in 0..children.size {
       if is_ready_for(children[left], result.skill) and not result.members.has(left) {
         result.members.size == min(instructors[result.instructor].limit, places)
-          and every member in result.members { children[member].today <= children[left].today }
+          and every member in result.members { goes_before(children, member, left) }
       }
     }
   }
 
   // No skill is passed over: the group has a child who has had no more time than anyone ready.
   claim if succeeds {
-    every child in children {
-      if child.readiness is :ready { children[result.members[0]].today <= child.today }
+    every at, child in children {
+      if child.readiness is :ready and at != result.members[0] {
+        goes_before(children, result.members[0], at)
+      }
     }
   }
 
@@ -52,6 +56,22 @@ pub spec fn is_ready_for(child: Child, skill: Text) -> Bool {
   child.readiness is :ready and child.skill == skill
 }
 
+// Less water time today goes first, then less in earlier lessons, and then the class list's order.
+pub spec fn goes_before(children: [Child], first: Int, second: Int) -> Bool {
+  a = children.get(first) else return false
+  b = children.get(second) else return false
+  if a.today != b.today { return a.today < b.today }
+  if a.earlier != b.earlier { a.earlier < b.earlier } else { first < second }
+}
+
+// Going round the list from `rota`, nobody who is here comes before `leader`.
+spec fn is_next_in_rota(instructors: [Instructor], rota: Int, leader: Int) -> Bool {
+  every at, one in instructors {
+    is_passed_over = if rota <= leader { rota <= at < leader } else { at >= rota or at < leader }
+    not (is_passed_over and one.is_here)
+  }
+}
+
 // Returns the positions of the children who are ready for this skill, or for any if it's none, with
 // the least water time first. The sort is stable, so the class list's order breaks the last ties.
 fn queue(children: [Child], skill: Text?) -> List<Size> {
@@ -61,13 +81,15 @@ fn queue(children: [Child], skill: Text?) -> List<Size> {
   }
 
   claim every ahead in 0..result.size {
-    every behind in ahead..result.size {
-      children[result[ahead]].today <= children[result[behind]].today
-    }
+    every behind in ahead + 1..result.size { goes_before(children, result[ahead], result[behind]) }
   }
 
   var waiting = List<Size>()
   for at, child in children {
+    invariant every later in 0..waiting.size {
+      waiting[later] < at and every sooner in 0..later { waiting[sooner] < waiting[later] }
+    }
+
     if is_waiting(child, skill) { waiting.push(at) }
   }
 

@@ -266,12 +266,31 @@ pub fn Lesson.call(edit self) {
     @stage is :turn(turn) and is_fair_call(@children, turn.skill)
   }
 
+  // A child who's ready for the skill is left on the bank only if the group is full.
+  claim if succeeds and @stage is :turn(turn) {
+    every child in @children {
+      if child.place is :bank and groups.is_ready_for(child, turn.skill) {
+        @children.count(one => one.place is not :bank)
+          == min(turn.instructor.limit, @settings.places)
+      }
+    }
+  }
+
+  // No skill is passed over: someone who's called has had no more time than anyone who's ready.
+  claim if succeeds {
+    any first in @children {
+      first.place is :called and every child in @children {
+        if child.readiness is :ready { first.today <= child.today }
+      }
+    }
+  }
+
   if @stage is not :counted { fail Refusal.not_counted }
 
   group = groups.next(@children, @instructors, @rota, @settings.places)
   for done, member in group.members {
     invariant @children.size == (old @children).size
-    invariant @children.count(child => child.place is not :bank) <= done
+    invariant @children.count(child => child.place is not :bank) == done
     invariant every at in 0..@children.size {
       @children[at] == Child {
         ..(old @children)[at],
