@@ -2,6 +2,7 @@
 // caller says what time it is.
 import ./groups { NoGroup }
 import ./lesson { Lesson, Miscount, Refusal }
+import ./people { Child }
 
 pub data App {
   lesson: Lesson,
@@ -63,19 +64,56 @@ pub fn App.unfinished_business(self) -> Text? {
 pub fn App.can_close_day(self) -> Bool { @unfinished_business() is none and @save_problem is none }
 
 pub fn App.advance_to(edit self, now: Moment) {
+  claim @now == now and choice(self) == choice(old self)
+  claim every at, before in (old @lesson).children {
+    @lesson.children[at] == lesson.caught_up(before, (old @lesson).stage, now - old @now)
+  }
+
   @lesson.catch_up(now - @now)
   @now = now
+  proof filter_same(
+    range_list(0, @lesson.children.size),
+    at => @lesson.children[at].place is not :bank,
+    at => (old @lesson).children[at].place is not :bank,
+  )
 }
 
 // Applies the action to the lesson, or says why it can't be.
 pub fn App.act(edit self, action: Action) {
-  // A letter changes no child but the chosen one, and nobody after a number that nobody has.
+  // A letter changes no child but the one who was chosen before it, and nobody after a number that
+  // nobody has.
   claim if action is :check_in | :check_out | :toggle_tired | :toggle_away {
-    every at in 0..@lesson.children.size {
-      if at != @selected_child or @unknown_number is not none {
-        @lesson.children[at] == (old @lesson).children[at]
-      }
+    if choice(old self) is some(who) {
+      lesson.keeps_others((old @lesson).children, @lesson.children, who)
+    } else {
+      @lesson == old @lesson
     }
+  }
+
+  // It does to that child what it says, unless the lesson's rules forbid that.
+  claim if action is :check_in | :check_out | :toggle_tired | :toggle_away
+      and choice(old self) is some(who) {
+    @lesson.children.get(who) == after_letter((old @lesson).children[who], action)
+  }
+
+  // No action moves the choice, so a second letter can't fall on another child.
+  claim choice(self) == choice(old self)
+
+  // No other action checks a child in or out, or marks them.
+  claim if action is :end_turn | :toggle_instructor { @lesson.children == (old @lesson).children }
+
+  // No action changes anyone's water time, or a turn's instructor, or calls a group uncounted.
+  claim lesson.keeps_water_time((old @lesson).children, @lesson.children)
+  claim if action is not :call | :count_heads(_) {
+    lesson.keeps_turn((old @lesson).stage, @lesson.stage)
+  }
+
+  claim if action is :call and (old @lesson).stage is not :counted { @lesson == old @lesson }
+
+  // A head count passes only with everyone out, and with the number that the helper gave.
+  claim if action is :count_heads(counted) and @lesson.stage is :counted {
+    (old @lesson).children.all(child => child.place is :bank | :out)
+      and counted == (old @lesson).children.count(child => child.readiness is not :away)
   }
 
   // Whatever digits are waiting, no other action passes for a head count.
@@ -95,6 +133,32 @@ pub fn App.act(edit self, action: Action) {
       NoGroup(:no_instructor) => @notice = "No instructor is here."
       NoGroup(:nobody_ready) => @notice = "No child is ready."
     }
+  }
+}
+
+// The child whom the helper has chosen, or none after a number that nobody has.
+spec fn choice(state: App) -> Int? {
+  if state.has_new_digit and state.digits.size > 0 {
+    return numbered(state.lesson.children, state.digits)
+  }
+
+  if state.unknown_number is none { state.selected_child } else { none }
+}
+
+// The group's children are numbered from 1, in the order of the class list.
+spec fn numbered(children: [Child], digits: Str) -> Int? {
+  number = try parsed_int(digits)
+  range_list(0, children.size).filter(at => children[at].place is not :bank).get(number - 1)
+}
+
+spec fn after_letter(child: Child, action: Action) -> Child {
+  match (action, child.place, child.readiness) {
+    (:check_in, :called | :out, :ready | :tired) => Child { ..child, place: :water }
+    (:check_out, :called | :water, _) => Child { ..child, place: :out }
+    (:toggle_tired, _, :ready) => Child { ..child, readiness: :tired }
+    (:toggle_tired, _, :tired) | (:toggle_away, _, :away) => Child { ..child, readiness: :ready }
+    (:toggle_away, :bank | :out, _) => Child { ..child, readiness: :away }
+    else => child
   }
 }
 
@@ -147,6 +211,8 @@ fn App.chosen_child(self) -> Size {
 }
 
 pub fn App.choose_child(edit self, who: Size) {
+  claim choice(self) == who and @lesson == old @lesson
+
   @selected_child = who
   @unknown_number = none
   @has_new_digit = false
@@ -164,6 +230,10 @@ fn App.choose_number(edit self, number: Str) {
 // If everyone is out, the next key decides what the digits are for. Otherwise they pick a child of
 // the group at once.
 pub fn App.press_digit(edit self, digit: Int) {
+  claim @lesson == old @lesson
+  claim choice(self) == numbered(@lesson.children, @digits)
+  claim @digits == signed_decimal(digit) or @digits == old @digits + signed_decimal(digit)
+
   @notice.clear()
   is_counting = @lesson.is_everyone_out()
   if not is_counting and not @has_begun_longer_number() { @digits.clear() }
@@ -182,6 +252,10 @@ fn App.has_begun_longer_number(self) -> Bool {
 }
 
 pub fn App.enter_count(edit self) {
+  claim if @lesson.stage is :counted and (old @lesson).stage is not :counted {
+    parsed_int(old @digits) == (old @lesson).children.count(child => child.readiness is not :away)
+  }
+
   typed = replace(edit @digits, "")
   if typed.to_int() is some(counted) { return @act(:count_heads(counted)) }
   @notice = "Type the number of children that you see on the bank."

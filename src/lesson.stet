@@ -112,7 +112,7 @@ spec fn keeps_attendance(before: [Child], after: [Child]) -> Bool {
   }
 }
 
-spec fn keeps_water_time(before: [Child], after: [Child]) -> Bool {
+pub spec fn keeps_water_time(before: [Child], after: [Child]) -> Bool {
   after.size == before.size and every at in 0..before.size { after[at].today == before[at].today }
 }
 
@@ -203,6 +203,9 @@ pub fn Lesson.turn(self) -> Turn? {
 
 // Returns the positions of the children in this turn's group.
 pub fn Lesson.group(self) -> List<Size> {
+  claim result.map(at => Int(at))
+    == range_list(0, @children.size).filter(at => @children[at].place is not :bank)
+
   var members = List<Size>()
   for at, child in @children {
     if child.is_in_group() { members.push(at) }
