@@ -165,6 +165,14 @@ pub fn resume(
   require listed.all(child => child.place is :bank)
   claim result.settings == settings and result.instructors == instructors
 
+  // The class is as it's listed, water time included, apart from where the group's children are.
+  claim result.children.size == (old listed).size
+  claim every at, child in result.children {
+    child == Child { ..(old listed)[at], place: child.place, readiness: child.readiness }
+      and (child.readiness == (old listed)[at].readiness
+        or (child.place is :called | :water and (old listed)[at].readiness is :away))
+  }
+
   // The turn keeps its own instructor, limit and clock, whatever the lists now say, and its group
   // doesn't grow.
   claim result.stage == if previous.stage is :counted { Stage.uncounted } else { previous.stage }

@@ -33,10 +33,60 @@ pub fn open(
   today: Date,
   now: Moment,
 ) -> (Logbook, Lesson) {
+  // Whatever `to_json` wrote is accepted, and `restore` says what becomes of it.
+  claim if contents is some(text) and json.decode_saved<Saved>(text) returns saved {
+    if saved.lesson.children.all_distinct(child => name_key(child.name)) {
+      succeeds and result == restore(saved, lists, settings, today, now)
+    } else {
+      fails
+    }
+  }
+
+  // A logbook that can't be read is never taken for a first lesson.
+  claim if contents is some(text) and succeeds { json.decode_saved<Saved>(text) succeeds }
+  claim if contents is none {
+    succeeds
+      and result.0.date == today
+      and result.1 == Lesson.new(settings, lists.children, lists.instructors)
+  }
+
   text = contents
     else return (Logbook { date: today }, Lesson.new(settings, lists.children, lists.instructors))
-  var saved = json.decode_saved<Saved>(text)
+  saved = json.decode_saved<Saved>(text)
   if not has_distinct_names(saved.lesson.children) { fail NameTwice {} }
+  restore(saved, lists, settings, today, now)
+}
+
+fn restore(
+  take saved: Saved,
+  lists: Roster,
+  settings: Settings,
+  today: Date,
+  now: Moment,
+) -> (Logbook, Lesson) {
+  // A turn carries on under the instructor and the limit that it was called with, and with the same
+  // group. No head count is carried over.
+  claim lesson.keeps_turn((old saved).lesson.stage, result.1.stage)
+    and result.1.stage is not :counted
+  claim result.1.children.count(child => child.place is not :bank)
+    == (old saved).lesson.children.count(child => child.place is not :bank)
+  claim every member in (old saved).lesson.children {
+    if member.place is not :bank {
+      any child in result.1.children {
+        name_key(child.name) == name_key(member.name) and child.place == member.place
+      }
+    }
+  }
+
+  // Later turns go by the lists and the settings as they are now.
+  claim result.0.date == today and result.1.settings == settings
+  claim lesson.keeps_limits(lists.instructors, result.1.instructors)
+  claim every at, listed in lists.children {
+    result.1.children.get(at) is some(child)
+      and child.name == listed.name
+      and child.skill == listed.skill
+  }
+
   saved.lesson.catch_up(now - saved.saved_at)
 
   var children = lists.children + unlisted_group(saved.lesson, lists.children)
@@ -68,6 +118,11 @@ fn restore_attendance(
   edit children: List<Child>,
   edit instructors: List<Instructor>,
 ) {
+  claim lesson.keeps_limits(old instructors, instructors) and children.size == (old children).size
+  claim every at, child in children {
+    child == Child { ..(old children)[at], readiness: child.readiness }
+  }
+
   readiness = Map.of(previous.children, child => (name_key(child.name), child.readiness))
   for edit child in children {
     if readiness.get(name_key(child.name)) is some(before) { child.readiness = before }
@@ -81,6 +136,11 @@ fn restore_attendance(
 
 // Tells each child how much practice they've had. Today's moves from the logbook to the child.
 fn Logbook.hand_out(edit self, edit children: List<Child>) {
+  claim @date == old @date and children.size == (old children).size
+  claim every at, child in children {
+    child == Child { ..(old children)[at], today: child.today, earlier: child.earlier }
+  }
+
   var positions = Map<Text, Size>(), kept = List<Practice>()
   for at, child in children { positions[name_key(child.name)] = at }
   for entry in @other_practice {
@@ -104,6 +164,8 @@ fn Logbook.practice(self, current: Lesson) -> List<Practice> {
 }
 
 pub fn Logbook.to_json(self, current: Lesson, now: Moment) -> Text {
+  claim json.decode_saved<Saved>(result) == Saved { saved_at: now, logbook: self, lesson: current }
+
   json.encode(Saved { saved_at: now, logbook: self, lesson: current })
 }
 
