@@ -4,7 +4,7 @@ import json { Json }
 import time { Date }
 import unicode { name_key }
 import ./lesson { Lesson, Settings }
-import ./people { Child, Instructor, WaterTime, has_distinct_names, is_same_name }
+import ./people { Child, Instructor, WaterTime, has_distinct_names, is_fresh_class, is_same_name }
 import ./roster { Roster }
 
 data Practice { date: Date, name: Text, seconds: WaterTime }
@@ -33,6 +33,8 @@ pub fn open(
   today: Date,
   now: Moment,
 ) -> (Logbook, Lesson) {
+  proved require is_fresh_class(lists.children)
+
   // Whatever `to_json` wrote is accepted, and `restore` says what becomes of it.
   claim if contents is some(text) and json.decode_saved<Saved>(text) returns saved {
     if saved.lesson.children.all_distinct(child => name_key(child.name)) {
@@ -64,6 +66,12 @@ fn restore(
   today: Date,
   now: Moment,
 ) -> (Logbook, Lesson) {
+  proved require is_fresh_class(lists.children)
+  proved require saved.lesson.children.all_distinct(child => name_key(child.name))
+
+  // No child is in the class twice, so nobody's time is split or doubled.
+  claim result.1.children.all_distinct(child => name_key(child.name))
+
   // A turn carries on under the instructor and the limit that it was called with, and with the same
   // group. No head count is carried over.
   claim lesson.keeps_turn((old saved).lesson.stage, result.1.stage)
@@ -102,6 +110,10 @@ fn restore(
 
 // Taking a child off the list doesn't get them out of the water.
 fn unlisted_group(previous: Lesson, listed: [Child]) -> List<Child> {
+  proved require is_fresh_class(listed)
+  proved require previous.children.all_distinct(child => name_key(child.name))
+  claim is_fresh_class(listed + result)
+
   names = Set.of(listed.map(child => name_key(child.name)))
   previous.children
     .filter(child => child.is_in_group() and not names.has(name_key(child.name)))

@@ -36,5 +36,13 @@ pub fn is_same_name(first: Str, second: Str) -> Bool {
 }
 
 pub fn has_distinct_names(children: [Child]) -> Bool {
+  claim result == children.all_distinct(child => unicode.name_key(child.name))
+
   Set.of(children.map(child => unicode.name_key(child.name))).size == children.size
+}
+
+// A class as it's read from its list: nobody is there twice, and nobody has a history yet.
+pub spec fn is_fresh_class(children: [Child]) -> Bool {
+  children.all_distinct(child => unicode.name_key(child.name))
+    and every child in children { child == Child { name: child.name, skill: child.skill } }
 }

@@ -1,7 +1,7 @@
 // Reads the class list and the list of instructors, which people write by hand or in a spreadsheet.
 import csv
 import unicode
-import ./people { Child, Instructor, Limit }
+import ./people { Child, Instructor, Limit, is_fresh_class }
 
 pub data Roster { children: List<Child>, instructors: List<Instructor> }
 
@@ -11,8 +11,13 @@ data ChildRow is csv.Csv { name: Text, skill: Text }
 data InstructorRow is csv.Csv { name: Text, limit: Limit }
 
 pub fn children(text: Str) -> List<Child> {
+  claim if succeeds { is_fresh_class(result) }
+
   var found = List<Child>(), names = Set<Text>(), skills = Map<Text, Text>()
   for (line, row) in rows<ChildRow>(text) {
+    invariant is_fresh_class(found)
+    invariant every child in found { names.has(unicode.name_key(child.name)) }
+
     name = new_name(row.name, line, edit names)
 
     // "Kicking" and "kicking" are one skill, which is spelled as it first was.
