@@ -72,6 +72,35 @@ fn restore(
   // No child is in the class twice, so nobody's time is split or doubled.
   claim result.1.children.all_distinct(child => name_key(child.name))
 
+  // Each child's water time is all that was saved under their name for today, and the other dates
+  // make up their earlier practice.
+  claim every child in result.1.children {
+    child.today.micros() == capped(time_due(old saved, now, name_key(child.name), today))
+      and child.earlier.micros()
+        == capped(time_due_on_other_dates(old saved, now, name_key(child.name), today))
+  }
+
+  // The logbook keeps all the rest, for every name and date, and nothing is in both.
+  claim every key: Text {
+    every date: Date {
+      logged(result.0.other_practice, key, date)
+        == if date == today and has_child(result.1.children, key) {
+          0
+        } else {
+          time_due(old saved, now, key, date)
+        }
+    }
+  }
+
+  // So a restart on the same date never moves a child up the queue by forgetting their time.
+  claim if (old saved).logbook.date == today {
+    every before in (old saved).lesson.children {
+      every child in result.1.children {
+        if name_key(child.name) == name_key(before.name) { child.today >= before.today }
+      }
+    }
+  }
+
   // A turn carries on under the instructor and the limit that it was called with, and with the same
   // group. No head count is carried over.
   claim lesson.keeps_turn((old saved).lesson.stage, result.1.stage)
@@ -148,14 +177,56 @@ fn restore_attendance(
 
 // Tells each child how much practice they've had. Today's moves from the logbook to the child.
 fn Logbook.hand_out(edit self, edit children: List<Child>) {
+  proved require children.all_distinct(child => name_key(child.name))
   claim @date == old @date and children.size == (old children).size
   claim every at, child in children {
     child == Child { ..(old children)[at], today: child.today, earlier: child.earlier }
   }
 
+  claim every at, child in children {
+    has_been_given((old children)[at], child, old @other_practice, @date)
+  }
+
+  claim every key: Text {
+    every date: Date {
+      logged(@other_practice, key, date)
+        == if date == @date and has_child(children, key) {
+          0
+        } else {
+          logged(old @other_practice, key, date)
+        }
+    }
+  }
+
   var positions = Map<Text, Size>(), kept = List<Practice>()
-  for at, child in children { positions[name_key(child.name)] = at }
-  for entry in @other_practice {
+  for at, child in children {
+    invariant every done in 0..at { positions.get(name_key(children[done].name)) == done }
+    invariant every key, done in positions { done < at and name_key(children[done].name) == key }
+
+    positions[name_key(child.name)] = at
+  }
+
+  for done, entry in @other_practice {
+    invariant children.size == (old children).size
+    invariant every at, child in children {
+      child == Child { ..(old children)[at], today: child.today, earlier: child.earlier }
+    }
+
+    invariant every at, child in children {
+      has_been_given((old children)[at], child, @other_practice[..done], @date)
+    }
+
+    invariant every key: Text {
+      every date: Date {
+        logged(kept, key, date)
+          == if date == @date and positions.has(key) {
+            0
+          } else {
+            logged(@other_practice[..done], key, date)
+          }
+      }
+    }
+
     match positions.get(name_key(entry.name)) {
       some(at) if entry.date == @date => children[at].today += entry.seconds
       some(at) => {
@@ -170,6 +241,17 @@ fn Logbook.hand_out(edit self, edit children: List<Child>) {
 }
 
 fn Logbook.practice(self, current: Lesson) -> List<Practice> {
+  claim every key: Text {
+    every date: Date {
+      logged(result, key, date)
+          == logged(@other_practice, key, date)
+            + (if date == @date { swum(current.children, key) } else { 0 })
+        and logged_on_other_dates(result, key, date)
+          == logged_on_other_dates(@other_practice, key, date)
+            + (if date != @date { swum(current.children, key) } else { 0 })
+    }
+  }
+
   swimmers = current.children.filter(child => child.today > 0s)
   @other_practice
     + swimmers.map(child => Practice { date: @date, name: child.name, seconds: child.today })
@@ -192,4 +274,65 @@ pub fn Logbook.to_csv(self, current: Lesson) -> Text {
 
   // Without this mark, Excel garbles a name that has an accent.
   "\u{feff}{sheet.take_text()}"
+}
+
+// The times below are in microseconds, and `key` is a name's `name_key`.
+spec fn logged(entries: [Practice], key: Text, date: Date) -> Int {
+  claim result >= 0
+
+  entries.sum(entry => if name_key(entry.name) == key and entry.date == date {
+    entry.seconds.micros()
+  } else {
+    0
+  })
+}
+
+spec fn logged_on_other_dates(entries: [Practice], key: Text, date: Date) -> Int {
+  claim result >= 0
+
+  entries.sum(entry => if name_key(entry.name) == key and entry.date != date {
+    entry.seconds.micros()
+  } else {
+    0
+  })
+}
+
+spec fn swum(children: [Child], key: Text) -> Int {
+  claim result >= 0
+
+  children.sum(child => if name_key(child.name) == key { child.today.micros() } else { 0 })
+}
+
+// The saved lesson's own time, with what a child who was in the water has had since.
+spec fn swum_by(saved: Saved, now: Moment, key: Text) -> Int {
+  swum(
+    saved.lesson.children.map(
+      child => lesson.caught_up(child, saved.lesson.stage, now - saved.saved_at)
+    ),
+    key,
+  )
+}
+
+spec fn time_due(saved: Saved, now: Moment, key: Text, date: Date) -> Int {
+  logged(saved.logbook.other_practice, key, date)
+    + if date == saved.logbook.date { swum_by(saved, now, key) } else { 0 }
+}
+
+spec fn time_due_on_other_dates(saved: Saved, now: Moment, key: Text, date: Date) -> Int {
+  logged_on_other_dates(saved.logbook.other_practice, key, date)
+    + if date != saved.logbook.date { swum_by(saved, now, key) } else { 0 }
+}
+
+// A Duration stops at about 36,000 years.
+spec fn capped(micros: Int) -> Int { min(micros, 1 << 60) }
+
+spec fn has_child(children: [Child], key: Text) -> Bool {
+  any child in children { name_key(child.name) == key }
+}
+
+spec fn has_been_given(before: Child, after: Child, entries: [Practice], today: Date) -> Bool {
+  key = name_key(before.name)
+  after.today.micros() == capped(before.today.micros() + logged(entries, key, today))
+    and after.earlier.micros()
+      == capped(before.earlier.micros() + logged_on_other_dates(entries, key, today))
 }
