@@ -169,8 +169,14 @@ pub fn resume(
   claim result.children.size == (old listed).size
   claim every at, child in result.children {
     child == Child { ..(old listed)[at], place: child.place, readiness: child.readiness }
-      and (child.readiness == (old listed)[at].readiness
-        or (child.place is :called | :water and (old listed)[at].readiness is :away))
+  }
+
+  // A child's mark changes only if they're listed as away and haven't been checked out.
+  claim every at, child in result.children {
+    child.readiness == (old listed)[at].readiness
+      or ((old listed)[at].readiness is :away and any member in previous.children {
+        is_same_name(child.name, member.name) and member.place is :called | :water
+      })
   }
 
   // The turn keeps its own instructor, limit and clock, whatever the lists now say, and its group

@@ -115,6 +115,15 @@ fn restore(
     }
   }
 
+  // Whoever was tired or away still is on the same date. On a new one, everyone is here and rested.
+  claim if (old saved).logbook.date == today {
+    keeps_marks((old saved).lesson.children, result.1.children)
+      and keeps_presence((old saved).lesson.instructors, result.1.instructors)
+  } else {
+    result.1.children.all(child => child.readiness is :ready)
+      and result.1.instructors == lists.instructors
+  }
+
   // Later turns go by the lists and the settings as they are now.
   claim result.0.date == today and result.1.settings == settings
   claim lesson.keeps_limits(lists.instructors, result.1.instructors)
@@ -159,6 +168,9 @@ fn restore_attendance(
   edit children: List<Child>,
   edit instructors: List<Instructor>,
 ) {
+  proved require previous.children.all_distinct(child => name_key(child.name))
+  claim keeps_marks(previous.children, children)
+    and keeps_presence(previous.instructors, instructors)
   claim lesson.keeps_limits(old instructors, instructors) and children.size == (old children).size
   claim every at, child in children {
     child == Child { ..(old children)[at], readiness: child.readiness }
@@ -274,6 +286,23 @@ pub fn Logbook.to_csv(self, current: Lesson) -> Text {
 
   // Without this mark, Excel garbles a name that has an accent.
   "\u{feff}{sheet.take_text()}"
+}
+
+spec fn keeps_marks(before: [Child], after: [Child]) -> Bool {
+  every was in before {
+    every child in after {
+      if name_key(child.name) == name_key(was.name) { child.readiness == was.readiness }
+    }
+  }
+}
+
+// Only a logbook that was edited by hand could have an instructor twice.
+spec fn keeps_presence(before: [Instructor], after: [Instructor]) -> Bool {
+  not before.all_distinct(one => name_key(one.name)) or every was in before {
+    every one in after {
+      if name_key(one.name) == name_key(was.name) { one.is_here == was.is_here }
+    }
+  }
 }
 
 // The times below are in microseconds, and `key` is a name's `name_key`.
