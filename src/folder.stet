@@ -45,6 +45,15 @@ fn read_list<T: Owned>(folder: Path, name: Str, parse: fn(Str) -> T fails BadLis
 }
 
 fn read_logbook(folder: Path) -> List<u8>? {
+  // A logbook that's there but can't be read isn't taken for a missing one.
+  claim if succeeds and result is none {
+    any io.read(_, _) failed e { e.reason is :missing }
+  }
+
+  claim if succeeds and result is some(contents) {
+    any io.read(_, _) returned bytes { bytes == contents }
+  }
+
   io.read("{folder}/logbook.json") catch e {
     if e.reason is :missing { return none }
     fail Unusable { message: "{e.unquoted()}" }
@@ -58,6 +67,15 @@ fn has_minutes(folder: Path) -> Bool {
 
 // minutes.csv is never read, so if a crash leaves it behind the logbook, the next save mends it.
 pub fn save(folder: Path, book: Logbook, current: Lesson, now: Moment) {
+  // A save that reports no failure has written this lesson, and not some other.
+  claim if succeeds {
+    any io.save(_, contents, is_durable) returned _ {
+      is_durable and contents == book.to_json(current, now).bytes
+    }
+  }
+
+  claim if succeeds { io.save never failed }
+
   io.save("{folder}/logbook.json", book.to_json(current, now))
   io.save("{folder}/minutes.csv", book.to_csv(current))
 }

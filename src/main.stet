@@ -27,6 +27,11 @@ data Options {
 
 Options is cli.Cli { folder as "FOLDER" }
 
+// Nothing is saved without the folder's lock, or over a logbook that couldn't be read.
+claim before folder.save(_, _, _, _) { folder.lock returned _ }
+claim before folder.save(_, _, _, _) inside run_day { folder.load returned _ }
+claim never uses files except [files.read, folder.lock, folder.save]
+
 // How long the program has to finish after a signal such as SIGTERM.
 const time_to_stop = 5s
 

@@ -15,6 +15,23 @@ const alarm = Style { color: :red, bold: true, reverse: true }
 // This runs again after every key or timer. Apart from the time, change the state only inside a
 // handler.
 pub fn show(edit state: App, now: Moment) {
+  // Only Enter gives a head count, only Space calls a group, and only `o` checks a child out.
+  claim before App.act(_, action) {
+    match action {
+      :count_heads(_) => last ui.is_pressed(key, _, _) returned true and key is :enter
+      :call => last ui.is_pressed(key, _, _) returned true and key is :char(' ')
+      :check_out => last ui.is_pressed(key, _, _) returned true and key is :char('o')
+      else => true
+    }
+  }
+
+  // The screen takes these steps only through `act`. A forecast plays on a copy.
+  claim never uses Lesson.count_heads except [App.act, forecast.later_turns]
+  claim never uses Lesson.call except [App.act, forecast.later_turns]
+  claim never uses Lesson.check_in except [App.act, forecast.later_turns]
+  claim never uses Lesson.check_out except [App.act, forecast.later_turns]
+  claim never uses Lesson.set_readiness except [App.act]
+
   _ = ui.every("clock", tick)
   state.advance_to(now)
 
