@@ -1,3 +1,5 @@
+import arrays
+import random
 import ./lesson { Refusal }
 import ./samples { first_turn }
 
@@ -173,4 +175,114 @@ test "a saved lesson in which two children share a name is refused" {
     time.date(saved_at),
     saved_at,
   ) fails NameTwice {}
+}
+
+type Pupil = Int where 0 <= it < 5
+type Day = Int where 0 <= it < 3
+
+// A restart may be on any date, since the computer's clock can be wrong, and with any of the pupils
+// left off the list.
+data Restart { day: Day, unlisted: [Bool; 5], is_reversed: Bool, is_in_capitals: Bool }
+type Event = turn(tenths: u8) | start_turn(tenths: u8) | restart(Restart)
+
+// Keeps a tally of each pupil's tenths of a minute on each day, by watching the water.
+type Clerk {
+  logbook: Logbook,
+  current: Lesson,
+  day: Day = 0,
+  tenths: Map<(Day, Pupil), Int> = Map(),
+}
+
+fn date_of(day: Day) -> Date { time.date(saved_at + 24h * day) }
+
+fn pupil_named(name: Str) -> Pupil {
+  samples.children().find_where(child => child.name.equals_no_case_ascii(name))
+    else panic("only the sample's names are listed")
+}
+
+fn Clerk.finish_turn(edit self) {
+  for who in @current.group() { @current.check_out(who) }
+  @current.count_heads(@current.children.size)
+}
+
+fn Clerk.start_turn(edit self, tenths: Int) {
+  @finish_turn()
+  @current.call()
+  for who in @current.group() {
+    @current.check_in(who)
+    @tenths.get_or_insert((@day, pupil_named(@current.children[who].name)), 0) += tenths
+  }
+
+  @current.pass_time(6s * tenths)
+}
+
+fn Clerk.restart(edit self, restart: Restart) {
+  var children = samples.children().filter(child => not restart.unlisted[pupil_named(child.name)])
+  if children.is_empty() { children = samples.children() }
+  if restart.is_reversed { children.reverse() }
+  if restart.is_in_capitals {
+    for edit child in children {
+      (child.name, child.skill) = (child.name.upper_ascii(), child.skill.upper_ascii())
+    }
+  }
+
+  text = @logbook.to_json(@current, saved_at)
+  @day = restart.day
+  (@logbook, @current) =
+    open(text.bytes, Roster { ..lists(), children }, samples.settings, date_of(@day), saved_at)
+}
+
+fn Clerk.check(self) {
+  for child in @current.children {
+    times = [0, 1, 2].map(day => 6s * (@tenths.get((day, pupil_named(child.name))) else 0))
+    expect child.today == times[@day]
+    expect child.today + child.earlier == times[0] + times[1] + times[2]
+  }
+
+  expect Set.of(@current.children.map(child => child.skill)).size <= 2
+
+  var expected = List<Text>()
+  for (day, pupil), tenths in @tenths {
+    name = samples.children()[pupil].name.lower_ascii()
+    if tenths > 0 {
+      expected.push("{date_of(day)},{name},{tenths / 10}.{tenths % 10}")
+    }
+  }
+
+  expect rows(@logbook, @current).map(row => row.lower_ascii()).sorted() == expected.sorted()
+}
+
+fn keep_tally(events: [Event]) {
+  var clerk = Clerk { logbook: first_logbook(), current: samples.new_lesson() }
+  for event in events {
+    match event {
+      :start_turn(tenths) => clerk.start_turn(tenths)
+      :turn(tenths) => {
+        clerk.start_turn(tenths)
+        clerk.finish_turn()
+      }
+      :restart(restart) => clerk.restart(restart)
+    }
+
+    clerk.check()
+  }
+}
+
+test "through any restarts, minutes.csv and the class agree with a clerk" (events: List<Event>) {
+  keep_tally(events.first_items(40))
+}
+
+// Generated lists are mostly short.
+test "through a long run of restarts, minutes.csv and the class agree with a clerk" {
+  var rng = random.new(1)
+  keep_tally(List.filled_by(300, _ => match rng.below(4) {
+    0 => Event.turn(u8(rng.below(60)))
+    1 => Event.start_turn(u8(rng.below(60)))
+    else => Event.restart(Restart {
+      day: rng.below(3),
+      unlisted: arrays.map([0; 5], _ => rng.below(3) == 0),
+      is_reversed: rng.below(2) == 0,
+      is_in_capitals: rng.below(2) == 0,
+    })
+  }))
 }
