@@ -77,6 +77,47 @@ test "after a kill, a signal or a power cut, the group is still in the water" wi
   })
 }
 
+test "overtime is saved as it passes, with no key pressed" with scenarios {
+  scenarios.run(main, autostart: false, () => {
+    first = start_first_turn("--minutes 1")
+    scenarios.wait(91s)
+    first.signal(:kill)
+
+    // None of this gap counts, so the time can only have come from a save.
+    scenarios.wait(5m)
+    _ = start("TIME!", "--minutes 1")
+    expect saved_minutes() == ["Ada,1.5", "Ben,1.5"]
+  })
+}
+
+test "after the lists are edited, the turn carries on, and the next has the new limit"
+    with scenarios {
+  scenarios.run(main, autostart: false, () => {
+    first = start_first_turn()
+    scenarios.wait(30s)
+    press(first, "2o", "2 Ben  out")
+    scenarios.wait(30s)
+    first.signal(:kill)
+    write_file("class/children.csv", "name,skill\nADA,Float\nBen,Float\n")
+    write_file("class/instructors.csv", "name,limit\nTom,1\n")
+
+    second = start("╭ Float, with Maria")
+    press(second, "1o2\r ", "╭ Float, with Tom")
+    expect screen(second).contains("1 Ben  called") and not screen(second).contains("ADA  called")
+    expect saved_minutes() == ["ADA,1.0", "Ben,0.5"]
+  })
+}
+
+test "--places limits a group, though the instructor could take more" with scenarios {
+  scenarios.run(main, autostart: false, () => {
+    write_class()
+    pond = start_command("class --places 1", has_terminal: true)
+    press(pond, "", "HEAD COUNT")
+    press(pond, "3\r ", "1 Ada  called")
+    expect not screen(pond).contains("Ben  called")
+  })
+}
+
 test "a second copy can't open the same class" with scenarios {
   scenarios.run(main, autostart: false, () => {
     first = start_first_turn()
@@ -120,6 +161,18 @@ test "a damaged logbook is left alone" with scenarios {
     result = run_command(arguments)
     expect result.exit_code == 1 and result.stderr.contains("logbook.json is damaged")
     expect read_file("class/logbook.json") == "shopping list"
+  })
+}
+
+test "a logbook or a list that can't be read stops the program" with scenarios {
+  scenarios.run(main, autostart: false, () => {
+    write_class()
+    write_file("class/logbook.json", "unread")
+    path = each("class/logbook.json", "class/children.csv", "class/instructors.csv")
+    scenarios.main_host().edit_disk(disk => disk.denied = [path])
+    result = run_command(arguments)
+    expect result == CommandResult { exit_code: 1, stderr: "pond: {path}: access is denied\n" }
+    expect read_file("class/minutes.csv") is none
   })
 }
 
