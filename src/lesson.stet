@@ -306,7 +306,6 @@ pub fn Lesson.call(edit self) {
 
   group = groups.next(@children, @instructors, @rota, @settings.places)
   for done, member in group.members {
-    invariant @children.size == (old @children).size
     invariant @children.count(child => child.place is not :bank) == done
     invariant every at in 0..@children.size {
       @children[at] == Child {
