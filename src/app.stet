@@ -100,12 +100,23 @@ pub fn App.act(edit self, action: Action) {
   claim choice(self) == choice(old self)
 
   // No other action checks a child in or out, or marks them.
+  claim if action is :call | :count_heads(_) {
+    lesson.keeps_unconfirmed((old @lesson).children, @lesson.children)
+      and lesson.keeps_swimmers((old @lesson).children, @lesson.children)
+      and lesson.keeps_readiness((old @lesson).children, @lesson.children)
+  }
+
   claim if action is :end_turn | :toggle_instructor { @lesson.children == (old @lesson).children }
 
   // No action changes anyone's water time, or a turn's instructor, or calls a group uncounted.
   claim lesson.keeps_water_time((old @lesson).children, @lesson.children)
   claim if action is not :call | :count_heads(_) {
     lesson.keeps_turn((old @lesson).stage, @lesson.stage)
+  }
+
+  claim if action is :count_heads(_) and @lesson.stage is not :counted {
+    lesson.keeps_turn((old @lesson).stage, @lesson.stage)
+      and @lesson.children == (old @lesson).children
   }
 
   claim if action is :call and (old @lesson).stage is not :counted { @lesson == old @lesson }

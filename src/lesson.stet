@@ -94,7 +94,7 @@ pub spec fn keeps_limits(before: [Instructor], after: [Instructor]) -> Bool {
   }
 }
 
-spec fn keeps_unconfirmed(before: [Child], after: [Child]) -> Bool {
+pub spec fn keeps_unconfirmed(before: [Child], after: [Child]) -> Bool {
   after.size == before.size and every at in 0..before.size {
     if before[at].place is :called | :water { after[at].place is :called | :water }
   }
@@ -116,12 +116,12 @@ pub spec fn keeps_water_time(before: [Child], after: [Child]) -> Bool {
   after.size == before.size and every at in 0..before.size { after[at].today == before[at].today }
 }
 
-spec fn keeps_swimmers(before: [Child], after: [Child]) -> Bool {
+pub spec fn keeps_swimmers(before: [Child], after: [Child]) -> Bool {
   after.size == before.size
     and every at in 0..before.size { (before[at].place is :water) == (after[at].place is :water) }
 }
 
-spec fn keeps_readiness(before: [Child], after: [Child]) -> Bool {
+pub spec fn keeps_readiness(before: [Child], after: [Child]) -> Bool {
   after.size == before.size
     and every at in 0..before.size { after[at].readiness == before[at].readiness }
 }
