@@ -5,6 +5,7 @@
 - **How many children fit in the fenced area?** The spec says "a few". That's a safety limit, so there's no default, and the helper has to give it.
 - **What are "similar needs"?** The spec gives no order of skills, so a group's children all have the same next skill, even if that leaves places empty.
 - **Is "least water time" for today or for all lessons?** It's for today, so that a newcomer doesn't take every turn. Earlier lessons only break ties.
+- **Should a wrong head count's warning outlast a restart?** The spec doesn't say, and the warning isn't saved. A restart always needs a new count before a group is called.
 
 ## Rules that must always hold
 1. The next group is never called until everyone from the last is confirmed out, by name. Neither the clock nor a restart checks anyone out.

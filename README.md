@@ -43,19 +43,36 @@ To add a child or change a skill or a limit, quit, edit the list and start again
 
 ## What's proved
 
+Each proof is about the calls that return. None rules out a panic, and all take the `unicode` library's word for which names are the same.
+
 These hold for the lesson's rules, in src/lesson.stet and src/groups.stet:
 
-- No group is called until each child of the last has been checked out, and then a head count has matched the children who are here. A count lapses when a child arrives or leaves. After a matching count, a group can always be called if a child and an instructor are ready.
-- No group is larger than its instructor's limit, or than the area held when it was called.
-- Everyone who's called is ready for the group's skill, and has had no more water time today than anyone who's ready for it and left on the bank. Their instructor is here.
-- A child's water time grows only while they're checked in, and by exactly the time that passes. A gap of over a minute, as when the computer sleeps, may count for less. That it counts up to the end of the turn is only tested.
-- A lesson that's resumed keeps its group's children where they were, and needs a new head count.
+- No group is called until each child of the last has been checked out, and then a head count has matched the children who are here. A count lapses when a child arrives or leaves, or after a gap of over a minute, as when the computer sleeps. After a matching count, a group can always be called if a child and an instructor are ready.
+- No group is larger than its instructor's limit, or than the area held when it was called. A turn keeps the instructor and the limit that it was called with until its head count, and nobody joins its group.
+- Everyone who's called is ready for the group's skill, and has had no more water time today than anyone who's ready for it and left on the bank. Someone is left only if the group is full. The group has a child with the least time of all who are ready, and its instructor is here.
+- Ties are broken as NOTES.md says, and the instructor is the next in the rota who is here. Those two are proved of the function that picks a group. That a call follows it there, and moves the rota on, is only tested.
+- A child stays tired or away, and an instructor away, until they're marked otherwise.
+- A child's water time grows only from their check-in to their check-out, and by exactly the time that passes. A gap of over a minute counts up to the end of the turn. A check-in starts the turn's clock, and nothing stops it or winds it back.
 
-These hold for the helper's actions, in src/app.stet:
+These hold for a restart, whatever the date and however the lists were edited, in src/logbook.stet:
 
-- Checking in or out, or marking a child tired or away, changes no child but the chosen one, and nobody while the choice is a number that nobody has. That the keys choose the right child is only tested.
-- No action but a head count leaves heads counted if they weren't already. That Enter is its only key is only tested.
+- The logbook's text reads back as just what was saved, and no child is in the class twice.
+- For each name and date, no time is lost or counted twice. Each child's water time is all that was saved under their name for today, with the gap's share if they were in the water, and their other dates make up their earlier practice. The logbook keeps the time of those who aren't in the class.
+- A turn keeps its instructor, its limit and its group, with each child where they were. A new head count is needed, and later turns use the limits and skills that are now listed.
+- On the same date, whoever was tired or away still is. On a new one, every child is here and rested, and the instructors are as listed.
 
-The rest is only tested: the keys and the screen, reading the clock and the lists, the bell, breaking ties, the instructors' rota, the forecast of later turns, and saving and restoring minutes, including through crashes, power cuts and a full disk. A logbook is checked against the group's limit whenever it's read.
+These hold for the helper's actions, in src/app.stet and src/view.stet:
+
+- Checking in or out, or marking a child tired or away, does that to the child who was chosen before the key, unless a rule forbids it. It changes no other child, and nobody after a number that nobody has. No action moves the choice, and nor does time passing.
+- A number chooses the child at that position in the group. Where one number ends and the next begins, the arrows and the mouse, and the numbers that the screen shows are only tested.
+- No action but a head count leaves heads counted if they weren't already. The screen asks for a count only on Enter, for a call only on Space, and for a check-out only on `o`.
+
+These hold for the files, in src/main.stet and src/folder.stet:
+
+- Nothing is saved until the folder has been locked and loaded. A logbook that can't be read isn't taken for a missing one, and a save that reports no failure has written the lesson that it was given.
+
+A logbook is checked at run time, whenever it's read: its group is within the limit, nobody who may be in the water is away, no time is negative, and no two children share a name.
+
+The rest is only tested: the screen and its other keys, reading the clock, the date and the lists' cells, matching skills whatever their capitals, the bell, the forecast of later turns, the rows of minutes.csv, and that the program saves the current lesson when it should and loads it again, including through crashes, power cuts and a full disk.
 
 The program knows only what it's told. It doesn't replace someone watching the water.

@@ -35,7 +35,8 @@ pub fn open(
 ) -> (Logbook, Lesson) {
   proved require is_fresh_class(lists.children)
 
-  // Whatever `to_json` wrote is accepted, and `restore` says what becomes of it.
+  // What `to_json` wrote is accepted unless two children share a name, and `restore` says what
+  // becomes of it.
   claim if contents is some(text) and json.decode_saved<Saved>(text) returns saved {
     if saved.lesson.children.all_distinct(child => name_key(child.name)) {
       succeeds and result == restore(saved, lists, settings, today, now)
