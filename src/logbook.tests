@@ -1,4 +1,3 @@
-import arrays
 import random
 import ./lesson { Refusal }
 import ./samples { first_turn }
@@ -182,7 +181,7 @@ type Day = Int where 0 <= it < 3
 
 // A restart may be on any date, since the computer's clock can be wrong, and with any of the pupils
 // left off the list.
-data Restart { day: Day, unlisted: [Bool; 5], is_reversed: Bool, is_in_capitals: Bool }
+data Restart { day: Day, unlisted: List<Pupil>, is_reversed: Bool, is_in_capitals: Bool }
 type Event = turn(tenths: u8) | start_turn(tenths: u8) | restart(Restart)
 
 // Keeps a tally of each pupil's tenths of a minute on each day, by watching the water.
@@ -217,7 +216,8 @@ fn Clerk.start_turn(edit self, tenths: Int) {
 }
 
 fn Clerk.restart(edit self, restart: Restart) {
-  var children = samples.children().filter(child => not restart.unlisted[pupil_named(child.name)])
+  var children =
+    samples.children().filter(child => not restart.unlisted.has(pupil_named(child.name)))
   if children.is_empty() { children = samples.children() }
   if restart.is_reversed { children.reverse() }
   if restart.is_in_capitals {
@@ -280,7 +280,7 @@ test "through a long run of restarts, minutes.csv and the class agree with a cle
     1 => Event.start_turn(u8(rng.below(60)))
     else => Event.restart(Restart {
       day: rng.below(3),
-      unlisted: arrays.map([0; 5], _ => rng.below(3) == 0),
+      unlisted: List.filled_by(rng.below(5), _ => rng.below(5)),
       is_reversed: rng.below(2) == 0,
       is_in_capitals: rng.below(2) == 0,
     })
