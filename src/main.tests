@@ -108,6 +108,42 @@ test "after the lists are edited, the turn carries on, and the next has the new 
   })
 }
 
+// Returns once Ada and Ben have been called, and before either has gone in.
+fn call_first_group() -> HostProcess {
+  write_class()
+  pond = start("HEAD COUNT")
+  press(pond, "3\r ", "2 Ben  called")
+  pond
+}
+
+test "a group isn't sent in once its limit is lowered, or its instructor has gone" with scenarios {
+  scenarios.run(main, autostart: false, () => {
+    (instructor, places) = each(("Maria,1", 4), ("Maria,2", 1), ("Tom,2", 4))
+    call_first_group().signal(:kill)
+    write_file("class/instructors.csv", "name,limit\n{instructor}\n")
+
+    second = start_command("class --places {places}", has_terminal: true)
+    press(second, "", "2 Ben  called")
+    expect not screen(second).contains("Call these names") and screen(second).contains("TIME!")
+    press(second, " ", "The next group waits")
+    press(second, "1o2o3\r ", "Call these names")
+  })
+}
+
+test "last week's group isn't sent in, whether the program was stopped or asleep" with scenarios {
+  scenarios.run(main, autostart: false, () => {
+    var pond = call_first_group()
+    is_stopped = each(true, false)
+    if is_stopped { pond.signal(:kill) }
+    scenarios.move_clock(24h * 7)
+    if is_stopped { pond = start("2 Ben  called") }
+
+    scenarios.wait(1s)
+    expect not screen(pond).contains("Call these names") and screen(pond).contains("TIME!")
+    press(pond, " ", "The next group waits")
+  })
+}
+
 test "--places limits a group, though the instructor could take more" with scenarios {
   scenarios.run(main, autostart: false, () => {
     write_class()
