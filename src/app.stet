@@ -45,6 +45,12 @@ pub type Action =
 type UnknownNumber { number: Text }
 
 pub fn App.step(self) -> Step {
+  // While anyone may be in the water with no time left, the only step is to get them out.
+  claim (result is :check_out)
+    == (@lesson.stage is :turn(turn)
+      and turn.time_left <= 0s
+      and @lesson.children.any(child => child.place is :called | :water))
+
   if @lesson.stage is :counted and @digits.is_empty() { return :call }
   turn = @lesson.turn() else return :count_heads
   if @lesson.is_everyone_out() { return :count_heads }

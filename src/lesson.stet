@@ -444,11 +444,7 @@ pub fn Lesson.catch_up(edit self, gap: Duration) {
   }
 
   // The turn's clock runs down by the same time, so setting the clock back doesn't lengthen it.
-  claim if old @stage is :turn(was) {
-    @stage is :turn(turn)
-      and turn.time_left
-        == was.time_left - if was.has_started { counted_time(old @stage, gap) } else { 0s }
-  }
+  claim if old @stage is :turn(was) { @stage == :turn(run_down(was, gap)) }
 
   claim if gap > 1m { @stage is not :counted }
 
@@ -472,6 +468,11 @@ pub spec fn counted_time(stage: Stage, gap: Duration) -> Duration {
   } else {
     gap
   }
+}
+
+pub spec fn run_down(turn: Turn, gap: Duration) -> Turn {
+  if not turn.has_started { return turn }
+  Turn { ..turn, time_left: turn.time_left - counted_time(:turn(turn), gap) }
 }
 
 pub spec fn caught_up(child: Child, stage: Stage, gap: Duration) -> Child {

@@ -116,6 +116,16 @@ fn restore(
     }
   }
 
+  // Children have time left in the water only on the date of their call, and within the limits as
+  // they're now listed. Such a turn loses just the time that has passed.
+  claim if (old saved).lesson.stage is :turn(was) and result.1.stage is :turn(turn) {
+    if (old saved).logbook.date == today and is_within_limits(result.1, turn) {
+      turn == lesson.run_down(was, now - (old saved).saved_at)
+    } else {
+      turn.time_left <= 0s
+    }
+  }
+
   // Whoever was tired or away still is on the same date. On a new one, everyone is here and rested.
   claim if (old saved).logbook.date == today {
     keeps_marks((old saved).lesson.children, result.1.children)
@@ -287,6 +297,13 @@ pub fn Logbook.to_csv(self, current: Lesson) -> Text {
 
   // Without this mark, Excel garbles a name that has an accent.
   "\u{feff}{sheet.take_text()}"
+}
+
+spec fn is_within_limits(current: Lesson, turn: lesson.Turn) -> Bool {
+  size = current.children.count(child => child.place is not :bank)
+  size <= current.settings.places and any one in current.instructors {
+    name_key(one.name) == name_key(turn.instructor.name) and size <= one.limit
+  }
 }
 
 spec fn keeps_marks(before: [Child], after: [Child]) -> Bool {
