@@ -10,7 +10,7 @@
 ## Rules that must always hold
 1. The next group is never called until everyone from the last is confirmed out, by name. Neither the clock nor a restart checks anyone out.
 2. No group is called without a new head count that matches the children who are here.
-3. No group is larger than its instructor's limit, or than the fenced area holds.
+3. No group is larger than its instructor's limit, or than the fenced area holds. If a restart lowers either below the size of the group, or takes its instructor off the list, its turn ends at once.
 4. Among children ready for the same skill, those with the least water time go first.
 5. A child who is tired or away is never called, and nor is an instructor who is away.
 6. Each child is credited with the time from their check-in to their check-out, apart from overtime while the program was stopped, and saved minutes are never lost.
@@ -27,13 +27,13 @@
 - A group is as large as its limits allow, so a child may swim twice running to fill one.
 - Instructors lead in the order of their list. One can't be marked away until the head count after their turn.
 - A child who was called has to be checked out even if they never went in, and can't be marked away until then. Nobody is called in their place.
-- A check-out can be taken back with `i` until the head count. A tired child rests until they're marked rested.
+- A check-out can be taken back with `i` until the head count. `i` works even after a turn has ended, so that a child who is in the water can always be recorded. A tired child rests until they're marked rested.
 - The head count includes tired children. Its prompt doesn't show the expected number, and a wrong count's warning stays until a right one.
 - The bell rings every 3 seconds from the end of a turn until the last check-out. While anyone is unaccounted for, Ctrl-C asks first and Ctrl-Z does nothing.
 - If the program is stopped or the computer sleeps for over a minute, that time counts only up to the end of the turn, and a head count lapses. Setting the clock back doesn't lengthen a turn.
-- A lesson is one local date. On a new date everyone is here and rested, and water time starts from zero. A group that was left unfinished still has to be checked out and counted.
+- A lesson is one local date. On a new date everyone is here and rested, and water time starts from zero. A turn ends with its date, and its group still has to be checked out and counted.
 - Names and skills are matched without regard to capitals. Two children, or two instructors, can't share a name. A child who's renamed starts from zero.
 - A child who's taken off the list keeps their saved minutes. If they're in the group, they stay in the class for that run.
-- If a save fails, the lesson goes on under a warning, and the save is retried every 10 seconds. Minutes that still can't be saved are printed at the end.
+- If a save fails, the lesson goes on under a warning, and the save is retried every 10 seconds. Minutes that still can't be saved are printed at the end. A new date's lesson doesn't begin until a save has worked, so turns until then go under the old date.
 - A damaged list or logbook stops the program from starting, and so does another copy that has the same folder open.
 - It also won't start if minutes.csv is there without logbook.json, since a save would then erase those minutes. To start afresh, move both away.

@@ -39,7 +39,7 @@ A full-screen terminal timer for a swimming lesson. It forms small groups of chi
 | `e` | Ends the turn early |
 | `q` | Quits. In the middle of a turn, it asks first |
 
-To add a child or change a skill or a limit, quit, edit the list and start again.
+To add a child or change a skill or a limit, quit, edit the list and start again. If that leaves a group over a limit or without its instructor, its turn ends.
 
 ## What's proved
 
@@ -59,12 +59,14 @@ These hold for a restart, whatever the date and however the lists were edited, i
 - The logbook's text reads back as just what was saved, and no child is in the class twice.
 - For each name and date, no time is lost or counted twice. Each child's water time is all that was saved under their name for today, with the gap's share if they were in the water, and their other dates make up their earlier practice. The logbook keeps the time of those who aren't in the class.
 - A turn keeps its instructor, its limit and its group, with each child where they were. A new head count is needed, and later turns use the limits and skills that are now listed.
+- The turn has no time left on a new date, or if its group is over a limit as it's now listed, or if its instructor isn't listed. Otherwise its clock carries on.
 - On the same date, whoever was tired or away still is. On a new one, every child is here and rested, and the instructors are as listed.
 
 These hold for the helper's actions, in src/app.stet and src/view.stet:
 
 - Checking in or out, or marking a child tired or away, does that to the child who was chosen before the key, unless a rule forbids it. It changes no other child, and nobody after a number that nobody has. No action moves the choice, and nor does time passing.
 - A number chooses the child at that position in the group. Where one number ends and the next begins, the arrows and the mouse, and the numbers that the screen shows are only tested.
+- While a turn has no time left and a child isn't checked out, the helper's next step is a check-out. The prompt and the bell that follow from that are only tested.
 - No action but a head count leaves heads counted if they weren't already. The screen asks for a count only on Enter, for a call only on Space, and for a check-out only on `o`.
 
 These hold for the files, in src/main.stet and src/folder.stet:
@@ -73,6 +75,6 @@ These hold for the files, in src/main.stet and src/folder.stet:
 
 A logbook is checked at run time, whenever it's read: its group is within the limit, nobody who may be in the water is away, no time is negative, and no two children share a name.
 
-The rest is only tested: the screen and its other keys, reading the clock, the date and the lists' cells, matching skills whatever their capitals, the bell, the forecast of later turns, the rows of minutes.csv, and that the program saves the current lesson when it should and loads it again, including through crashes, power cuts and a full disk.
+The rest is only tested: the screen and its other keys, reading the clock, the date and the lists' cells, a change of date while the program runs, matching skills whatever their capitals, the bell, the forecast of later turns, the rows of minutes.csv, and that the program saves the current lesson when it should and loads it again, including through crashes, power cuts and a full disk.
 
 The program knows only what it's told. It doesn't replace someone watching the water.

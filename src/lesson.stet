@@ -232,6 +232,16 @@ pub fn Lesson.children_here(self) -> Size { @children.count(child => child.readi
 
 pub fn Lesson.is_everyone_out(self) -> Bool { not @children.any(child => child.needs_check_out()) }
 
+// A restart can lower a limit in the middle of a turn, or take its instructor off the list.
+pub fn Lesson.is_over_limit(self) -> Bool {
+  turn = @turn() else return false
+  size = @children.count(child => child.is_in_group())
+  size > @settings.places
+    or not @instructors.any(
+      one => is_same_name(one.name, turn.instructor.name) and size <= one.limit
+    )
+}
+
 // `counted` is the number of children that the helper sees on the bank.
 pub fn Lesson.count_heads(edit self, counted: Int) {
   claim succeeds

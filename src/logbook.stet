@@ -154,7 +154,9 @@ fn restore(
 
   var logbook = Logbook { date: today, other_practice: saved.logbook.practice(saved.lesson) }
   logbook.hand_out(edit children)
-  (logbook, lesson.resume(saved.lesson, settings, children, instructors))
+  var resumed = lesson.resume(saved.lesson, settings, children, instructors)
+  if saved.logbook.date != today or resumed.is_over_limit() { resumed.end_turn() }
+  (logbook, resumed)
 }
 
 // Taking a child off the list doesn't get them out of the water.

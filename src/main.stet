@@ -58,13 +58,23 @@ fn autosave(path: Path, book: Logbook, edit state: App) {
   folder.save(path, book, state.lesson, state.now) catch e { state.save_problem = "{e.unquoted()}" }
 }
 
+// Last week's group mustn't be sent in when the laptop is opened again.
+fn end_turn_with_its_date(local: Zone, now: Moment, edit state: App) {
+  if local.to_local(now).date == local.to_local(state.now).date { return }
+
+  state.advance_to(now)
+  state.act(:end_turn)
+}
+
 type Outcome = ended(ui.Ending) | new_day
 
 // Takes over the terminal, runs the view until it ends, and then puts the terminal back.
 fn run_on_screen(path: Path, book: Logbook, local: Zone, edit state: App) -> Outcome {
   (ending, received) = terminal.full_screen(time_to_stop, screen => with ScreenIo = screen.io() {
     ui.run(edit state, (edit draft, edit provider) => with ui.View = edit provider {
-      view.show(edit draft, Clock.now())
+      now = Clock.now()
+      end_turn_with_its_date(local, now, edit draft)
+      view.show(edit draft, now)
       autosave(path, book, edit draft)
       ring_at_time(draft)
 

@@ -90,7 +90,7 @@ test "overtime is saved as it passes, with no key pressed" with scenarios {
   })
 }
 
-test "after the lists are edited, the turn carries on, and the next has the new limit"
+test "after the lists are edited, the turn keeps its group, and the next has the new limit"
     with scenarios {
   scenarios.run(main, autostart: false, () => {
     first = start_first_turn()
@@ -125,6 +125,7 @@ test "a group isn't sent in once its limit is lowered, or its instructor has gon
     second = start_command("class --places {places}", has_terminal: true)
     press(second, "", "2 Ben  called")
     expect not screen(second).contains("Call these names") and screen(second).contains("TIME!")
+    expect screen(second).contains("now over a limit, or its instructor isn't listed")
     press(second, " ", "The next group waits")
     press(second, "1o2o3\r ", "Call these names")
   })
@@ -303,6 +304,21 @@ test "if it's left running, a new lesson begins once the last one's heads are co
     rows = (read_file("class/minutes.csv") else panic("it was just read")).lines()
       .map(row => "{row.cut(',').0}")
     expect rows[1] == rows[2] and rows[2] < rows[3]
+  })
+}
+
+test "while saves fail, turns still run on a new date, under the last one's" with scenarios {
+  scenarios.run(main, autostart: false, () => {
+    pond = start_first_turn()
+    scenarios.set_disk_fault(:full)
+    scenarios.move_clock(24h * 7)
+    press(pond, "1o2o3\r 1i", "1 Cy  in the water")
+    scenarios.wait(30s)
+    expect not screen(pond).contains("TIME!")
+
+    scenarios.set_disk_fault(:ok)
+    press(pond, "o3\r", "Ada        Float             0:00 ready")
+    expect saved_minutes() == ["Ada,5.0", "Ben,5.0", "Cy,0.5"]
   })
 }
 

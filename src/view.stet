@@ -119,6 +119,10 @@ fn turn_panel(state: App) {
       ui.column(width: :fill, () => group_list(state))
     })
 
+    if state.step() is :check_out and current.is_over_limit() {
+      ui.text("This group is now over a limit, or its instructor isn't listed.", style: alarm)
+    }
+
     if state.miscount is some(miscount) { ui.text(miscount_warning(miscount), style: alarm) }
     ui.text(prompt(state), style: Style { color, bold: true, reverse: state.step() is :check_out })
   })
