@@ -77,6 +77,21 @@ test "after a kill, a signal or a power cut, the group is still in the water" wi
   })
 }
 
+test "a short count's alarm is still there after a kill" with scenarios {
+  scenarios.run(main, autostart: false, () => {
+    write_class()
+    first = start("HEAD COUNT")
+    press(first, "2\r", "CHECK THE WATER NOW")
+    first.signal(:kill)
+
+    second = start("HEAD COUNT")
+    expect screen(second).contains("You counted 2, but 3 should be here. CHECK THE WATER NOW.")
+    press(second, "q", "The last head count was wrong.")
+    press(second, "n3\r", "All 3 are counted")
+    expect not screen(second).contains("CHECK THE WATER")
+  })
+}
+
 test "overtime is saved as it passes, with no key pressed" with scenarios {
   scenarios.run(main, autostart: false, () => {
     first = start_first_turn("--minutes 1")
