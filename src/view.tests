@@ -333,6 +333,7 @@ type Observer {
   unconfirmed: Set<Size> = Set(),
   swimming: Set<Size> = Set(),
   has_counted: Bool = false,
+  was_count_wrong: Bool = false,
   water_time: List<Duration> = List.filled(5, 0s),
 }
 
@@ -405,7 +406,9 @@ fn Observer.follow(edit self, edit helper: Helper, move: Move) {
       missed = if error == 4 { 1 } else { 0 }
       here = before.children.count(child => child.readiness is not :away)
       _ = helper.press("{here + missed}\r")
-      if @unconfirmed.is_empty() { @has_counted = missed == 0 }
+      if @unconfirmed.is_empty() {
+        (@has_counted, @was_count_wrong) = (missed == 0, missed != 0)
+      }
     }
     :go_in(who) => {
       helper.press_on(who, "i")
@@ -433,6 +436,11 @@ fn Observer.follow(edit self, edit helper: Helper, move: Move) {
   }
 
   expect helper.state.lesson.children.map(child => child.today) == @water_time
+
+  // Whatever has happened since, the last count decides the warning, and whether it's safe to
+  // leave.
+  expect helper.press("").contains("should be here") == @was_count_wrong
+  if @was_count_wrong { expect helper.state.unfinished_business() is not none }
 }
 
 // Random moves alone would seldom finish a turn, so they're put between the moves of ordinary ones.
