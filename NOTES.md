@@ -5,7 +5,6 @@
 - **How many children fit in the fenced area?** The spec says "a few". That's a safety limit, so there's no default, and the helper has to give it.
 - **What are "similar needs"?** The spec gives no order of skills, so a group's children all have the same next skill, even if that leaves places empty.
 - **Is "least water time" for today or for all lessons?** It's for today, so that a newcomer doesn't take every turn. Earlier lessons only break ties.
-- **Should a wrong head count's warning outlast a restart?** The spec doesn't say, and the warning isn't saved. A restart always needs a new count before a group is called.
 
 ## Rules that must always hold
 1. The next group is never called until everyone from the last is confirmed out, by name. Neither the clock nor a restart checks anyone out.
@@ -28,7 +27,7 @@
 - Instructors lead in the order of their list. One can't be marked away until the head count after their turn.
 - A child who was called has to be checked out even if they never went in, and can't be marked away until then. Nobody is called in their place.
 - A check-out can be taken back with `i` until the head count. `i` works even after a turn has ended, so that a child who is in the water can always be recorded. A tired child rests until they're marked rested.
-- The head count includes tired children. Its prompt doesn't show the expected number, and a wrong count's warning stays until a right one.
+- The head count includes tired children. Its prompt doesn't show the expected number, and a wrong count's warning stays until a right one, even through a restart or a new date.
 - The bell rings every 3 seconds from the end of a turn until the last check-out. While anyone is unaccounted for, Ctrl-C asks first and Ctrl-Z does nothing.
 - If the program is stopped or the computer sleeps for over a minute, that time counts only up to the end of the turn, and a head count lapses. Setting the clock back doesn't lengthen a turn.
 - A lesson is one local date. On a new date everyone is here and rested, and water time starts from zero. A turn ends with its date, and its group still has to be checked out and counted.

@@ -48,6 +48,7 @@ Each proof is about the calls that return. None rules out a panic, and all take 
 These hold for the lesson's rules, in src/lesson.stet and src/groups.stet:
 
 - No group is called until each child of the last has been checked out, and then a head count has matched the children who are here. A count lapses when a child arrives or leaves, or after a gap of over a minute, as when the computer sleeps. After a matching count, a group can always be called if a child and an instructor are ready.
+- A wrong head count is recorded, and only a right one clears it. That the screen shows it is only tested.
 - No group is larger than its instructor's limit, or than the area held when it was called. A turn keeps the instructor and the limit that it was called with until its head count, and nobody joins its group.
 - Everyone who's called is ready for the group's skill, and has had no more water time today than anyone who's ready for it and left on the bank. Someone is left only if the group is full. The group has a child with the least time of all who are ready, and its instructor is here.
 - Ties are broken as NOTES.md says, and the instructor is the next in the rota who is here. Those two are proved of the function that picks a group. That a call follows it there, and moves the rota on, is only tested.
@@ -58,7 +59,7 @@ These hold for a restart, whatever the date and however the lists were edited, i
 
 - The logbook's text reads back as just what was saved, and no child is in the class twice.
 - For each name and date, no time is lost or counted twice. Each child's water time is all that was saved under their name for today, with the gap's share if they were in the water, and their other dates make up their earlier practice. The logbook keeps the time of those who aren't in the class.
-- A turn keeps its instructor, its limit and its group, with each child where they were. A new head count is needed, and later turns use the limits and skills that are now listed.
+- A turn keeps its instructor, its limit and its group, with each child where they were. A new head count is needed, a wrong one's warning stays, and later turns use the limits and skills that are now listed.
 - The turn has no time left on a new date, or if its group is over a limit as it's now listed, or if its instructor isn't listed. Otherwise its clock carries on.
 - On the same date, whoever was tired or away still is. On a new one, every child is here and rested, and the instructors are as listed.
 

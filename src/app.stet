@@ -18,8 +18,6 @@ pub data App {
   digits: Text = "",
   // Whether the last digit came after the last arrow or click. If not, that choice stands.
   has_new_digit: Bool = false,
-  // The last head count, if it was wrong. Only a right one clears it.
-  miscount: Miscount? = none,
   // Why the last key did nothing.
   notice: Text = "",
   is_confirming_quit: Bool = false,
@@ -62,7 +60,7 @@ pub fn App.step(self) -> Step {
 pub fn App.unfinished_business(self) -> Text? {
   names = @lesson.children.filter(child => child.needs_check_out()).map(child => child.name)
   if not names.is_empty() { return "Not checked out: {names.join(", ")}." }
-  if @miscount is not none { return "The last head count was wrong." }
+  if @lesson.miscount is not none { return "The last head count was wrong." }
   if @lesson.turn() is not none { return "Heads haven't been counted since the last turn." }
   none
 }
@@ -144,7 +142,7 @@ pub fn App.act(edit self, action: Action) {
   @needs_saving = true
   @apply(action) catch e {
     match e {
-      Miscount(miscount) => @miscount = miscount
+      Miscount(_) => {}  // The lesson keeps this, and it's shown until a count is right.
       Refusal(refusal) => @notice = explain(refusal, @lesson.children[@selected_child].name)
       UnknownNumber(unknown) => @notice = nobody_has(unknown.number)
       NoGroup(:no_instructor) => @notice = "No instructor is here."
@@ -181,10 +179,7 @@ spec fn after_letter(child: Child, action: Action) -> Child {
 
 fn App.apply(edit self, action: Action) {
   match action {
-    :count_heads(counted) => {
-      @lesson.count_heads(counted)
-      @miscount = none
-    }
+    :count_heads(counted) => @lesson.count_heads(counted)
     :call => @lesson.call()
     :check_in => @lesson.check_in(@chosen_child())
     :check_out => @lesson.check_out(@chosen_child())

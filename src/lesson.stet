@@ -17,11 +17,15 @@ pub data Turn {
 
 pub type Stage = uncounted | counted | turn(Turn)
 
+pub data Miscount { counted: Int, expected: Size }
+
 pub type Lesson {
   pub readonly settings: Settings,
   pub readonly children: List<Child>,
   pub readonly instructors: List<Instructor>,
   pub readonly stage: Stage = :uncounted,
+  // The last head count, if it was wrong.
+  pub readonly miscount: Miscount? = none,
   // The position of the instructor who leads the next turn, if they're here.
   rota: Size = 0,
 }
@@ -48,6 +52,9 @@ pub type Lesson {
   claim every method {
     if @stage is :counted { keeps_attendance(old @children, @children) }
   }
+
+  // Nothing but another head count takes away the warning of a wrong one.
+  claim every method except [count_heads] { @miscount == old @miscount }
 
   // Only the passing of time changes anyone's water time.
   claim every method except [pass_time, catch_up] { keeps_water_time(old @children, @children) }
@@ -142,8 +149,6 @@ pub spec fn keeps_others(before: [Child], after: [Child], who: Int) -> Bool {
 
 pub type Refusal = not_counted | not_all_out | not_in_group | is_away | not_out | is_teaching
 
-pub data Miscount { counted: Int, expected: Size }
-
 pub fn Lesson.new(
   settings: Settings,
   take children: List<Child>,
@@ -164,6 +169,7 @@ pub fn resume(
 ) -> Lesson {
   require listed.all(child => child.place is :bank)
   claim result.settings == settings and result.instructors == instructors
+  claim result.miscount == previous.miscount
 
   // The class is as it's listed, water time included, apart from where the group's children are.
   claim result.children.size == (old listed).size
@@ -192,8 +198,10 @@ pub fn resume(
     }
   }
 
-  turn = previous.turn()
-    else return Lesson { settings, children: listed, instructors, rota: previous.rota }
+  if previous.stage is not :turn(_) {
+    return Lesson { ..previous, settings, children: listed, instructors, stage: :uncounted }
+  }
+
   for done, member in previous.children {
     invariant listed.count(child => child.place is not :bank)
       == previous.children[..done].count(child => child.place is not :bank)
@@ -208,7 +216,7 @@ pub fn resume(
     if member.needs_check_out() and listed[at].readiness is :away { listed[at].readiness = :ready }
   }
 
-  Lesson { settings, children: listed, instructors, stage: :turn(turn), rota: previous.rota }
+  Lesson { ..previous, settings, children: listed, instructors }
 }
 
 pub fn Lesson.turn(self) -> Turn? {
@@ -253,16 +261,28 @@ pub fn Lesson.count_heads(edit self, counted: Int) {
       and @stage == if old @stage is :counted { Stage.uncounted } else { old @stage }
   }
 
+  // A wrong count leaves a warning, and only a right one clears it.
+  claim @miscount
+    == if succeeds {
+      none
+    } else if @children.all(child => child.place is :bank | :out) {
+      Miscount { counted, expected: @children.count(child => child.readiness is not :away) }
+    } else {
+      old @miscount
+    }
+
   if not @is_everyone_out() { fail Refusal.not_all_out }
 
   expected = @children_here()
   if counted != expected {
     if @stage is :counted { @stage = :uncounted }
+    @miscount = Miscount { counted, expected }
     fail Miscount { counted, expected }
   }
 
   for edit child in @children { child.place = :bank }
   @stage = :counted
+  @miscount = none
 }
 
 pub fn Lesson.call(edit self) {

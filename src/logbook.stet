@@ -126,6 +126,9 @@ fn restore(
     }
   }
 
+  // A restart never silences the warning of a wrong head count.
+  claim result.1.miscount == (old saved).lesson.miscount
+
   // Whoever was tired or away still is on the same date. On a new one, everyone is here and rested.
   claim if (old saved).logbook.date == today {
     keeps_marks((old saved).lesson.children, result.1.children)

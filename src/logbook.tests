@@ -114,6 +114,25 @@ test "minutes are rounded, and a name can't run as a formula" {
     == "\u{feff}date,name,minutes\r\n\"2027-01-07\",\"'=Al\",\"0.0\"\r\n2027-01-07,\"Ng, Bo\",10.0\r\n"
 }
 
+// The program wrote this before it saved a wrong head count.
+const first_layout = `{"saved_at":"2027-01-07T13:38:34.872100Z",`
+  + `"logbook":{"date":"2027-01-07","other_practice":[]},`
+  + `"lesson":{"settings":{"places":4,"turn_length":300},"children":[`
+  + `{"name":"Ada","skill":"Float","readiness":"ready","place":"water","today":0.399761,"earlier":0},`
+  + `{"name":"Ben","skill":"Float","readiness":"ready","place":"called","today":0,"earlier":0},`
+  + `{"name":"Cy","skill":"Kick","readiness":"ready","place":"bank","today":0,"earlier":0}],`
+  + `"instructors":[{"name":"Maria","limit":2,"is_here":true}],`
+  + `"stage":{"turn":{"instructor":{"name":"Maria","limit":2,"is_here":true},`
+  + `"skill":"Float","time_left":299.600239,"has_started":true}},"rota":1}}`
+
+test "a logbook in the first layout is still read" {
+  (_, resumed) = open(first_layout.bytes, lists(), samples.settings, time.date(saved_at), saved_at)
+  var expected = first_turn()
+  expected.check_in(0)
+  expected.pass_time(399761us)
+  expect resumed == expected
+}
+
 test "a saved lesson that breaks a rule is refused" {
   text = first_logbook().to_json(mid_turn(), saved_at)
   (from, to) =

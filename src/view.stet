@@ -108,7 +108,7 @@ fn turn_panel(state: App) {
     "Pond Lesson Turn Clock"
   }
 
-  color: tui.Color = if state.miscount is none { step_color(state.step()) } else { :red }
+  color: tui.Color = if current.miscount is none { step_color(state.step()) } else { :red }
   ui.panel(title, height: :fit, padding: (1, 0), border_style: Style { color }, () => {
     ui.row(gap: 3, () => {
       ui.column(width: :fit, style: Style { color, bold: true }, () => {
@@ -123,7 +123,7 @@ fn turn_panel(state: App) {
       ui.text("This group is now over a limit, or its instructor isn't listed.", style: alarm)
     }
 
-    if state.miscount is some(miscount) { ui.text(miscount_warning(miscount), style: alarm) }
+    if current.miscount is some(miscount) { ui.text(miscount_warning(miscount), style: alarm) }
     ui.text(prompt(state), style: Style { color, bold: true, reverse: state.step() is :check_out })
   })
 }

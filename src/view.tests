@@ -604,7 +604,7 @@ fn Typist.press(edit self, key: Keystroke) {
   after = @helper.state
   if key is not :letter(_) { expect after.lesson == expected }
   if key is not :enter {
-    expect after.miscount == before.miscount
+    expect after.lesson.miscount == before.lesson.miscount
     expect after.lesson.stage is not :counted or before.lesson.stage is :counted
   }
 
