@@ -24,6 +24,18 @@ test "a skill is the same in capitals" {
     == ["Float", "Float"]
 }
 
+test "a skill is the same with a doubled, unbreakable or invisible space" {
+  pasted = each("Back  float", "Back\u{a0}float", "Back float\u{200b}")
+  expect children("name,skill\nAda,Back float\nBen,{pasted}").map(child => child.skill)
+    == ["Back float", "Back float"]
+}
+
+test "names that look the same are refused, and so is one that can't be seen" {
+  expect children_problem("name,skill\nAnn B,Float\nAnn\u{a0}B,Kick").contains("is listed twice")
+  expect instructors_problem("name,limit\nTom,2\nTom\u{200b},9").contains("is listed twice")
+  expect children_problem("name,skill\n\u{200b},Float") == "line 2: the name is blank"
+}
+
 test "a mistake in the class list is reported with its line" {
   expect children_problem("name,skill\nAda,Float\nada,Kick")
     .starts_with("line 3: ada is listed twice")
