@@ -36,6 +36,52 @@ test "names that look the same are refused, and so is one that can't be seen" {
   expect children_problem("name,skill\n\u{200b},Float") == "line 2: the name is blank"
 }
 
+table Gap     | text: Str {
+  space       | " "
+  unbreakable | "\u{a0}"
+  narrow      | "\u{202f}"
+  wide        | "\u{3000}"
+}
+
+table Unseen  | text: Str {
+  nothing     | ""
+  zero_width  | "\u{200b}"
+  soft_hyphen | "\u{ad}"
+  joiner      | "\u{2060}"
+  order_mark  | "\u{feff}"
+}
+
+// One of the ways in which two words can be typed or pasted, and still read the same.
+data Typing { gap: Gap, more_gaps: List<Gap>, unseen: [Unseen; 4], is_in_capitals: Bool }
+
+fn Typing.of(self, first: Str, second: Str) -> Text {
+  gaps = @more_gaps.map(gap => gap.text).join(@unseen[0].text)
+  typed = "{@unseen[1].text}{first}{@gap.text}{gaps}{second[..1]}{@unseen[2].text}{second[1..]}"
+  (if @is_in_capitals { typed.upper_ascii() } else { typed }) + @unseen[3].text
+}
+
+test "however they're typed, skills match just if their words do" (first: Typing, second: Typing) {
+  word = each("float", "kick")
+  listed = children("name,skill\nAda,{first.of("Back", "float")}\nBen,{second.of("Back", word)}")
+  expect (listed[0].skill == listed[1].skill) == (word == "float")
+}
+
+test "however they're typed, names match just if their words do" (first: Typing, second: Typing) {
+  surname = each("Bell", "Ball")
+  (one, other) = (first.of("Ann", "Bell"), second.of("Ann", surname))
+  problems = [
+    children_problem("name,skill\n{one},Float\n{other},Kick"),
+    instructors_problem("name,limit\n{one},2\n{other},3"),
+  ]
+
+  for problem in problems {
+    expect if surname == "Bell" { problem.contains("is listed twice") } else { problem == "none" }
+  }
+
+  // A restart goes by this, so that retyping a name doesn't lose the child's minutes.
+  expect people.is_same_name(one, other) == (surname == "Bell")
+}
+
 test "a mistake in the class list is reported with its line" {
   expect children_problem("name,skill\nAda,Float\nada,Kick")
     .starts_with("line 3: ada is listed twice")
