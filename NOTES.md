@@ -31,7 +31,7 @@
 - The bell rings every 3 seconds from the end of a turn until the last check-out. While anyone is unaccounted for, Ctrl-C asks first and Ctrl-Z does nothing.
 - If the program is stopped or the computer sleeps for over a minute, that time counts only up to the end of the turn, and a head count lapses. Setting the clock back doesn't lengthen a turn.
 - A lesson is one local date. On a new date everyone is here and rested, and water time starts from zero. A turn ends with its date, and its group still has to be checked out and counted.
-- Names and skills are matched without regard to capitals. Two children, or two instructors, can't share a name. A child who's renamed starts from zero.
+- Names and skills are matched without regard to capitals, to the kind or number of spaces between words, or to invisible characters. Two children, or two instructors, can't share a name. A child who's renamed starts from zero.
 - A child who's taken off the list keeps their saved minutes. If they're in the group, they stay in the class for that run.
 - If a save fails, the lesson goes on under a warning, and the save is retried every 10 seconds. Minutes that still can't be saved are printed at the end. A new date's lesson doesn't begin until a save has worked, so turns until then go under the old date.
 - A damaged list or logbook stops the program from starting, and so does another copy that has the same folder open.

@@ -43,7 +43,7 @@ To add a child or change a skill or a limit, quit, edit the list and start again
 
 ## What's proved
 
-Each proof is about the calls that return. None rules out a panic, and all take the `unicode` library's word for which names are the same.
+Each proof is about the calls that return. None rules out a panic. Which spellings count as the same name or skill is only tested.
 
 These hold for the lesson's rules, in src/lesson.stet and src/groups.stet:
 
@@ -76,6 +76,6 @@ These hold for the files, in src/main.stet and src/folder.stet:
 
 A logbook is checked at run time, whenever it's read: its group is within the limit, nobody who may be in the water is away, no time is negative, and no two children share a name.
 
-The rest is only tested: the screen and its other keys, reading the clock, the date and the lists' cells, a change of date while the program runs, matching skills whatever their capitals, the bell, the forecast of later turns, the rows of minutes.csv, and that the program saves the current lesson when it should and loads it again, including through crashes, power cuts and a full disk.
+The rest is only tested: the screen and its other keys, reading the clock, the date and the lists' cells, a change of date while the program runs, the bell, the forecast of later turns, the rows of minutes.csv, and that the program saves the current lesson when it should and loads it again, including through crashes, power cuts and a full disk.
 
 The program knows only what it's told. It doesn't replace someone watching the water.

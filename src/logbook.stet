@@ -2,9 +2,10 @@
 import csv
 import json { Json }
 import time { Date }
-import unicode { name_key }
 import ./lesson { Lesson, Settings }
-import ./people { Child, Instructor, WaterTime, has_distinct_names, is_fresh_class, is_same_name }
+import ./people {
+  Child, Instructor, WaterTime, has_distinct_names, is_fresh_class, is_same_name, name_key,
+}
 import ./roster { Roster }
 
 data Practice { date: Date, name: Text, seconds: WaterTime }

@@ -30,19 +30,27 @@ pub fn Child.needs_check_out(self) -> Bool { @place is :called | :water }
 
 pub data Instructor { name: Text, limit: Limit, is_here: Bool = true }
 
-// Names that differ only in capitals, or in how an accent was typed, are one person's.
-pub fn is_same_name(first: Str, second: Str) -> Bool {
-  unicode.name_key(first) == unicode.name_key(second)
+// Names, or skills, are the same if they differ only in capitals, spacing, invisible characters or
+// how an accent was typed.
+pub fn name_key(name: Str) -> Text {
+  var visible = ""
+  for char in name.chars {
+    if not unicode.is_default_ignorable(char) { visible.push_char(char) }
+  }
+
+  unicode.name_key(unicode.words(visible).join(" "))
 }
 
-pub fn has_distinct_names(children: [Child]) -> Bool {
-  claim result == children.all_distinct(child => unicode.name_key(child.name))
+pub fn is_same_name(first: Str, second: Str) -> Bool { name_key(first) == name_key(second) }
 
-  Set.of(children.map(child => unicode.name_key(child.name))).size == children.size
+pub fn has_distinct_names(children: [Child]) -> Bool {
+  claim result == children.all_distinct(child => name_key(child.name))
+
+  Set.of(children.map(child => name_key(child.name))).size == children.size
 }
 
 // A class as it's read from its list: nobody is there twice, and nobody has a history yet.
 pub spec fn is_fresh_class(children: [Child]) -> Bool {
-  children.all_distinct(child => unicode.name_key(child.name))
+  children.all_distinct(child => name_key(child.name))
     and every child in children { child == Child { name: child.name, skill: child.skill } }
 }

@@ -1,7 +1,7 @@
 // Reads the class list and the list of instructors, which people write by hand or in a spreadsheet.
 import csv
 import unicode
-import ./people { Child, Instructor, Limit, is_fresh_class }
+import ./people { Child, Instructor, Limit, is_fresh_class, name_key }
 
 pub data Roster { children: List<Child>, instructors: List<Instructor> }
 
@@ -16,13 +16,13 @@ pub fn children(text: Str) -> List<Child> {
   var found = List<Child>(), names = Set<Text>(), skills = Map<Text, Text>()
   for (line, row) in rows<ChildRow>(text) {
     invariant is_fresh_class(found)
-    invariant every child in found { names.has(unicode.name_key(child.name)) }
+    invariant every child in found { names.has(name_key(child.name)) }
 
     name = new_name(row.name, line, edit names)
 
     // "Kicking" and "kicking" are one skill, which is spelled as it first was.
     spelling = cell(row.skill, "skill", line)
-    found.push(Child { name, skill: skills.get_or_insert(unicode.name_key(spelling), spelling) })
+    found.push(Child { name, skill: skills.get_or_insert(name_key(spelling), spelling) })
   }
 
   found
@@ -61,7 +61,7 @@ fn rows<T: csv.Csv + Owned>(text: Str) -> List<(Size, T)> {
 // Children are checked out by name, so two with one name could be taken for each other.
 fn new_name(typed: Str, line: Size, edit seen: Set<Text>) -> Text {
   name = cell(typed, "name", line)
-  if not seen.add(unicode.name_key(name)) {
+  if not seen.add(name_key(name)) {
     fail BadList {
       reason: "line {line}: {name} is listed twice. Add an initial to tell them apart",
     }
@@ -72,7 +72,7 @@ fn new_name(typed: Str, line: Size, edit seen: Set<Text>) -> Text {
 
 fn cell(typed: Str, column: Str, line: Size) -> Text {
   value = unicode.trim(typed)
-  if value.is_empty() {
+  if name_key(value).is_empty() {
     fail BadList { reason: "line {line}: the {column} is blank" }
   }
 
