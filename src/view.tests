@@ -245,6 +245,12 @@ test "once everyone is out, a number and t marks that child, and leaves the head
   expect helper.press("10\r").contains("All 10 are counted.")
 }
 
+test "in a head count, a click between the selected row's cells chooses that child" {
+  var helper = all_out()
+  _ = helper.press("1{click(12, 13)}t")
+  expect helper.names_marked(:tired) == ["Elif"]
+}
+
 test "once everyone is out, a number and i puts that child back in" {
   var helper = all_out()
   _ = helper.press("1i")
