@@ -251,6 +251,16 @@ test "in a head count, a click between the selected row's cells chooses that chi
   expect helper.names_marked(:tired) == ["Elif"]
 }
 
+test "a click anywhere along a child's row chooses them, whatever was typed before" {
+  (screen_row, name) = each((10, "Ben"), (13, "Elif"))
+  typed = each("", "1", "4", "4t", "1\t")
+  for column in 2..=49 {
+    var helper = all_out()
+    _ = helper.press("{typed}{click(column, screen_row)}t")
+    expect helper.names_marked(:tired) == [name]
+  }
+}
+
 test "once everyone is out, a number and i puts that child back in" {
   var helper = all_out()
   _ = helper.press("1i")
