@@ -21,7 +21,7 @@
 - Until everyone is out, a digit starts a new number, unless the digits before it begin a longer number in the group. So in a group of twelve, `1` `2` is 12, `1` `3` is nobody, and `2` `3` is 3.
 - During a head count, the digits typed so far are one number. Enter takes it as the count. `i`, `o`, `t` or `a` takes it as a child's number, and empties the count. If Space or an instructor's `a` empties the count first, the number still stands as a child's.
 - An arrow after a head count's digits chooses a child in their place, and leaves them in the count for Enter.
-- After a number that nobody has, each of `i`, `o`, `t` and `a` says so, until a child is chosen by number, arrow or mouse. A click on the selected row counts only inside one of its cells. The arrows go on from the last child chosen. Each start and each new date begins with the first child chosen.
+- After a number that nobody has, each of `i`, `o`, `t` and `a` says so, until a child is chosen by number, arrow or mouse. The arrows go on from the last child chosen. Each start and each new date begins with the first child chosen.
 - The ready child with the least water time decides the next skill. Ties go to less practice in earlier lessons, and then to the class list's order.
 - A group is as large as its limits allow, so a child may swim twice running to fill one.
 - Instructors lead in the order of their list. One can't be marked away until the head count after their turn.

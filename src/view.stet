@@ -190,13 +190,6 @@ table status(place: Place, readiness: Readiness) -> (Str, Style) {
   _       | :tired => ("TIRED: get out", alarm)
 }
 
-const class_columns = [
-  ui.TableColumn { title: "Name", width: :weighted(2) },
-  ui.TableColumn { title: "Next skill", width: :weighted(3) },
-  ui.TableColumn { title: "Today", width: :fit, align: :right },
-  ui.TableColumn { title: "Now", width: :fixed(14) },
-]
-
 fn class_panel(edit state: App) {
   ui.panel("Class (↑ ↓)", () => {
     if class_list(state.lesson.children, state.selected_child) is some(who) {
@@ -219,8 +212,16 @@ fn class_list(children: [Child], selected: Size) -> Size? {
     false
   })
 
-  moved_to = ui.table_list("class", class_columns, children.size, selected, (row, column) => {
-    class_cell(children[row], column)
+  // This isn't a `table_list`, which would keep a click between two cells to itself.
+  ui.row(style: Style { bold: true }, () => {
+    ui.column(width: :fill, () => class_row("Name", "Next skill", "Today", "Now"))
+    ui.label(" ")  // above the list's scroll bar
+  })
+
+  moved_to = ui.list("class", children.size, selected, row => {
+    child = children[row]
+    (words, style) = status(child.place, child.readiness)
+    class_row(child.name, child.skill, clock_face.minutes_and_seconds(child.today), words, style)
     if row == selected and ui.is_clicked() {
       is_choosing = true
       ui.focus("class")
@@ -234,14 +235,13 @@ fn is_arrow(event: tui.Event) -> Bool {
   event is :key(:up | :down | :home | :end | :page_up | :page_down, :plain)
 }
 
-fn class_cell(child: Child, column: Size) {
-  (words, style) = status(child.place, child.readiness)
-  match column {
-    0 => ui.label(child.name)
-    1 => ui.label(child.skill)
-    2 => ui.label(clock_face.minutes_and_seconds(child.today), align: :right)
-    else => ui.label(words, style: style)
-  }
+fn class_row(name: Str, skill: Str, today: Str, now: Str, now_style: Style = Style {}) {
+  ui.row(gap: 1, () => {
+    ui.label(name, width: :weighted(2))
+    ui.label(skill, width: :weighted(3))
+    ui.label(today, align: :right, width: :fixed(6))
+    ui.label(now, style: now_style, width: :fixed(14))
+  })
 }
 
 fn later_panel(current: Lesson) {
