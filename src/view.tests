@@ -2,6 +2,7 @@
 import random
 import time
 import ./logbook
+import ./people
 import ./roster { Roster }
 import ./samples
 
@@ -662,4 +663,33 @@ test "through long runs of typing, a letter changes just the child last chosen" 
       else => others[rng.below(others.size)]
     }))
   }
+}
+
+fn helper_with(names: [Text], instructor: Str, size: (Int, Int) = (80, 24)) -> Helper {
+  var helper = Helper(size)
+  helper.state.lesson = Lesson.new(
+    samples.settings,
+    names.map(name => Child { name, skill: "Back float" }),
+    [people.Instructor { name: instructor, limit: 1 }],
+  )
+
+  helper
+}
+
+// Returns the text of the rows that are selected.
+fn Helper.highlighted(edit self, keys: Str) -> Text {
+  @session.send_keys(keys)
+  ui.highlighted_text(@session.render((edit provider) => with ui.View = edit provider {
+    show(edit @state, @now)
+  }))
+}
+
+test "the class list shows the initial that tells two children apart" {
+  var helper = helper_with(["Charlotte B", "Charlotte M"], "Maria")
+  expect helper.highlighted(down).contains("Charlotte M")
+}
+
+test "an instructor's long name doesn't hide that they're away" {
+  var helper = helper_with(["Ada"], "Margaret Featherstonehaugh")
+  expect helper.highlighted("\ta").contains("away")
 }
