@@ -693,3 +693,22 @@ test "an instructor's long name doesn't hide that they're away" {
   var helper = helper_with(["Ada"], "Margaret Featherstonehaugh")
   expect helper.highlighted("\ta").contains("away")
 }
+
+type WordLength = Int where 1 <= it <= 30
+
+// Nothing else on the screen has a z.
+test "a name of any length is shown whole, with its status" (first: WordLength, last: WordLength) {
+  name = "{"z".repeat(first)} {"z".repeat(last)}"
+  size = each((80, 24), (132, 40))
+  var helper = helper_with([name], "Maria", size)
+  row = helper.highlighted("")
+  expect row.count("z") == first + last and row.contains("ready")
+
+  // Now it's in the group's list too, above the class.
+  group_list = helper.press("1\r ").cut_text("Class").0
+  expect group_list.count("z") == first + last and group_list.contains("called")
+
+  helper = helper_with(["Ada"], name, size)
+  instructor = helper.highlighted("\ta")
+  expect instructor.count("z") == first + last and instructor.contains("away")
+}
