@@ -1,4 +1,5 @@
 // What the screen shows, and what each key does.
+import unicode
 import extra/term_ui as ui
 import extra/tui { Run, Style }
 import ./app { App, Step }
@@ -147,13 +148,10 @@ fn group_list(state: App) {
     (words, style) = status(child.place, child.readiness)
     is_chosen = who == state.selected_child and state.unknown_number is none
     name_style = Style { bold: true, reverse: is_chosen }
-    ui.styled_text(
-      [
-        Run { text: " {position + 1} {child.name} ", style: name_style },
-        Run { text: " {words}", style },
-      ],
-      wraps: false,
-    )
+    ui.styled_text([
+      Run { text: " {position + 1} {child.name} ", style: name_style },
+      Run { text: " {words}", style },
+    ])
   }
 }
 
@@ -212,16 +210,21 @@ fn class_list(children: [Child], selected: Size) -> Size? {
     false
   })
 
+  // At 80 columns, each share is one column.
+  widest_name = children.map(child => unicode.display_width(child.name)).max() else 0
+  name_share = u16(widest_name.clamp(10, 14))
+
   // This isn't a `table_list`, which would keep a click between two cells to itself.
   ui.row(style: Style { bold: true }, () => {
-    ui.column(width: :fill, () => class_row("Name", "Next skill", "Today", "Now"))
+    ui.column(width: :fill, () => class_row(name_share, ["Name", "Next skill", "Today", "Now"]))
     ui.label(" ")  // above the list's scroll bar
   })
 
   moved_to = ui.list("class", children.size, selected, row => {
     child = children[row]
     (words, style) = status(child.place, child.readiness)
-    class_row(child.name, child.skill, clock_face.minutes_and_seconds(child.today), words, style)
+    today = clock_face.minutes_and_seconds(child.today)
+    class_row(name_share, [child.name, child.skill, today, words], style)
     if row == selected and ui.is_clicked() {
       is_choosing = true
       ui.focus("class")
@@ -235,12 +238,14 @@ fn is_arrow(event: tui.Event) -> Bool {
   event is :key(:up | :down | :home | :end | :page_up | :page_down, :plain)
 }
 
-fn class_row(name: Str, skill: Str, today: Str, now: Str, now_style: Style = Style {}) {
+// `name_share` is how much of the room for names and skills goes to the names, out of 25.
+fn class_row(name_share: u16, cells: [Str; 4], status_style: Style = Style {}) {
   ui.row(gap: 1, () => {
-    ui.label(name, width: :weighted(2))
-    ui.label(skill, width: :weighted(3))
-    ui.label(today, align: :right, width: :fixed(6))
-    ui.label(now, style: now_style, width: :fixed(14))
+    // A name wraps, since its last letter may be all that tells two children apart.
+    ui.text(cells[0], width: :weighted(name_share))
+    ui.label(cells[1], width: :weighted(25 - name_share))
+    ui.label(cells[2], align: :right, width: :fixed(6))
+    ui.label(cells[3], style: status_style, width: :fixed(14))
   })
 }
 
@@ -264,15 +269,16 @@ fn later_panel(current: Lesson) {
 
 fn instructor_panel(edit state: App) {
   instructors = state.lesson.instructors
-  ui.panel("Instructors (Tab)", height: :fixed(min(instructors.size, 4) + 2), () => {
+  ui.panel("Instructors (Tab)", height: :fit, () => {
     state.selected_instructor = ui.list(
       "instructors",
       instructors.size,
       state.selected_instructor,
+      height: :at_most(4),
       row => {
         instructor = instructors[row]
         detail = if instructor.is_here { "up to {instructor.limit}" } else { "away" }
-        ui.label("{instructor.name}, {detail}", style: Style { dim: not instructor.is_here })
+        ui.text("{instructor.name}, {detail}", style: Style { dim: not instructor.is_here })
       },
     )
 
