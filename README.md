@@ -51,7 +51,7 @@ These hold for the lesson's rules, in src/lesson.stet and src/groups.stet:
 - A wrong head count is recorded, and only a right one clears it. That the screen shows it is only tested.
 - No group is larger than its instructor's limit, or than the area held when it was called. A turn keeps the instructor and the limit that it was called with until its head count, and nobody joins its group.
 - Everyone who's called is ready for the group's skill, and has had no more water time today than anyone who's ready for it and left on the bank. Someone is left only if the group is full. The group has a child with the least time of all who are ready, and its instructor is here.
-- Ties are broken as NOTES.md says, and the instructor is the next in the rota who is here. Those two are proved of the function that picks a group. That a call follows it there, and moves the rota on, is only tested.
+- Ties are broken as NOTES.md says. The instructor is the next in the rota who is here, and a call moves the rota on to the one after them. That a restart keeps the rota is only tested.
 - A child stays tired or away, and an instructor away, until they're marked otherwise.
 - A child's water time grows only from their check-in to their check-out, and by exactly the time that passes. A gap of over a minute counts up to the end of the turn. A check-in starts the turn's clock, and nothing stops it or winds it back.
 
@@ -68,7 +68,7 @@ These hold for the helper's actions, in src/app.stet and src/view.stet:
 - Checking in or out, or marking a child tired or away, does that to the child who was chosen before the key, unless a rule forbids it. It changes no other child, and nobody after a number that nobody has. No action moves the choice, and nor does time passing.
 - A number chooses the child at that position in the group. Where one number ends and the next begins, the arrows and the mouse, and the numbers that the screen shows are only tested.
 - While a turn has no time left and a child isn't checked out, the helper's next step is a check-out. The prompt and the bell that follow from that are only tested.
-- No action but a head count leaves heads counted if they weren't already. The screen asks for a count only on Enter, for a call only on Space, and for a check-out only on `o`.
+- No action but a head count leaves heads counted if they weren't already. The screen asks for a count only on Enter, for a call only on Space, and for a check-out only on `o`. Nothing else in the program asks for those.
 
 These hold for the files, in src/main.stet and src/folder.stet:
 

@@ -65,7 +65,7 @@ pub spec fn goes_before(children: [Child], first: Int, second: Int) -> Bool {
 }
 
 // Going round the list from `rota`, nobody who is here comes before `leader`.
-spec fn is_next_in_rota(instructors: [Instructor], rota: Int, leader: Int) -> Bool {
+pub spec fn is_next_in_rota(instructors: [Instructor], rota: Int, leader: Int) -> Bool {
   every at, one in instructors {
     is_passed_over = if rota <= leader { rota <= at < leader } else { at >= rota or at < leader }
     not (is_passed_over and one.is_here)

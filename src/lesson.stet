@@ -80,6 +80,9 @@ pub type Lesson {
   // head count. Only a call begins one.
   claim every method except [call, count_heads] { keeps_turn(old @stage, @stage) }
 
+  // Only a call moves the rota on.
+  claim every method except [call] { @rota == old @rota }
+
   // Nothing changes the settings, or who the instructors are and how many each may take.
   claim every method {
     @settings == old @settings and keeps_limits(old @instructors, @instructors)
@@ -330,6 +333,35 @@ pub fn Lesson.call(edit self) {
         if child.readiness is :ready { first.today <= child.today }
       }
     }
+  }
+
+  // Ties in water time are broken as in `groups.goes_before`, within the skill and among skills.
+  claim if succeeds and @stage is :turn(turn) {
+    every chosen, one in @children {
+      every left, other in @children {
+        if one.place is :called
+            and other.place is :bank
+            and groups.is_ready_for(other, turn.skill) {
+          groups.goes_before(old @children, chosen, left)
+        }
+      }
+    }
+  }
+
+  claim if succeeds {
+    any first, one in @children {
+      one.place is :called and every at, other in @children {
+        if other.readiness is :ready and at != first {
+          groups.goes_before(old @children, first, at)
+        }
+      }
+    }
+  }
+
+  // The next instructor in the rota leads, and the rota moves on to the one after them.
+  claim if succeeds and @stage is :turn(turn) {
+    @instructors.get(@rota - 1) == turn.instructor
+      and groups.is_next_in_rota(@instructors, old @rota, @rota - 1)
   }
 
   if @stage is not :counted { fail Refusal.not_counted }

@@ -10,7 +10,7 @@ import zone { Zone }
 import extra/term_ui as ui
 import ./app { App }
 import ./folder { Unusable }
-import ./lesson { Settings }
+import ./lesson { Lesson, Settings }
 import ./logbook { Logbook }
 import ./people { Limit }
 import ./view
@@ -31,6 +31,12 @@ Options is cli.Cli { folder as "FOLDER" }
 claim before folder.save(_, _, _, _) { folder.lock returned _ }
 claim before folder.save(_, _, _, _) inside run_day { folder.load returned _ }
 claim never uses files except [files.read, folder.lock, folder.save]
+
+// The screen's claims say which keys count, call and check out, so nothing here may go round it.
+claim never uses App.act except [view.show, end_turn_with_its_date]
+claim never uses Lesson.count_heads except [view.show, end_turn_with_its_date]
+claim never uses Lesson.call except [view.show, end_turn_with_its_date]
+claim never uses Lesson.check_out except [view.show, end_turn_with_its_date]
 
 // How long the program has to finish after a signal such as SIGTERM.
 const time_to_stop = 5s
@@ -60,6 +66,8 @@ fn autosave(path: Path, book: Logbook, edit state: App) {
 
 // Last week's group mustn't be sent in when the laptop is opened again.
 fn end_turn_with_its_date(local: Zone, now: Moment, edit state: App) {
+  claim before App.act(_, action) { action is :end_turn }
+
   if local.to_local(now).date == local.to_local(state.now).date { return }
 
   state.advance_to(now)
