@@ -5,6 +5,11 @@
 - **How many children fit in the fenced area?** The spec says "a few". That's a safety limit, so there's no default, and the helper has to give it.
 - **What are "similar needs"?** The spec gives no order of skills, so a group's children all have the same next skill, even if that leaves places empty.
 - **Is "least water time" for today or for all lessons?** It's for today, so that a newcomer doesn't take every turn. Earlier lessons only break ties.
+- **Should a turn go on if a restart lowers its limit, or takes its instructor off the list?** The spec says that no group exceeds its limit, so the turn ends. So does correcting the instructor's name in mid-turn. The alternative is to warn and let it finish.
+- **What if an older logbook.json is put back?** It's believed, and the first save drops the later rows from minutes.csv without a warning. The alternative is to refuse to start while minutes.csv has more, which would also stop anyone correcting the logbook downward.
+- **What if a child in the group is renamed?** The old name has to be checked out, and both are then in the class for that run. So the head count expects one too many until the old name is marked away. The alternative is to drop the old name at its check-out, which would leave a child who was only taken off the list out of the count.
+- **Does a child who was never checked out last week get time today?** Yes, from the start of the program until their check-out. The alternative is to credit nothing after the turn's own date.
+- **Can a group be larger than the screen?** The spec says "a few". On 24 rows the group's list shows 17 children, and fewer under a warning. The rest can still be chosen by number, and hold up the next group. A small terminal cuts the warnings short too.
 
 ## Rules that must always hold
 1. The next group is never called until everyone from the last is confirmed out, by name. Neither the clock nor a restart checks anyone out.
@@ -21,7 +26,7 @@
 - Until everyone is out, a digit starts a new number, unless the digits before it begin a longer number in the group. So in a group of twelve, `1` `2` is 12, `1` `3` is nobody, and `2` `3` is 3.
 - During a head count, the digits typed so far are one number. Enter takes it as the count. `i`, `o`, `t` or `a` takes it as a child's number, and empties the count. If Space or an instructor's `a` empties the count first, the number still stands as a child's.
 - An arrow after a head count's digits chooses a child in their place, and leaves them in the count for Enter.
-- After a number that nobody has, each of `i`, `o`, `t` and `a` says so, until a child is chosen by number, arrow or mouse. The arrows go on from the last child chosen. Each start and each new date begins with the first child chosen.
+- After a number that nobody has, each of `i`, `o`, `t` and `a` says so, until a child is chosen by number, arrow or mouse. The wheel chooses only if it moves the selection. The arrows go on from the last child chosen. Each start and each new date begins with the first child chosen.
 - The ready child with the least water time decides the next skill. Ties go to less practice in earlier lessons, and then to the class list's order.
 - A group is as large as its limits allow, so a child may swim twice running to fill one.
 - Instructors lead in the order of their list. One can't be marked away until the head count after their turn.
