@@ -1,8 +1,10 @@
 // These tests run the real main on a simulated machine, where waiting takes no time.
 import extra/tui
 import server/scenarios {
-  CommandResult, HostProcess, becomes_true, read_file, run_command, start_command, write_file,
+  CommandResult, HostProcess, becomes_true, read_file, read_file_bytes, run_command, start_command,
+  write_file,
 }
+import ./samples
 
 const arguments = "class --places 4"
 const leave_full_screen = "\x1b[?1049l"
@@ -358,5 +360,112 @@ test "whatever fails during a save, what the screen has shown isn't lost" with s
     } else {
       expect screen(second).contains("1 Cy  called") or screen(second).contains("HEAD COUNT")
     }
+  })
+}
+
+// The class in sample/. A scene begins on 2027-03-01, just after 09:00.
+fn write_class_of_ten() {
+  sample = samples.class_of_ten()
+  children = sample.children.map(child => "{child.name},{child.skill}\n")
+  write_file("class/children.csv", "name,skill\n{children.join("")}")
+  write_file("class/instructors.csv", "name,limit\nMaria,3\nTom,2\n")
+}
+
+fn saved_file(name: Str) -> List<u8> {
+  read_file_bytes("class/{name}") else panic("the program has saved")
+}
+
+fn saved_rows() -> List<Text> {
+  saved_file("minutes.csv").utf8_lossy().lines()[1..].map(line => "{line}")
+}
+
+fn quit(pond: HostProcess) {
+  pond.type_text("q")
+  expect pond.wait_for_exit(5s) == 0
+}
+
+// Expects the program to refuse this row of minutes.csv, and to change neither file.
+fn expect_refusal(row: Str) {
+  before = (saved_file("logbook.json"), saved_file("minutes.csv"))
+  pond = start_command(arguments, has_terminal: true)
+  scenarios.wait(1s)
+  expect (saved_file("logbook.json"), saved_file("minutes.csv")) == before
+  expect pond.wait_for_exit(5s) == 1
+
+  message = pond.terminal_output()
+  expect message.contains(row)
+  expect message.contains("Put back a newer logbook.json, or move minutes.csv away")
+}
+
+const first_week: List<Text> = ["2027-03-01,Ada,5.0", "2027-03-01,Ben,5.0", "2027-03-01,Elif,5.0"]
+
+// Runs the program for one turn of five minutes, and returns the logbook that it leaves.
+fn run_one_turn(check_ins: Str) -> List<u8> {
+  pond = start("HEAD COUNT")
+  press(pond, "10\r {check_ins}", "If someone comes out early")
+  scenarios.move_clock(5m)
+  press(pond, "", "TIME!")
+  press(pond, "{check_ins.replace("i", "o")}10\r", "All 10 are counted")
+  quit(pond)
+  saved_file("logbook.json")
+}
+
+test "an older logbook is refused until minutes.csv is moved or the newer one is back"
+    with scenarios {
+  scenarios.run(main, autostart: false, () => {
+    write_class_of_ten()
+    older = run_one_turn("1i2i3i")
+    scenarios.move_clock(24h * 7)
+    newer = run_one_turn("1i2i")
+    write_file("class/logbook.json", older)
+    expect_refusal("2027-03-08,Chidi,5.0")
+
+    if each(true, false) {
+      scenarios.remove_file("class/minutes.csv")
+      quit(start("HEAD COUNT"))
+      expect saved_rows() == first_week
+    } else {
+      write_file("class/logbook.json", newer)
+      quit(start("HEAD COUNT"))
+      expect saved_rows() == first_week + ["2027-03-08,Chidi,5.0", "2027-03-08,Femi,5.0"]
+    }
+  })
+}
+
+// The logbook has 297 seconds for Ada today, which minutes.csv would show as 5.0.
+fn write_adas_minutes(sheet: Str) {
+  write_class_of_ten()
+  write_file(
+    "class/logbook.json",
+    `{"saved_at":"2027-03-01T09:00:00Z","logbook":{"date":"2027-03-01"},`
+      + `"lesson":{"settings":{"places":4,"turn_length":300},"instructors":[],`
+      + `"children":[{"name":"Ada","skill":"Back float","today":297}]}}`,
+  )
+
+  write_file("class/minutes.csv", sheet)
+}
+
+test "a minutes.csv that's empty, or not ahead of the logbook, is written again" with scenarios {
+  scenarios.run(main, autostart: false, () => {
+    write_adas_minutes(
+      each(
+        "date,name,minutes\n2027-03-01,Ada,5.0\n",
+        "date,name,minutes\n2027-03-01,Ada,2.0\n",
+        "date,name,minutes\n2027-03-01,ADA,5.0\n",
+        "date,name,minutes\n",
+        "",
+      )
+    )
+
+    quit(start("HEAD COUNT"))
+    expect saved_rows() == ["2027-03-01,Ada,5.0"]
+  })
+}
+
+test "a row that's ahead of the logbook, or can't be read, is refused" with scenarios {
+  scenarios.run(main, autostart: false, () => {
+    row = each("2027-03-01,Ada,5.1", "2027-03-01,Ada,five", "7/1/2027,Ada,5.0")
+    write_adas_minutes("date,name,minutes\n{row}\n")
+    expect_refusal(row)
   })
 }
