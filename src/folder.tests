@@ -1,0 +1,133 @@
+import csv
+import random
+import system { FakeDisk }
+import time
+import ./samples
+
+with Fs, Disk, FileInfo, FileControl = FakeDisk.new()
+
+const first_morning = Moment.from_seconds(1_799_316_000)  // 2027-01-07, at 10:00
+
+fn write_class(names: [Text]) {
+  var list = csv.Writer.for_programs(',')
+  list.write_row(["name", "skill"])
+  for name in names { list.write_row([name, "Float"]) }
+  Fs.files["class/children.csv"] = list.take_text().into_bytes()
+  Fs.files["class/instructors.csv"] = copy "name,limit\nMaria,2\n".bytes
+}
+
+fn load_at(now: Moment) -> (Logbook, Lesson) {
+  load("class", samples.settings, time.date(now), now)
+}
+
+fn call_group_in(edit current: Lesson) {
+  current.count_heads(current.children.size)
+  current.call()
+  for who in current.group() { current.check_in(who) }
+}
+
+type Day = Int where 0 <= it < 3
+type Event = lesson(Day, seconds: u8) | copy_logbook | put_copy_back | move_minutes_away
+
+// Each child's seconds on each day, by their place in the class list.
+type Tally = Map<(Day, Int), Int>
+
+// Keeps a tally of what went into each file.
+type Archivist {
+  in_logbook: Tally = Map(),
+  in_minutes: Tally = Map(),
+  backup: (List<u8>, Tally)? = none,
+}
+
+fn tenths(seconds: Int) -> Int { seconds.mul_div(10, 60, :half_up) else panic("it's small") }
+
+fn Archivist.would_lose_minutes(self) -> Bool {
+  @in_minutes.any((row, shown) => match @in_logbook.get(row) {
+    some(kept) => tenths(kept) < tenths(shown)
+    none => true
+  })
+}
+
+fn Archivist.give_lesson(edit self, day: Day, seconds: Int) {
+  now = first_morning + 24h * day
+  (book, opened) = load_at(now) catch Unusable(_) {
+    expect @would_lose_minutes()
+    return
+  }
+
+  expect not @would_lose_minutes()
+  var current = opened
+  call_group_in(edit current)
+  current.pass_time(1s * seconds)
+  for who in current.group() {
+    current.check_out(who)
+    if seconds > 0 { @in_logbook.get_or_insert((day, who), 0) += seconds }
+  }
+
+  current.count_heads(current.children.size)
+  save("class", book, current, now)
+  @in_minutes = @in_logbook
+}
+
+fn keep_archive(names: [Text], events: [Event]) {
+  write_class(names)
+  var archivist = Archivist {}
+  for event in events {
+    match event {
+      :lesson(day, seconds) => archivist.give_lesson(day, seconds)
+      :copy_logbook => if Fs.files.get("class/logbook.json") is some(contents) {
+        archivist.backup = (contents, archivist.in_logbook)
+      }
+      :put_copy_back => if archivist.backup is some((contents, tally)) {
+        Fs.files["class/logbook.json"] = contents
+        archivist.in_logbook = tally
+      }
+      :move_minutes_away => {
+        io.remove("class/minutes.csv")
+        archivist.in_minutes = Map()
+      }
+    }
+  }
+}
+
+// A spreadsheet has its own meaning for most of these.
+const awkward_names: List<Text> = ["=Al", "'=Al", "Ng, \"Bo\"", "-Zoë; +1", "name"]
+
+test "whichever logbook is put back, a start is refused just if it would lose minutes" (
+  events: List<Event>,
+) {
+  keep_archive(awkward_names, events.first_items(40))
+}
+
+// Generated lists are mostly short. So are these turns, so that the rounding often decides.
+test "through many swaps of the logbook, a start is refused just if it would lose minutes" {
+  swaps: List<Event> = [:copy_logbook, :put_copy_back, :move_minutes_away]
+  var rng = random.new(1)
+  keep_archive(awkward_names, List.filled_by(400, _ => match rng.below(2) {
+    0 => Event.lesson(rng.below(3), u8(rng.below(8)))
+    else => swaps[rng.below(swaps.size)]
+  }))
+}
+
+table Piece | text: Str {
+  mark      | "'"
+  quote     | "\""
+  comma     | ","
+  semicolon | ";"
+  equals    | "="
+  minus     | "-"
+  space     | " "
+  digit     | "7"
+  unseen    | "\u{feff}"
+}
+
+test "the program's own files start, whatever a name is" (pieces: List<Piece>, rest: Text) {
+  name = pieces.map(piece => piece.text).join("") + rest
+  write_class([name])
+  _ = load_at(first_morning) catch e {
+    expect e.message.starts_with("children.csv")
+    return
+  }
+
+  keep_archive([name], [:lesson(0, 60), :lesson(0, 1), :lesson(1, 2), :lesson(1, 0)])
+}
