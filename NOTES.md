@@ -6,7 +6,6 @@
 - **What are "similar needs"?** The spec gives no order of skills, so a group's children all have the same next skill, even if that leaves places empty.
 - **Is "least water time" for today or for all lessons?** It's for today, so that a newcomer doesn't take every turn. Earlier lessons only break ties.
 - **Should a turn go on if a restart lowers its limit, or takes its instructor off the list?** The spec says that no group exceeds its limit, so the turn ends. So does correcting the instructor's name in mid-turn. The alternative is to warn and let it finish.
-- **What if an older logbook.json is put back?** It's believed, and the first save drops the later rows from minutes.csv without a warning. The alternative is to refuse to start while minutes.csv has more, which would also stop anyone correcting the logbook downward.
 - **What if a child in the group is renamed?** The old name has to be checked out, and both are then in the class for that run. So the head count expects one too many until the old name is marked away. The alternative is to drop the old name at its check-out, which would leave a child who was only taken off the list out of the count.
 - **Does a child who was never checked out last week get time today?** Yes, from the start of the program until their check-out. The alternative is to credit nothing after the turn's own date.
 - **Can a group be larger than the screen?** The spec says "a few". On 24 rows the group's list shows 17 children, and fewer under a warning. The rest can still be chosen by number, and hold up the next group. A small terminal cuts the warnings short too.
@@ -20,6 +19,8 @@
 6. Each child is credited with the time from their check-in to their check-out, apart from overtime while the program was stopped, and saved minutes are never lost.
 7. A letter changes only the child whom the helper last chose, and nobody if they last gave a number that nobody has.
 8. Only Enter gives a head count.
+9. Starting the program never removes or lowers minutes that minutes.csv shows.
+10. Files that only the program has written always start, whatever the names, and wherever a crash or a failed save stopped it.
 
 ## Other rules
 - A child keeps their number for as long as the group is listed, even once everyone is out. With no group listed, nobody has a number.
@@ -40,4 +41,5 @@
 - A child who's taken off the list keeps their saved minutes. If they're in the group, they stay in the class for that run.
 - If a save fails, the lesson goes on under a warning, and the save is retried every 10 seconds. Minutes that still can't be saved are printed at the end. A new date's lesson doesn't begin until a save has worked, so turns until then go under the old date.
 - A damaged list or logbook stops the program from starting, and so does another copy that has the same folder open.
-- It also won't start if minutes.csv is there without logbook.json, since a save would then erase those minutes. To start afresh, move both away.
+- It also won't start if minutes.csv is there without logbook.json, even an empty one. To start afresh, move both away.
+- A row of minutes.csv can be read if it has just a date such as 2027-01-07, a name, and minutes in whole tenths that aren't negative, with commas between them. So `5` and `5.00` can be, and `5.04` can't. The headings and blank rows are skipped. A row of 0.0 counts as a row, and two rows for one child and date are added up.

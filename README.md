@@ -23,6 +23,8 @@ A full-screen terminal timer for a swimming lesson. It forms small groups of chi
 | minutes.csv | Each child's practice minutes on each date. It's rewritten at each save, so edit only a copy |
 | logbook.json | The same, with the lesson as it stands. If the program stops, start it again and the turn carries on |
 
+The program won't start if that would remove a row of minutes.csv or lower its minutes, as after an older logbook is put back, or if a row can't be read. It changes neither file, gives the first such row, and exits with status 1. Put back a newer logbook, or move minutes.csv away, which is also how to correct a logbook downward. A minutes.csv that's missing, empty or behind the logbook is written again.
+
 ## A turn
 
 1. Count the children on the bank. Type the number (10 for the sample) and Enter.
@@ -70,9 +72,10 @@ These hold for the helper's actions, in src/app.stet and src/view.stet:
 - While a turn has no time left and a child isn't checked out, the helper's next step is a check-out. The prompt and the bell that follow from that are only tested.
 - No action but a head count leaves heads counted if they weren't already. The screen asks for a count only on Enter, for a call only on Space, and for a check-out only on `o`. Nothing else in the program asks for those.
 
-These hold for the files, in src/main.stet and src/folder.stet:
+These hold for the files, in src/main.stet, src/folder.stet and src/minutes.stet:
 
-- Nothing is saved until the folder has been locked and loaded. A logbook that can't be read isn't taken for a missing one, and a save that reports no failure has written the lesson that it was given.
+- Nothing is saved until the folder has been locked and loaded. A logbook or a minutes.csv that can't be read isn't taken for a missing one, and a save that reports no failure has written the lesson that it was given.
+- A folder is loaded only if every row found in minutes.csv can be read, and the loaded lesson has a row for that child and date with no fewer minutes. The check picks out the first row that fails, and no row if none does. Reading and writing the rows' text, the message, and that the program's own files always pass are only tested.
 
 A logbook is checked at run time, whenever it's read: its group is within the limit, nobody who may be in the water is away, no time is negative, and no two children share a name.
 

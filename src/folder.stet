@@ -3,6 +3,7 @@ import io
 import time { Date }
 import ./lesson { Lesson, Settings }
 import ./logbook { Logbook }
+import ./minutes { Row }
 import ./roster { BadList, Roster }
 
 // Why the program can't start, in words for the helper.
@@ -22,21 +23,35 @@ pub fn lock(folder: Path) -> io.Lock {
 }
 
 pub fn load(folder: Path, settings: Settings, today: Date, now: Moment) -> (Logbook, Lesson) {
+  // A start never removes or lowers what minutes.csv shows.
+  claim if succeeds {
+    any read_saved(_, name) returned sheet {
+      name == "minutes.csv"
+        and if sheet is some(contents) {
+          minutes.keeps_all(minutes.from_csv(contents), result.0.rows(result.1))
+        }
+    }
+  }
+
   lists = Roster {
     children: read_list(folder, "children.csv", text => roster.children(text)),
     instructors: read_list(folder, "instructors.csv", text => roster.instructors(text)),
   }
 
-  saved = read_logbook(folder)
-  if saved is none and has_minutes(folder) {
+  saved = read_saved(folder, "logbook.json")
+  sheet = read_saved(folder, "minutes.csv")
+  if saved is none and sheet is not none {
     fail Unusable {
       message: "logbook.json is missing. Put it back, or move minutes.csv away to start afresh",
     }
   }
 
-  logbook.open(saved, lists, settings, today, now) catch e {
+  (book, current) = logbook.open(saved, lists, settings, today, now) catch e {
     fail Unusable { message: "logbook.json is damaged, and has been left as it is: {e}" }
   }
+
+  if sheet is some(contents) { check_minutes(contents, book.rows(current)) }
+  (book, current)
 }
 
 fn read_list<T: Owned>(folder: Path, name: Str, parse: fn(Str) -> T fails BadList) -> T {
@@ -44,8 +59,8 @@ fn read_list<T: Owned>(folder: Path, name: Str, parse: fn(Str) -> T fails BadLis
   parse(text) catch e { fail Unusable { message: "{name}: {e.reason}" } }
 }
 
-fn read_logbook(folder: Path) -> List<u8>? {
-  // A logbook that's there but can't be read isn't taken for a missing one.
+fn read_saved(folder: Path, name: Str) -> List<u8>? {
+  // A file that's there but can't be read isn't taken for a missing one.
   claim if succeeds and result is none {
     any io.read(_, _) failed e { e.reason is :missing }
   }
@@ -54,18 +69,25 @@ fn read_logbook(folder: Path) -> List<u8>? {
     any io.read(_, _) returned bytes { bytes == contents }
   }
 
-  io.read("{folder}/logbook.json") catch e {
+  io.read("{folder}/{name}") catch e {
     if e.reason is :missing { return none }
     fail Unusable { message: "{e.unquoted()}" }
   }
 }
 
-// Without a logbook, this is the only record of the minutes, and the first save would empty it.
-fn has_minutes(folder: Path) -> Bool {
-  io.exists("{folder}/minutes.csv") catch e { fail Unusable { message: "{e.unquoted()}" } }
+// The first save replaces minutes.csv with `kept`, and it may be the only record of some minutes.
+fn check_minutes(contents: [u8], kept: [Row]) {
+  lines = minutes.from_csv(contents)
+  at = minutes.first_lost(lines, kept) else return
+  line = lines[at]
+  problem = if line.row is none { "can't be read" } else { "has more than the logbook" }
+  fail Unusable {
+    message: "minutes.csv: line {line.number} {problem}: {line.text}. "
+      + "Put back a newer logbook.json, or move minutes.csv away",
+  }
 }
 
-// minutes.csv is never read, so if a crash leaves it behind the logbook, the next save mends it.
+// If a crash leaves minutes.csv behind the logbook, the next save mends it.
 pub fn save(folder: Path, book: Logbook, current: Lesson, now: Moment) {
   // A save that reports no failure has written this lesson, and not some other.
   claim if succeeds {

@@ -1,8 +1,8 @@
 // What's kept from one run to the next: the lesson as it stood, and everyone's practice by date.
-import csv
 import json { Json }
 import time { Date }
 import ./lesson { Lesson, Settings }
+import ./minutes { Row, Tenths }
 import ./people {
   Child, Instructor, WaterTime, has_distinct_names, is_fresh_class, is_same_name, name_key,
 }
@@ -293,17 +293,14 @@ pub fn Logbook.to_json(self, current: Lesson, now: Moment) -> Text {
 }
 
 // A row for each child and date, to the nearest tenth of a minute.
-pub fn Logbook.to_csv(self, current: Lesson) -> Text {
-  var sheet = csv.Writer.for_people(',')
-  sheet.write_row(["date", "name", "minutes"])
-  for entry in @practice(current) {
+pub fn Logbook.rows(self, current: Lesson) -> List<Row> {
+  @practice(current).map(entry => {
     tenths = (entry.seconds + 3s) / 6s
-    sheet.write_row(["{entry.date}", entry.name, "{tenths / 10}.{tenths % 10}"])
-  }
-
-  // Without this mark, Excel garbles a name that has an accent.
-  "\u{feff}{sheet.take_text()}"
+    Row { date: entry.date, name: entry.name, minutes: Tenths.units(tenths) }
+  })
 }
+
+pub fn Logbook.to_csv(self, current: Lesson) -> Text { minutes.to_csv(@rows(current)) }
 
 spec fn is_within_limits(current: Lesson, turn: lesson.Turn) -> Bool {
   size = current.children.count(child => child.place is not :bank)

@@ -1,6 +1,7 @@
 #!/usr/bin/env python3
 """Types into the built program, $PROGRAM, on a pseudo-terminal."""
 import fcntl
+import json
 import os
 import pty
 import re
@@ -102,6 +103,35 @@ def group_of_twelve():
         pond.quit()
 
 
+def long_history():
+    write_class("history", [f"Child {number},Float" for number in range(1000)], ["Maria,3"])
+    with Pond("history", "--places", "4") as pond:
+        pond.press("", "HEAD COUNT")
+        pond.quit()
+
+    logbook, sheet = Path("history/logbook.json"), Path("history/minutes.csv")
+    saved = json.loads(logbook.read_text())
+    practice = saved["logbook"]["other_practice"] = [
+        {"date": f"{year}-06-01", "name": f"Child {number}", "seconds": 297}
+        for year in range(1901, 2001)
+        for number in range(1000)
+    ]
+    logbook.write_text(json.dumps(saved))
+    for _ in range(2):  # The first start writes the rows, and the second checks them.
+        with Pond("history", "--places", "4") as pond:
+            pond.press("", "HEAD COUNT")
+            pond.quit()
+
+    practice.pop()
+    logbook.write_text(json.dumps(saved))
+    before = logbook.read_bytes(), sheet.read_bytes()
+    with Pond("history", "--places", "4") as pond:
+        pond.press("", "line 100001 has more than the logbook: 2000-06-01,Child 999,5.0.")
+        assert pond.process.wait() == 1
+    assert (logbook.read_bytes(), sheet.read_bytes()) == before
+
+
 one_turn_with_a_crash()
 group_of_twelve()
 huge_class()
+long_history()
