@@ -469,3 +469,58 @@ test "a row that's ahead of the logbook, or can't be read, is refused" with scen
     expect_refusal(row)
   })
 }
+
+// Returns once Ada, Ben and Elif are in the water.
+fn start_three() -> HostProcess {
+  write_class_of_ten()
+  pond = start("HEAD COUNT")
+  press(pond, "10\r 1i2i3i", "3 Elif  in the water")
+  pond
+}
+
+fn expect_three_to_show(pond: HostProcess, today: Str) {
+  for name in ["Ada", "Ben", "Elif"] {
+    press(pond, "", "{name.pad_end(10)} Back float        {today} ready")
+  }
+}
+
+test "last week's group earns no time after a restart, even if checked in again" with scenarios {
+  scenarios.run(main, autostart: false, () => {
+    start_three().signal(:kill)
+    scenarios.move_clock(24h * 7)
+    pond = start("TIME!")
+    press(pond, " ", "The next group waits")
+    scenarios.wait(20s)
+    expect bells(pond) > 0
+
+    press(pond, "1o2o3o1i", "1 Ada  in the water")
+    scenarios.wait(10s)
+    press(pond, "1o10\r", "All 10 are counted")
+    expect saved_rows() == first_week
+    expect_three_to_show(pond, "0:00")
+  })
+}
+
+test "last week's group earns no time after the computer wakes" with scenarios {
+  scenarios.run(main, autostart: false, () => {
+    pond = start_three()
+    scenarios.move_clock(24h * 7)
+    press(pond, "", "TIME!")
+    scenarios.wait(20s)
+    press(pond, "1o2o3o10\r", "No group is called")
+    expect saved_rows() == first_week
+    expect_three_to_show(pond, "0:00")
+  })
+}
+
+test "overtime on the turn's own date counts" with scenarios {
+  scenarios.run(main, autostart: false, () => {
+    pond = start_three()
+    scenarios.move_clock(5m)
+    press(pond, "", "TIME!")
+    scenarios.wait(30s)
+    press(pond, "1o2o3o10\r", "All 10 are counted")
+    expect saved_minutes() == ["Ada,5.5", "Ben,5.5", "Elif,5.5"]
+    expect_three_to_show(pond, "5:30")
+  })
+}
