@@ -524,3 +524,69 @@ test "overtime on the turn's own date counts" with scenarios {
     expect_three_to_show(pond, "5:30")
   })
 }
+
+// The ways for the clock to leave a turn's date, 12 seconds into the turn and 18 before midnight.
+// `minutes` is what the group has earned by then.
+table Crossing | gap: Duration | minutes: Str {
+  short_gap    | 24s           | "0.6"
+  long_gap     | 2m            | "2.2"
+  next_week    | 24h * 7       | "5.0"
+  set_back     | -24h          | "0.2"
+}
+
+type Afterward = wait | sleep | all_in | all_out | restart | next_date | back_to_turns_date
+type Afterwards = List<Afterward> where it.size <= 8
+
+fn check_nothing_earned(crossing: Crossing, is_stopped: Bool, steps: [Afterward]) {
+  scenarios.move_clock(15h - 31s)
+  var pond = start_first_turn()
+  scenarios.move_clock(12s)
+  press(pond, "i", "0:12")
+  if is_stopped { pond.signal(:kill) }
+  scenarios.move_clock(crossing.gap)
+  if is_stopped { pond = start("TIME!") }
+  press(pond, "", "TIME!")
+
+  var since_turn = crossing.gap
+  for step in steps {
+    jump = match step {
+      :wait => 20s
+      :sleep => 2m
+      :next_date => 24h
+      :back_to_turns_date => -since_turn - 1m
+      :all_in | :all_out | :restart => 0s
+    }
+
+    scenarios.move_clock(jump)
+    since_turn += jump
+    if step is :all_in { press(pond, "1i2i", "2 Ben  in the water") }
+    if step is :all_out { press(pond, "1o2o", "2 Ben  out") }
+    if step is :restart {
+      pond.signal(:kill)
+      pond = start("2 Ben  ")
+    }
+
+    scenarios.wait(400ms)
+  }
+
+  press(pond, "1o2o3\r", "No group is called")
+  expect saved_rows() == ["2027-03-01,Ada,{crossing.minutes}", "2027-03-01,Ben,{crossing.minutes}"]
+}
+
+test "whatever follows the end of its date, a group keeps just what it had earned" (
+  crossing: Crossing,
+  is_stopped: Bool,
+  steps: Afterwards,
+) with scenarios {
+  set_time_limit(120s)
+  scenarios.run(main, autostart: false, () => check_nothing_earned(crossing, is_stopped, steps))
+}
+
+// Generated lists are mostly short, so this has time pass after each kind of step.
+test "however its date ends, a group keeps just what it had earned" with scenarios {
+  set_time_limit(120s)
+  scenarios.run(main, autostart: false, () => {
+    steps = Afterward.all.flat_map(step => [step, :wait]) + [:restart, :all_in, :wait]
+    check_nothing_earned(each(Crossing.all), each(true, false), steps)
+  })
+}
