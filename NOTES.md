@@ -7,7 +7,6 @@
 - **Is "least water time" for today or for all lessons?** It's for today, so that a newcomer doesn't take every turn. Earlier lessons only break ties.
 - **Should a turn go on if a restart lowers its limit, or takes its instructor off the list?** The spec says that no group exceeds its limit, so the turn ends. So does correcting the instructor's name in mid-turn. The alternative is to warn and let it finish.
 - **What if a child in the group is renamed?** The old name has to be checked out, and both are then in the class for that run. So the head count expects one too many until the old name is marked away. The alternative is to drop the old name at its check-out, which would leave a child who was only taken off the list out of the count.
-- **Does a child who was never checked out last week get time today?** Yes, from the start of the program until their check-out. The alternative is to credit nothing after the turn's own date.
 - **Can a group be larger than the screen?** The spec says "a few". On 24 rows the group's list shows 17 children, and fewer under a warning. The rest can still be chosen by number, and hold up the next group. A small terminal cuts the warnings short too.
 
 ## Rules that must always hold
@@ -16,11 +15,12 @@
 3. No group is larger than its instructor's limit, or than the fenced area holds. If a restart lowers either below the size of the group, or takes its instructor off the list, its turn ends at once.
 4. Among children ready for the same skill, those with the least water time go first.
 5. A child who is tired or away is never called, and nor is an instructor who is away.
-6. Each child is credited with the time from their check-in to their check-out, apart from overtime while the program was stopped, and saved minutes are never lost.
+6. Each child is credited with the time from their check-in to their check-out, apart from overtime while the program was stopped and the time in rule 11, and saved minutes are never lost.
 7. A letter changes only the child whom the helper last chose, and nobody if they last gave a number that nobody has.
 8. Only Enter gives a head count.
 9. Starting the program never removes or lowers minutes that minutes.csv shows.
 10. Files that only the program has written always start, whatever the names, and wherever a crash or a failed save stopped it.
+11. A group earns no time once its turn's date is found to be over.
 
 ## Other rules
 - A child keeps their number for as long as the group is listed, even once everyone is out. With no group listed, nobody has a number.
@@ -37,6 +37,7 @@
 - The bell rings every 3 seconds from the end of a turn until the last check-out. While anyone is unaccounted for, Ctrl-C asks first and Ctrl-Z does nothing.
 - If the program is stopped or the computer sleeps for over a minute, that time counts only up to the end of the turn, and a head count lapses. Setting the clock back doesn't lengthen a turn.
 - A lesson is one local date. On a new date everyone is here and rested, and water time starts from zero. A turn ends with its date, and its group still has to be checked out and counted.
+- Once the program finds that the date has changed, at a start or while it runs, that turn's group earns no more time on any date, even after `i`, another restart, or the clock going back to its date. What it earned up to then, with the gap's share, stays under the turn's date.
 - Names and skills are matched without regard to capitals, to the kind or number of spaces between words, or to invisible characters. Two children, or two instructors, can't share a name. A child who's renamed starts from zero.
 - A child who's taken off the list keeps their saved minutes. If they're in the group, they stay in the class for that run.
 - If a save fails, the lesson goes on under a warning, and the save is retried every 10 seconds. Minutes that still can't be saved are printed at the end. A new date's lesson doesn't begin until a save has worked, so turns until then go under the old date.

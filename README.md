@@ -32,6 +32,8 @@ The program won't start if that would remove a row of minutes.csv or lower its m
 3. As each child goes in, press their number and then `i`. The first starts the clock.
 4. At the bell, press each child's number and then `o` as you see them out. Then count again.
 
+A turn expires if the date changes before its head count. Its group earns no more time, but still has to be checked out and counted.
+
 | Key | What it does |
 |-|-|
 | ↑ ↓, or a number | Chooses a child in the class, or in the group that's listed, even during its head count. After a number that nobody has, the letters change no child until you choose again |
@@ -55,21 +57,23 @@ These hold for the lesson's rules, in src/lesson.stet and src/groups.stet:
 - Everyone who's called is ready for the group's skill, and has had no more water time today than anyone who's ready for it and left on the bank. Someone is left only if the group is full. The group has a child with the least time of all who are ready, and its instructor is here.
 - Ties are broken as NOTES.md says. The instructor is the next in the rota who is here, and a call moves the rota on to the one after them. That a restart keeps the rota is only tested.
 - A child stays tired or away, and an instructor away, until they're marked otherwise.
-- A child's water time grows only from their check-in to their check-out, and by exactly the time that passes. A gap of over a minute counts up to the end of the turn. A check-in starts the turn's clock, and nothing stops it or winds it back.
+- A child's water time grows only from their check-in to their check-out, and by exactly the time that passes, unless the turn has expired. A gap of over a minute counts up to the end of the turn. A check-in starts the turn's clock, and nothing stops it or winds it back.
+- Once a turn has expired, nobody earns any time until the head count after it.
 
 These hold for a restart, whatever the date and however the lists were edited, in src/logbook.stet:
 
 - The logbook's text reads back as just what was saved, and no child is in the class twice.
-- For each name and date, no time is lost or counted twice. Each child's water time is all that was saved under their name for today, with the gap's share if they were in the water, and their other dates make up their earlier practice. The logbook keeps the time of those who aren't in the class.
+- For each name and date, no time is lost or counted twice. Each child's water time is all that was saved under their name for today, with the gap's share if they were in the water and the turn hadn't expired, and their other dates make up their earlier practice. The logbook keeps the time of those who aren't in the class.
 - A turn keeps its instructor, its limit and its group, with each child where they were. A new head count is needed, a wrong one's warning stays, and later turns use the limits and skills that are now listed.
-- The turn has no time left on a new date, or if its group is over a limit as it's now listed, or if its instructor isn't listed. Otherwise its clock carries on.
+- The turn has no time left on a new date, or if its group is over a limit as it's now listed, or if its instructor isn't listed. Otherwise its clock carries on. It has expired just if the date has changed, or it had before.
 - On the same date, whoever was tired or away still is. On a new one, every child is here and rested, and the instructors are as listed.
 
-These hold for the helper's actions, in src/app.stet and src/view.stet:
+These hold for the helper's actions, in src/app.stet, src/view.stet and src/main.stet:
 
 - Checking in or out, or marking a child tired or away, does that to the child who was chosen before the key, unless a rule forbids it. It changes no other child, and nobody after a number that nobody has. No action moves the choice, and nor does time passing.
 - A number chooses the child at that position in the group. Where one number ends and the next begins, the arrows and the mouse, and the numbers that the screen shows are only tested.
 - While a turn has no time left and a child isn't checked out, the helper's next step is a check-out. The prompt and the bell that follow from that are only tested.
+- When a running program compares the dates and finds a change, the turn expires, and its group keeps what it had earned by then. No key asks for that or undoes it. That the dates are compared whenever time passes is only tested.
 - No action but a head count leaves heads counted if they weren't already. The screen asks for a count only on Enter, for a call only on Space, and for a check-out only on `o`. Nothing else in the program asks for those.
 
 These hold for the files, in src/main.stet, src/folder.stet and src/minutes.stet:
@@ -79,6 +83,6 @@ These hold for the files, in src/main.stet, src/folder.stet and src/minutes.stet
 
 A logbook is checked at run time, whenever it's read: its group is within the limit, nobody who may be in the water is away, no time is negative, and no two children share a name.
 
-The rest is only tested: the screen and its other keys, reading the clock, the date and the lists' cells, a change of date while the program runs, the bell, the forecast of later turns, the rows of minutes.csv, and that the program saves the current lesson when it should and loads it again, including through crashes, power cuts and a full disk.
+The rest is only tested: the screen and its other keys, reading the clock, the date and the lists' cells, beginning a new date's lesson while the program runs, the bell, the forecast of later turns, the rows of minutes.csv, and that the program saves the current lesson when it should and loads it again, including through crashes, power cuts and a full disk.
 
 The program knows only what it's told. It doesn't replace someone watching the water.

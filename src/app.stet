@@ -36,6 +36,7 @@ pub type Action =
   | check_in
   | check_out
   | end_turn
+  | expire_turn
   | toggle_tired
   | toggle_away
   | toggle_instructor
@@ -110,7 +111,14 @@ pub fn App.act(edit self, action: Action) {
       and lesson.keeps_readiness((old @lesson).children, @lesson.children)
   }
 
-  claim if action is :end_turn | :toggle_instructor { @lesson.children == (old @lesson).children }
+  claim if action is :end_turn | :expire_turn | :toggle_instructor {
+    @lesson.children == (old @lesson).children
+  }
+
+  // One action makes a turn expire, and it stays so until its head count.
+  claim if @lesson.stage is :turn(turn) {
+    turn.has_expired == (action is :expire_turn or lesson.is_expired((old @lesson).stage))
+  }
 
   // No action changes anyone's water time, or a turn's instructor, or calls a group uncounted.
   claim lesson.keeps_water_time((old @lesson).children, @lesson.children)
@@ -184,6 +192,7 @@ fn App.apply(edit self, action: Action) {
     :check_in => @lesson.check_in(@chosen_child())
     :check_out => @lesson.check_out(@chosen_child())
     :end_turn => @lesson.end_turn()
+    :expire_turn => @lesson.expire_turn()
     :toggle_tired => {
       who = @chosen_child()
       match @lesson.children[who].readiness {

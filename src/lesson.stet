@@ -13,6 +13,8 @@ pub data Turn {
   skill: Text,
   time_left: time.Seconds,
   has_started: Bool = false,
+  // Whether its date has been found to be over. Its group then earns no more water time.
+  has_expired: Bool = false,
 }
 
 pub type Stage = uncounted | counted | turn(Turn)
@@ -59,6 +61,17 @@ pub type Lesson {
   // Only the passing of time changes anyone's water time.
   claim every method except [pass_time, catch_up] { keeps_water_time(old @children, @children) }
 
+  // Once a turn has expired, nobody earns any time until the head count after it.
+  claim every method {
+    if is_expired(old @stage) {
+      keeps_water_time(old @children, @children) and (is_expired(@stage) or @stage is :counted)
+    }
+  }
+
+  claim every method except [expire_turn] {
+    if is_expired(@stage) { is_expired(old @stage) }
+  }
+
   // Only a check-in puts a child in the water, and only a check-out takes them out of it.
   claim every method except [check_in, check_out] { keeps_swimmers(old @children, @children) }
 
@@ -97,6 +110,8 @@ pub spec fn keeps_turn(before: Stage, after: Stage) -> Bool {
     :counted | :uncounted => after is not :turn(_)
   }
 }
+
+pub spec fn is_expired(stage: Stage) -> Bool { stage is :turn(turn) and turn.has_expired }
 
 pub spec fn keeps_limits(before: [Instructor], after: [Instructor]) -> Bool {
   after.size == before.size and every at in 0..before.size {
@@ -434,6 +449,16 @@ pub fn Lesson.end_turn(edit self) {
   }
 }
 
+// Ends a turn whose date is over. Its group may have gone home without being checked out.
+pub fn Lesson.expire_turn(edit self) {
+  claim if old @stage is :turn(_) {
+    @stage is :turn(turn) and turn.has_expired and turn.time_left <= 0s
+  }
+
+  @end_turn()
+  if edit @stage is :turn(turn) { turn.has_expired = true }
+}
+
 // A child who tires in the water stays there until they're checked out.
 pub fn Lesson.set_readiness(edit self, who: Size, readiness: Readiness) {
   require who < @children.size
@@ -479,14 +504,17 @@ pub fn Lesson.pass_time(edit self, elapsed: Duration) {
   require elapsed >= 0s
   claim every at in 0..@children.size {
     @children[at].today
-      == (old @children)[at].today + if @children[at].place is :water { elapsed } else { 0s }
+      == (old @children)[at].today
+        + if is_earning(@children[at], old @stage) { elapsed } else { 0s }
   }
+
+  :turn(turn) = edit @stage else return
+  if turn.has_started { turn.time_left -= elapsed }
+  if turn.has_expired { return }
 
   for edit child in @children {
     if child.place is :water { child.today += elapsed }
   }
-
-  if edit @stage is :turn(turn) and turn.has_started { turn.time_left -= elapsed }
 }
 
 // The screen looks at the clock several times a second, so a longer gap than this means that the
@@ -537,8 +565,12 @@ pub spec fn run_down(turn: Turn, gap: Duration) -> Turn {
   Turn { ..turn, time_left: turn.time_left - counted_time(:turn(turn), gap) }
 }
 
+spec fn is_earning(child: Child, stage: Stage) -> Bool {
+  child.place is :water and not is_expired(stage)
+}
+
 pub spec fn caught_up(child: Child, stage: Stage, gap: Duration) -> Child {
-  if child.place is :water {
+  if is_earning(child, stage) {
     Child { ..child, today: child.today + counted_time(stage, gap) }
   } else {
     child

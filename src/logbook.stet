@@ -127,6 +127,11 @@ fn restore(
     }
   }
 
+  // A turn expires on any date but its own, and no later restart brings it back.
+  claim if (old saved).lesson.stage is :turn(was) {
+    lesson.is_expired(result.1.stage) == (was.has_expired or (old saved).logbook.date != today)
+  }
+
   // A restart never silences the warning of a wrong head count.
   claim result.1.miscount == (old saved).lesson.miscount
 
@@ -159,7 +164,8 @@ fn restore(
   var logbook = Logbook { date: today, other_practice: saved.logbook.practice(saved.lesson) }
   logbook.hand_out(edit children)
   var resumed = lesson.resume(saved.lesson, settings, children, instructors)
-  if saved.logbook.date != today or resumed.is_over_limit() { resumed.end_turn() }
+  if saved.logbook.date != today { resumed.expire_turn() }
+  if resumed.is_over_limit() { resumed.end_turn() }
   (logbook, resumed)
 }
 

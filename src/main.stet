@@ -64,14 +64,27 @@ fn autosave(path: Path, book: Logbook, edit state: App) {
   folder.save(path, book, state.lesson, state.now) catch e { state.save_problem = "{e.unquoted()}" }
 }
 
-// Last week's group mustn't be sent in when the laptop is opened again.
+// Last week's group mustn't be sent in, or earn time, when the laptop is opened again.
 fn end_turn_with_its_date(local: Zone, now: Moment, edit state: App) {
-  claim before App.act(_, action) { action is :end_turn }
+  claim before App.act(_, action) { action is :expire_turn }
+
+  // A turn expires just when the date changes, and its group keeps what it had earned by then.
+  spec is_new_date = local.to_local(now).date != local.to_local(old state.now).date
+  claim if (old state).lesson.stage is :turn(was) {
+    lesson.is_expired(state.lesson.stage) == (was.has_expired or is_new_date)
+  }
+
+  claim if is_new_date {
+    every at, before in (old state).lesson.children {
+      state.lesson.children[at]
+        == lesson.caught_up(before, (old state).lesson.stage, now - old state.now)
+    }
+  }
 
   if local.to_local(now).date == local.to_local(state.now).date { return }
 
   state.advance_to(now)
-  state.act(:end_turn)
+  state.act(:expire_turn)
 }
 
 type Outcome = ended(ui.Ending) | new_day

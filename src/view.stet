@@ -22,6 +22,7 @@ pub fn show(edit state: App, now: Moment) {
       :count_heads(_) => last ui.is_pressed(key, _, _) returned true and key is :enter
       :call => last ui.is_pressed(key, _, _) returned true and key is :char(' ')
       :check_out => last ui.is_pressed(key, _, _) returned true and key is :char('o')
+      :expire_turn => false
       else => true
     }
   }
