@@ -87,7 +87,8 @@ fn check_minutes(contents: [u8], kept: [Row]) {
   }
 }
 
-// If a crash leaves minutes.csv behind the logbook, the next save mends it.
+// If a crash leaves minutes.csv behind the logbook, the next save mends it. If it were ever ahead,
+// the program wouldn't start.
 pub fn save(folder: Path, book: Logbook, current: Lesson, now: Moment) {
   // A save that reports no failure has written this lesson, and not some other.
   claim if succeeds {
@@ -98,6 +99,15 @@ pub fn save(folder: Path, book: Logbook, current: Lesson, now: Moment) {
 
   claim if succeeds { io.save never failed }
 
-  io.save("{folder}/logbook.json", book.to_json(current, now))
+  // Nothing else is written until the logbook is safely on the disk.
+  claim before io.save(path, _, _) {
+    path == logbook_path(folder) or any io.save(first, contents, is_durable) returned _ {
+      first == logbook_path(folder) and is_durable and contents == book.to_json(current, now).bytes
+    }
+  }
+
+  io.save(logbook_path(folder), book.to_json(current, now))
   io.save("{folder}/minutes.csv", book.to_csv(current))
 }
+
+fn logbook_path(folder: Path) -> Path { "{folder}/logbook.json" }

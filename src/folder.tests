@@ -131,3 +131,53 @@ test "the program's own files start, whatever a name is" (pieces: List<Piece>, r
 
   keep_archive([name], [:lesson(0, 60), :lesson(0, 1), :lesson(1, 2), :lesson(1, 0)])
 }
+
+type Cut = failed_write | power_loss(seed: Int)
+
+// Stops a save after this many changes to the disk. Returns whether it had finished by then.
+fn save_until(changes: Int, cut: Cut, book: Logbook, current: Lesson, now: Moment) -> Bool {
+  match cut {
+    :failed_write => Fs.failing_changes = [changes]
+    :power_loss(_) => Disk.power_loss_after = changes
+  }
+
+  var has_finished = true
+  save("class", book, current, now) catch io.Error(_) { has_finished = false }
+  Fs.failing_changes = []
+  if cut is :power_loss(seed) { Disk.restart(seed) }
+  has_finished
+}
+
+// A save makes fewer changes to the disk than this.
+const most_changes = 20
+
+fn any_cut() -> Cut { each(Cut.failed_write, :power_loss(each(0..4))) }
+
+test "a new class starts wherever its first save is cut off" {
+  write_class(["Ada", "Ben"])
+  (book, current) = load_at(first_morning)
+  changes = each(0..=most_changes)
+  has_finished = save_until(changes, any_cut(), book, current, first_morning)
+  expect has_finished or changes < most_changes
+  expect load_at(first_morning + 1s).1 == current
+}
+
+test "a group is still in the water wherever a save in mid-turn is cut off" {
+  write_class(["Ada", "Ben"])
+  (book, opened) = load_at(first_morning)
+  var current = opened
+  call_group_in(edit current)
+  current.pass_time(5m)
+  save("class", book, current, first_morning + 5m)
+
+  // A long gap adds nothing in overtime, so it can't hide a minutes.csv that's ahead.
+  current.pass_time(30s)
+  changes = each(0..=most_changes)
+  has_finished = save_until(changes, any_cut(), book, current, first_morning + 330s)
+  expect has_finished or changes < most_changes
+
+  for child in load_at(first_morning + 1h).1.children {
+    expect child.place is :water
+    expect child.today == 330s or (child.today == 5m and not has_finished)
+  }
+}

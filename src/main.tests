@@ -590,3 +590,39 @@ test "however its date ends, a group keeps just what it had earned" with scenari
     check_nothing_earned(each(Crossing.all), each(true, false), steps)
   })
 }
+
+// Writing a file takes two syncs.
+const after_one_file = scenarios.DiskFault.error_after(2)
+
+test "a new class starts after its first save is cut off between the two files" with scenarios {
+  scenarios.run(main, autostart: false, () => {
+    write_class_of_ten()
+    scenarios.set_disk_fault(after_one_file)
+    start("NOT SAVED").signal(:kill)
+    expect (read_file("class/logbook.json") is none) != (read_file("class/minutes.csv") is none)
+
+    scenarios.set_disk_fault(:ok)
+    quit(start("HEAD COUNT"))
+  })
+}
+
+test "the group is still in the water after a save is cut off between the two files"
+    with scenarios {
+  scenarios.run(main, autostart: false, () => {
+    first = start_three()
+    scenarios.move_clock(5m)
+    press(first, "i", "TIME!")
+    before = (saved_file("logbook.json"), saved_file("minutes.csv"))
+    scenarios.set_disk_fault(after_one_file)
+    scenarios.move_clock(30s)
+    press(first, "i", "NOT SAVED")
+    first.signal(:kill)
+    expect (saved_file("logbook.json") == before.0) != (saved_file("minutes.csv") == before.1)
+
+    scenarios.set_disk_fault(:ok)
+    scenarios.move_clock(2m)
+    shown = screen(start("TIME!"))
+    expect ["1 Ada", "2 Ben", "3 Elif"].all(child => shown.contains("{child}  in the water"))
+    expect saved_minutes() == ["Ada,5.5", "Ben,5.5", "Elif,5.5"]
+  })
+}
