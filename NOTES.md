@@ -1,18 +1,9 @@
 # Notes
 
-## Open questions about the spec
-- **Can several instructors teach at once?** The spec speaks of "the next group" and "the last", so one group is in the water at a time, and the instructors take turns.
-- **How many children fit in the fenced area?** The spec says "a few". That's a safety limit, so there's no default, and the helper has to give it.
-- **What are "similar needs"?** The spec gives no order of skills, so a group's children all have the same next skill, even if that leaves places empty.
-- **Is "least water time" for today or for all lessons?** It's for today, so that a newcomer doesn't take every turn. Earlier lessons only break ties.
-- **Should a turn go on if a restart lowers its limit, or takes its instructor off the list?** The spec says that no group exceeds its limit, so the turn ends. So does correcting the instructor's name in mid-turn. The alternative is to warn and let it finish.
-- **What if a child in the group is renamed?** The old name has to be checked out, and both are then in the class for that run. So the head count expects one too many until the old name is marked away. The alternative is to drop the old name at its check-out, which would leave a child who was only taken off the list out of the count.
-- **Can a group be larger than the screen?** The spec says "a few". On 24 rows the group's list shows 17 children, and fewer under a warning. The rest can still be chosen by number, and hold up the next group. A small terminal cuts the warnings short too.
-
 ## Rules that must always hold
 1. The next group is never called until everyone from the last is confirmed out, by name. Neither the clock nor a restart checks anyone out.
 2. No group is called without a new head count that matches the children who are here.
-3. No group is larger than its instructor's limit, or than the fenced area holds. If a restart lowers either below the size of the group, or takes its instructor off the list, its turn ends at once.
+3. No group is larger than its instructor's limit, or than the fenced area holds. If a restart lowers either below the size of the group, or takes its instructor off the list, its turn ends at once. Correcting the instructor's name in mid-turn counts as taking them off.
 4. Among children ready for the same skill, those with the least water time go first.
 5. A child who is tired or away is never called, and nor is an instructor who is away.
 6. Each child is credited with the time from their check-in to their check-out, apart from overtime while the program was stopped and the time in rule 11, and saved minutes are never lost.
@@ -23,6 +14,10 @@
 11. A group earns no time once its turn's date is found to be over.
 
 ## Other rules
+- One group is in the water at a time, and the instructors take turns.
+- The fenced area's size is a safety limit, so it has no default, and the helper has to give it.
+- A group's children all have the same next skill, even if that leaves places empty.
+- "Least water time" is today's, so that a newcomer doesn't take every turn. Earlier lessons only break ties.
 - A child keeps their number for as long as the group is listed, even once everyone is out. With no group listed, nobody has a number.
 - Until everyone is out, a digit starts a new number, unless the digits before it begin a longer number in the group. So in a group of twelve, `1` `2` is 12, `1` `3` is nobody, and `2` `3` is 3.
 - During a head count, the digits typed so far are one number. Enter takes it as the count. `i`, `o`, `t` or `a` takes it as a child's number, and empties the count. If Space or an instructor's `a` empties the count first, the number still stands as a child's.
@@ -40,6 +35,8 @@
 - Once the program finds that the date has changed, at a start or while it runs, that turn's group earns no more time on any date, even after `i`, another restart, or the clock going back to its date. What it earned up to then, with the gap's share, stays under the turn's date.
 - Names and skills are matched without regard to capitals, to the kind or number of spaces between words, or to invisible characters. Two children, or two instructors, can't share a name. A child who's renamed starts from zero.
 - A child who's taken off the list keeps their saved minutes. If they're in the group, they stay in the class for that run.
+- If a child in the group is renamed, the old name has to be checked out, and both names are in the class for that run. So the head count expects one too many until the old name is marked away.
+- On 24 rows the group's list shows 17 children, and fewer under a warning. The rest can still be chosen by number, and hold up the next group. A small terminal cuts the warnings short too.
 - If a save fails, the lesson goes on under a warning, and the save is retried every 10 seconds. Minutes that still can't be saved are printed at the end. A new date's lesson doesn't begin until a save has worked, so turns until then go under the old date.
 - A damaged list or logbook stops the program from starting, and so does another copy that has the same folder open.
 - It also won't start if minutes.csv is there without logbook.json, even an empty one. To start afresh, move both away.

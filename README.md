@@ -45,6 +45,11 @@ A turn expires if the date changes before its head count. Its group earns no mor
 
 To add a child or change a skill or a limit, quit, edit the list and start again. If that leaves a group over a limit or without its instructor, its turn ends.
 
+## Limits
+
+- The screen is made for at least 80 columns by 24 rows, and groups of up to 17.
+- A child in the group who is renamed or taken off the list is still expected in the head count until they're marked away.
+
 ## What's proved
 
 Each proof is about the calls that return. None rules out a panic. Which spellings count as the same name or skill is only tested.
