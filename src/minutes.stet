@@ -27,7 +27,7 @@ pub fn to_csv(rows: [Row]) -> Text {
 // Leaves out the headings and blank rows. A misplaced quote makes its row the last.
 pub fn from_csv(contents: [u8]) -> List<Line> {
   text = contents.utf8_lossy()
-  lines = text.trim_prefix(byte_order_mark).lines()
+  lines = text.lines()
   var found = List<Line>(), reader = csv.reader(text, ',')
   {
     while reader.next() {

@@ -57,3 +57,11 @@ test "two rows for one child and date are added up" {
 }
 
 test "any file is read or refused" (contents: List<u8>) { _ = lost(contents) }
+
+test "whatever its quotes and line endings, each row has its own line's text" {
+  pieces = ["", "\u{feff}", "\r", "\n", "\"", ",", "x"]
+  text = "{each(pieces)}{each(pieces)}{each(pieces)}{each(pieces)}"
+  lines = from_csv(text.bytes)
+  if text.contains("x") { expect not lines.is_empty() }
+  for line in lines { expect not line.text.is_empty() and text.contains(line.text) }
+}
