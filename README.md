@@ -85,7 +85,7 @@ These hold for the files, in src/main.stet, src/folder.stet and src/minutes.stet
 
 - Nothing is saved until the folder has been locked and loaded. A logbook or a minutes.csv that can't be read isn't taken for a missing one, and a save that reports no failure has written the lesson that it was given.
 - A save doesn't touch minutes.csv until it has written that lesson's logbook to the disk.
-- A folder is loaded only if every row found in minutes.csv can be read, and the loaded lesson has a row for that child and date with no fewer minutes. The check picks out the first row that fails, and no row if none does. Reading and writing the rows' text, the message, and that the program's own files always pass are only tested.
+- A folder is loaded only if every row found in minutes.csv can be read, and the loaded lesson has a row for that child and date with no fewer minutes. The check picks out the first row that fails, and no row if none does. Working out the lesson's rows, reading and writing their text, the message, and that the program's own files always pass are only tested.
 
 A logbook is checked at run time, whenever it's read: its group is within the limit, nobody who may be in the water is away, no time is negative, and no two children share a name.
 
