@@ -1,10 +1,10 @@
 # Notes
 
 ## Rules that must always hold
-1. The next group is never called until everyone from the last is confirmed out, by name. Neither the clock nor a restart checks anyone out.
+1. No group is called until everyone from every group of the last turn is confirmed out, by name. Neither the clock nor a restart checks anyone out.
 2. No group is called without a new head count that matches the children who are here.
-3. No group is larger than its instructor's limit, or than the fenced area holds. If a restart lowers either below the size of the group, or takes its instructor off the list, its turn ends at once. Correcting the instructor's name in mid-turn counts as taking them off.
-4. Among children ready for the same skill, those with the least water time go first.
+3. No group is larger than its instructor's limit, and a turn's groups together are no larger than the fenced area holds. If a restart lowers a limit below that, or takes one of the turn's instructors off the list, the whole turn ends at once. Correcting an instructor's name in mid-turn counts as taking them off.
+4. No child is called while a ready child with the same skill and less water time stays on the bank.
 5. A child who is tired or away is never called, and nor is an instructor who is away.
 6. Each child is credited with the time from their check-in to their check-out, apart from overtime while the program was stopped and the time in rule 11, and saved minutes are never lost.
 7. A letter changes only the child whom the helper last chose, and nobody if they last gave a number that nobody has.
@@ -12,20 +12,23 @@
 9. Starting the program never removes or lowers minutes that minutes.csv shows.
 10. Files that only the program has written always start, whatever the names, and wherever a crash or a failed save stopped it.
 11. A group earns no time once its turn's date is found to be over.
+12. No child or instructor is in two groups, and nobody joins or changes a group after the call, even through a restart.
 
 ## Other rules
-- One group is in the water at a time, and the instructors take turns.
+- A turn has up to `--groups` groups, or one if that isn't given. They're called together, and share one clock, one bell and one head count. A group that comes out early isn't replaced.
+- A call goes through the ready children by least water time, then least practice in earlier lessons, and then the class list's order, until the area is full. Each joins the group for their skill if it's below its instructor's limit. Otherwise they start a new group, if the turn may have another and an instructor who's here has none. Otherwise they wait. So two groups may have the same skill.
 - The fenced area's size is a safety limit, so it has no default, and the helper has to give it.
 - A group's children all have the same next skill, even if that leaves places empty.
 - "Least water time" is today's, so that a newcomer doesn't take every turn. Earlier lessons only break ties.
-- A child keeps their number for as long as the group is listed, even once everyone is out. With no group listed, nobody has a number.
-- Until everyone is out, a digit starts a new number, unless the digits before it begin a longer number in the group. So in a group of twelve, `1` `2` is 12, `1` `3` is nobody, and `2` `3` is 3.
+- Numbers run on from 1 across the turn, group by group in the order that they were started, and in the class list's order within each. A child keeps their number for as long as the turn is listed, even once everyone is out. With no group listed, nobody has a number.
+- Until everyone is out, a digit starts a new number, unless the digits before it begin a longer number in the turn. So in a turn of twelve, `1` `2` is 12, `1` `3` is nobody, and `2` `3` is 3.
 - During a head count, the digits typed so far are one number. Enter takes it as the count. `i`, `o`, `t` or `a` takes it as a child's number, and empties the count. If Space or an instructor's `a` empties the count first, the number still stands as a child's.
 - An arrow after a head count's digits chooses a child in their place, and leaves them in the count for Enter.
 - After a number that nobody has, each of `i`, `o`, `t` and `a` says so, until a child is chosen by number, arrow or mouse. The wheel chooses only if it moves the selection. The arrows go on from the last child chosen. Each start and each new date begins with the first child chosen.
-- The ready child with the least water time decides the next skill. Ties go to less practice in earlier lessons, and then to the class list's order.
 - A group is as large as its limits allow, so a child may swim twice running to fill one.
-- Instructors lead in the order of their list. One can't be marked away until the head count after their turn.
+- Each new group goes to the next instructor in the list who's here, and the next turn goes on from the one after the last who was given a group. One who has a group can't be marked away until the turn's head count matches.
+- After a restart, each child is in their own group, with the instructor and the skill that it was called with. A different `--groups` applies from the next call.
+- A restart compares the limits with all who were called, even those who are out, since they can be checked in again. If that ends the turn, the screen names each instructor concerned, and says if the area is over its limit, until everyone is out.
 - A child who was called has to be checked out even if they never went in, and can't be marked away until then. Nobody is called in their place.
 - A check-out can be taken back with `i` until the head count. `i` works even after a turn has ended, so that a child who is in the water can always be recorded. A tired child rests until they're marked rested.
 - The head count includes tired children. Its prompt doesn't show the expected number, and a wrong count's warning stays until a right one, even through a restart or a new date.
@@ -36,7 +39,7 @@
 - Names and skills are matched without regard to capitals, to the kind or number of spaces between words, or to invisible characters. Two children, or two instructors, can't share a name. A child who's renamed starts from zero.
 - A child who's taken off the list keeps their saved minutes. If they're in the group, they stay in the class for that run.
 - If a child in the group is renamed, the old name has to be checked out, and both names are in the class for that run. So the head count expects one too many until the old name is marked away.
-- On 24 rows the group's list shows 17 children, and fewer under a warning. The rest can still be chosen by number, and hold up the next group. A small terminal cuts the warnings short too.
+- At 80 columns by 24 rows, a turn of four groups and twelve children shows whole, with the prompt and a wrong count's warning. Children who don't fit on the screen can still be chosen by number, and hold up the next turn. A small terminal cuts the warnings short too.
 - If a save fails, the lesson goes on under a warning, and the save is retried every 10 seconds. Minutes that still can't be saved are printed at the end. A new date's lesson doesn't begin until a save has worked, so turns until then go under the old date.
 - A damaged list or logbook stops the program from starting, and so does another copy that has the same folder open.
 - It also won't start if minutes.csv is there without logbook.json, even an empty one. To start afresh, move both away.
