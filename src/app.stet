@@ -241,7 +241,7 @@ pub fn App.choose_child(edit self, who: Size) {
 
 // The group's children are numbered from 1, until the head count after their turn.
 fn App.choose_number(edit self, number: Str) {
-  if number.to_int() is some(value) and @lesson.group().get(value - 1) is some(who) {
+  if number.to_int() is some(value) and @lesson.lineup().get(value - 1) is some(who) {
     @choose_child(who)
   } else {
     @unknown_number = number
@@ -269,7 +269,7 @@ pub fn App.press_digit(edit self, digit: Int) {
 
 // In a group of twelve, 1 may be the start of 12, but 2 is a whole number.
 fn App.has_begun_longer_number(self) -> Bool {
-  @has_new_digit and @digits.to_int() is some(value) and 1 <= value <= @lesson.group().size / 10
+  @has_new_digit and @digits.to_int() is some(value) and 1 <= value <= @lesson.lineup().size / 10
 }
 
 pub fn App.enter_count(edit self) {

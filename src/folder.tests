@@ -23,7 +23,7 @@ fn load_at(now: Moment) -> (Logbook, Lesson) {
 fn call_group_in(edit current: Lesson) {
   current.count_heads(current.children.size)
   current.call()
-  for who in current.group() { current.check_in(who) }
+  for who in current.lineup() { current.check_in(who) }
 }
 
 type Day = Int where 0 <= it < 3
@@ -59,7 +59,7 @@ fn Archivist.give_lesson(edit self, day: Day, seconds: Int) {
   var current = opened
   call_group_in(edit current)
   current.pass_time(1s * seconds)
-  for who in current.group() {
+  for who in current.lineup() {
     current.check_out(who)
     if seconds > 0 { @in_logbook.get_or_insert((day, who), 0) += seconds }
   }

@@ -18,7 +18,7 @@ pub fn later_turns(current: Lesson, count: Size) -> List<LaterTurn> {
     }
 
     turn = future.turn() else panic("a group was just called")
-    names = future.group().map(who => future.children[who].name)
+    names = future.lineup().map(who => future.children[who].name)
     turns.push(LaterTurn { skill: turn.skill, instructor: turn.instructor.name, names })
   }
 
@@ -27,7 +27,7 @@ pub fn later_turns(current: Lesson, count: Size) -> List<LaterTurn> {
 
 // Supposes that the group stays in until its time is up, apart from those who are tired.
 fn finish_turn(edit future: Lesson) {
-  group = future.group()
+  group = future.lineup()
   for who in group {
     if future.children[who].readiness is not :ready {
       future.check_out(who)

@@ -242,7 +242,7 @@ pub fn Lesson.turn(self) -> Turn? {
 }
 
 // Returns the positions of the children in this turn's group.
-pub fn Lesson.group(self) -> List<Size> {
+pub fn Lesson.lineup(self) -> List<Size> {
   claim result.map(at => Int(at))
     == range_list(0, @children.size).filter(at => @children[at].place is not :bank)
 

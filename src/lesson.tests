@@ -5,7 +5,7 @@ test "even the first group waits for a head count" {
   expect current.call() fails Refusal.not_counted
   expect current.count_heads(4) fails Miscount { counted: 4, expected: 5 }
   expect current.call() fails Refusal.not_counted
-  expect first_turn().group() == [0, 1]
+  expect first_turn().lineup() == [0, 1]
 }
 
 test "the next group waits for every check-out, and then for a head count" {
@@ -23,7 +23,7 @@ test "the next group waits for every check-out, and then for a head count" {
   expect current.count_heads(each(4, 6)) fails Miscount { expected: 5, .. }
   current.count_heads(5)
   current.call()
-  expect current.group() == [0, 1, 3] and current.turn()?.instructor.name == "Tom"
+  expect current.lineup() == [0, 1, 3] and current.turn()?.instructor.name == "Tom"
 }
 
 test "a wrong count cancels a right one" {

@@ -66,7 +66,7 @@ test "on a new day everyone is here again, and the last lesson's time is kept ap
 
 test "a group that was never checked out still has to be, a week later" {
   (logbook, next_week) = reopen(first_logbook(), mid_turn(), 24h * 7, lists())
-  expect next_week.group() == [0, 1] and not next_week.is_everyone_out()
+  expect next_week.lineup() == [0, 1] and not next_week.is_everyone_out()
   expect rows(logbook, next_week) == ["2027-01-07,Ada,5.0"]
 }
 
@@ -93,7 +93,7 @@ test "a child keeps their minutes while they're off the list" {
 test "the rota starts again if the list of instructors gets shorter" {
   var current = after_turn()
   current.call()
-  for who in current.group() { current.check_out(who) }
+  for who in current.lineup() { current.check_out(who) }
 
   var resumed = reopen(first_logbook(), current, 0s, Roster {
     ..lists(),
@@ -159,7 +159,7 @@ test "a child who's off the list keeps their place in the queue when the skill's
   for who in [0, 1] { resumed.check_out(who) }
   resumed.count_heads(2)
   resumed.call()
-  expect resumed.group() == [0, 1] and resumed.turn()?.skill == "FLOAT"
+  expect resumed.lineup() == [0, 1] and resumed.turn()?.skill == "FLOAT"
 }
 
 // Ada is tired and still in the water. Ben was checked out, and has gone home.
@@ -174,7 +174,7 @@ fn unfinished_turn() -> Lesson {
 test "an unfinished group is still tired or away on the same date, even off the list" {
   edited = Roster { ..lists(), children: copy samples.children()[each(0, 2)..] }
   (_, resumed) = reopen(first_logbook(), unfinished_turn(), 0s, edited)
-  expect resumed.group().map(who => resumed.children[who]) == unfinished_turn().children[..2]
+  expect resumed.lineup().map(who => resumed.children[who]) == unfinished_turn().children[..2]
 }
 
 test "an unfinished group is here and rested on a new date" {
@@ -219,14 +219,14 @@ fn pupil_named(name: Str) -> Pupil {
 }
 
 fn Clerk.finish_turn(edit self) {
-  for who in @current.group() { @current.check_out(who) }
+  for who in @current.lineup() { @current.check_out(who) }
   @current.count_heads(@current.children.size)
 }
 
 fn Clerk.start_turn(edit self, tenths: Int) {
   @finish_turn()
   @current.call()
-  for who in @current.group() {
+  for who in @current.lineup() {
     @current.check_in(who)
     @tenths.get_or_insert((@day, pupil_named(@current.children[who].name)), 0) += tenths
   }

@@ -144,7 +144,7 @@ fn group_list(state: App) {
     ui.label("The fenced area holds {current.settings.places}.", style: dim)
   }
 
-  for position, who in current.group() {
+  for position, who in current.lineup() {
     child = current.children[who]
     (words, style) = status(child.place, child.readiness)
     is_chosen = who == state.selected_child and state.unknown_number is none

@@ -386,7 +386,7 @@ fn Helper.restart(edit self) {
 fn Observer.check_call(edit self, current: Lesson) {
   expect @unconfirmed.is_empty() and @has_counted
   turn = current.turn() else panic("a group has been called")
-  group = current.group()
+  group = current.lineup()
   expect 1 <= group.size <= (if turn.instructor.name == "Maria" { 2 } else { 3 })
   for who in group {
     expect current.children[who].readiness is :ready and current.children[who].skill == turn.skill
@@ -415,7 +415,7 @@ fn Observer.follow(edit self, edit helper: Helper, move: Move) {
       if helper.state.lesson != before {
         @check_call(helper.state.lesson)
         promised = forecast.later_turns(before, 1)[0].names
-        expect helper.state.lesson.group().map(who => before.children[who].name) == promised
+        expect helper.state.lesson.lineup().map(who => before.children[who].name) == promised
       }
     }
     :count(error) => {
@@ -435,7 +435,7 @@ fn Observer.follow(edit self, edit helper: Helper, move: Move) {
       }
     }
     :come_out(who) => @see_out(edit helper, who)
-    :all_out => for who in before.group() { @see_out(edit helper, who) }
+    :all_out => for who in before.lineup() { @see_out(edit helper, who) }
     :tire(who) => helper.press_on(who, "t")
     :leave(who) => {
       helper.press_on(who, "a")
