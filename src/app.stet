@@ -76,11 +76,6 @@ pub fn App.advance_to(edit self, now: Moment) {
 
   @lesson.catch_up(now - @now)
   @now = now
-  proof filter_same(
-    range_list(0, @lesson.children.size),
-    at => @lesson.children[at].place is not :bank,
-    at => (old @lesson).children[at].place is not :bank,
-  )
 }
 
 // Applies the action to the lesson, or says why it can't be.
@@ -161,17 +156,15 @@ pub fn App.act(edit self, action: Action) {
 
 // The child whom the helper has chosen, or none after a number that nobody has.
 spec fn choice(state: App) -> Int? {
-  if state.has_new_digit and state.digits.size > 0 {
-    return numbered(state.lesson.children, state.digits)
-  }
+  if state.has_new_digit and state.digits.size > 0 { return numbered(state.lesson, state.digits) }
 
   if state.unknown_number is none { state.selected_child } else { none }
 }
 
-// The group's children are numbered from 1, in the order of the class list.
-spec fn numbered(children: [Child], digits: Str) -> Int? {
+// Numbers run on from 1 across the whole turn.
+spec fn numbered(current: Lesson, digits: Str) -> Int? {
   number = try parsed_int(digits)
-  range_list(0, children.size).filter(at => children[at].place is not :bank).get(number - 1)
+  lesson.in_number_order(current).get(number - 1)
 }
 
 spec fn after_letter(child: Child, action: Action) -> Child {
@@ -239,7 +232,7 @@ pub fn App.choose_child(edit self, who: Size) {
   @has_new_digit = false
 }
 
-// The group's children are numbered from 1, until the head count after their turn.
+// A turn's children are numbered from 1, until the head count after it.
 fn App.choose_number(edit self, number: Str) {
   if number.to_int() is some(value) and @lesson.lineup().get(value - 1) is some(who) {
     @choose_child(who)
@@ -249,10 +242,10 @@ fn App.choose_number(edit self, number: Str) {
 }
 
 // If everyone is out, the next key decides what the digits are for. Otherwise they pick a child of
-// the group at once.
+// the turn at once.
 pub fn App.press_digit(edit self, digit: Int) {
   claim @lesson == old @lesson
-  claim choice(self) == numbered(@lesson.children, @digits)
+  claim choice(self) == numbered(@lesson, @digits)
   claim @digits == signed_decimal(digit) or @digits == old @digits + signed_decimal(digit)
 
   @notice.clear()
@@ -267,7 +260,7 @@ pub fn App.press_digit(edit self, digit: Int) {
   @has_new_digit = true
 }
 
-// In a group of twelve, 1 may be the start of 12, but 2 is a whole number.
+// In a turn of twelve, 1 may be the start of 12, but 2 is a whole number.
 fn App.has_begun_longer_number(self) -> Bool {
   @has_new_digit and @digits.to_int() is some(value) and 1 <= value <= @lesson.lineup().size / 10
 }

@@ -17,9 +17,9 @@ pub fn later_turns(current: Lesson, count: Size) -> List<LaterTurn> {
       panic("a forecast takes each step in order")
     }
 
-    turn = future.turn() else panic("a group was just called")
+    group = future.turn()?.groups.first() else panic("a group was just called")
     names = future.lineup().map(who => future.children[who].name)
-    turns.push(LaterTurn { skill: turn.skill, instructor: turn.instructor.name, names })
+    turns.push(LaterTurn { skill: group.skill, instructor: group.instructor.name, names })
   }
 
   turns

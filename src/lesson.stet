@@ -1,21 +1,45 @@
-// The course of a lesson: count heads, call a group, check it in, time it, check it out, and count
-// again. Children are named by their positions in `children`.
+// The course of a lesson: count heads, call a turn's groups, check them in, time them, check them
+// out, and count again. Children are named by their positions in `children`.
 import json { Json }
 import time
 import ./groups
-import ./people { Child, Instructor, Limit, Readiness, is_same_name }
+import ./people { Child, Group, Instructor, Limit, Readiness, group_size, is_same_name }
 
 pub data Settings { places: Limit, turn_length: time.Seconds }
 
 // A turn lasts until the head count after it matches. `time_left` is negative in overtime.
 pub data Turn {
+  groups: List<Group>,
+  time_left: time.Seconds,
+  has_started: Bool = false,
+  // Whether its date has been found to be over. Its groups then earn no more water time.
+  has_expired: Bool = false,
+}
+
+pub Turn is Json {
+  version = 2
+
+  // A child who was saved without a group is read as being in the first.
+  fn upgrade(take old: TurnV1) -> Turn {
+    Turn {
+      groups: [Group { instructor: old.instructor, skill: old.skill }],
+      time_left: old.time_left,
+      has_started: old.has_started,
+      has_expired: old.has_expired,
+    }
+  }
+}
+
+// A turn as it was saved when it could have only one group.
+data TurnV1 {
   instructor: Instructor,
   skill: Text,
   time_left: time.Seconds,
   has_started: Bool = false,
-  // Whether its date has been found to be over. Its group then earns no more water time.
   has_expired: Bool = false,
 }
+
+pub TurnV1 is Json
 
 pub type Stage = uncounted | counted | turn(Turn)
 
@@ -28,12 +52,14 @@ pub type Lesson {
   pub readonly stage: Stage = :uncounted,
   // The last head count, if it was wrong.
   pub readonly miscount: Miscount? = none,
-  // The position of the instructor who leads the next turn, if they're here.
+  // The position of the instructor who leads the next group, if they're here.
   rota: Size = 0,
 }
-  // There are never more children off the bank than the turn's instructor may take.
+  // Every child off the bank is in one of the turn's groups, and no group has more than its
+  // instructor may take.
   claim if @stage is :turn(turn) {
-    @children.count(child => child.place is not :bank) <= turn.instructor.limit
+    @children.all(child => child.place is :bank or child.group < turn.groups.size)
+      and every at, group in turn.groups { group_size(@children, at) <= group.instructor.limit }
   } else {
     @children.all(child => child.place is :bank)
   }
@@ -49,6 +75,9 @@ pub type Lesson {
   claim every method except [count_heads] {
     if @stage is :counted { old @stage is :counted }
   }
+
+  // Nobody changes or leaves a group between the call and the head count.
+  claim every method except [call, count_heads] { keeps_groups(old @children, @children) }
 
   // A head count stands only for as long as the same children are here.
   claim every method {
@@ -89,8 +118,8 @@ pub type Lesson {
     }
   }
 
-  // A turn keeps the instructor, the limit and the skill that it was called with, and lasts until a
-  // head count. Only a call begins one.
+  // A turn keeps the instructors, the limits and the skills that it was called with, and lasts
+  // until a head count. Only a call begins one.
   claim every method except [call, count_heads] { keeps_turn(old @stage, @stage) }
 
   // Only a call moves the rota on.
@@ -105,8 +134,7 @@ pub Lesson is Json
 
 pub spec fn keeps_turn(before: Stage, after: Stage) -> Bool {
   match before {
-    :turn(was) =>
-      after is :turn(turn) and turn.instructor == was.instructor and turn.skill == was.skill
+    :turn(was) => after is :turn(turn) and turn.groups == was.groups
     :counted | :uncounted => after is not :turn(_)
   }
 }
@@ -128,6 +156,13 @@ pub spec fn keeps_unconfirmed(before: [Child], after: [Child]) -> Bool {
 spec fn keeps_bank(before: [Child], after: [Child]) -> Bool {
   after.size == before.size and every at in 0..before.size {
     if before[at].place is :bank { after[at].place is :bank }
+  }
+}
+
+pub spec fn keeps_groups(before: [Child], after: [Child]) -> Bool {
+  after.size == before.size and every at in 0..before.size {
+    (after[at].place is :bank) == (before[at].place is :bank)
+      and after[at].group == before[at].group
   }
 }
 
@@ -178,7 +213,7 @@ pub fn Lesson.new(
 }
 
 // Starts again from an earlier lesson, with lists that may have been edited since. Its turn carries
-// on if it had one, and `listed` has to include that turn's group.
+// on if it had one, and `listed` has to include that turn's groups.
 pub fn resume(
   previous: Lesson,
   settings: Settings,
@@ -189,10 +224,15 @@ pub fn resume(
   claim result.settings == settings and result.instructors == instructors
   claim result.miscount == previous.miscount
 
-  // The class is as it's listed, water time included, apart from where the group's children are.
+  // The class is as it's listed, water time included, apart from where the turn's children are.
   claim result.children.size == (old listed).size
   claim every at, child in result.children {
-    child == Child { ..(old listed)[at], place: child.place, readiness: child.readiness }
+    child == Child {
+      ..(old listed)[at],
+      place: child.place,
+      group: child.group,
+      readiness: child.readiness,
+    }
   }
 
   // A child's mark changes only if they're listed as away and haven't been checked out.
@@ -203,15 +243,17 @@ pub fn resume(
       })
   }
 
-  // The turn keeps its own instructor, limit and clock, whatever the lists now say, and its group
-  // doesn't grow.
+  // The turn keeps its own instructors, limits and clock, whatever the lists now say. It doesn't
+  // grow, and each child is back in their own group.
   claim result.stage == if previous.stage is :counted { Stage.uncounted } else { previous.stage }
   claim result.children.count(child => child.place is not :bank)
     == previous.children.count(child => child.place is not :bank)
   claim every member in previous.children {
     if member.place is not :bank {
       any child in result.children {
-        is_same_name(child.name, member.name) and child.place == member.place
+        is_same_name(child.name, member.name)
+          and child.place == member.place
+          and child.group == member.group
       }
     }
   }
@@ -223,12 +265,16 @@ pub fn resume(
   for done, member in previous.children {
     invariant listed.count(child => child.place is not :bank)
       == previous.children[..done].count(child => child.place is not :bank)
+    invariant every group: Int {
+      group_size(listed, group) == group_size(previous.children[..done], group)
+    }
 
     if not member.is_in_group() { continue }
     at = listed.find_where(
       child => not child.is_in_group() and is_same_name(child.name, member.name)
-    ) else panic("everyone in the group is listed")
+    ) else panic("everyone in the turn is listed")
     listed[at].place = member.place
+    listed[at].group = member.group
 
     // `listed` says who is tired or away, but can't leave a swimmer out of the head count.
     if member.needs_check_out() and listed[at].readiness is :away { listed[at].readiness = :ready }
@@ -241,31 +287,58 @@ pub fn Lesson.turn(self) -> Turn? {
   if @stage is :turn(turn) { turn } else { none }
 }
 
-// Returns the positions of the children in this turn's group.
-pub fn Lesson.lineup(self) -> List<Size> {
-  claim result.map(at => Int(at))
-    == range_list(0, @children.size).filter(at => @children[at].place is not :bank)
+// Returns the positions of the children in one of this turn's groups.
+pub fn Lesson.members(self, group: Int) -> List<Size> {
+  claim result.map(at => Int(at)) == members_of(@children, group)
 
   var members = List<Size>()
   for at, child in @children {
-    if child.is_in_group() { members.push(at) }
+    if child.is_member_of(group) { members.push(at) }
   }
 
   members
+}
+
+// Returns the positions of all this turn's children, in the order of their numbers.
+pub fn Lesson.lineup(self) -> List<Size> {
+  claim result.map(at => Int(at)) == in_number_order(self)
+
+  :turn(turn) = @stage else return []
+  var lineup = List<Size>()
+  for group in 0..turn.groups.size { lineup.append(@members(group)) }
+  lineup
+}
+
+spec fn members_of(children: [Child], group: Int) -> [Int] {
+  range_list(0, children.size)
+    .filter(at => children[at].place is not :bank and children[at].group == group)
+}
+
+// Group by group, and in the class list's order within each.
+pub spec fn in_number_order(current: Lesson) -> [Int] {
+  :turn(turn) = current.stage else return []
+  range_list(0, turn.groups.size).flat_map(group => members_of(current.children, group))
 }
 
 pub fn Lesson.children_here(self) -> Size { @children.count(child => child.readiness is not :away) }
 
 pub fn Lesson.is_everyone_out(self) -> Bool { not @children.any(child => child.needs_check_out()) }
 
-// A restart can lower a limit in the middle of a turn, or take its instructor off the list.
+// A restart can lower a limit in the middle of a turn, or take an instructor off the list.
 pub fn Lesson.is_over_limit(self) -> Bool {
   turn = @turn() else return false
-  size = @children.count(child => child.is_in_group())
-  size > @settings.places
-    or not @instructors.any(
-      one => is_same_name(one.name, turn.instructor.name) and size <= one.limit
-    )
+  if @children.count(child => child.is_in_group()) > @settings.places { return true }
+
+  for at, group in turn.groups {
+    size = @children.count(child => child.is_member_of(at))
+    if not @instructors.any(
+      one => is_same_name(one.name, group.instructor.name) and size <= one.limit
+    ) {
+      return true
+    }
+  }
+
+  false
 }
 
 // `counted` is the number of children that the helper sees on the bank.
@@ -298,7 +371,7 @@ pub fn Lesson.count_heads(edit self, counted: Int) {
     fail Miscount { counted, expected }
   }
 
-  for edit child in @children { child.place = :bank }
+  for edit child in @children { (child.place, child.group) = (:bank, 0) }
   @stage = :counted
   @miscount = none
 }
@@ -311,7 +384,8 @@ pub fn Lesson.call(edit self) {
   claim if fails { identical(self, old self) }
   claim @instructors == old @instructors and @settings == old @settings
   claim every at in 0..@children.size {
-    @children[at] == Child { ..(old @children)[at], place: @children[at].place }
+    @children[at]
+      == Child { ..(old @children)[at], place: @children[at].place, group: @children[at].group }
   }
 
   claim if succeeds { (old @children).all(child => child.place is :bank) }
@@ -320,7 +394,10 @@ pub fn Lesson.call(edit self) {
   }
 
   claim if succeeds {
-    @stage is :turn(turn) and turn.instructor.is_here and @instructors.has(turn.instructor)
+    @stage is :turn(turn)
+      and turn.groups is [only]
+      and only.instructor.is_here
+      and @instructors.has(only.instructor)
   }
 
   claim if succeeds {
@@ -328,15 +405,15 @@ pub fn Lesson.call(edit self) {
   }
 
   claim if succeeds {
-    @stage is :turn(turn) and is_fair_call(@children, turn.skill)
+    @stage is :turn(turn) and is_fair_call(@children, turn.groups[0].skill)
   }
 
   // A child who's ready for the skill is left on the bank only if the group is full.
   claim if succeeds and @stage is :turn(turn) {
     every child in @children {
-      if child.place is :bank and groups.is_ready_for(child, turn.skill) {
+      if child.place is :bank and groups.is_ready_for(child, turn.groups[0].skill) {
         @children.count(one => one.place is not :bank)
-          == min(turn.instructor.limit, @settings.places)
+          == min(turn.groups[0].instructor.limit, @settings.places)
       }
     }
   }
@@ -356,7 +433,7 @@ pub fn Lesson.call(edit self) {
       every left, other in @children {
         if one.place is :called
             and other.place is :bank
-            and groups.is_ready_for(other, turn.skill) {
+            and groups.is_ready_for(other, turn.groups[0].skill) {
           groups.goes_before(old @children, chosen, left)
         }
       }
@@ -375,7 +452,7 @@ pub fn Lesson.call(edit self) {
 
   // The next instructor in the rota leads, and the rota moves on to the one after them.
   claim if succeeds and @stage is :turn(turn) {
-    @instructors.get(@rota - 1) == turn.instructor
+    @instructors.get(@rota - 1) == turn.groups[0].instructor
       and groups.is_next_in_rota(@instructors, old @rota, @rota - 1)
   }
 
@@ -388,16 +465,17 @@ pub fn Lesson.call(edit self) {
       @children[at] == Child {
         ..(old @children)[at],
         place: if group.members[..done].has(at) { :called } else { :bank },
+        group: if group.members[..done].has(at) { 0 } else { (old @children)[at].group },
       }
     }
 
     @children[member].place = :called
+    @children[member].group = 0
   }
 
   @rota = group.instructor + 1
   @stage = :turn(Turn {
-    instructor: @instructors[group.instructor],
-    skill: group.skill,
+    groups: [Group { instructor: @instructors[group.instructor], skill: group.skill }],
     time_left: @settings.turn_length,
   })
 }
@@ -449,7 +527,7 @@ pub fn Lesson.end_turn(edit self) {
   }
 }
 
-// Ends a turn whose date is over. Its group may have gone home without being checked out.
+// Ends a turn whose date is over. Its groups may have gone home without being checked out.
 pub fn Lesson.expire_turn(edit self) {
   claim if old @stage is :turn(_) {
     @stage is :turn(turn) and turn.has_expired and turn.time_left <= 0s
@@ -481,11 +559,12 @@ pub fn Lesson.set_readiness(edit self, who: Size, readiness: Readiness) {
 pub fn Lesson.set_instructor_here(edit self, who: Size, is_here: Bool) {
   require who < @instructors.size
 
-  // The one refusal is for the instructor whose turn it is, who can't leave.
+  // The one refusal is for an instructor who has a group, and so can't leave.
   claim fails
-    == (not is_here
-      and old @stage is :turn(turn)
-      and is_same_name(turn.instructor.name, (old @instructors)[who].name))
+    == (not is_here and old @stage is :turn(turn) and any group in turn.groups {
+      is_same_name(group.instructor.name, (old @instructors)[who].name)
+    })
+
   claim if fails { identical(self, old self) } else { @instructors[who].is_here == is_here }
   claim every at in 0..@instructors.size {
     if at != who { @instructors[at] == (old @instructors)[at] }
@@ -493,7 +572,7 @@ pub fn Lesson.set_instructor_here(edit self, who: Size, is_here: Bool) {
 
   if not is_here
       and @stage is :turn(turn)
-      and is_same_name(turn.instructor.name, @instructors[who].name) {
+      and turn.groups.any(group => is_same_name(group.instructor.name, @instructors[who].name)) {
     fail Refusal.is_teaching
   }
 

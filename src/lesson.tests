@@ -23,7 +23,7 @@ test "the next group waits for every check-out, and then for a head count" {
   expect current.count_heads(each(4, 6)) fails Miscount { expected: 5, .. }
   current.count_heads(5)
   current.call()
-  expect current.lineup() == [0, 1, 3] and current.turn()?.instructor.name == "Tom"
+  expect current.lineup() == [0, 1, 3] and current.turn()?.groups[0].instructor.name == "Tom"
 }
 
 test "a wrong count cancels a right one" {

@@ -4,7 +4,8 @@ import time { Date }
 import ./lesson { Lesson, Settings }
 import ./minutes { Row, Tenths }
 import ./people {
-  Child, Instructor, WaterTime, has_distinct_names, is_fresh_class, is_same_name, name_key,
+  Child, Instructor, WaterTime, has_distinct_names, group_size, is_fresh_class, is_same_name,
+  name_key,
 }
 import ./roster { Roster }
 
@@ -103,8 +104,8 @@ fn restore(
     }
   }
 
-  // A turn carries on under the instructor and the limit that it was called with, and with the same
-  // group. No head count is carried over.
+  // A turn carries on under the instructors and the limits that it was called with, and with the
+  // same groups. No head count is carried over.
   claim lesson.keeps_turn((old saved).lesson.stage, result.1.stage)
     and result.1.stage is not :counted
   claim result.1.children.count(child => child.place is not :bank)
@@ -112,7 +113,9 @@ fn restore(
   claim every member in (old saved).lesson.children {
     if member.place is not :bank {
       any child in result.1.children {
-        name_key(child.name) == name_key(member.name) and child.place == member.place
+        name_key(child.name) == name_key(member.name)
+          and child.place == member.place
+          and child.group == member.group
       }
     }
   }
@@ -178,7 +181,7 @@ fn unlisted_group(previous: Lesson, listed: [Child]) -> List<Child> {
   names = Set.of(listed.map(child => name_key(child.name)))
   previous.children
     .filter(child => child.is_in_group() and not names.has(name_key(child.name)))
-    .map(child => Child { name: child.name, skill: spelling(child.skill, listed) })
+    .map(child => Child { name: child.name, skill: spelling(child.skill, listed), group: 0 })
 }
 
 // Groups compare skills exactly, so a skill has to be spelled as the list now spells it.
@@ -309,10 +312,13 @@ pub fn Logbook.rows(self, current: Lesson) -> List<Row> {
 pub fn Logbook.to_csv(self, current: Lesson) -> Text { minutes.to_csv(@rows(current)) }
 
 spec fn is_within_limits(current: Lesson, turn: lesson.Turn) -> Bool {
-  size = current.children.count(child => child.place is not :bank)
-  size <= current.settings.places and any one in current.instructors {
-    name_key(one.name) == name_key(turn.instructor.name) and size <= one.limit
-  }
+  current.children.count(child => child.place is not :bank) <= current.settings.places
+    and every at, group in turn.groups {
+      any one in current.instructors {
+        name_key(one.name) == name_key(group.instructor.name)
+          and group_size(current.children, at) <= one.limit
+      }
+    }
 }
 
 spec fn keeps_marks(before: [Child], after: [Child]) -> Bool {

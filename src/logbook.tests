@@ -102,7 +102,7 @@ test "the rota starts again if the list of instructors gets shorter" {
 
   resumed.count_heads(5)
   resumed.call()
-  expect resumed.turn()?.instructor.name == "Maria"
+  expect resumed.turn()?.groups[0].instructor.name == "Maria"
 }
 
 test "minutes are rounded, and a name can't run as a formula" {
@@ -133,10 +133,20 @@ test "a logbook in the first layout is still read" {
   expect resumed == expected
 }
 
+test "a turn that was saved with one instructor stays expired" {
+  text = first_layout.replace(`"has_started":true`, `"has_started":true,"has_expired":true`)
+  (_, resumed) = open(text.bytes, lists(), samples.settings, time.date(saved_at), saved_at)
+  expect resumed.turn()?.has_expired == true
+}
+
 test "a saved lesson that breaks a rule is refused" {
   text = first_logbook().to_json(mid_turn(), saved_at)
-  (from, to) =
-    each((`"limit":2`, `"limit":1`), (`"ready"`, `"away"`), (`"today":90`, `"today":-90`))
+  (from, to) = each(
+    (`"limit":2`, `"limit":1`),
+    (`"ready"`, `"away"`),
+    (`"today":90`, `"today":-90`),
+    (`"group":0`, `"group":1`),
+  )
   expect open(
     text.replace(from, to).bytes,
     lists(),
@@ -159,7 +169,7 @@ test "a child who's off the list keeps their place in the queue when the skill's
   for who in [0, 1] { resumed.check_out(who) }
   resumed.count_heads(2)
   resumed.call()
-  expect resumed.lineup() == [0, 1] and resumed.turn()?.skill == "FLOAT"
+  expect resumed.lineup() == [0, 1] and resumed.turn()?.groups[0].skill == "FLOAT"
 }
 
 // Ada is tired and still in the water. Ben was checked out, and has gone home.

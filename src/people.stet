@@ -1,4 +1,4 @@
-// The children and the instructors.
+// The children, the instructors and the groups that they form.
 import time
 import unicode
 
@@ -21,14 +21,25 @@ pub data Child {
   place: Place = :bank,
   today: WaterTime = 0s,
   earlier: WaterTime = 0s,  // in all the lessons before today's
+  group: Size = 0,          // a position among the turn's groups, unless they're on the bank
 }
 
 pub fn Child.is_in_group(self) -> Bool { @place is not :bank }
+
+pub fn Child.is_member_of(self, group: Int) -> Bool { @place is not :bank and @group == group }
 
 // A child who was called may have gone in unseen, so they have to be checked out too.
 pub fn Child.needs_check_out(self) -> Bool { @place is :called | :water }
 
 pub data Instructor { name: Text, limit: Limit, is_here: Bool = true }
+
+// This is as it was at the call, however the lists have been edited since. Each child records which
+// group they're in, so nobody can be in two.
+pub data Group { instructor: Instructor, skill: Text }
+
+pub spec fn group_size(children: [Child], group: Int) -> Int {
+  children.count(child => child.place is not :bank and child.group == group)
+}
 
 // Names, or skills, are the same if they differ only in capitals, spacing, invisible characters or
 // how an accent was typed.

@@ -104,8 +104,8 @@ fn quit_keys(edit state: App) {
 
 fn turn_panel(state: App) {
   current = state.lesson
-  title = if current.turn() is some(turn) {
-    "{turn.skill}, with {turn.instructor.name}"
+  title = if current.turn() is some(turn) and turn.groups is [only] {
+    "{only.skill}, with {only.instructor.name}"
   } else {
     "Pond Lesson Turn Clock"
   }

@@ -385,7 +385,7 @@ fn Helper.restart(edit self) {
 
 fn Observer.check_call(edit self, current: Lesson) {
   expect @unconfirmed.is_empty() and @has_counted
-  turn = current.turn() else panic("a group has been called")
+  turn = current.turn()?.groups.first() else panic("a group has been called")
   group = current.lineup()
   expect 1 <= group.size <= (if turn.instructor.name == "Maria" { 2 } else { 3 })
   for who in group {
