@@ -1,60 +1,131 @@
 // Chooses who goes into the water next, and with whom.
-import ./people { Child, Instructor, Limit }
-
-// `instructor` and `members` are positions in the lists of instructors and children.
-pub data Group { instructor: Size, skill: Text, members: List<Size> }
+import ./people { Child, Group, Instructor, Limit, group_size }
 
 pub type NoGroup = no_instructor | nobody_ready
 
-// The ready child with the least water time decides the skill, and the group is filled from the
-// others who need it. `rota` is the position of the instructor whose turn it is.
-pub fn next(children: [Child], instructors: [Instructor], rota: Size, places: Limit) -> Group {
-  claim succeeds
-    == (instructors.any(one => one.is_here) and children.any(child => child.readiness is :ready))
+// Calls the children of one turn, and returns its groups in the order that they were started.
+// `leaders` are the instructors who may be given one, in the order that they're due.
+pub fn form(edit children: List<Child>, leaders: [Instructor], places: Limit) -> List<Group> {
+  proved require children.all(child => child.place is :bank)
+  claim succeeds == (leaders.size > 0 and (old children).any(child => child.readiness is :ready))
+  claim if fails { identical(children, old children) }
+  claim only_calls(old children, children)
   claim if succeeds {
-    result.instructor < instructors.size
-      and instructors[result.instructor].is_here
-      and 1 <= result.members.size <= min(instructors[result.instructor].limit, places)
+    1 <= result.size <= leaders.size
+      and every at, group in result { group.instructor == leaders[at] }
   }
 
-  claim if succeeds { is_next_in_rota(instructors, rota, result.instructor) }
-  claim if succeeds { result.members.all_distinct(member => member) }
-  claim if succeeds {
-    every member in result.members {
-      member < children.size and is_ready_for(children[member], result.skill)
+  claim if succeeds { is_within_limits(children, result, places) }
+  claim if succeeds { has_right_skills(children, result) }
+  claim if succeeds { wastes_no_place(children, result, leaders.size, places) }
+  claim if succeeds { is_fair_within_skills(children) }
+  claim if succeeds { is_fair_among_skills(children, result) }
+
+  if leaders.is_empty() { fail NoGroup.no_instructor }
+  waiting = queue(children)
+  if waiting.is_empty() { fail NoGroup.nobody_ready }
+
+  var started = List<Group>(), sizes = List<Size>(), called = 0
+  for who in waiting {
+    if called == places { break }
+
+    skill = children[who].skill
+    group = find_room(started, sizes, skill) else started.size
+    if group == leaders.size { continue }
+    if group == started.size {
+      started.push(Group { instructor: leaders[group], skill })
+      sizes.push(0)
+    }
+
+    children[who] = Child { ..children[who], place: :called, group }
+    sizes[group] += 1
+    called += 1
+  }
+
+  started
+}
+
+// Returns the position of a group for this skill that's below its instructor's limit.
+fn find_room(started: [Group], sizes: [Size], skill: Text) -> Size? {
+  for at, group in started {
+    if sizes[at] < group.instructor.limit and group.skill == skill { return at }
+  }
+
+  none
+}
+
+// Each child is as they were, or has been called to a group.
+pub spec fn only_calls(before: [Child], after: [Child]) -> Bool {
+  after.size == before.size and every at, child in after {
+    child == before[at] or child == Child { ..before[at], place: :called, group: child.group }
+  }
+}
+
+// No group is empty or over its instructor's limit, and together they fit the area.
+pub spec fn is_within_limits(children: [Child], groups: [Group], places: Int) -> Bool {
+  1 <= children.count(child => child.place is not :bank) <= places
+    and every at, group in groups { 1 <= group_size(children, at) <= group.instructor.limit }
+}
+
+// Everyone who's called is ready for their group's skill.
+pub spec fn has_right_skills(children: [Child], groups: [Group]) -> Bool {
+  every child in children {
+    if child.place is not :bank {
+      child.readiness is :ready
+        and child.group < groups.size
+        and child.skill == groups[child.group].skill
     }
   }
+}
 
-  // A child is left on the bank only if the group is full, and never for one who has had more time.
-  claim if succeeds {
-    every left in 0..children.size {
-      if is_ready_for(children[left], result.skill) and not result.members.has(left) {
-        result.members.size == min(instructors[result.instructor].limit, places)
-          and every member in result.members { goes_before(children, member, left) }
+// A ready child is left on the bank only if the area is full, or if no more groups can be started
+// and those for their skill are all full.
+pub spec fn wastes_no_place(
+  children: [Child],
+  groups: [Group],
+  most_groups: Int,
+  places: Int,
+) -> Bool {
+  children.count(child => child.place is not :bank) == places or every child in children {
+    if is_left(child) {
+      groups.size == most_groups and every at, group in groups {
+        if group.skill == child.skill { group_size(children, at) == group.instructor.limit }
       }
     }
   }
+}
 
-  // No skill is passed over: the group has a child who has had no more time than anyone ready.
-  claim if succeeds {
-    every at, child in children {
-      if child.readiness is :ready and at != result.members[0] {
-        goes_before(children, result.members[0], at)
+// Everyone who's called goes before anyone who's ready for the same skill and left on the bank.
+pub spec fn is_fair_within_skills(children: [Child]) -> Bool {
+  every chosen, one in children {
+    every left, other in children {
+      if one.place is not :bank and is_left(other) and other.skill == one.skill {
+        goes_before(children, chosen, left)
       }
     }
   }
-
-  instructor = next_instructor(instructors, rota) else fail NoGroup.no_instructor
-  first = queue(children, none).first() else fail NoGroup.nobody_ready
-  skill = children[first].skill
-  var members = queue(children, skill)
-  members.truncate(min(instructors[instructor].limit, places))
-  Group { instructor, skill, members }
 }
 
-pub spec fn is_ready_for(child: Child, skill: Text) -> Bool {
-  child.readiness is :ready and child.skill == skill
+// No skill is passed over: each group has a child who goes before everyone who's left on the bank
+// or in a later group.
+pub spec fn is_fair_among_skills(children: [Child], groups: [Group]) -> Bool {
+  every group in 0..groups.size {
+    any first in 0..children.size { is_first_of(children, group, first) }
+  }
 }
+
+spec fn is_first_of(children: [Child], group: Int, first: Int) -> Bool {
+  children.get(first) is some(one)
+    and one.place is not :bank
+    and one.group == group
+    and every at, other in children {
+      if at != first and (is_left(other) or (other.place is not :bank and other.group >= group)) {
+        goes_before(children, first, at)
+      }
+    }
+}
+
+spec fn is_left(child: Child) -> Bool { child.readiness is :ready and child.place is :bank }
 
 // Less water time today goes first, then less in earlier lessons, and then the class list's order.
 pub spec fn goes_before(children: [Child], first: Int, second: Int) -> Bool {
@@ -64,20 +135,12 @@ pub spec fn goes_before(children: [Child], first: Int, second: Int) -> Bool {
   if a.earlier != b.earlier { a.earlier < b.earlier } else { first < second }
 }
 
-// Going round the list from `rota`, nobody who is here comes before `leader`.
-pub spec fn is_next_in_rota(instructors: [Instructor], rota: Int, leader: Int) -> Bool {
-  every at, one in instructors {
-    is_passed_over = if rota <= leader { rota <= at < leader } else { at >= rota or at < leader }
-    not (is_passed_over and one.is_here)
-  }
-}
-
-// Returns the positions of the children who are ready for this skill, or for any if it's none, with
-// the least water time first. The sort is stable, so the class list's order breaks the last ties.
-fn queue(children: [Child], skill: Text?) -> List<Size> {
-  claim every at in result { at < children.size and is_waiting(children[at], skill) }
+// Returns the positions of the children who are ready, with the least water time first. The sort is
+// stable, so the class list's order breaks the last ties.
+fn queue(children: [Child]) -> List<Size> {
+  claim every at in result { at < children.size and children[at].readiness is :ready }
   claim every at in 0..children.size {
-    if is_waiting(children[at], skill) { result.has(at) }
+    if children[at].readiness is :ready { result.has(at) }
   }
 
   claim every ahead in 0..result.size {
@@ -90,20 +153,34 @@ fn queue(children: [Child], skill: Text?) -> List<Size> {
       waiting[later] < at and every sooner in 0..later { waiting[sooner] < waiting[later] }
     }
 
-    if is_waiting(child, skill) { waiting.push(at) }
+    if child.readiness is :ready { waiting.push(at) }
   }
 
   waiting.sorted_by(at => (children[at].today, children[at].earlier))
 }
 
-fn is_waiting(child: Child, skill: Text?) -> Bool {
-  child.readiness is :ready and (skill is none or skill == child.skill)
-}
-
-fn next_instructor(instructors: [Instructor], rota: Size) -> Size? {
-  for at in rota..instructors.size {
-    if instructors[at].is_here { return at }
+// Returns the positions of the instructors who are here, going once round the list from `rota`.
+pub fn on_duty(instructors: [Instructor], rota: Size) -> List<Size> {
+  claim result.size == instructors.count(one => one.is_here)
+  claim every at in result { at < instructors.size and instructors[at].is_here }
+  claim every at, one in instructors {
+    if one.is_here { result.has(at) }
   }
 
-  instructors.find_where(one => one.is_here)
+  claim every behind in 0..result.size {
+    every ahead in 0..behind { is_due_sooner(rota, result[ahead], result[behind]) }
+  }
+
+  var due = List<Size>(), passed = List<Size>()
+  for at, one in instructors {
+    if not one.is_here { continue }
+    if at >= rota { due.push(at) } else { passed.push(at) }
+  }
+
+  due + passed
+}
+
+// Going round the list from `rota`, `first` is reached before `second`.
+spec fn is_due_sooner(rota: Int, first: Int, second: Int) -> Bool {
+  if (first >= rota) == (second >= rota) { first < second } else { first >= rota }
 }

@@ -8,35 +8,51 @@ fn instructor(limit: Limit, is_here: Bool = true) -> Instructor {
   Instructor { name: "", limit, is_here }
 }
 
+// Returns the skill and the children's positions of each group, given its instructor's limit.
+fn formed(take children: List<Child>, limits: [Limit], places: Limit) -> List<Text> {
+  started = form(edit children, limits.map(limit => instructor(limit)), places)
+  List.filled_by(started.size, group => {
+    var line = copy started[group].skill
+    for at, one in children {
+      if one.is_member_of(group) { line.add(" {at}") }
+    }
+
+    line
+  })
+}
+
 test "the child with the least time decides the skill, and the next least join them" {
   children = [child("kick", 9m), child("float", 2m), child("kick", 1m), child("kick", 5m)]
-  expect next(children, [instructor(2)], 0, 4)
-    == Group { instructor: 0, skill: "kick", members: [2, 3] }
+  expect formed(children, [2], 4) == ["kick 2 3"]
 }
 
 test "earlier lessons break a tie, and then the class list's order" {
   children = [child("kick", 0s, 20m), child("kick"), child("kick", 1s), child("kick")]
-  expect next(children, [instructor(4)], 0, 4).members == [1, 3, 0, 2]
+  expect formed(children, [1, 1, 1, 1], 4) == ["kick 1", "kick 3", "kick 0", "kick 2"]
 }
 
 test "the area limits a group too" {
-  expect next([child("a"), child("a"), child("a")], [instructor(3)], 0, 2).members == [0, 1]
+  expect formed([child("a"), child("a"), child("a")], [3], 2) == ["a 0 1"]
+}
+
+test "a child who has to wait doesn't hold up those behind them" {
+  children = [child("a"), child("b"), child("c"), child("a"), child("b")]
+  expect formed(children, [1, 2], 9) == ["a 0", "b 1 4"]
 }
 
 test "a child who is tired or away is passed over" {
   missing = Child { ..child("kick"), readiness: each(Readiness.tired, Readiness.away) }
-  expect next([missing, child("kick", 5m)], [instructor(2)], 0, 2).members == [1]
-  expect next([missing], [instructor(2)], 0, 2) fails NoGroup.nobody_ready
+  expect formed([missing, child("kick", 5m)], [2], 2) == ["kick 1"]
+  expect formed([missing], [2], 2) fails NoGroup.nobody_ready
 }
 
 test "the rota goes round the instructors who are here" {
   instructors = [instructor(1), instructor(1, false), instructor(1)]
-  expect [0, 1, 2, 3].map(rota => next_instructor(instructors, rota) else panic("two are here"))
-    == [0, 2, 2, 0]
-  expect next([child("kick")], [instructor(1, false)], 0, 2) fails NoGroup.no_instructor
+  expect [0, 1, 2, 3].map(rota => on_duty(instructors, rota)) == [[0, 2], [2, 0], [2, 0], [0, 2]]
+  expect on_duty([instructor(1, false)], 0).is_empty()
 }
 
 test "empty lists make no group" {
-  expect next([], [instructor(1)], 0, 1) fails NoGroup.nobody_ready
-  expect next([child("kick")], [], 0, 1) fails NoGroup.no_instructor
+  expect formed([], [1], 1) fails NoGroup.nobody_ready
+  expect formed([child("kick")], [], 1) fails NoGroup.no_instructor
 }

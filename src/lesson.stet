@@ -3,9 +3,11 @@
 import json { Json }
 import time
 import ./groups
-import ./people { Child, Group, Instructor, Limit, Readiness, group_size, is_same_name }
+import ./people { Child, Group, Instructor, Limit, Readiness, group_size, is_same_name, name_key }
 
-pub data Settings { places: Limit, turn_length: time.Seconds }
+pub type GroupLimit = Int where it >= 1, "must be at least 1"
+
+pub data Settings { places: Limit, turn_length: time.Seconds, most_groups: GroupLimit = 1 }
 
 // A turn lasts until the head count after it matches. `time_left` is negative in overtime.
 pub data Turn {
@@ -383,42 +385,57 @@ pub fn Lesson.call(edit self) {
       and (old @children).any(child => child.readiness is :ready))
   claim if fails { identical(self, old self) }
   claim @instructors == old @instructors and @settings == old @settings
-  claim every at in 0..@children.size {
-    @children[at]
-      == Child { ..(old @children)[at], place: @children[at].place, group: @children[at].group }
-  }
-
+  claim groups.only_calls(old @children, @children)
   claim if succeeds { (old @children).all(child => child.place is :bank) }
-  claim if succeeds {
-    1 <= @children.count(child => child.place is not :bank) <= @settings.places
-  }
-
-  claim if succeeds {
-    @stage is :turn(turn)
-      and turn.groups is [only]
-      and only.instructor.is_here
-      and @instructors.has(only.instructor)
-  }
-
   claim if succeeds {
     @stage is :turn(turn) and turn.time_left == @settings.turn_length and not turn.has_started
   }
 
-  claim if succeeds {
-    @stage is :turn(turn) and is_fair_call(@children, turn.groups[0].skill)
+  spec most_groups = min((old @settings).most_groups, (old @instructors).count(one => one.is_here))
+  claim if succeeds and @stage is :turn(turn) {
+    1 <= turn.groups.size <= most_groups
+      and groups.is_within_limits(@children, turn.groups, @settings.places)
+      and groups.has_right_skills(@children, turn.groups)
+      and groups.wastes_no_place(@children, turn.groups, most_groups, @settings.places)
+      and groups.is_fair_within_skills(@children)
+      and groups.is_fair_among_skills(@children, turn.groups)
   }
 
-  // A child who's ready for the skill is left on the bank only if the group is full.
+  // The groups go to the next instructors in the rota, which moves on to the one after the last.
   claim if succeeds and @stage is :turn(turn) {
-    every child in @children {
-      if child.place is :bank and groups.is_ready_for(child, turn.groups[0].skill) {
-        @children.count(one => one.place is not :bank)
-          == min(turn.groups[0].instructor.limit, @settings.places)
+    due = groups.on_duty(@instructors, old @rota)
+    @rota == due[turn.groups.size - 1] + 1
+      and every at, group in turn.groups { group.instructor == @instructors[due[at]] }
+  }
+
+  // Nobody is given a group while they're away, or two groups at once.
+  claim if succeeds and @stage is :turn(turn) {
+    every group in turn.groups {
+      group.instructor.is_here and @instructors.has(group.instructor)
+    }
+  }
+
+  claim if succeeds and @stage is :turn(turn) {
+    if @instructors.all_distinct(one => name_key(one.name)) {
+      turn.groups.all_distinct(group => name_key(group.instructor.name))
+    }
+  }
+
+  // No child is called while a ready child with the same skill and less water time is on the bank.
+  claim if succeeds {
+    every chosen in @children {
+      every left in @children {
+        if chosen.place is not :bank
+            and left.place is :bank
+            and left.readiness is :ready
+            and left.skill == chosen.skill {
+          chosen.today <= left.today
+        }
       }
     }
   }
 
-  // No skill is passed over: someone who's called has had no more time than anyone who's ready.
+  // Someone who's called has had no more time than anyone who's ready, whatever their skill.
   claim if succeeds {
     any first in @children {
       first.place is :called and every child in @children {
@@ -427,71 +444,13 @@ pub fn Lesson.call(edit self) {
     }
   }
 
-  // Ties in water time are broken as in `groups.goes_before`, within the skill and among skills.
-  claim if succeeds and @stage is :turn(turn) {
-    every chosen, one in @children {
-      every left, other in @children {
-        if one.place is :called
-            and other.place is :bank
-            and groups.is_ready_for(other, turn.groups[0].skill) {
-          groups.goes_before(old @children, chosen, left)
-        }
-      }
-    }
-  }
-
-  claim if succeeds {
-    any first, one in @children {
-      one.place is :called and every at, other in @children {
-        if other.readiness is :ready and at != first {
-          groups.goes_before(old @children, first, at)
-        }
-      }
-    }
-  }
-
-  // The next instructor in the rota leads, and the rota moves on to the one after them.
-  claim if succeeds and @stage is :turn(turn) {
-    @instructors.get(@rota - 1) == turn.groups[0].instructor
-      and groups.is_next_in_rota(@instructors, old @rota, @rota - 1)
-  }
-
   if @stage is not :counted { fail Refusal.not_counted }
 
-  group = groups.next(@children, @instructors, @rota, @settings.places)
-  for done, member in group.members {
-    invariant @children.count(child => child.place is not :bank) == done
-    invariant every at in 0..@children.size {
-      @children[at] == Child {
-        ..(old @children)[at],
-        place: if group.members[..done].has(at) { :called } else { :bank },
-        group: if group.members[..done].has(at) { 0 } else { (old @children)[at].group },
-      }
-    }
-
-    @children[member].place = :called
-    @children[member].group = 0
-  }
-
-  @rota = group.instructor + 1
-  @stage = :turn(Turn {
-    groups: [Group { instructor: @instructors[group.instructor], skill: group.skill }],
-    time_left: @settings.turn_length,
-  })
-}
-
-// Everyone who's called is ready for this skill, and has had no more water time than anyone who's
-// ready for it and left on the bank.
-spec fn is_fair_call(children: [Child], skill: Text) -> Bool {
-  every chosen in children {
-    if chosen.place is not :bank {
-      chosen.readiness is :ready and chosen.skill == skill and every left in children {
-        if left.place is :bank and left.readiness is :ready and left.skill == skill {
-          chosen.today <= left.today
-        }
-      }
-    }
-  }
+  on_duty = groups.on_duty(@instructors, @rota)
+  leaders = on_duty.first_items(@settings.most_groups).map(at => @instructors[at])
+  started = groups.form(edit @children, leaders, @settings.places)
+  @rota = on_duty[started.size - 1] + 1
+  @stage = :turn(Turn { groups: started, time_left: @settings.turn_length })
 }
 
 // The first check-in starts the clock, so that nobody is ever in the water untimed. A child who was

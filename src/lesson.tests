@@ -1,4 +1,5 @@
-import ./samples { first_turn, new_lesson }
+import random
+import ./samples { call_next, class_of_ten, first_turn, kickers, new_lesson, two_groups }
 
 test "even the first group waits for a head count" {
   var current = new_lesson()
@@ -135,4 +136,164 @@ test "a head count doesn't outlast the computer's sleep" {
   expect current.stage is :counted
   current.catch_up(61s)
   expect current.call() fails Refusal.not_counted
+}
+
+test "a turn's groups share the area, and a tired child's place goes to the next in the queue" {
+  var current = class_of_ten(two_groups)
+  expect call_next(edit current) == ["Back float, Maria: Ada Ben Elif", "Kicking, Tom: Chidi"]
+  expect current.lineup() == [0, 1, 4, 2]
+
+  current = class_of_ten(two_groups)
+  current.set_readiness(1, :tired)
+  expect call_next(edit current) == ["Back float, Maria: Ada Elif", "Kicking, Tom: Chidi Femi"]
+}
+
+test "with one instructor here, a turn has one group, and a place stays empty" {
+  var current = class_of_ten(two_groups)
+  current.set_instructor_here(1, false)
+  expect call_next(edit current) == ["Back float, Maria: Ada Ben Elif"]
+}
+
+test "two groups may have one skill, and the rota goes on from the last who was given a group" {
+  var current = kickers(2)
+  expect call_next(edit current) == ["Kicking, Maria: Ada Ben Chidi", "Kicking, Tom: Dara Elif"]
+  expect current.set_instructor_here(each(0, 1), false) fails Refusal.is_teaching
+  for is_here in [false, true] { current.set_instructor_here(2, is_here) }
+
+  for who in current.lineup() { current.check_in(who) }
+  current.pass_time(5m)
+  expect call_next(edit current)
+    == ["Kicking, Uma: Ada Ben Femi Greta", "Kicking, Maria: Chidi Dara"]
+  expect current.lineup() == [0, 1, 5, 6, 2, 3]
+}
+
+test "a turn may be allowed more groups than there are instructors" {
+  var current = kickers(each(9, Int.max_value()))
+  expect call_next(edit current)
+    == ["Kicking, Maria: Ada Ben Chidi", "Kicking, Tom: Dara Elif", "Kicking, Uma: Femi"]
+}
+
+test "the groups share one clock, and end or expire together" {
+  var current = class_of_ten(two_groups)
+  _ = call_next(edit current)
+  current.check_in(2)
+  current.pass_time(1m)
+  current.check_in(0)
+  current.pass_time(1m)
+  expect current.turn()?.time_left == 3m
+
+  is_expired = each(true, false)
+  if is_expired { current.expire_turn() } else { current.end_turn() }
+  expect current.turn()?.time_left == 0s
+  current.pass_time(1m)
+  expect [0, 2].map(who => current.children[who].today)
+    == if is_expired { [1m, 2m] } else { [2m, 3m] }
+}
+
+// Few values, so that there are many ties and full groups.
+type Few = Int where 0 <= it < 4
+
+data Pupil { skill: Few, today: Few, earlier: Few, is_tired: Bool }
+data Teacher { spare: Few, is_away: Bool }
+data ModelGroup { leader: Int, skill: Text, members: List<Int> }
+
+// A slow model of a call, from the ticket's words. Returns the groups and the new rota.
+fn model_call(current: Lesson) -> (List<ModelGroup>, Int) {
+  children = current.children
+  instructors = current.instructors
+  var turn = List<ModelGroup>(), rota = Int(current.rota)
+  var untried = List.filled_by(children.size, at => Int(at))
+  untried.retain(at => children[at].readiness is :ready)
+  while turn.sum(group => group.members.size) < current.settings.places {
+    who = untried.min_by(at => (children[at].today, children[at].earlier, at)) else break
+    untried.retain(at => at != who)
+    if turn.find_where(
+      group => group.skill == children[who].skill
+        and group.members.size < instructors[group.leader].limit
+    ) is some(open) {
+      turn[open].members.push(who)
+    } else if turn.size < current.settings.most_groups {
+      from = if rota < instructors.size { rota } else { 0 }
+      round = List.filled_by(instructors.size, step => (from + step) % instructors.size)
+      leader = round.first_where(
+        at => instructors[at].is_here and not turn.any(group => group.leader == at)
+      ) else continue
+      turn.push(ModelGroup { leader, skill: children[who].skill, members: [who] })
+      rota = leader + 1
+    }
+  }
+
+  (turn, rota)
+}
+
+// Plays a few turns of one minute.
+fn compare_with_model(pupils: [Pupil], teachers: [Teacher], settings: Settings, rota: Few) {
+  children = List.filled_by(pupils.size, at => Child {
+    name: "{at}",
+    skill: "{pupils[at].skill}",
+    readiness: if pupils[at].is_tired { :tired } else { :ready },
+    today: 1m * pupils[at].today,
+    earlier: 1m * pupils[at].earlier,
+  })
+
+  instructors = List.filled_by(teachers.size, at => Instructor {
+    name: "{at}",
+    limit: teachers[at].spare + 1,
+    is_here: not teachers[at].is_away,
+  })
+
+  var current = Lesson { settings, children, instructors, rota }
+  for _ in 0..4 {
+    (expected, next_rota) = model_call(current)
+    if expected.is_empty() {
+      expect call_next(edit current) fails groups.NoGroup
+      return
+    }
+
+    expect call_next(edit current) == expected.map(group => {
+      names = group.members.sorted().map(who => "{who}")
+      "{group.skill}, {group.leader}: {names.join(" ")}"
+    })
+
+    expect current.lineup().map(who => Int(who))
+      == expected.flat_map(group => group.members.sorted())
+    expect current.rota == next_rota
+
+    for who in current.lineup() { current.check_in(who) }
+    current.pass_time(1m)
+  }
+}
+
+test "calls agree with a slow model" (
+  pupils: List<Pupil>,
+  teachers: List<Teacher>,
+  places: Limit,
+  most_groups: GroupLimit,
+  rota: Few,
+) {
+  settings = Settings { places, turn_length: 1m, most_groups }
+  compare_with_model(pupils.first_items(40), teachers, settings, rota)
+}
+
+// Generated lists are mostly short.
+test "calls agree with a slow model in full classes" {
+  var rng = random.new(1)
+  for _ in 0..500 {
+    pupils = List.filled_by(rng.below(20), _ => Pupil {
+      skill: rng.below(4),
+      today: rng.below(4),
+      earlier: rng.below(2),
+      is_tired: rng.below(8) == 0,
+    })
+
+    teachers =
+      List.filled_by(rng.below(6), _ => Teacher { spare: rng.below(4), is_away: rng.below(5) == 0 })
+    settings = Settings {
+      places: rng.below(12) + 1,
+      turn_length: 1m,
+      most_groups: rng.below(5) + 1,
+    }
+
+    compare_with_model(pupils, teachers, settings, rng.below(4))
+  }
 }

@@ -1,8 +1,9 @@
 // A small class for the tests.
-import ./lesson { Lesson, Settings }
+import ./lesson { GroupLimit, Lesson, Settings }
 import ./people { Child, Instructor }
 
 pub const settings = Settings { places: 4, turn_length: 5m }
+pub const two_groups = Settings { ..settings, most_groups: 2 }
 
 pub fn children() -> List<Child> {
   [("Ada", "Float"), ("Ben", "Float"), ("Cy", "Kick"), ("Di", "Float"), ("Eli", "Kick")].map(
@@ -25,7 +26,7 @@ pub fn first_turn() -> Lesson {
 }
 
 // The class in sample/. Its first group is Ada, Ben and Elif, with Maria.
-pub fn class_of_ten() -> Lesson {
+pub fn class_of_ten(chosen: Settings = settings) -> Lesson {
   listed = [
     ("Ada", "Back float"),
     ("Ben", "Back float"),
@@ -39,7 +40,7 @@ pub fn class_of_ten() -> Lesson {
     ("Jun", "Kicking"),
   ].map(((name, skill)) => Child { name, skill })
 
-  Lesson.new(settings, listed, [
+  Lesson.new(chosen, listed, [
     Instructor { name: "Maria", limit: 3 },
     Instructor { name: "Tom", limit: 2 },
   ])
@@ -57,4 +58,31 @@ pub fn large_group() -> Lesson {
   current.count_heads(13)
   current.call()
   current
+}
+
+// Seven children who all need Kicking, with six places and three instructors.
+pub fn kickers(most_groups: GroupLimit) -> Lesson {
+  names = ["Ada", "Ben", "Chidi", "Dara", "Elif", "Femi", "Greta"]
+  Lesson.new(
+    Settings { ..settings, places: 6, most_groups },
+    names.map(name => Child { name, skill: "Kicking" }),
+    [("Maria", 3), ("Tom", 2), ("Uma", 4)].map(((name, limit)) => Instructor { name, limit }),
+  )
+}
+
+// Checks everyone out, counts heads and calls a turn. Returns its groups, as `outline` does.
+pub fn call_next(edit current: Lesson) -> List<Text> {
+  for who in current.lineup() { current.check_out(who) }
+  current.count_heads(current.children_here())
+  current.call()
+  outline(current)
+}
+
+// Returns a line for each of the turn's groups, such as "Float, Maria: Ada Ben".
+pub fn outline(current: Lesson) -> List<Text> {
+  turn = current.turn() else return []
+  List.filled_by(turn.groups.size, at => {
+    names = current.members(at).map(who => current.children[who].name)
+    "{turn.groups[at].skill}, {turn.groups[at].instructor.name}: {names.join(" ")}"
+  })
 }
