@@ -18,7 +18,7 @@ pub fn later_turns(current: Lesson, count: Size) -> List<LaterTurn> {
     }
 
     group = future.turn()?.groups.first() else panic("a group was just called")
-    names = future.lineup().map(who => future.children[who].name)
+    names = future.members(0).map(who => future.children[who].name)
     turns.push(LaterTurn { skill: group.skill, instructor: group.instructor.name, names })
   }
 

@@ -10,7 +10,7 @@ import zone { Zone }
 import extra/term_ui as ui
 import ./app { App }
 import ./folder { Unusable }
-import ./lesson { Lesson, Settings }
+import ./lesson { GroupLimit, Lesson, Settings }
 import ./logbook { Logbook }
 import ./people { Limit }
 import ./view
@@ -21,8 +21,9 @@ type Minutes = Int where it >= 1, "must be at least 1"
 // skill, and instructors.csv, with name and limit. Practice is saved there in minutes.csv.
 data Options {
   folder: cli.File,
-  places: Limit,         // how many children the fenced area holds
-  minutes: Minutes = 5,  // the length of a turn
+  places: Limit,           // how many children the fenced area holds
+  minutes: Minutes = 5,    // the length of a turn
+  groups: GroupLimit = 1,  // the most groups that may share the area in one turn
 }
 
 Options is cli.Cli { folder as "FOLDER" }
@@ -139,7 +140,12 @@ fn run(path: Path, settings: Settings) -> ui.Ending {
 
 fn main() -> u8 {
   options = cli.read<Options>("pond") catch e { return cli.report(e) }
-  settings = Settings { places: options.places, turn_length: 1m * options.minutes }
+  settings = Settings {
+    places: options.places,
+    turn_length: 1m * options.minutes,
+    most_groups: options.groups,
+  }
+
   ending = run(options.folder.path(), settings) catch e {
     return io.report(1, "pond: {system.unquoted_line(e.message)}")
   }

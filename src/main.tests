@@ -265,6 +265,11 @@ test "it says why it can't start" with scenarios {
 
     write_class()
     expect run_command(each("class", "class --places 0", "{arguments} --minutes 0")).exit_code == 2
+    for groups in ["0", "two", "-1", "1.5"] {
+      refusal = run_command("{arguments} --groups {groups}")
+      expect refusal.exit_code == 2 and refusal.stderr.contains("--groups")
+    }
+
     result = run_command(arguments)
     expect result.exit_code == 1 and result.stderr.contains("can't use the terminal")
 
@@ -624,5 +629,43 @@ test "the group is still in the water after a save is cut off between the two fi
     shown = screen(start("TIME!"))
     expect ["1 Ada", "2 Ben", "3 Elif"].all(child => shown.contains("{child}  in the water"))
     expect saved_minutes() == ["Ada,5.5", "Ben,5.5", "Elif,5.5"]
+  })
+}
+
+test "--groups calls several groups at once, and without it there's one" with scenarios {
+  scenarios.run(main, autostart: false, () => {
+    write_class_of_ten()
+    options = each("--groups 2", "")
+    pond = start("HEAD COUNT", options)
+    press(pond, "10\r ", "3 Elif  called")
+    shown = screen(pond)
+    if options.is_empty() {
+      expect shown.contains("╭ Back float, with Maria") and not shown.contains("Chidi  called")
+    } else {
+      expect samples.column(shown, 0)
+        == "Back float, with Maria / 1 Ada  called / 2 Ben  called / 3 Elif  called"
+      expect samples.column(shown, 1) == "Kicking, with Tom / 4 Chidi  called"
+    }
+  })
+}
+
+test "the bell rings until the last group is out, and each child has their own minutes"
+    with scenarios {
+  scenarios.run(main, autostart: false, () => {
+    write_class_of_ten()
+    pond = start("HEAD COUNT", "--groups 2")
+    press(pond, "10\r 1i2i3i4i", "4 Chidi  in the water")
+    scenarios.move_clock(2m)
+    press(pond, "1o2o3o", "3 Elif  out")
+    expect bells(pond) == 0
+
+    scenarios.move_clock(3m)
+    press(pond, "", "TIME!")
+    press(pond, "4o", "HEAD COUNT")
+    scenarios.wait(10s)
+    expect bells(pond) == 1
+
+    press(pond, "10\r", "All 10 are counted")
+    expect saved_minutes() == ["Ada,2.0", "Ben,2.0", "Chidi,5.0", "Elif,2.0"]
   })
 }

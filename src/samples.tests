@@ -15,7 +15,9 @@ pub fn instructors() -> List<Instructor> {
   [Instructor { name: "Maria", limit: 2 }, Instructor { name: "Tom", limit: 3 }]
 }
 
-pub fn new_lesson() -> Lesson { Lesson.new(settings, children(), instructors()) }
+pub fn new_lesson(chosen: Settings = settings) -> Lesson {
+  Lesson.new(chosen, children(), instructors())
+}
 
 // Ada and Ben have been called, to float with Maria.
 pub fn first_turn() -> Lesson {
@@ -85,4 +87,27 @@ pub fn outline(current: Lesson) -> List<Text> {
     names = current.members(at).map(who => current.children[who].name)
     "{turn.groups[at].skill}, {turn.groups[at].instructor.name}: {names.join(" ")}"
   })
+}
+
+// Twelve children with four skills in rotation, and four instructors who can take them all at once.
+pub fn four_groups() -> Lesson {
+  Lesson.new(
+    Settings { ..settings, places: 12, most_groups: 4 },
+    List.filled_by(12, at => Child { name: "Child {at + 1}", skill: "Skill {at % 4 + 1}" }),
+    ["Maria", "Tom", "Uma", "Vic"].map(name => Instructor { name, limit: 3 }),
+  )
+}
+
+// Reads one side of the groups that an 80-column screen shows two abreast, down to the first gap.
+pub fn column(screen: Str, side: Int) -> Text {
+  var cells = List<Text>()
+  for line in screen.lines()[4..] {
+    var cell = ""
+    for char in line.char_list()[2 + 39 * side..39 + 39 * side] { cell.push_char(char) }
+    is_child = cell.starts_with(" ") and cell.trim().get(0) is some('1'..='9')
+    if not is_child and not cell.contains(", with ") { break }
+    cells.push(cell.trim())
+  }
+
+  cells.join(" / ")
 }

@@ -6,7 +6,7 @@ import ./app { App, Step }
 import ./clock_face
 import ./forecast
 import ./lesson { Lesson, Miscount }
-import ./people { Child, Place, Readiness }
+import ./people { Child, Group, Place, Readiness }
 
 const tick = 200ms
 
@@ -104,10 +104,11 @@ fn quit_keys(edit state: App) {
 
 fn turn_panel(state: App) {
   current = state.lesson
-  title = if current.turn() is some(turn) and turn.groups is [only] {
-    "{only.skill}, with {only.instructor.name}"
-  } else {
-    "Pond Lesson Turn Clock"
+  groups = current.turn()?.groups else []
+  title = match groups {
+    [] => "Pond Lesson Turn Clock"
+    [only] => heading(only)
+    else => "{groups.size} groups"
   }
 
   color: tui.Color = if current.miscount is none { step_color(state.step()) } else { :red }
@@ -118,8 +119,16 @@ fn turn_panel(state: App) {
         for row in clock_face.large(clock_face.countdown(time_left)) { ui.label(row) }
       })
 
-      ui.column(width: :fill, () => group_list(state))
+      ui.column(width: :fill, () => {
+        if groups.size == 1 { group_list(state, current.lineup(), 0) }
+        if groups.is_empty() {
+          ui.label("No group is called.")
+          ui.label("The fenced area holds {current.settings.places}.", style: dim)
+        }
+      })
     })
+
+    if groups.size > 1 { group_grid(state, groups) }
 
     if state.step() is :check_out and current.is_over_limit() {
       ui.text("This group is now over a limit, or its instructor isn't listed.", style: alarm)
@@ -137,15 +146,30 @@ table step_color(step: Step) -> tui.Color {
   :check_out                => :red
 }
 
-fn group_list(state: App) {
-  current = state.lesson
-  if current.turn() is none {
-    ui.label("No group is called.")
-    ui.label("The fenced area holds {current.settings.places}.", style: dim)
-  }
+fn heading(group: Group) -> Text { "{group.skill}, with {group.instructor.name}" }
 
-  for position, who in current.lineup() {
-    child = current.children[who]
+// Groups go two abreast, so that four of them leave room on 24 rows for the class and the
+// instructors.
+fn group_grid(state: App, groups: [Group]) {
+  lineup = state.lesson.lineup()
+  for left in 0..groups.size by 2 {
+    ui.row(
+      gap: 2,
+      () => for at in left..left + 2 {
+        ui.column(width: :fill, () => if groups.get(at) is some(group) {
+          ui.text(heading(group), style: Style { bold: true, underline: true })
+          group_list(state, lineup, at)
+        })
+      },
+    )
+  }
+}
+
+fn group_list(state: App, lineup: [Size], group: Int) {
+  for position, who in lineup {
+    child = state.lesson.children[who]
+    if child.group != group { continue }
+
     (words, style) = status(child.place, child.readiness)
     is_chosen = who == state.selected_child and state.unknown_number is none
     name_style = Style { bold: true, reverse: is_chosen }

@@ -99,6 +99,7 @@ test "setting the computer's clock back doesn't lengthen the turn" {
 
 test "a screen of any size can be drawn" (columns: u8, rows: u8) {
   var helper = Helper((Int(columns), Int(rows)))
+  helper.state.lesson = samples.new_lesson(each(samples.settings, samples.two_groups))
   for keys in ["4\r", both_in, "e"] { _ = helper.press(keys) }
 }
 
@@ -373,31 +374,35 @@ fn Helper.press_on(edit self, who: Size, key: Str) { _ = @press("\x1b[H{down.rep
 fn Helper.restart(edit self) {
   today = time.date(@now)
   lists = Roster { children: samples.children(), instructors: samples.instructors() }
-  (book, _) = logbook.open(none, lists, samples.settings, today, @now)
+  settings = @state.lesson.settings
+  (book, _) = logbook.open(none, lists, settings, today, @now)
   saved = book.to_json(@state.lesson, @now)
-  @state = App {
-    lesson: logbook.open(saved.bytes, lists, samples.settings, today, @now).1,
-    now: @now,
-  }
+  @state = App { lesson: logbook.open(saved.bytes, lists, settings, today, @now).1, now: @now }
 
   @session = ui.Session.new((80, 24))
 }
 
 fn Observer.check_call(edit self, current: Lesson) {
   expect @unconfirmed.is_empty() and @has_counted
-  turn = current.turn()?.groups.first() else panic("a group has been called")
-  group = current.lineup()
-  expect 1 <= group.size <= (if turn.instructor.name == "Maria" { 2 } else { 3 })
-  for who in group {
-    expect current.children[who].readiness is :ready and current.children[who].skill == turn.skill
-    for other, child in current.children {
-      if child.readiness is :ready and child.skill == turn.skill and not group.has(other) {
-        expect @water_time[who] <= @water_time[other]
+  groups = current.turn()?.groups else panic("a group has been called")
+  lineup = current.lineup()
+  expect 1 <= groups.size <= current.settings.most_groups and lineup.size <= 4
+  expect Set.of(groups.map(group => group.instructor.name)).size == groups.size
+  for at, group in groups {
+    members = current.members(at)
+    expect 1 <= members.size <= (if group.instructor.name == "Maria" { 2 } else { 3 })
+    for who in members {
+      expect current.children[who].readiness is :ready
+        and current.children[who].skill == group.skill
+      for other, child in current.children {
+        if child.readiness is :ready and child.skill == group.skill and not lineup.has(other) {
+          expect @water_time[who] <= @water_time[other]
+        }
       }
     }
   }
 
-  @unconfirmed = Set.of(group)
+  @unconfirmed = Set.of(lineup)
   @has_counted = false
 }
 
@@ -415,7 +420,7 @@ fn Observer.follow(edit self, edit helper: Helper, move: Move) {
       if helper.state.lesson != before {
         @check_call(helper.state.lesson)
         promised = forecast.later_turns(before, 1)[0].names
-        expect helper.state.lesson.lineup().map(who => before.children[who].name) == promised
+        expect helper.state.lesson.members(0).map(who => before.children[who].name) == promised
       }
     }
     :count(error) => {
@@ -453,6 +458,9 @@ fn Observer.follow(edit self, edit helper: Helper, move: Move) {
   }
 
   expect helper.state.lesson.children.map(child => child.today) == @water_time
+  if before.turn() is not none and helper.state.lesson.turn() is not none {
+    expect samples.outline(helper.state.lesson) == samples.outline(before)
+  }
 
   // Whatever has happened since, the last count decides the warning, and whether it's safe to
   // leave.
@@ -464,6 +472,7 @@ fn Observer.follow(edit self, edit helper: Helper, move: Move) {
 fn observe(interruptions: [Move?]) {
   routine: List<Move> = [:count(0), :call, :go_in(0), :go_in(2), :go_in(3), :wait(200), :all_out]
   var helper = Helper(), observer = Observer {}
+  helper.state.lesson = samples.new_lesson(each(samples.settings, samples.two_groups))
   for position, interruption in interruptions {
     observer.follow(edit helper, routine[position % routine.size])
     if interruption is some(move) { observer.follow(edit helper, move) }
@@ -628,14 +637,15 @@ fn Typist.press(edit self, key: Keystroke) {
   if after.step() is :count_heads or not @count.is_empty() { expect @screen.contains(" {@count}_") }
 }
 
-// Types the keys in a turn, in the head count after it, once that count has been taken, and in a
-// group whose numbers run to two digits.
+// Types the keys in a turn, in the head count after it, once that count has been taken, and in
+// turns of one group and of four whose numbers run to two digits.
 fn check_typing(keys: [Keystroke]) {
   for start in ["", "1o2o3o", "1o2o3o10\r"] {
     check_typing_after(three_in_the_water(), start, keys)
   }
 
   check_typing_after(twelve_called(), "4i", keys)
+  check_typing_after(four_groups_called(), "2i", keys)
 }
 
 // The keys in `start` have to leave the class's fifth child chosen.
@@ -711,4 +721,110 @@ test "a name of any length is shown whole, with its status" (first: WordLength, 
   helper = helper_with(["Ada"], name, size)
   instructor = helper.highlighted("\ta")
   expect instructor.count("z") == first + last and instructor.contains("away")
+}
+
+// Maria has Ada, Ben and Elif, and Tom has Chidi.
+fn two_groups_called() -> Helper {
+  var helper = Helper()
+  helper.state.lesson = samples.class_of_ten(samples.two_groups)
+  _ = helper.press("10\r ")
+  helper
+}
+
+test "a group that comes out early waits for the other, and then both are replaced" {
+  var helper = two_groups_called()
+  _ = helper.press("1i2i3i4i")
+  _ = helper.wait(2m)
+  expect not helper.press("1o2o3o").contains("HEAD COUNT")
+  expect helper.press(" ").contains("The next group waits") and helper.names_in(:called).is_empty()
+  for keys in ["\ta", "{down}a"] { expect helper.press(keys).contains("The instructor stays") }
+
+  expect helper.wait(3m).contains("TIME!")
+  expect helper.press("4o").contains("HEAD COUNT")
+  expect helper.press("9\r\ta").contains("The instructor stays")
+  expect helper.press("10\r").contains("All 10 are counted")
+  expect helper.state.lesson.children[..5].map(child => child.today) == [2m, 2m, 5m, 0s, 2m]
+
+  screen = helper.press(" 2i")
+  expect samples.column(screen, 0)
+    == "Blowing bubbles, with Maria / 1 Dara  called / 2 Greta  in the water"
+  expect samples.column(screen, 1) == "Kicking, with Tom / 3 Femi  called / 4 Hugo  called"
+
+  before = helper.state.lesson
+  expect helper.press("5i").contains("Nobody has the number 5.") and helper.state.lesson == before
+}
+
+fn four_groups_called() -> Helper {
+  var helper = Helper()
+  helper.state.lesson = samples.four_groups()
+  _ = helper.press("12\r ")
+  helper
+}
+
+fn expect_four_groups(screen: Str, status: Str) {
+  expect samples.column(screen, 0).replace("  {status}", "")
+    == "Skill 1, with Maria / 1 Child 1 / 2 Child 5 / 3 Child 9 / "
+      + "Skill 3, with Uma / 7 Child 3 / 8 Child 7 / 9 Child 11"
+  expect samples.column(screen, 1).replace("  {status}", "")
+    == "Skill 2, with Tom / 4 Child 2 / 5 Child 6 / 6 Child 10 / "
+      + "Skill 4, with Vic / 10 Child 4 / 11 Child 8 / 12 Child 12"
+}
+
+test "four groups and twelve children show whole, even with a wrong count" {
+  var helper = four_groups_called()
+  expect_four_groups(helper.press(""), "called")
+  _ = helper.press("4i")
+  expect helper.names_in(:water) == ["Child 2"]
+  _ = helper.press("12i")
+  expect helper.names_in(:water) == ["Child 2", "Child 12"]
+
+  // Space adds a line that says why nobody is called.
+  screen = helper.press("1o2o3o4o5o6o7o8o9o10o11o12o11\r{each("", " ")}")
+  expect_four_groups(screen, "out")
+  expect screen.contains("You counted 11, but 12 should be here.") and screen.contains("HEAD COUNT")
+
+  // The class is still in sight, since someone may have to be marked away.
+  expect helper.highlighted(up).contains("Child 11   Skill 3")
+}
+
+test "four groups show whole however twelve children are shared among them" {
+  limits = [each(1..=9), each(1..=9), each(1..=9)]
+  if limits.sum() >= 12 { return }
+
+  // These are the longest names and headings that README.md allows.
+  skill = "s".repeat(20)
+  var current = Lesson.new(
+    samples.four_groups().settings,
+    List.filled_by(12, at => Child { name: "{at + 1}".pad_end(17, 'z'), skill }),
+    List.filled_by(4, at => people.Instructor {
+      name: "{at}".pad_end(10, 'z'),
+      limit: limits.get(at) else (12 - limits.sum()),
+    }),
+  )
+
+  _ = samples.call_next(edit current)
+  for who in 0..12 { current.check_out(who) }
+  expect current.count_heads(11) fails Miscount { .. }
+  for who in 0..12 {
+    current.check_in(who)
+    current.set_readiness(who, :tired)
+  }
+
+  var helper = Helper()
+  helper.state.lesson = current
+  screen = helper.press(" ")
+  for number in 1..=12 {
+    expect screen.contains(" {number} {"{number}".pad_end(17, 'z')}  TIRED: get out")
+  }
+
+  for at in 0..4 { expect screen.contains("{skill}, with {at}zzzzzzzzz") }
+  expect screen.contains("You counted 11") and screen.contains("If someone comes out early")
+}
+
+test "a third group goes below the first" {
+  var helper = Helper()
+  helper.state.lesson = samples.kickers(9)
+  screen = helper.press("7\r ")
+  expect samples.column(screen, 0).ends_with("3 Chidi  called / Kicking, with Uma / 6 Femi  called")
+  expect samples.column(screen, 1) == "Kicking, with Tom / 4 Dara  called / 5 Elif  called"
 }
