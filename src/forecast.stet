@@ -3,7 +3,8 @@
 import ./groups { NoGroup }
 import ./lesson { Lesson }
 
-pub data LaterTurn { skill: Text, instructor: Text, names: List<Text> }
+pub data LaterGroup { skill: Text, instructor: Text, names: List<Text> }
+pub data LaterTurn { groups: List<LaterGroup> }
 
 // Returns the next `count` turns, or none at all if no group can be formed.
 pub fn later_turns(current: Lesson, count: Size) -> List<LaterTurn> {
@@ -17,18 +18,23 @@ pub fn later_turns(current: Lesson, count: Size) -> List<LaterTurn> {
       panic("a forecast takes each step in order")
     }
 
-    group = future.turn()?.groups.first() else panic("a group was just called")
-    names = future.members(0).map(who => future.children[who].name)
-    turns.push(LaterTurn { skill: group.skill, instructor: group.instructor.name, names })
+    called = future.turn()?.groups else panic("a turn was just called")
+    groups = List.filled_by(called.size, at => LaterGroup {
+      skill: called[at].skill,
+      instructor: called[at].instructor.name,
+      names: future.members(at).map(who => future.children[who].name),
+    })
+
+    turns.push(LaterTurn { groups })
   }
 
   turns
 }
 
-// Supposes that the group stays in until its time is up, apart from those who are tired.
+// Supposes that the groups stay in until their time is up, apart from those who are tired.
 fn finish_turn(edit future: Lesson) {
-  group = future.lineup()
-  for who in group {
+  lineup = future.lineup()
+  for who in lineup {
     if future.children[who].readiness is not :ready {
       future.check_out(who)
     } else if future.children[who].place is :called {
@@ -37,6 +43,6 @@ fn finish_turn(edit future: Lesson) {
   }
 
   if future.turn() is some(turn) and turn.time_left > 0s { future.pass_time(turn.time_left) }
-  for who in group { future.check_out(who) }
+  for who in lineup { future.check_out(who) }
   future.count_heads(future.children_here())
 }

@@ -281,15 +281,28 @@ fn later_panel(current: Lesson) {
       ui.text("None, until a child and an instructor are ready.", style: dim)
     }
 
+    // After the first, a turn is shown only if all of it fits.
+    var rows_left = Int(rows)
     for position, turn in turns {
-      ui.label("{turn.skill}, with {turn.instructor}", style: Style {
-        bold: position == 0,
-        dim: position > 0,
-      })
+      has_line = position > 0 and current.settings.most_groups > 1
+      rows_left -= 2 * turn.groups.size + Int(has_line)
+      if position > 0 and rows_left < 0 { break }
+      if has_line { ui.separator() }
 
-      ui.label("  {turn.names.join(", ")}", style: Style { bold: position == 0 })
+      // Part of a turn mustn't be taken for all of it, so the last row says what's left out.
+      shown = if rows_left < 0 and turn.groups.size > 1 { (rows - 1) / 2 } else { turn.groups.size }
+      for group in turn.groups[..shown] { later_group(group, position == 0) }
+      if shown < turn.groups.size {
+        ui.label("+ {(turn.groups.size - shown).with_noun("group", "groups")} in this turn")
+      }
     }
   }))
+}
+
+fn later_group(group: forecast.LaterGroup, is_next: Bool) {
+  style = Style { bold: is_next, dim: not is_next }
+  ui.label("{group.skill}, with {group.instructor}", style: style)
+  ui.label("  {group.names.join(", ")}", style: Style { bold: is_next })
 }
 
 fn instructor_panel(edit state: App) {

@@ -114,7 +114,8 @@ test "a child who tires is flagged until they're out, and leaves the later turns
 
   // Once she's rested, she has the least water time, so her skill is next.
   _ = helper.press("t")
-  expect forecast.later_turns(helper.state.lesson, 1)[0].names == ["Ada", "Ben", "Di"]
+  expect forecast.later_turns(helper.state.lesson, 1)[0].groups.map(group => group.names)
+    == [["Ada", "Ben", "Di"]]
 }
 
 test "a child who's away isn't counted or called" {
@@ -419,8 +420,8 @@ fn Observer.follow(edit self, edit helper: Helper, move: Move) {
       _ = helper.press(" ")
       if helper.state.lesson != before {
         @check_call(helper.state.lesson)
-        promised = forecast.later_turns(before, 1)[0].names
-        expect helper.state.lesson.members(0).map(who => before.children[who].name) == promised
+        promised = forecast.later_turns(before, 1)[0].groups.flat_map(group => group.names)
+        expect helper.state.lesson.lineup().map(who => before.children[who].name) == promised
       }
     }
     :count(error) => {
@@ -827,4 +828,48 @@ test "a third group goes below the first" {
   screen = helper.press("7\r ")
   expect samples.column(screen, 0).ends_with("3 Chidi  called / Kicking, with Uma / 6 Femi  called")
   expect samples.column(screen, 1) == "Kicking, with Tom / 4 Dara  called / 5 Elif  called"
+}
+
+// Returns the rows of the panel of later turns that aren't blank, with "-" for a line across it.
+fn later_rows(screen: Str) -> List<Text> {
+  var rows = List<Text>()
+  for line in screen.cut_text("Later turns").1?.lines()[1..] else [] {
+    [.., cell, _] = line.split_text("│").list() else break
+    if line.ends_with("╯") { break }
+    if not cell.is_blank() {
+      rows.push(if cell.starts_with("─") { "-" } else { cell.trim() })
+    }
+  }
+
+  rows
+}
+
+test "later turns show each of their groups, with a line between one turn and the next" {
+  first: List<Text> = [
+    "Blowing bubbles, with Maria",
+    "Dara, Greta",
+    "Kicking, with Tom",
+    "Femi, Hugo",
+  ]
+  second: List<Text> = ["Back float, with Maria", "Ada, Ben, Ines", "Kicking, with Tom", "Jun"]
+  var helper = two_groups_called()
+  expect later_rows(helper.press("")) == first
+
+  // The second is shown only once all of it fits.
+  helper.session = ui.Session.new((80, 25))
+  expect later_rows(helper.press("")) == first
+  helper.session = ui.Session.new((80, 26))
+  expect later_rows(helper.press("")) == first + ["-"] + second
+}
+
+test "a later turn that's cut short says so" {
+  var helper = four_groups_called()
+  helper.session = ui.Session.new((80, 27))
+  expect later_rows(helper.press(""))
+    == ["Skill 1, with Maria", "Child 1, Child 5, Child 9", "+ 3 groups in this turn"]
+
+  // Between turns there's room for all four.
+  helper.state.lesson = samples.four_groups()
+  helper.session = ui.Session.new((80, 24))
+  expect later_rows(helper.press("")).count(row => row.contains(", with ")) == 4
 }
