@@ -202,6 +202,9 @@ pub spec fn keeps_others(before: [Child], after: [Child], who: Int) -> Bool {
   }
 }
 
+// Why a turn can't carry on after a restart. The name is an instructor's.
+pub type Breach = area | over_limit(name: Text) | unlisted(name: Text)
+
 pub type Refusal = not_counted | not_all_out | not_in_group | is_away | not_out | is_teaching
 
 pub fn Lesson.new(
@@ -327,20 +330,22 @@ pub fn Lesson.children_here(self) -> Size { @children.count(child => child.readi
 pub fn Lesson.is_everyone_out(self) -> Bool { not @children.any(child => child.needs_check_out()) }
 
 // A restart can lower a limit in the middle of a turn, or take an instructor off the list.
-pub fn Lesson.is_over_limit(self) -> Bool {
-  turn = @turn() else return false
-  if @children.count(child => child.is_in_group()) > @settings.places { return true }
-
+pub fn Lesson.breaches(self) -> List<Breach> {
+  :turn(turn) = @stage else return []
+  var found = List<Breach>()
+  if @children.count(child => child.is_in_group()) > @settings.places { found.push(:area) }
   for at, group in turn.groups {
+    name = group.instructor.name
     size = @children.count(child => child.is_member_of(at))
-    if not @instructors.any(
-      one => is_same_name(one.name, group.instructor.name) and size <= one.limit
-    ) {
-      return true
+    listed = @instructors.filter(one => is_same_name(one.name, name))
+    if listed.is_empty() {
+      found.push(:unlisted(name))
+    } else if listed.all(one => size > one.limit) {
+      found.push(:over_limit(name))
     }
   }
 
-  false
+  found
 }
 
 // `counted` is the number of children that the helper sees on the bank.

@@ -168,7 +168,7 @@ fn restore(
   logbook.hand_out(edit children)
   var resumed = lesson.resume(saved.lesson, settings, children, instructors)
   if saved.logbook.date != today { resumed.expire_turn() }
-  if resumed.is_over_limit() { resumed.end_turn() }
+  if not resumed.breaches().is_empty() { resumed.end_turn() }
   (logbook, resumed)
 }
 

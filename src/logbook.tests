@@ -172,6 +172,22 @@ test "a child who's off the list keeps their place in the queue when the skill's
   expect resumed.lineup() == [0, 1] and resumed.turn()?.groups[0].skill == "FLOAT"
 }
 
+test "each group keeps its children and its instructor when the lists are reordered or cut" {
+  var current = samples.new_lesson(samples.two_groups)
+  expect samples.call_next(edit current) == ["Float, Maria: Ada Ben", "Kick, Tom: Cy Eli"]
+
+  // Cy is off the list, and so comes last.
+  edited = Roster {
+    children: samples.children().reversed().filter(child => child.name != "Cy"),
+    instructors: samples.instructors().reversed(),
+  }
+
+  var resumed = reopen(first_logbook(), current, 0s, edited).1
+  expect samples.outline(resumed) == ["Float, Maria: Ben Ada", "Kick, Tom: Eli Cy"]
+  expect resumed.turn() == current.turn()
+  expect resumed.set_instructor_here(each(0, 1), false) fails Refusal.is_teaching
+}
+
 // Ada is tired and still in the water. Ben was checked out, and has gone home.
 fn unfinished_turn() -> Lesson {
   var current = mid_turn()
@@ -210,7 +226,14 @@ type Day = Int where 0 <= it < 3
 
 // A restart may be on any date, since the computer's clock can be wrong, and with any of the pupils
 // left off the list.
-data Restart { day: Day, unlisted: List<Pupil>, is_reversed: Bool, is_in_capitals: Bool }
+data Restart {
+  day: Day,
+  unlisted: List<Pupil>,
+  is_reversed: Bool,
+  is_in_capitals: Bool,
+  has_two_groups: Bool,
+}
+
 type Event = turn(tenths: u8) | start_turn(tenths: u8) | restart(Restart)
 
 // Keeps a tally of each pupil's tenths of a minute on each day, by watching the water.
@@ -257,8 +280,9 @@ fn Clerk.restart(edit self, restart: Restart) {
 
   text = @logbook.to_json(@current, saved_at)
   @day = restart.day
+  settings = if restart.has_two_groups { samples.two_groups } else { samples.settings }
   (@logbook, @current) =
-    open(text.bytes, Roster { ..lists(), children }, samples.settings, date_of(@day), saved_at)
+    open(text.bytes, Roster { ..lists(), children }, settings, date_of(@day), saved_at)
 }
 
 fn Clerk.check(self) {
@@ -312,6 +336,7 @@ test "through a long run of restarts, minutes.csv and the class agree with a cle
       unlisted: List.filled_by(rng.below(5), _ => rng.below(5)),
       is_reversed: rng.below(2) == 0,
       is_in_capitals: rng.below(2) == 0,
+      has_two_groups: rng.below(2) == 0,
     })
   }))
 }

@@ -135,14 +135,18 @@ fn call_first_group() -> HostProcess {
 
 test "a group isn't sent in once its limit is lowered, or its instructor has gone" with scenarios {
   scenarios.run(main, autostart: false, () => {
-    (instructor, places) = each(("Maria,1", 4), ("Maria,2", 1), ("Tom,2", 4))
+    (instructor, places, warning) = each(
+      ("Maria,1", 4, "Maria's group is over its limit."),
+      ("Maria,2", 1, "The fenced area is over its limit."),
+      ("Tom,2", 4, "Maria is no longer on the list."),
+    )
     call_first_group().signal(:kill)
     write_file("class/instructors.csv", "name,limit\n{instructor}\n")
 
     second = start_command("class --places {places}", has_terminal: true)
     press(second, "", "2 Ben  called")
     expect not screen(second).contains("Call these names") and screen(second).contains("TIME!")
-    expect screen(second).contains("now over a limit, or its instructor isn't listed")
+    expect screen(second).contains(warning)
     press(second, " ", "The next group waits")
     press(second, "1o2o3\r ", "Call these names")
   })
@@ -667,5 +671,99 @@ test "the bell rings until the last group is out, and each child has their own m
 
     press(pond, "10\r", "All 10 are counted")
     expect saved_minutes() == ["Ada,2.0", "Ben,2.0", "Chidi,5.0", "Elif,2.0"]
+  })
+}
+
+// Kills the program with Ada, Ben and Elif in the water with Maria, and Chidi and Femi with Tom.
+fn kill_with_five_in() {
+  write_class_of_ten()
+  pond = start_command("class --places 5 --groups 2", has_terminal: true)
+  press(pond, "", "HEAD COUNT")
+  press(pond, "10\r 1i2i3i4i5i", "5 Femi  in the water")
+  pond.signal(:kill)
+  scenarios.move_clock(1m)
+}
+
+// Returns once the five are out and counted, having checked that each of them holds up the count.
+fn check_five_out(pond: HostProcess) {
+  expect samples.column(screen(pond), 0).replace("  in the water", "")
+    == "Back float, with Maria / 1 Ada / 2 Ben / 3 Elif"
+  expect samples.column(screen(pond), 1).replace("  in the water", "")
+    == "Kicking, with Tom / 4 Chidi / 5 Femi"
+  press(pond, "1o2o3o4o ", "The next group waits")
+  expect not screen(pond).contains("HEAD COUNT")
+  press(pond, "5o10\r", "All 10 are counted")
+}
+
+test "a restart keeps each child in their group, though their skill and --groups have changed"
+    with scenarios {
+  scenarios.run(main, autostart: false, () => {
+    kill_with_five_in()
+    listed = saved_file("children.csv").utf8_lossy()
+    write_file("class/children.csv", listed.replace("Chidi,Kicking", "Chidi,Back float"))
+
+    pond = start_command("class --places 5", has_terminal: true)
+    press(pond, "", "If someone comes out early")
+    scenarios.move_clock(4m - 5s)
+    scenarios.wait(1s)
+    expect bells(pond) == 0
+    press(pond, "", "TIME!")
+
+    check_five_out(pond)
+    press(pond, " ", "╭ Blowing bubbles, with Maria")
+    expect screen(pond).contains("2 Greta  called") and not screen(pond).contains("Hugo  called")
+  })
+}
+
+test "a restart ends the whole turn if any part is over a limit, and says which" with scenarios {
+  scenarios.run(main, autostart: false, () => {
+    (instructors, places, warning) = each(
+      ("Maria,3\nTom,1", 5, "Tom's group is over its limit."),
+      ("Maria,3", 5, "Tom is no longer on the list."),
+      ("Maria,3\nTom,2", 4, "The fenced area is over its limit."),
+      ("Maria,2", 5, "Maria's group is over its limit. Tom is no longer on the list."),
+    )
+
+    kill_with_five_in()
+    write_file("class/instructors.csv", "name,limit\n{instructors}\n")
+    pond = start_command("class --places {places}", has_terminal: true)
+    press(pond, "", "TIME!")
+    expect becomes_true(1s, () => bells(pond) == 1)
+    expect screen(pond).contains("│ {warning}  ")
+    check_five_out(pond)
+  })
+}
+
+// The program wrote this when a turn had one group. Only its times have been changed.
+const one_group_logbook = `{"saved_at":"2027-03-01T08:59:00Z",`
+  + `"logbook":{"date":"2027-03-01","other_practice":[]},`
+  + `"lesson":{"settings":{"places":4,"turn_length":300},"children":[`
+  + `{"name":"Ada","skill":"Back float","readiness":"ready","place":"water","today":0,"earlier":0},`
+  + `{"name":"Ben","skill":"Back float","readiness":"ready","place":"water","today":0,"earlier":0},`
+  + `{"name":"Chidi","skill":"Kicking","readiness":"ready","place":"bank","today":0,"earlier":0},`
+  + `{"name":"Dara","skill":"Blowing bubbles","readiness":"ready","place":"bank","today":0,"earlier":0},`
+  + `{"name":"Elif","skill":"Back float","readiness":"ready","place":"water","today":0,"earlier":0},`
+  + `{"name":"Femi","skill":"Kicking","readiness":"ready","place":"bank","today":0,"earlier":0},`
+  + `{"name":"Greta","skill":"Blowing bubbles","readiness":"ready","place":"bank","today":0,"earlier":0},`
+  + `{"name":"Hugo","skill":"Kicking","readiness":"ready","place":"bank","today":0,"earlier":0},`
+  + `{"name":"Ines","skill":"Back float","readiness":"ready","place":"bank","today":0,"earlier":0},`
+  + `{"name":"Jun","skill":"Kicking","readiness":"ready","place":"bank","today":0,"earlier":0}],`
+  + `"instructors":[{"name":"Maria","limit":3,"is_here":true},{"name":"Tom","limit":2,"is_here":true}],`
+  + `"stage":{"turn":{"instructor":{"name":"Maria","limit":3,"is_here":true},`
+  + `"skill":"Back float","time_left":300,"has_started":true,"has_expired":false}},"rota":1}}`
+
+test "a turn that was saved before --groups carries on, and nobody joins it" with scenarios {
+  scenarios.run(main, autostart: false, () => {
+    write_class_of_ten()
+    write_file("class/logbook.json", one_group_logbook)
+    pond = start("If someone comes out early", "--groups 2")
+    expect screen(pond).contains("╭ Back float, with Maria")
+    press(pond, "4i", "Nobody has the number 4.")
+
+    press(pond, "1o2o3o10\r ", "Call these names")
+    expect samples.column(screen(pond), 0) == "Kicking, with Tom / 1 Chidi  called / 2 Femi  called"
+    expect samples.column(screen(pond), 1)
+      == "Blowing bubbles, with Maria / 3 Dara  called / 4 Greta  called"
+    expect saved_minutes() == ["Ada,1.0", "Ben,1.0", "Elif,1.0"]
   })
 }

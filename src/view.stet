@@ -5,7 +5,7 @@ import extra/tui { Run, Style }
 import ./app { App, Step }
 import ./clock_face
 import ./forecast
-import ./lesson { Lesson, Miscount }
+import ./lesson { Breach, Lesson, Miscount }
 import ./people { Child, Group, Place, Readiness }
 
 const tick = 200ms
@@ -130,8 +130,9 @@ fn turn_panel(state: App) {
 
     if groups.size > 1 { group_grid(state, groups) }
 
-    if state.step() is :check_out and current.is_over_limit() {
-      ui.text("This group is now over a limit, or its instructor isn't listed.", style: alarm)
+    if state.step() is :check_out {
+      warnings = current.breaches().map(breach => breach_warning(breach))
+      if not warnings.is_empty() { ui.text(warnings.join(" "), style: alarm) }
     }
 
     if current.miscount is some(miscount) { ui.text(miscount_warning(miscount), style: alarm) }
@@ -189,6 +190,14 @@ fn prompt(state: App) -> Text {
     :check_in => "Call these names. As each goes in, press their number and then i."
     :watch => "If someone comes out early, press their number and then o."
     :check_out => "TIME! As you see each child out, press their number and then o."
+  }
+}
+
+fn breach_warning(breach: Breach) -> Text {
+  match breach {
+    :area => "The fenced area is over its limit."
+    :over_limit(name) => "{name}'s group is over its limit."
+    :unlisted(name) => "{name} is no longer on the list."
   }
 }
 
