@@ -98,7 +98,7 @@ pub fn four_groups() -> Lesson {
   )
 }
 
-// Reads one side of the groups that an 80-column screen shows two abreast, down to the first gap.
+// Reads the left (0) or right (1) column of groups on an 80-column screen, down to the first gap.
 pub fn column(screen: Str, side: Int) -> Text {
   var cells = List<Text>()
   for line in screen.lines()[4..] {

@@ -113,7 +113,8 @@ fn turn_panel(state: App) {
 
   color: tui.Color = if current.miscount is none { step_color(state.step()) } else { :red }
   ui.panel(title, height: :fit, padding: (1, 0), border_style: Style { color }, () => {
-    ui.row(gap: 3, () => {
+    // Only a fixed height stops groups that don't fit from squeezing the clock above them.
+    ui.row(height: if groups.size > 1 { :fixed(3) } else { :auto }, gap: 3, () => {
       ui.column(width: :fit, style: Style { color, bold: true }, () => {
         time_left = current.turn()?.time_left else current.settings.turn_length
         for row in clock_face.large(clock_face.countdown(time_left)) { ui.label(row) }
@@ -128,7 +129,7 @@ fn turn_panel(state: App) {
       })
     })
 
-    if groups.size > 1 { group_grid(state, groups) }
+    if groups.size > 1 { group_columns(state, groups) }
 
     if state.step() is :check_out {
       warnings = current.breaches().map(breach => breach_warning(breach))
@@ -149,21 +150,20 @@ table step_color(step: Step) -> tui.Color {
 
 fn heading(group: Group) -> Text { "{group.skill}, with {group.instructor.name}" }
 
-// Groups go two abreast, so that four of them leave room on 24 rows for the class and the
-// instructors.
-fn group_grid(state: App, groups: [Group]) {
+// In two columns, four groups leave room on 24 rows for the class and the instructors.
+fn group_columns(state: App, groups: [Group]) {
   lineup = state.lesson.lineup()
-  for left in 0..groups.size by 2 {
-    ui.row(
-      gap: 2,
-      () => for at in left..left + 2 {
-        ui.column(width: :fill, () => if groups.get(at) is some(group) {
-          ui.text(heading(group), style: Style { bold: true, underline: true })
+  half = groups.size.ceil_div(2)
+  ui.row(gap: 2, () => {
+    for (first, end) in [(0, half), (half, groups.size)] {
+      ui.column(width: :fill, () => {
+        for at in first..end {
+          ui.text(heading(groups[at]), style: Style { bold: true, underline: true })
           group_list(state, lineup, at)
-        })
-      },
-    )
-  }
+        }
+      })
+    }
+  })
 }
 
 fn group_list(state: App, lineup: [Size], group: Int) {

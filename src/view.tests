@@ -765,9 +765,9 @@ fn four_groups_called() -> Helper {
 fn expect_four_groups(screen: Str, status: Str) {
   expect samples.column(screen, 0).replace("  {status}", "")
     == "Skill 1, with Maria / 1 Child 1 / 2 Child 5 / 3 Child 9 / "
-      + "Skill 3, with Uma / 7 Child 3 / 8 Child 7 / 9 Child 11"
+      + "Skill 2, with Tom / 4 Child 2 / 5 Child 6 / 6 Child 10"
   expect samples.column(screen, 1).replace("  {status}", "")
-    == "Skill 2, with Tom / 4 Child 2 / 5 Child 6 / 6 Child 10 / "
+    == "Skill 3, with Uma / 7 Child 3 / 8 Child 7 / 9 Child 11 / "
       + "Skill 4, with Vic / 10 Child 4 / 11 Child 8 / 12 Child 12"
 }
 
@@ -822,12 +822,13 @@ test "four groups show whole however twelve children are shared among them" {
   expect screen.contains("You counted 11") and screen.contains("If someone comes out early")
 }
 
-test "a third group goes below the first" {
+test "of three groups, the first two share a column" {
   var helper = Helper()
   helper.state.lesson = samples.kickers(9)
   screen = helper.press("7\r ")
-  expect samples.column(screen, 0).ends_with("3 Chidi  called / Kicking, with Uma / 6 Femi  called")
-  expect samples.column(screen, 1) == "Kicking, with Tom / 4 Dara  called / 5 Elif  called"
+  expect samples.column(screen, 0)
+    .ends_with("3 Chidi  called / Kicking, with Tom / 4 Dara  called / 5 Elif  called")
+  expect samples.column(screen, 1) == "Kicking, with Uma / 6 Femi  called"
 }
 
 // Returns the rows of the panel of later turns that aren't blank, with "-" for a line across it.
@@ -872,4 +873,25 @@ test "a later turn that's cut short says so" {
   helper.state.lesson = samples.four_groups()
   helper.session = ui.Session.new((80, 24))
   expect later_rows(helper.press("")).count(row => row.contains(", with ")) == 4
+}
+
+test "a turn that's too large for the screen leaves the clock, the warning and the prompt" {
+  limit = each(1, 3, 10, 30)
+  var current = Lesson.new(
+    lesson.Settings { ..samples.settings, places: 60, most_groups: 60 },
+    List.filled_by(60, at => Child { name: "Child {at + 1}", skill: "Float" }),
+    List.filled_by(60 / limit, at => people.Instructor { name: "{at}", limit }),
+  )
+
+  _ = samples.call_next(edit current)
+  for who in 0..60 { current.check_out(who) }
+  var helper = Helper()
+  helper.state.lesson = current
+  screen = helper.press("59\r")
+  expect clock_face.large("5:00").all(row => screen.contains(row))
+  expect screen.contains("You counted 59") and screen.contains("HEAD COUNT")
+  expect screen.contains(" 1 Child 1  out") and screen.contains("…")
+
+  _ = helper.press("60i")
+  expect helper.names_in(:water) == ["Child 60"]
 }

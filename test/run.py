@@ -91,6 +91,22 @@ def huge_class():
         pond.quit()
 
 
+def huge_turn():
+    children = [f"Child {number},Skill {number % 7}" for number in range(10_000)]
+    write_class("crowd", children, [f"Instructor {number},12" for number in range(100)])
+    with Pond("crowd", "--places", "10000", "--groups", "100") as pond:
+        pond.press("", "HEAD COUNT")
+        pond.press("10000\r ", "100 groups")
+        pond.press("1201i", "Nobody has the number 1201.")
+        pond.press("1200i1i", "1 Child 0  in the water")
+
+    with Pond("crowd", "--places", "1199") as pond:
+        pond.press("", "The fenced area is over its limit.")
+
+    saved = json.loads(Path("crowd/logbook.json").read_text())["lesson"]["children"]
+    assert [child["group"] for child in saved if child["place"] == "water"] == [0, 99]
+
+
 def group_of_twelve():
     write_class("twelve", [f"Child {number},Float" for number in range(1, 13)], ["Maria,12"])
     with Pond("twelve", "--places", "12") as pond:
@@ -134,4 +150,5 @@ def long_history():
 one_turn_with_a_crash()
 group_of_twelve()
 huge_class()
+huge_turn()
 long_history()
