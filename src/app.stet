@@ -76,6 +76,7 @@ pub fn App.advance_to(edit self, now: Moment) {
 
   @lesson.catch_up(now - @now)
   @now = now
+  proof lesson.keeps_numbers(old @lesson, @lesson)
 }
 
 // Applies the action to the lesson, or says why it can't be.
@@ -143,6 +144,7 @@ pub fn App.act(edit self, action: Action) {
   if @has_new_digit and not @digits.is_empty() { @choose_number(@digits) }
   @digits.clear()
   @needs_saving = true
+  prove choice(self) == choice(old self)
   @apply(action) catch e {
     match e {
       Miscount(_) => {}  // The lesson keeps this, and it's shown until a count is right.
@@ -179,6 +181,8 @@ spec fn after_letter(child: Child, action: Action) -> Child {
 }
 
 fn App.apply(edit self, action: Action) {
+  claim identical(self, App { ..old self, lesson: @lesson })
+
   match action {
     :count_heads(counted) => @lesson.count_heads(counted)
     :call => @lesson.call()
@@ -234,7 +238,14 @@ pub fn App.choose_child(edit self, who: Size) {
 
 // A turn's children are numbered from 1, until the head count after it.
 fn App.choose_number(edit self, number: Str) {
-  if number.to_int() is some(value) and @lesson.lineup().get(value - 1) is some(who) {
+  claim @lesson == old @lesson and @digits == old @digits
+  claim match numbered(@lesson, number) {
+    some(who) => @selected_child == who and @unknown_number is none
+    none => @unknown_number is not none
+  }
+
+  lineup = @lesson.lineup()
+  if number.to_int() is some(value) and lineup.get(value - 1) is some(who) {
     @choose_child(who)
   } else {
     @unknown_number = number

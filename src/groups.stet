@@ -26,7 +26,32 @@ pub fn form(edit children: List<Child>, leaders: [Instructor], places: Limit) ->
   if waiting.is_empty() { fail NoGroup.nobody_ready }
 
   var started = List<Group>(), sizes = List<Size>(), called = 0
-  for who in waiting {
+  spec var firsts = List<Size>()
+  for tried, who in waiting {
+    invariant only_calls(old children, children)
+    invariant sizes.size == started.size <= leaders.size and firsts.size == started.size
+    invariant called == children.count(child => child.place is not :bank) and called <= places
+    invariant (tried == 0) == (called == 0) and (tried == 0) == (started.size == 0)
+    invariant every at, group in started {
+      group.instructor == leaders[at] and 1 <= sizes[at] <= group.instructor.limit
+    }
+
+    invariant every at in 0..sizes.size { sizes[at] == group_size(children, at) }
+    invariant has_right_skills(children, started)
+    invariant every later in tried..waiting.size { children[waiting[later]].place is :bank }
+
+    // Once a child has had to wait, there's no room for their skill for the rest of the call.
+    invariant every sooner in 0..tried {
+      if children[waiting[sooner]].place is :bank {
+        started.size == leaders.size and every at, group in started {
+          if group.skill == children[waiting[sooner]].skill { sizes[at] == group.instructor.limit }
+        }
+      }
+    }
+
+    invariant is_fair_within_skills(children)
+    invariant every group, first in firsts { is_first_of(children, group, first) }
+
     if called == places { break }
 
     skill = children[who].skill
@@ -35,6 +60,7 @@ pub fn form(edit children: List<Child>, leaders: [Instructor], places: Limit) ->
     if group == started.size {
       started.push(Group { instructor: leaders[group], skill })
       sizes.push(0)
+      spec firsts = firsts + [who]
     }
 
     children[who] = Child { ..children[who], place: :called, group }
@@ -47,6 +73,13 @@ pub fn form(edit children: List<Child>, leaders: [Instructor], places: Limit) ->
 
 // Returns the position of a group for this skill that's below its instructor's limit.
 fn find_room(started: [Group], sizes: [Size], skill: Text) -> Size? {
+  proved require sizes.size == started.size
+  claim if result is some(at) {
+    at < started.size and started[at].skill == skill and sizes[at] < started[at].instructor.limit
+  } else {
+    every at, group in started { group.skill != skill or sizes[at] >= group.instructor.limit }
+  }
+
   for at, group in started {
     if sizes[at] < group.instructor.limit and group.skill == skill { return at }
   }

@@ -321,8 +321,25 @@ spec fn members_of(children: [Child], group: Int) -> [Int] {
 
 // Group by group, and in the class list's order within each.
 pub spec fn in_number_order(current: Lesson) -> [Int] {
+  opaque
+
   :turn(turn) = current.stage else return []
   range_list(0, turn.groups.size).flat_map(group => members_of(current.children, group))
+}
+
+pub proof fn keeps_numbers(before: Lesson, after: Lesson) {
+  require keeps_turn(before.stage, after.stage), keeps_groups(before.children, after.children)
+  claim in_number_order(after) == in_number_order(before)
+
+  prove every group: Int {
+    members_of(after.children, group) == members_of(before.children, group)
+  } by {
+    filter_same(
+      range_list(0, after.children.size),
+      at => after.children[at].place is not :bank and after.children[at].group == group,
+      at => before.children[at].place is not :bank and before.children[at].group == group,
+    )
+  }
 }
 
 pub fn Lesson.children_here(self) -> Size { @children.count(child => child.readiness is not :away) }
@@ -331,10 +348,16 @@ pub fn Lesson.is_everyone_out(self) -> Bool { not @children.any(child => child.n
 
 // A restart can lower a limit in the middle of a turn, or take an instructor off the list.
 pub fn Lesson.breaches(self) -> List<Breach> {
+  claim result.is_empty() == if @stage is :turn(turn) { is_within_limits(self, turn) } else { true }
+
   :turn(turn) = @stage else return []
   var found = List<Breach>()
   if @children.count(child => child.is_in_group()) > @settings.places { found.push(:area) }
   for at, group in turn.groups {
+    invariant found.is_empty()
+      == (@children.count(child => child.place is not :bank) <= @settings.places
+        and every done in 0..at { can_lead(self, turn.groups[done], done) })
+
     name = group.instructor.name
     size = @children.count(child => child.is_member_of(at))
     listed = @instructors.filter(one => is_same_name(one.name, name))
@@ -346,6 +369,19 @@ pub fn Lesson.breaches(self) -> List<Breach> {
   }
 
   found
+}
+
+// Whether the turn keeps to the limits as they're now listed.
+pub spec fn is_within_limits(current: Lesson, turn: Turn) -> Bool {
+  current.children.count(child => child.place is not :bank) <= current.settings.places
+    and every at, group in turn.groups { can_lead(current, group, at) }
+}
+
+spec fn can_lead(current: Lesson, group: Group, at: Int) -> Bool {
+  any one in current.instructors {
+    name_key(one.name) == name_key(group.instructor.name)
+      and group_size(current.children, at) <= one.limit
+  }
 }
 
 // `counted` is the number of children that the helper sees on the bank.

@@ -4,8 +4,7 @@ import time { Date }
 import ./lesson { Lesson, Settings }
 import ./minutes { Row, Tenths }
 import ./people {
-  Child, Instructor, WaterTime, has_distinct_names, group_size, is_fresh_class, is_same_name,
-  name_key,
+  Child, Instructor, WaterTime, has_distinct_names, is_fresh_class, is_same_name, name_key,
 }
 import ./roster { Roster }
 
@@ -123,7 +122,7 @@ fn restore(
   // Children have time left in the water only on the date of their call, and within the limits as
   // they're now listed. Such a turn loses just the time that has passed.
   claim if (old saved).lesson.stage is :turn(was) and result.1.stage is :turn(turn) {
-    if (old saved).logbook.date == today and is_within_limits(result.1, turn) {
+    if (old saved).logbook.date == today and lesson.is_within_limits(result.1, turn) {
       turn == lesson.run_down(was, now - (old saved).saved_at)
     } else {
       turn.time_left <= 0s
@@ -310,16 +309,6 @@ pub fn Logbook.rows(self, current: Lesson) -> List<Row> {
 }
 
 pub fn Logbook.to_csv(self, current: Lesson) -> Text { minutes.to_csv(@rows(current)) }
-
-spec fn is_within_limits(current: Lesson, turn: lesson.Turn) -> Bool {
-  current.children.count(child => child.place is not :bank) <= current.settings.places
-    and every at, group in turn.groups {
-      any one in current.instructors {
-        name_key(one.name) == name_key(group.instructor.name)
-          and group_size(current.children, at) <= one.limit
-      }
-    }
-}
 
 spec fn keeps_marks(before: [Child], after: [Child]) -> Bool {
   every was in before {

@@ -29,8 +29,13 @@ pub fn children(text: Str) -> List<Child> {
 }
 
 pub fn instructors(text: Str) -> List<Instructor> {
+  claim if succeeds { result.all_distinct(one => name_key(one.name)) }
+
   var found = List<Instructor>(), names = Set<Text>()
   for (line, row) in rows<InstructorRow>(text) {
+    invariant found.all_distinct(one => name_key(one.name))
+    invariant every one in found { names.has(name_key(one.name)) }
+
     found.push(Instructor { name: new_name(row.name, line, edit names), limit: row.limit })
   }
 
