@@ -147,7 +147,7 @@ pub spec fn is_fair_among_skills(children: [Child], groups: [Group]) -> Bool {
   }
 }
 
-spec fn is_first_of(children: [Child], group: Int, first: Int) -> Bool {
+pub spec fn is_first_of(children: [Child], group: Int, first: Int) -> Bool {
   children.get(first) is some(one)
     and one.place is not :bank
     and one.group == group

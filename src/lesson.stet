@@ -490,6 +490,10 @@ pub fn Lesson.call(edit self) {
   on_duty = groups.on_duty(@instructors, @rota)
   leaders = on_duty.first_items(@settings.most_groups).map(at => @instructors[at])
   started = groups.form(edit @children, leaders, @settings.places)
+
+  // The child who started the first group is the one with the least time.
+  prove any first in 0..@children.size { groups.is_first_of(@children, 0, first) }
+
   @rota = on_duty[started.size - 1] + 1
   @stage = :turn(Turn { groups: started, time_left: @settings.turn_length })
 }
