@@ -34,11 +34,11 @@
 - The head count includes tired children. Its prompt doesn't show the expected number, and a wrong count's warning stays until a right one, even through a restart or a new date.
 - The bell rings every 3 seconds from the end of a turn until the last check-out. While anyone is unaccounted for, Ctrl-C asks first and Ctrl-Z does nothing.
 - If the program is stopped or the computer sleeps for over a minute, that time counts only up to the end of the turn, and a head count lapses. Setting the clock back doesn't lengthen a turn.
-- A lesson is one local date. On a new date everyone is here and rested, and water time starts from zero. A turn ends with its date, and its group still has to be checked out and counted.
-- Once the program finds that the date has changed, at a start or while it runs, that turn's group earns no more time on any date, even after `i`, another restart, or the clock going back to its date. What it earned up to then, with the gap's share, stays under the turn's date.
+- A lesson is one local date. On a new date everyone is here and rested, and water time starts from zero. A turn ends with its date, and its groups still have to be checked out and counted.
+- Once the program finds that the date has changed, at a start or while it runs, that turn's groups earn no more time on any date, even after `i`, another restart, or the clock going back to its date. What they earned up to then, with the gap's share, stays under the turn's date.
 - Names and skills are matched without regard to capitals, to the kind or number of spaces between words, or to invisible characters. Two children, or two instructors, can't share a name. A child who's renamed starts from zero.
-- A child who's taken off the list keeps their saved minutes. If they're in the group, they stay in the class for that run.
-- If a child in the group is renamed, the old name has to be checked out, and both names are in the class for that run. So the head count expects one too many until the old name is marked away.
+- A child who's taken off the list keeps their saved minutes. If they're in a group, they stay in the class for that run.
+- If a child in a group is renamed, the old name has to be checked out, and both names are in the class for that run. So the head count expects one too many until the old name is marked away.
 - At 80 columns by 24 rows, a turn of four groups and twelve children shows whole, with the prompt and a wrong count's warning. Children who don't fit on the screen can still be chosen by number, and hold up the next turn. A small terminal cuts the warnings short too.
 - If a save fails, the lesson goes on under a warning, and the save is retried every 10 seconds. Minutes that still can't be saved are printed at the end. A new date's lesson doesn't begin until a save has worked, so turns until then go under the old date.
 - A damaged list or logbook stops the program from starting, and so does another copy that has the same folder open.
