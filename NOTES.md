@@ -1,9 +1,12 @@
 # Notes
 
+## Open question
+- Should `+` count down after an `e` that came before the first check-in? The ticket says that it counts down after `e`, and that it doesn't start the clock before a check-in. Since `e` has already started the clock, it now goes to 1:00 and counts down.
+
 ## Rules that must always hold
 1. No group is called until everyone from every group of the last turn is confirmed out, by name. Neither the clock nor a restart checks anyone out.
 2. No group is called without a new head count that matches the children who are here.
-3. No group is larger than its instructor's limit, and a turn's groups together are no larger than the fenced area holds. If a restart lowers a limit below that, or takes one of the turn's instructors off the list, the whole turn ends at once. Correcting an instructor's name in mid-turn counts as taking them off.
+3. No group is larger than its instructor's limit, and a turn's groups together are no larger than the fenced area holds. If a restart lowers a limit below that, or takes one of the turn's instructors off the list, the whole turn ends at once, and `+` gives it no more time while that's so. Correcting an instructor's name in mid-turn counts as taking them off.
 4. No child is called while a ready child with the same skill and less water time stays on the bank.
 5. A child who is tired or away is never called, and nor is an instructor who is away.
 6. Each child is credited with the time from their check-in to their check-out, apart from overtime while the program was stopped and the time in rule 11, and saved minutes are never lost.
@@ -11,8 +14,10 @@
 8. Only Enter gives a head count.
 9. Starting the program never removes or lowers minutes that minutes.csv shows.
 10. Files that only the program has written always start, whatever the names, and wherever a crash or a failed save stopped it.
-11. A group earns no time once its turn's date is found to be over.
+11. A group earns no time once its turn's date is found to be over, and `+` gives that turn no more time.
 12. No child or instructor is in two groups, and nobody joins or changes a group after the call, even through a restart.
+13. Only `+` gives a turn more time, and each press leaves at most one more minute to run.
+14. `+` checks nobody in or out.
 
 ## Other rules
 - A turn has up to `--groups` groups, or one if that isn't given. They're called together, and share one clock, one bell and one head count. A group that comes out early isn't replaced.
@@ -32,8 +37,10 @@
 - A child who was called has to be checked out even if they never went in, and can't be marked away until then. Nobody is called in their place.
 - A check-out can be taken back with `i` until the head count. `i` works even after a turn has ended, so that a child who is in the water can always be recorded. A tired child rests until they're marked rested.
 - The head count includes tired children. Its prompt doesn't show the expected number, and a wrong count's warning stays until a right one, even through a restart or a new date.
-- The bell rings every 3 seconds from the end of a turn until the last check-out. While anyone is unaccounted for, Ctrl-C asks first and Ctrl-Z does nothing.
-- If the program is stopped or the computer sleeps for over a minute, that time counts only up to the end of the turn, and a head count lapses. Setting the clock back doesn't lengthen a turn.
+- `+` adds a minute to the time left, or sets the clock to 1:00 if there's none. It doesn't start the clock, has no limit, and is for that turn alone. It's refused, with the reason, if no turn is called, if everyone is checked out, or under rules 3 and 11. If another restart puts the limits right, the turn is still ended, but `+` works again.
+- Like `e`, `+` ends a child's number, so `1` `+` `2` is 2, and leaves a head count's digits as they are.
+- The bell rings every 3 seconds from the end of a turn until the last check-out, or until `+` gives a minute. While anyone is unaccounted for, Ctrl-C asks first and Ctrl-Z does nothing.
+- If the program is stopped or the computer sleeps for over a minute, that time counts only up to the end of the turn, with any extra minutes, and a head count lapses. Setting the clock back doesn't lengthen a turn.
 - A lesson is one local date. On a new date everyone is here and rested, and water time starts from zero. A turn ends with its date, and its groups still have to be checked out and counted.
 - Once the program finds that the date has changed, at a start or while it runs, that turn's groups earn no more time on any date, even after `i`, another restart, or the clock going back to its date. What they earned up to then, with the gap's share, stays under the turn's date.
 - Names and skills are matched without regard to capitals, to the kind or number of spaces between words, or to invisible characters. Two children, or two instructors, can't share a name. A child who's renamed starts from zero.
