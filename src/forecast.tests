@@ -18,6 +18,15 @@ test "the rest of the present turn is allowed for" {
   expect outline(first_turn(), 2) == ["Kick, Tom: Cy Eli", "Float, Maria: Ada Di"]
 }
 
+test "later turns allow for an extra minute, and have the usual length themselves" {
+  var current = first_turn()
+  current.add_minute()
+
+  // With six minutes each, Ada and Ben now wait behind those who will have had five.
+  expect outline(first_turn(), 4)[2..] == ["Float, Tom: Ada Ben Di", "Kick, Maria: Cy Eli"]
+  expect outline(current, 4)[2..] == ["Kick, Tom: Cy Eli", "Float, Maria: Ben Di"]
+}
+
 test "later turns are reshuffled when someone tires, and again when they've rested" {
   var current = first_turn()
   current.set_readiness(2, :tired)

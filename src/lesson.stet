@@ -113,10 +113,19 @@ pub type Lesson {
   // Nothing changes who is in the class, what they need, or their practice in earlier lessons.
   claim every method { keeps_class(old @children, @children) }
 
-  // Nothing stops a turn's clock, or winds it back.
+  // Nothing stops a turn's clock, and only an extra minute winds it back.
   claim every method {
     if old @stage is :turn(was) and @stage is :turn(turn) {
-      turn.time_left <= was.time_left and (turn.has_started or not was.has_started)
+      turn.has_started or not was.has_started
+    }
+  }
+
+  claim every method except [add_minute] { gains_no_time(old @stage, @stage) }
+
+  // A turn whose date is over, or that breaks a limit, never gets more time in the water.
+  claim every method {
+    if old @stage is :turn(was) and (was.has_expired or not is_within_limits(old self, was)) {
+      gains_no_time(old @stage, @stage)
     }
   }
 
@@ -139,6 +148,10 @@ pub spec fn keeps_turn(before: Stage, after: Stage) -> Bool {
     :turn(was) => after is :turn(turn) and turn.groups == was.groups
     :counted | :uncounted => after is not :turn(_)
   }
+}
+
+pub spec fn gains_no_time(before: Stage, after: Stage) -> Bool {
+  if before is :turn(was) and after is :turn(turn) { turn.time_left <= was.time_left } else { true }
 }
 
 pub spec fn is_expired(stage: Stage) -> Bool { stage is :turn(turn) and turn.has_expired }
@@ -206,6 +219,9 @@ pub spec fn keeps_others(before: [Child], after: [Child], who: Int) -> Bool {
 pub type Breach = area | over_limit(name: Text) | unlisted(name: Text)
 
 pub type Refusal = not_counted | not_all_out | not_in_group | is_away | not_out | is_teaching
+
+// Why there's no extra minute.
+pub type NoMinute = no_turn | all_out | expired | breaks_limit
 
 pub fn Lesson.new(
   settings: Settings,
@@ -529,6 +545,32 @@ pub fn Lesson.end_turn(edit self) {
     turn.has_started = true
     turn.time_left = min(turn.time_left, 0s)
   }
+}
+
+// Overtime isn't taken off the minute. A turn that a new date or a limit has ended stays ended.
+pub fn Lesson.add_minute(edit self) {
+  claim succeeds == can_have_minute(old self)
+  claim if fails { identical(self, old self) }
+  claim if succeeds and old @stage is :turn(was) { @stage == :turn(with_minute(was)) }
+  claim @children == old @children
+
+  :turn(turn) = @stage else fail NoMinute.no_turn
+  if @is_everyone_out() { fail NoMinute.all_out }
+  if turn.has_expired { fail NoMinute.expired }
+  if not @breaches().is_empty() { fail NoMinute.breaks_limit }
+
+  @stage = :turn(Turn { ..turn, time_left: max(turn.time_left, 0s) + 1m })
+}
+
+pub spec fn can_have_minute(current: Lesson) -> Bool {
+  current.stage is :turn(turn)
+    and current.children.any(child => child.place is :called | :water)
+    and not turn.has_expired
+    and is_within_limits(current, turn)
+}
+
+pub spec fn with_minute(turn: Turn) -> Turn {
+  Turn { ..turn, time_left: if turn.time_left > 0s { turn.time_left + 1m } else { 1m } }
 }
 
 // Ends a turn whose date is over. Its groups may have gone home without being checked out.

@@ -77,6 +77,40 @@ test "ending a turn early checks nobody out" {
   expect current.turn()?.time_left == -10s
 }
 
+test "an extra minute is added to the time left, and not to overtime" {
+  (elapsed, time_left) = each((3m, 3m), (5m - 1us, 1m + 1us), (5m, 1m), (330s, 1m), (2h, 1m))
+  var current = first_turn()
+  current.check_in(0)
+  current.pass_time(elapsed)
+  current.add_minute()
+  expect current.turn()?.time_left == time_left and current.children[0].today == elapsed
+}
+
+test "an extra minute neither starts the clock nor stops it" {
+  is_ended = each(false, true)
+  var current = first_turn()
+  if is_ended { current.end_turn() }
+  current.add_minute()
+  current.pass_time(20s)
+  expect current.turn()?.time_left == if is_ended { 40s } else { 6m }
+}
+
+test "an extra minute needs a turn of today's, with someone who isn't out" {
+  var current = new_lesson()
+  expect current.add_minute() fails NoMinute.no_turn
+  current.count_heads(5)
+  expect current.add_minute() fails NoMinute.no_turn
+
+  current.call()
+  for who in [0, 1] { current.check_out(who) }
+  expect current.add_minute() fails NoMinute.all_out
+
+  current.check_in(1)
+  current.add_minute()
+  current.expire_turn()
+  expect current.add_minute() fails NoMinute.expired
+}
+
 test "a tired child is still in the water, and is still counted" {
   var current = first_turn()
   current.check_in(0)

@@ -1,5 +1,5 @@
 import random
-import ./lesson { Refusal }
+import ./lesson { NoMinute, Refusal }
 import ./samples { first_turn }
 
 const saved_at = Moment.from_seconds(1_799_316_000)  // 2027-01-07, at 10:00
@@ -39,6 +39,28 @@ test "a turn carries on after a restart, with the time that has passed" {
   var expected = mid_turn()
   expected.pass_time(30s)
   expect resumed == expected
+}
+
+test "a long stop counts up to the end of the extra minute" {
+  var current = mid_turn()
+  current.add_minute()
+  (_, resumed) = reopen(first_logbook(), current, 1h, lists())
+  expect resumed.children[0].today == 6m and resumed.turn()?.time_left == 0s
+}
+
+test "a turn that breaks a limit gets no extra minute until the list is put right" {
+  instructor = each(Instructor { name: "Maria", limit: 1 }, Instructor { name: "Tom", limit: 3 })
+  var resumed =
+    reopen(first_logbook(), mid_turn(), 0s, Roster { ..lists(), instructors: [instructor] }).1
+
+  // Ben still counts, since he could be checked in again.
+  resumed.check_out(1)
+  expect resumed.add_minute() fails NoMinute.breaks_limit
+
+  resumed = reopen(first_logbook(), resumed, 0s, lists()).1
+  expect resumed.turn()?.time_left == 0s
+  resumed.add_minute()
+  expect resumed.turn()?.time_left == 1m
 }
 
 test "a restart needs a new head count, and keeps the rota and who is away" {
