@@ -1,7 +1,7 @@
 // The state of the interface, and what the helper can do to it. There are no ports here, so the
 // caller says what time it is.
 import ./groups { NoGroup }
-import ./lesson { Lesson, Miscount, Refusal }
+import ./lesson { Lesson, Miscount, NoMinute, Refusal }
 import ./people { Child }
 
 pub data App {
@@ -13,8 +13,8 @@ pub data App {
   // The last number that the helper gave, if nobody had it and no child has been chosen since.
   unknown_number: Text? = none,
   selected_instructor: Size = 0,
-  // In a head count, Enter takes these as the count. Any other action takes them as a child's
-  // number.
+  // In a head count, Enter takes these as the count. Any other action but an extra minute takes
+  // them as a child's number.
   digits: Text = "",
   // Whether the last digit came after the last arrow or click. If not, that choice stands.
   has_new_digit: Bool = false,
@@ -36,6 +36,7 @@ pub type Action =
   | check_in
   | check_out
   | end_turn
+  | add_minute
   | expire_turn
   | toggle_tired
   | toggle_away
@@ -107,8 +108,23 @@ pub fn App.act(edit self, action: Action) {
       and lesson.keeps_readiness((old @lesson).children, @lesson.children)
   }
 
-  claim if action is :end_turn | :expire_turn | :toggle_instructor {
+  claim if action is :end_turn | :add_minute | :expire_turn | :toggle_instructor {
     @lesson.children == (old @lesson).children
+  }
+
+  // One action gives a turn more time, and it leaves at most one more minute to run.
+  claim if action is not :add_minute { lesson.gains_no_time((old @lesson).stage, @lesson.stage) }
+  claim if (old @lesson).stage is :turn(was) and @lesson.stage is :turn(turn) {
+    turn.time_left <= max(was.time_left, 0s) + 1m
+  }
+
+  // It gives that minute whenever the lesson's rules allow, and otherwise says why not.
+  claim if action is :add_minute {
+    if lesson.can_have_minute(old @lesson) and (old @lesson).stage is :turn(was) {
+      @lesson.stage == :turn(lesson.with_minute(was)) and @needs_saving
+    } else {
+      @lesson == old @lesson and not @notice.is_empty()
+    }
   }
 
   // One action makes a turn expire, and it stays so until its head count.
@@ -141,14 +157,20 @@ pub fn App.act(edit self, action: Action) {
   }
 
   @notice.clear()
-  if @has_new_digit and not @digits.is_empty() { @choose_number(@digits) }
-  @digits.clear()
+
+  // A keypad has + next to Enter, and that slip mustn't spoil a head count.
+  if action is not :add_minute or not @lesson.is_everyone_out() {
+    if @has_new_digit and not @digits.is_empty() { @choose_number(@digits) }
+    @digits.clear()
+  }
+
   @needs_saving = true
   prove choice(self) == choice(old self)
   @apply(action) catch e {
     match e {
       Miscount(_) => {}  // The lesson keeps this, and it's shown until a count is right.
       Refusal(refusal) => @notice = explain(refusal, @lesson.children[@selected_child].name)
+      NoMinute(reason) => @notice = "No extra minute: {why_no_minute(reason)}."
       UnknownNumber(unknown) => @notice = nobody_has(unknown.number)
       NoGroup(:no_instructor) => @notice = "No instructor is here."
       NoGroup(:nobody_ready) => @notice = "No child is ready."
@@ -189,6 +211,7 @@ fn App.apply(edit self, action: Action) {
     :check_in => @lesson.check_in(@chosen_child())
     :check_out => @lesson.check_out(@chosen_child())
     :end_turn => @lesson.end_turn()
+    :add_minute => @lesson.add_minute()
     :expire_turn => @lesson.expire_turn()
     :toggle_tired => {
       who = @chosen_child()
@@ -219,6 +242,13 @@ fn explain(refusal: Refusal, name: Str) -> Text {
     :not_out => "Check {name} out first."
     :is_teaching => "The instructor stays until the head count after their turn."
   }
+}
+
+table why_no_minute(reason: NoMinute) -> Str {
+  :no_turn      => "no group is called"
+  :all_out      => "everyone is checked out"
+  :expired      => "this turn ended when the date changed"
+  :breaks_limit => "this turn is over a limit, or without an instructor"
 }
 
 fn nobody_has(number: Str) -> Text { "Nobody has the number {number}." }

@@ -33,11 +33,13 @@ claim before folder.save(_, _, _, _) { folder.lock returned _ }
 claim before folder.save(_, _, _, _) inside run_day { folder.load returned _ }
 claim never uses files except [files.read, folder.lock, folder.save]
 
-// The screen's claims say which keys count, call and check out, so nothing here may go round it.
+// The screen's claims say which keys count, call, check out and give a minute, so nothing here may
+// go round it.
 claim never uses App.act except [view.show, end_turn_with_its_date]
 claim never uses Lesson.count_heads except [view.show, App.act]
 claim never uses Lesson.call except [view.show, App.act]
 claim never uses Lesson.check_out except [view.show, App.act]
+claim never uses Lesson.add_minute except [App.act]
 
 // How long the program has to finish after a signal such as SIGTERM.
 const time_to_stop = 5s

@@ -1,4 +1,5 @@
 // A small class for the tests.
+import ./clock_face
 import ./lesson { GroupLimit, Lesson, Settings }
 import ./people { Child, Instructor }
 
@@ -110,4 +111,10 @@ pub fn column(screen: Str, side: Int) -> Text {
   }
 
   cells.join(" / ")
+}
+
+// Whether the large clock, at the top left of the screen, shows just this time.
+pub fn shows_clock(screen: Str, time: Str) -> Bool {
+  rows = clock_face.large(time)
+  [0, 1, 2].all(at => screen.lines()[at + 1].starts_with("│ {rows[at]}   "))
 }

@@ -16,12 +16,14 @@ const alarm = Style { color: :red, bold: true, reverse: true }
 // This runs again after every key or timer. Apart from the time, change the state only inside a
 // handler.
 pub fn show(edit state: App, now: Moment) {
-  // Only Enter gives a head count, only Space calls a group, and only `o` checks a child out.
+  // Only Enter gives a head count, only Space calls a group, only `o` checks a child out, and only
+  // `+` gives a minute.
   claim before App.act(_, action) {
     match action {
       :count_heads(_) => last ui.is_pressed(key, _, _) returned true and key is :enter
       :call => last ui.is_pressed(key, _, _) returned true and key is :char(' ')
       :check_out => last ui.is_pressed(key, _, _) returned true and key is :char('o')
+      :add_minute => last ui.is_pressed(key, _, _) returned true and key is :char('+')
       :expire_turn => false
       else => true
     }
@@ -33,6 +35,7 @@ pub fn show(edit state: App, now: Moment) {
   claim never uses Lesson.check_in except [App.act, forecast.later_turns]
   claim never uses Lesson.check_out except [App.act, forecast.later_turns]
   claim never uses Lesson.set_readiness except [App.act]
+  claim never uses Lesson.add_minute except [App.act]
 
   _ = ui.every("clock", tick)
   state.advance_to(now)
@@ -74,6 +77,8 @@ fn lesson_keys(edit state: App) {
   if step is :check_in | :watch and ui.is_pressed(:char('e'), help: "end turn") {
     state.act(:end_turn)
   }
+
+  if ui.is_pressed(:char('+'), help: "minute") { state.act(:add_minute) }
 }
 
 fn quit_keys(edit state: App) {
