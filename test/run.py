@@ -99,9 +99,12 @@ def huge_turn():
         pond.press("10000\r ", "100 groups")
         pond.press("1201i", "Nobody has the number 1201.")
         pond.press("1200i1i", "1 Child 0  in the water")
+        pond.press("e", "TIME!")
+        pond.press("+", "Call these names")
 
     with Pond("crowd", "--places", "1199") as pond:
         pond.press("", "The fenced area is over its limit.")
+        pond.press("+", "No extra minute: this turn is over a limit")
 
     saved = json.loads(Path("crowd/logbook.json").read_text())["lesson"]["children"]
     assert [child["group"] for child in saved if child["place"] == "water"] == [0, 99]
