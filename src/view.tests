@@ -354,6 +354,8 @@ type Observer {
   has_counted: Bool = false,
   was_count_wrong: Bool = false,
   water_time: List<Duration> = List.filled(5, 0s),
+  time_left: Duration = 5m,
+  is_clock_running: Bool = false,
 }
 
 type Pupil = Int where 0 <= it < 5
@@ -367,6 +369,7 @@ type Move =
   | tire(Pupil)
   | leave(Pupil)
   | end
+  | extra_minute
   | wait(u8)
   | restart
 
@@ -405,6 +408,7 @@ fn Observer.check_call(edit self, current: Lesson) {
 
   @unconfirmed = Set.of(lineup)
   @has_counted = false
+  (@time_left, @is_clock_running) = (5m, false)
 }
 
 fn Observer.see_out(edit self, edit helper: Helper, who: Size) {
@@ -438,6 +442,7 @@ fn Observer.follow(edit self, edit helper: Helper, move: Move) {
       if helper.state.notice.is_empty() {
         _ = @unconfirmed.add(who)
         _ = @swimming.add(who)
+        @is_clock_running = true
       }
     }
     :come_out(who) => @see_out(edit helper, who)
@@ -447,10 +452,23 @@ fn Observer.follow(edit self, edit helper: Helper, move: Move) {
       helper.press_on(who, "a")
       if helper.state.notice.is_empty() { @has_counted = false }
     }
-    :end => _ = helper.press("e")
+    :end => {
+      _ = helper.press("e")
+      if not @unconfirmed.is_empty() {
+        (@time_left, @is_clock_running) = (min(@time_left, 0s), true)
+      }
+    }
+    :extra_minute => {
+      expect helper.press("+").contains("No extra minute") == @unconfirmed.is_empty()
+      expect helper.state.lesson.children == before.children
+      if not @unconfirmed.is_empty() {
+        @time_left = if @time_left > 0s { @time_left + 1m } else { 1m }
+      }
+    }
     :wait(seconds) => {
       _ = helper.wait(1s * Int(seconds))
       for who in @swimming { @water_time[who] += 1s * Int(seconds) }
+      if @is_clock_running { @time_left -= 1s * Int(seconds) }
     }
     :restart => {
       helper.restart()
@@ -459,6 +477,7 @@ fn Observer.follow(edit self, edit helper: Helper, move: Move) {
   }
 
   expect helper.state.lesson.children.map(child => child.today) == @water_time
+  if helper.state.lesson.turn() is some(turn) { expect turn.time_left == @time_left }
   if before.turn() is not none and helper.state.lesson.turn() is not none {
     expect samples.outline(helper.state.lesson) == samples.outline(before)
   }
@@ -504,6 +523,12 @@ test "an observer sees the rules kept through a long lesson" {
   observe(List.filled_by(70, position => moves[position % moves.size]))
 }
 
+test "an observer sees the rules kept with an extra minute at each point of a turn" {
+  set_time_limit(120s)
+  moves: List<Move?> = [each(Move.end, Move.wait(255), Move.restart), :extra_minute]
+  observe(List.filled_by(14, position => moves[position % moves.size]))
+}
+
 // Few digits, so that they're often somebody's number.
 type Digit = Int where 0 <= it <= 4
 type Letter = i | o | t | a
@@ -515,7 +540,15 @@ table Arrow | keys: Str | rows: Int {
   end       | "\x1b[F"  | 100
 }
 
-type Keystroke = digit(Digit) | letter(Letter) | arrow(Arrow) | tab | space | enter | backspace
+type Keystroke =
+  | digit(Digit)
+  | letter(Letter)
+  | arrow(Arrow)
+  | tab
+  | space
+  | enter
+  | backspace
+  | plus
 
 // Keeps track of whom the helper has chosen, from just their keys and the numbers on the screen.
 type Typist {
@@ -626,6 +659,11 @@ fn Typist.press(edit self, key: Keystroke) {
       @screen = @helper.press("\x7f")
       _ = (@count.pop(), @number.pop())
     }
+    :plus => {
+      @screen = @helper.press("+")
+      @begun = ""
+      expected.add_minute() catch _ {}
+    }
   }
 
   after = @helper.state
@@ -664,7 +702,7 @@ test "whatever is typed, a letter changes just the child last chosen" (keys: Lis
 // Generated lists are mostly short.
 test "through long runs of typing, a letter changes just the child last chosen" {
   set_time_limit(120s)
-  others: List<Keystroke> = [:tab, :space, :enter, :backspace]
+  others: List<Keystroke> = [:tab, :space, :enter, :backspace, :plus]
   var rng = random.new(1)
   for _ in 0..20 {
     check_typing(List.filled_by(50, _ => match rng.below(6) {
