@@ -541,6 +541,9 @@ pub fn Lesson.check_out(edit self, who: Size) {
 
 // Runs the clock down at once. The children still have to be checked out.
 pub fn Lesson.end_turn(edit self) {
+  claim if @stage is :turn(turn) { turn.time_left <= 0s }
+  claim identical(self, Lesson { ..old self, stage: @stage })
+
   if edit @stage is :turn(turn) {
     turn.has_started = true
     turn.time_left = min(turn.time_left, 0s)
