@@ -54,7 +54,10 @@ A turn expires if the date changes before its head count. Its children earn no m
 | `t` | Marks them tired, or rested. Later turns are reshuffled |
 | `a` | Marks them away, or here. After Tab, it does that for an instructor |
 | `e` | Ends the turn early |
+| `+` | Gives this turn one more minute, for all its groups. With no time left, the bell stops and the clock goes to 1:00 |
 | `q` | Quits. In the middle of a turn, it asks first |
+
+`+` says why if it can't give a minute: no group is called, everyone is checked out, the turn has expired, or a restart has left it over a limit or without an instructor.
 
 To add a child or change a skill or a limit, quit, edit the list and start again. Each child stays in their group. If that leaves a group over its limit or without its instructor, or the area over its limit, the whole turn ends, and the screen says why. A different `--groups` applies from the next call.
 
@@ -79,7 +82,8 @@ These hold for the lesson's rules, in src/lesson.stet and src/groups.stet:
 - Each group has a child who comes before everyone in a later group, and everyone who's ready and left on the bank, with ties broken as NOTES.md says. So the first has a child with the least time of all who are ready. The rest of the rule for forming a turn, such as filling one group before starting another for its skill, is only tested, against a slow model.
 - The groups go to the next instructors in the rota who are here, and a call moves the rota on to the one after the last. An instructor can be marked away just if they have no group. That a restart keeps the rota is only tested.
 - A child stays tired or away, and an instructor away, until they're marked otherwise.
-- A child's water time grows only from their check-in to their check-out, and by exactly the time that passes, unless the turn has expired. A gap of over a minute counts up to the end of the turn. A check-in starts the turn's clock, and nothing stops it or winds it back.
+- A child's water time grows only from their check-in to their check-out, and by exactly the time that passes, unless the turn has expired. A gap of over a minute counts up to the end of the turn. A check-in starts the turn's clock, and nothing stops it.
+- Only an extra minute winds a turn's clock back. It adds a minute to the time left, or leaves just one if there was none, and neither starts the clock nor changes any child. It's given just if someone in the turn isn't checked out, and the turn hasn't expired and is within the limits as they're now listed. Each call begins with the usual length.
 - Once a turn has expired, nobody earns any time until the head count after it.
 
 These hold for a restart, whatever the date and however the lists were edited, in src/logbook.stet:
@@ -95,8 +99,9 @@ These hold for the helper's actions, in src/app.stet, src/view.stet and src/main
 - Checking in or out, or marking a child tired or away, does that to the child who was chosen before the key, unless a rule forbids it. It changes no other child, and nobody after a number that nobody has. No action moves the choice, and nor does time passing.
 - A number chooses the child at that position in the turn, counting group by group and in the class list's order within each. Where one number ends and the next begins, the arrows and the mouse, and the numbers that the screen shows are only tested.
 - While a turn has no time left and a child isn't checked out, the helper's next step is a check-out. The prompt and the bell that follow from that are only tested.
+- One action gives a turn more time, and it leaves at most one more minute to run. It checks nobody in or out. It gives the minute whenever the rules allow and asks for a save, and otherwise leaves the lesson as it was, with a notice. That each press of `+` asks for it just once, and what the notice says, are only tested.
 - When a running program compares the dates and finds a change, the turn expires, and its children keep what they had earned by then. No key asks for that or undoes it. That the dates are compared whenever time passes is only tested.
-- No action but a head count leaves heads counted if they weren't already. The screen asks for a count only on Enter, for a call only on Space, and for a check-out only on `o`. Nothing else in the program asks for those.
+- No action but a head count leaves heads counted if they weren't already. The screen asks for a count only on Enter, for a call only on Space, for a check-out only on `o`, and for an extra minute only on `+`. Nothing else in the program asks for those.
 
 These hold for the files, in src/main.stet, src/folder.stet and src/minutes.stet:
 
