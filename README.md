@@ -71,46 +71,62 @@ To add a child or change a skill or a limit, quit, edit the list and start again
 
 ## What's proved
 
-Each proof is about the calls that return. None rules out a panic. Which spellings count as the same name or skill is only tested.
+The proofs cover the rules below, but don't rule out a crash. Passing the keys, the time, the options and the files to those rules is mostly only tested, as the last list says.
 
-These hold for the lesson's rules, in src/lesson.stet and src/groups.stet:
+Head counts and calls, in src/lesson.stet and src/groups.stet:
 
-- No group is called until each child of every group of the last turn has been checked out, and then a head count has matched the children who are here. A count lapses when a child arrives or leaves, or after a gap of over a minute, as when the computer sleeps. After a matching count, a turn can always be called if a child and an instructor are ready.
-- A wrong head count is recorded, and only a right one clears it. That the screen shows it is only tested.
-- No group is larger than its instructor's limit. A call makes no more groups than `--groups`, none is empty, and together they fit the area. No child is in two groups, and nor is an instructor, given that the list has nobody twice, which is proved of reading it. A turn keeps the instructors, limits and skills that it was called with until its head count, and nobody joins, leaves or changes a group.
-- Everyone who's called is ready for their group's skill, and has had no more water time today than anyone who's ready for it and left on the bank. A ready child is left only if the area is full, or if no more groups can be started and those for their skill are full.
-- Each group has a child who comes before everyone in a later group, and everyone who's ready and left on the bank, with ties broken as NOTES.md says. So the first has a child with the least time of all who are ready. The rest of the rule for forming a turn, such as filling one group before starting another for its skill, is only tested, against a slow model.
-- The groups go to the next instructors in the rota who are here, and a call moves the rota on to the one after the last. An instructor can be marked away just if they have no group. That a restart keeps the rota is only tested.
-- A child stays tired or away, and an instructor away, until they're marked otherwise.
-- A child's water time grows only from their check-in to their check-out, and by exactly the time that passes, unless the turn has expired. A gap of over a minute counts up to the end of the turn. A check-in starts the turn's clock, and nothing stops it.
-- Only an extra minute winds a turn's clock back. It adds a minute to the time left, or leaves just one if there was none, and neither starts the clock nor changes any child. It's given just if someone in the turn isn't checked out, and the turn hasn't expired and is within the limits as they're now listed. Each call begins with the usual length.
-- Once a turn has expired, nobody earns any time until the head count after it.
+- After a turn, no group is called until all its children have been checked out, and then a head count has matched the children who are here. That a new class also begins with a head count is only tested.
+- A count lapses when a child arrives or leaves, or after a gap of over a minute, as when the computer sleeps.
+- A wrong count is recorded, and only a right one clears it.
+- After a matching count, a turn can always be called if a child and an instructor are ready.
+- No group is called that's empty or over its instructor's limit. A turn has no more groups than `--groups`, and together they fit the area. No child or instructor is in two groups.
+- Until its head count, a turn keeps the instructors, limits and skills that it was called with, and nobody joins, leaves or changes a group.
+- Everyone who's called is ready for their group's skill. Nobody who's ready for that skill and has had less water time today is left on the bank.
+- A ready child is left on the bank only if the area is full, or if no more groups can be started and those for their skill are full.
+- No skill is passed over. Each group has a child with no more water time today than anyone in a later group, or anyone who's ready and left on the bank. Ties go by earlier practice, and then by the class list's order. That one group is filled before another is started for its skill is only tested.
+- The groups go to the next instructors in the rota who are here, and the next call goes on from there. An instructor can be marked away whenever they have no group, and at no other time.
+- During a lesson, a child stays tired or away, and an instructor away, until they're marked otherwise.
 
-These hold for a restart, whatever the date and however the lists were edited, in src/logbook.stet:
+The clock and water time, in src/lesson.stet:
 
-- The logbook's text reads back as just what was saved, and no child is in the class twice.
-- For each name and date, no time is lost or counted twice. Each child's water time is all that was saved under their name for today, with the gap's share if they were in the water and the turn hadn't expired, and their other dates make up their earlier practice. The logbook keeps the time of those who aren't in the class.
-- A turn keeps its groups' instructors, limits and skills, with each child in their own group and where they were. A new head count is needed, a wrong one's warning stays, and later turns use the limits and skills that are now listed.
-- The turn has no time left on a new date, or if any group is over its instructor's limit as it's now listed, or if any of its instructors isn't listed, or if the groups together are over the area's. Otherwise its clock carries on. It has expired just if the date has changed, or it had before. The warning that says why it ended, and reading a turn from before `--groups`, are only tested.
-- On the same date, whoever was tired or away still is. On a new one, every child is here and rested, and the instructors are as listed.
+- Each turn is called with the usual length. A check-in starts its clock, and nothing stops it.
+- A child earns exactly the time from their check-in to their check-out, with two exceptions. A gap of over a minute counts only up to the end of the turn, and nobody earns any time in a turn that has expired.
+- Only an extra minute gives a turn more time. It adds a minute to the time left, or leaves one minute if there was none. It doesn't start the clock or change any child.
+- An extra minute is refused if no turn is called, everyone is checked out, the turn has expired, or it's over a limit or without an instructor. Otherwise it's always given.
 
-These hold for the helper's actions, in src/app.stet, src/view.stet and src/main.stet:
+A restart, whatever the date and however the lists were edited, in src/logbook.stet:
 
-- Checking in or out, or marking a child tired or away, does that to the child who was chosen before the key, unless a rule forbids it. It changes no other child, and nobody after a number that nobody has. No action moves the choice, and nor does time passing.
-- A number chooses the child at that position in the turn, counting group by group and in the class list's order within each. Where one number ends and the next begins, the arrows and the mouse, and the numbers that the screen shows are only tested.
-- While a turn has no time left and a child isn't checked out, the helper's next step is a check-out. The prompt and the bell that follow from that are only tested.
-- One action gives a turn more time, and it leaves at most one more minute to run. It checks nobody in or out. It gives the minute whenever the rules allow and asks for a save, and otherwise leaves the lesson as it was, with a notice. That each press of `+` asks for it just once, and what the notice says, are only tested.
-- When a running program compares the dates and finds a change, the turn expires, and its children keep what they had earned by then. No key asks for that or undoes it. That the dates are compared whenever time passes is only tested.
-- No action but a head count leaves heads counted if they weren't already. The screen asks for a count only on Enter, for a call only on Space, for a check-out only on `o`, and for an extra minute only on `+`. Nothing else in the program asks for those.
+- The logbook reads back exactly as it was saved, and no child is in the class twice.
+- No child's time on any date is lost or counted twice, even if they're off the list. A child who was in the water earns the time since the last save, by the rule above.
+- A turn keeps its instructors, limits and skills. Each child stays in their group, and is still called, in the water or out.
+- A new head count is needed, and a wrong one's warning stays. Later turns use the limits and skills that are now listed.
+- The turn ends if one of its instructors is no longer listed, or if a group or the area is now over its limit. On a new date it ends and expires, and no later restart undoes that. Otherwise its clock carries on.
+- On the same date, whoever was tired or away still is. On a new one, everyone is here and rested.
+- The children's numbers and the rota's place aren't proved to last through a restart, and editing a list can change them. See REVIEWS.md.
 
-These hold for the files, in src/main.stet, src/folder.stet and src/minutes.stet:
+The helper's actions, in src/app.stet, src/view.stet and src/main.stet:
 
-- Nothing is saved until the folder has been locked and loaded. A logbook or a minutes.csv that can't be read isn't taken for a missing one, and a save that reports no failure has written the lesson that it was given.
-- A save doesn't touch minutes.csv until it has written that lesson's logbook to the disk.
-- A folder is loaded only if every row found in minutes.csv can be read, and the loaded lesson has a row for that child and date with no fewer minutes. The check picks out the first row that fails, and no row if none does. Working out the lesson's rows, reading and writing their text, the message, and that the program's own files always pass are only tested.
+- Checking in or out, or marking tired or away, is done to the chosen child unless a rule forbids it, and to nobody else. After a number that nobody has, it's done to nobody. Neither an action nor time passing moves the choice.
+- A number chooses the child at that position in the turn, counting group by group, and in the class list's order within each.
+- Only Enter gives a head count, only Space calls a turn, only `o` checks a child out, and only `+` gives an extra minute.
+- An extra minute that's given asks for a save. One that's refused leaves the lesson as it was, with a notice.
+- While a turn has no time left and a child isn't checked out, the helper's next step is a check-out.
+- When the running program finds that the date has changed, the turn expires, and its children keep what they had earned. No key causes that or undoes it.
 
-A logbook is checked at run time, whenever it's read: each child off the bank is in one of the turn's groups, each group is within its limit, nobody who may be in the water is away, no time is negative, and no two children share a name.
+The files, in src/main.stet, src/folder.stet and src/minutes.stet:
 
-The rest is only tested: the screen and its other keys, reading the clock, the date and the lists' cells, beginning a new date's lesson while the program runs, the bell, the forecast of later turns, the rows of minutes.csv, and that the program saves the current lesson when it should and loads it again, including through crashes, power cuts and a full disk.
+- Nothing is saved until the folder has been loaded.
+- A save writes the logbook to the disk before it touches minutes.csv. If it reports no failure, the logbook has the lesson that it was given.
+- The program starts only if every row that it finds in minutes.csv can be read, and the lesson has a row for that child and date with no fewer minutes. The check picks out the first row that fails, and no row if none does.
+
+Whenever a logbook is read, it's checked that each child off the bank is in one of the turn's groups, each group is within its limit, nobody who may be in the water is away, no water time is negative, and no two children share a name.
+
+The rest is only tested:
+
+- **Keys:** that each press does its job, and just once; that Enter counts the number that was typed; where one child's number ends and the next begins; and the arrows and the mouse.
+- **The screen:** all that it shows, including the numbers, the prompts, the warnings and the later turns, and the bell.
+- **Time:** reading the clock and the date, running the turn's clock from them, noticing a sleep or a new date, and beginning that date's lesson.
+- **Starting:** reading the options, the lists and a logbook from before `--groups`; which spellings count as the same name or skill; keeping a second copy out of the folder; and stopping at a logbook that's damaged or can't be read.
+- **Saving:** working out, writing and reading the rows of minutes.csv; that the program's own files always start; and that the current lesson is saved when it should be and loaded again, even through crashes, power cuts and a full disk.
 
 The program knows only what it's told. It doesn't replace someone watching the water.
