@@ -7,7 +7,7 @@ Two small bugs, both after a list is edited. I found no panic, no lost minutes i
 I typed into the built program on a pseudo-terminal, and tried:
 - `+` before a check-in, after `e`, among the instructors, held down, under the question about quitting, over a limit and past midnight. Also after a kill, with gaps on each side of a minute and of the turn's end, and after a 63-second freeze.
 - Restarts with edited lists and options, SIGHUP, SIGTERM, a closed terminal, Ctrl-C, Ctrl-Z, a failing save, a second copy, links, a replaced folder, and piping the program into itself.
-- minutes.csv cut at every byte, doubled and in other encodings, a logbook cut short, odd lists, and over 4,000 names made of quotes, formula signs and invisible characters.
+- minutes.csv cut at every byte, doubled and in other encodings, a logbook cut short, odd lists, and thousands of names made of quotes, formula signs and invisible characters.
 - 28,800 random keys with clicks, resizes and restarts, lone groups of 17 to 20, and 10,000 children in 100 groups, where a key took 0.06 s.
 
 The cases below use the sample class with `--places 4 --groups 2`, unless they say otherwise.
