@@ -46,3 +46,45 @@ In a scratch copy I made these six slips together, and `stet prove` still passed
 - The area's size is taken from the wrong option.
 - The folder's lock is let go as soon as it's taken.
 - A logbook that can't be read is taken for a missing one.
+
+## 2027-01-07, a second review, at 79d7cd2
+
+Three more bugs. The first can call a tired child to an instructor who's away. I found no panic and no lost minutes. The code hasn't changed since the review above, so its bugs are still open.
+
+I typed into the built program at 80 by 24, where that review hadn't looked:
+- A new date while the program runs, after a 70-second freeze and after a restart, with marks made before the old turn's head count. To bring midnight near, I set TZ to a rule such as `AAA-7:12:30`.
+- Marks made twice, long skills, and turns of 17 to 40 with a failing save and a notice on the screen together.
+- Ctrl-C, Ctrl-Z and the bell under the question about quitting, pasted keys, clicks in the turn's panel, and 16 stray control keys and escape sequences.
+- 30 class lists with other separators, encodings, stray quotes and repeated headings, 12 ways to write a limit, huge and repeated options, and four time zones.
+- A child who never goes in, and a whole turn with 30,000 rows of history, whose keys and saves took 0.2 s in all.
+
+The cases below use the sample class with `--places 4`, unless they say otherwise.
+
+### Bugs
+
+**1. Marks made on a new date are dropped at the head count, if the program was left running.**
+- Input: count 10, press Space, and check Ada, Ben and Elif in and out. Skip the last head count, and leave the program running or asleep until another date, as when the laptop is shut until next week. On the new date, mark Chidi tired and Tom away. Count 10, count 10 again when it asks, and press Space.
+- Right answer: Maria has the group, and Chidi isn't in it. Rule 5 of NOTES.md says that a tired child or an instructor who's away is never called. "On a new date everyone is here and rested" doesn't cover marks that were made on that date. If the program is restarted on the new date, the same keys call Dara and Greta with Maria.
+- What it did: it showed and saved both marks, and cleared them at the first count, with no notice. Space called "Kicking, with Tom", with Chidi as number 1.
+- A child's absence is dropped too. Mark Jun away on the new date, and count 9. That's accepted, but it asks again, and a second 9 gives "You counted 9, but 10 should be here. CHECK THE WATER NOW."
+
+**2. Marking a tired child away and then here makes them ready.**
+- Input: with Ada chosen, press `t`, and then `a` twice, as when she leaves for a moment or a slip is taken back. Count 10 and press Space.
+- Right answer: Ada is resting, and isn't called. NOTES.md says "A tired child rests until they're marked rested", and nobody marked her so.
+- What it did: she was ready, and was called as number 1.
+- A claim in src/app.stet and a model in src/view.tests both expect "here" to mean ready, so the owner may prefer to change the rule.
+
+**3. With a long skill, the screen doesn't say which instructor has a lone group.**
+- Input: list Ada, Ben, Cy and Di, each with the skill `Push and glide on the front with arms extended and log roll onto the back`. Count 4 and press Space.
+- Right answer: the screen says that these three are Maria's. The helper has to know, since Tom may take only two. README.md's limits say that a long skill and an instructor's name may need a second row, and with two groups the heading does wrap.
+- What it did: the heading ended `onto the back, …`, and nothing else on the screen said whose group it was. Tom's turn had the same heading. The later turns left out the instructor too.
+
+### For the owner to decide
+
+I saw each of these. They look deliberate or aren't ruled out, but could hurt.
+- **A child who won't go in takes every turn.** Dara was called and checked out without going in, so she stayed at 0:00. She and Greta then had five turns running, while Hugo, Ines and Jun had none. Nothing on the screen suggests marking her tired.
+- **A click on a name in the turn's panel chooses nobody, without a word.** With `--groups 2`, check all four in, click `2 Ben` there, and press `o`. That checks out Chidi, who was chosen last. Only a click in the class list chooses.
+- **Ditto marks in children.csv can drop a child.** With a `notes` column, the rows `Ben,Float,"` and `Cy,Float,"` are read as one, as CSV has it. Cy isn't in the class, and a head count without him matches. Ditto marks in the skill column drop him too, and give Ben the skill `Cy,`.
+- **A second row of headings becomes a child.** Join two class lists, and a child called `name` is added, with the skill `skill`.
+- **A count that's typed before a sleep can be entered after it.** Type `10`, freeze the program for 70 seconds, and press Enter, as one might to wake a laptop. It says "All 10 are counted".
+- **Correcting a name clears its mark.** Mark Ada tired and Tom away, quit, and correct them to Adah and Thom. With `--groups 2`, the next turn calls both. NOTES.md says only that a renamed child "starts from zero".
