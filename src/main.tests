@@ -889,3 +889,82 @@ test "+ doesn't stop the bell of last week's turn" with scenarios {
     expect saved_rows() == first_week
   })
 }
+
+const down = "\x1b[B"
+
+// The keys that choose a child by their row in the class list.
+fn arrows_to(position: Int) -> Text { "\x1b[H{down.repeat(position)}" }
+
+// Ada, Ben and Elif swim for five minutes and are checked out, but heads aren't counted.
+fn skip_last_count() -> HostProcess {
+  pond = start_three()
+  scenarios.move_clock(5m)
+  press(pond, "1o2o3o", "HEAD COUNT")
+  pond
+}
+
+// The first count ends the old turn, and the new date's lesson then asks for its own.
+fn count_twice(pond: HostProcess, heads: Int) {
+  press(pond, "{heads}\r", "No group is called")
+  scenarios.wait(1s)
+  press(pond, "{heads}\r", "All {heads} are counted")
+}
+
+test "marks made on a new date outlast the old turn's head count, and a restart" with scenarios {
+  scenarios.run(main, autostart: false, () => {
+    var pond = skip_last_count()
+    scenarios.move_clock(24h * 7)
+    press(pond, "{arrows_to(2)}t\t{down}a", "Tom, away")
+    if each(false, true) {
+      pond.signal(:kill)
+      pond = start("HEAD COUNT")
+    }
+
+    count_twice(pond, 10)
+    press(pond, " ", "Call these names")
+    shown = screen(pond)
+    expect shown.contains("╭ Blowing bubbles, with Maria") and shown.contains("Tom, away")
+    expect shown.contains("1 Dara  called") and shown.contains("2 Greta  called")
+    expect shown.contains("Chidi      Kicking           0:00 resting")
+    expect saved_rows() == first_week
+  })
+}
+
+test "the old date's marks go at once, and an absence on the new one raises no alarm"
+    with scenarios {
+  scenarios.run(main, autostart: false, () => {
+    pond = skip_last_count()
+    press(pond, "{arrows_to(7)}t{arrows_to(8)}a", "Ines       Back float        0:00 away")
+    scenarios.move_clock(24h * 7)
+    press(pond, "", "Hugo       Kicking           0:00 ready")
+    expect screen(pond).contains("Ines       Back float        0:00 ready")
+
+    press(pond, "{arrows_to(9)}a", "Jun        Kicking           0:00 away")
+    count_twice(pond, 9)
+    press(pond, " ", "╭ Kicking, with Tom")
+    shown = screen(pond)
+    expect shown.contains("1 Chidi  called") and shown.contains("2 Femi  called")
+    expect shown.contains("Jun        Kicking           0:00 away")
+    expect not shown.contains("should be here")
+  })
+}
+
+test "Space just after midnight calls nobody on the old date's head count" with scenarios {
+  scenarios.run(main, autostart: false, () => {
+    write_class_of_ten()
+    scenarios.move_clock(15h - 30s)
+    pond = start("HEAD COUNT")
+    press(pond, "10\r", "All 10 are counted")
+
+    // This keeps the old date's lesson going.
+    if each(false, true) {
+      scenarios.set_disk_fault(:full)
+      press(pond, "tt", "NOT SAVED")
+    }
+
+    scenarios.move_clock(40s)
+    pond.type_text(" ")
+    scenarios.wait(1s)
+    expect screen(pond).contains("No group is called") and screen(pond).contains("HEAD COUNT")
+  })
+}
