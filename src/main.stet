@@ -84,6 +84,16 @@ fn end_turn_with_its_date(local: Zone, now: Moment, edit state: App) {
     }
   }
 
+  // No mark and no head count outlasts its date, and on the same date this changes nothing.
+  claim if is_new_date {
+    state.lesson.children.all(child => child.readiness is :ready)
+      and state.lesson.instructors.all(one => one.is_here)
+      and state.lesson.stage is not :counted
+      and state.digits.is_empty()
+  } else {
+    state == old state
+  }
+
   if local.to_local(now).date == local.to_local(state.now).date { return }
 
   state.advance_to(now)

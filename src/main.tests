@@ -1,4 +1,5 @@
 // These tests run the real main on a simulated machine, where waiting takes no time.
+import random
 import extra/tui
 import server/scenarios {
   CommandResult, HostProcess, becomes_true, read_file, read_file_bytes, run_command, start_command,
@@ -966,5 +967,108 @@ test "Space just after midnight calls nobody on the old date's head count" with 
     pond.type_text(" ")
     scenarios.wait(1s)
     expect screen(pond).contains("No group is called") and screen(pond).contains("HEAD COUNT")
+  })
+}
+
+type Doing =
+  | tire_ada
+  | toggle_ben
+  | toggle_maria
+  | count
+  | turn
+  | next_date
+  | previous_date
+  | restart
+  | fill_disk
+  | free_disk
+
+type Doings = List<Doing> where it.size <= 12
+
+// What the helper has said since the date last changed.
+type Diary {
+  pond: HostProcess,
+  is_ada_tired: Bool = false,
+  is_ben_away: Bool = false,
+  is_maria_away: Bool = false,
+  has_counted: Bool = false,
+}
+
+// Returns the screen once the keys, and any new lesson that they begin, have been dealt with.
+fn Diary.press(self, keys: Str) -> Text {
+  @pond.type_text(keys)
+  scenarios.wait(500ms)
+  screen(@pond)
+}
+
+fn Diary.follow(edit self, doing: Doing) {
+  match doing {
+    :tire_ada => {
+      _ = @press("{arrows_to(0)}t")
+      @is_ada_tired = not @is_ada_tired
+    }
+    :toggle_ben => {
+      _ = @press("{arrows_to(1)}a")
+      @is_ben_away = not @is_ben_away
+    }
+    :toggle_maria => if not @press("\ta\t").contains("The instructor stays") {
+      @is_maria_away = not @is_maria_away
+    }
+    :count => {
+      expect not @press("{3 - Int(@is_ben_away)}\r").contains("should be here")
+      @has_counted = true
+    }
+    :turn => if @press(" ").contains("Call these names") {
+      expect @has_counted and not @is_maria_away
+      @check_marks()
+      _ = @press("1o2o")
+    }
+    :next_date | :previous_date => {
+      scenarios.move_clock(if doing is :next_date { 24h } else { -24h })
+      self = Diary { pond: @pond }
+      _ = @press("")
+    }
+    :restart => {
+      @follow(:free_disk)
+      @pond.signal(:kill)
+      @pond = start("HEAD COUNT")
+    }
+    :fill_disk => scenarios.set_disk_fault(:full)
+    :free_disk => {
+      scenarios.set_disk_fault(:ok)
+      expect becomes_true(15s, () => not @press("").contains("NOT SAVED"))
+    }
+  }
+
+  @check_marks()
+}
+
+fn Diary.check_marks(self) {
+  shown = screen(@pond)
+  lines = shown.lines()
+  expect lines.any(line => line.starts_with("│Ada ") and line.contains("resting")) == @is_ada_tired
+  expect lines.any(line => line.starts_with("│Ben ") and line.contains("away")) == @is_ben_away
+  expect shown.contains("Maria, away") == @is_maria_away
+}
+
+fn keep_diary(doings: [Doing]) {
+  write_class()
+  var diary = Diary { pond: start("HEAD COUNT") }
+  for doing in [Doing.count, :turn] { diary.follow(doing) }
+  for doing in doings { diary.follow(doing) }
+}
+
+test "whatever happens, a mark lasts until it's taken back or its date is over" (doings: Doings)
+    with scenarios {
+  set_time_limit(120s)
+  scenarios.run(main, autostart: false, () => keep_diary(doings))
+}
+
+// Generated lists are mostly short.
+test "through many dates, a mark lasts until it's taken back or its date is over" with scenarios {
+  set_time_limit(120s)
+  scenarios.run(main, autostart: false, () => {
+    var rng = random.new(each(1..=4))
+    likely = Doing.all[..] + [Doing.count, :count, :turn, :turn]
+    keep_diary(List.filled_by(100, _ => likely[rng.below(likely.size)]))
   })
 }
