@@ -5,7 +5,7 @@
 
 ## Rules that must always hold
 1. No group is called until everyone from every group of the last turn is confirmed out, by name. Neither the clock nor a restart checks anyone out.
-2. No group is called without a new head count that matches the children who are here.
+2. No group is called without a new head count, on that date, that matches the children who are here.
 3. No group is larger than its instructor's limit, and a turn's groups together are no larger than the fenced area holds. If a restart lowers a limit below that, or takes one of the turn's instructors off the list, the whole turn ends at once, and `+` gives it no more time while that's so. Correcting an instructor's name in mid-turn counts as taking them off.
 4. No child is called while a ready child with the same skill and less water time stays on the bank.
 5. A child who is tired or away is never called, and nor is an instructor who is away.
@@ -18,6 +18,7 @@
 12. No child or instructor is in two groups, and nobody joins or changes a group after the call, even through a restart.
 13. Only `+` gives a turn more time, and each press leaves at most one more minute to run.
 14. `+` checks nobody in or out.
+15. A mark, of tired or away, lasts until the helper takes it back, or until the date on which it was made is over.
 
 ## Other rules
 - A turn has up to `--groups` groups, or one if that isn't given. They're called together, and share one clock, one bell and one head count. A group that comes out early isn't replaced.
@@ -29,7 +30,7 @@
 - Until everyone is out, a digit starts a new number, unless the digits before it begin a longer number in the turn. So in a turn of twelve, `1` `2` is 12, `1` `3` is nobody, and `2` `3` is 3.
 - During a head count, the digits typed so far are one number. Enter takes it as the count. `i`, `o`, `t` or `a` takes it as a child's number, and empties the count. If Space or an instructor's `a` empties the count first, the number still stands as a child's.
 - An arrow after a head count's digits chooses a child in their place, and leaves them in the count for Enter.
-- After a number that nobody has, each of `i`, `o`, `t` and `a` says so, until a child is chosen by number, arrow or mouse. The wheel chooses only if it moves the selection. The arrows go on from the last child chosen. Each start and each new date begins with the first child chosen.
+- After a number that nobody has, each of `i`, `o`, `t` and `a` says so, until a child is chosen by number, arrow or mouse. The wheel chooses only if it moves the selection. The arrows go on from the last child chosen. Each start and each new date's lesson begins with the first child chosen.
 - A group is as large as its limits allow, so a child may swim twice running to fill one.
 - Each new group goes to the next instructor in the list who's here, and the next turn goes on from the one after the last who was given a group. One who has a group can't be marked away until the turn's head count matches.
 - After a restart, each child is in their own group, with the instructor and the skill that it was called with. A different `--groups` applies from the next call.
@@ -41,7 +42,7 @@
 - Like `e`, `+` ends a child's number, so `1` `+` `2` is 2, and leaves a head count's digits as they are.
 - The bell rings every 3 seconds from the end of a turn until the last check-out, or until `+` gives a minute. While anyone is unaccounted for, Ctrl-C asks first and Ctrl-Z does nothing.
 - If the program is stopped or the computer sleeps for over a minute, that time counts only up to the end of the turn, with any extra minutes, and a head count lapses. Setting the clock back doesn't lengthen a turn.
-- A lesson is one local date. On a new date everyone is here and rested, and water time starts from zero. A turn ends with its date, and its groups still have to be checked out and counted.
+- A lesson is one local date. As soon as the date changes, everyone is here and rested, and a head count lapses, even a half-typed one. A turn ends with its date, and its groups still have to be checked out and counted. The new date's lesson then begins, with the marks made since the change, and asks for its own head count. Its water time starts from zero.
 - Once the program finds that the date has changed, at a start or while it runs, that turn's groups earn no more time on any date, even after `i`, another restart, or the clock going back to its date. What they earned up to then, with the gap's share, stays under the turn's date.
 - Names and skills are matched without regard to capitals, to the kind or number of spaces between words, or to invisible characters. Two children, or two instructors, can't share a name. A child who's renamed starts from zero.
 - A child who's taken off the list keeps their saved minutes. If they're in a group, they stay in the class for that run.

@@ -1,5 +1,6 @@
 // The state of the interface, and what the helper can do to it. There are no ports here, so the
 // caller says what time it is.
+import time { Date }
 import ./groups { NoGroup }
 import ./lesson { Lesson, Miscount, NoMinute, Refusal }
 import ./people { Child }
@@ -37,7 +38,7 @@ pub type Action =
   | check_out
   | end_turn
   | add_minute
-  | expire_turn
+  | change_date(Date)
   | toggle_tired
   | toggle_away
   | toggle_instructor
@@ -108,8 +109,19 @@ pub fn App.act(edit self, action: Action) {
       and lesson.keeps_readiness((old @lesson).children, @lesson.children)
   }
 
-  claim if action is :end_turn | :add_minute | :expire_turn | :toggle_instructor {
+  claim if action is :end_turn | :add_minute | :toggle_instructor {
     @lesson.children == (old @lesson).children
+  }
+
+  // On a new date everyone is here and rested, and is where they were.
+  claim if action is :change_date(today) {
+    @lesson.new_date == today
+      and @lesson.stage is not :counted
+      and @digits.is_empty()
+      and @lesson.instructors.all(one => one.is_here)
+      and every at, child in @lesson.children {
+        child == Child { ..(old @lesson).children[at], readiness: :ready }
+      }
   }
 
   // One action gives a turn more time, and it leaves at most one more minute to run.
@@ -129,7 +141,7 @@ pub fn App.act(edit self, action: Action) {
 
   // One action makes a turn expire, and it stays so until its head count.
   claim if @lesson.stage is :turn(turn) {
-    turn.has_expired == (action is :expire_turn or lesson.is_expired((old @lesson).stage))
+    turn.has_expired == (action is :change_date(_) or lesson.is_expired((old @lesson).stage))
   }
 
   // No action changes anyone's water time, or a turn's instructor, or calls a group uncounted.
@@ -212,7 +224,7 @@ fn App.apply(edit self, action: Action) {
     :check_out => @lesson.check_out(@chosen_child())
     :end_turn => @lesson.end_turn()
     :add_minute => @lesson.add_minute()
-    :expire_turn => @lesson.expire_turn()
+    :change_date(today) => @lesson.change_date(today)
     :toggle_tired => {
       who = @chosen_child()
       match @lesson.children[who].readiness {

@@ -1,7 +1,7 @@
 // The course of a lesson: count heads, call a turn's groups, check them in, time them, check them
 // out, and count again. Children are named by their positions in `children`.
 import json { Json }
-import time
+import time { Date }
 import ./groups
 import ./people { Child, Group, Instructor, Limit, Readiness, group_size, is_same_name, name_key }
 
@@ -56,6 +56,8 @@ pub type Lesson {
   pub readonly miscount: Miscount? = none,
   // The position of the instructor who leads the next group, if they're here.
   rota: Size = 0,
+  // The date that the marks belong to, if the date has changed since this lesson was opened.
+  pub readonly new_date: Date? = none,
 }
   // Every child off the bank is in one of the turn's groups, and no group has more than its
   // instructor may take.
@@ -99,16 +101,20 @@ pub type Lesson {
     }
   }
 
-  claim every method except [expire_turn] {
+  claim every method except [expire_turn, change_date] {
     if is_expired(@stage) { is_expired(old @stage) }
   }
 
   // Only a check-in puts a child in the water, and only a check-out takes them out of it.
   claim every method except [check_in, check_out] { keeps_swimmers(old @children, @children) }
 
-  // A child stays tired or away, and an instructor away, until the helper says otherwise.
-  claim every method except [set_readiness] { keeps_readiness(old @children, @children) }
-  claim every method except [set_instructor_here] { @instructors == old @instructors }
+  // A child stays tired or away, and an instructor away, until the helper says otherwise or the
+  // date changes.
+  claim every method except [set_readiness, change_date] {
+    keeps_readiness(old @children, @children)
+  }
+  claim every method except [set_instructor_here, change_date] { @instructors == old @instructors }
+  claim every method except [change_date] { @new_date == old @new_date }
 
   // Nothing changes who is in the class, what they need, or their practice in earlier lessons.
   claim every method { keeps_class(old @children, @children) }
@@ -243,7 +249,7 @@ pub fn resume(
 ) -> Lesson {
   require listed.all(child => child.place is :bank)
   claim result.settings == settings and result.instructors == instructors
-  claim result.miscount == previous.miscount
+  claim result.miscount == previous.miscount and result.new_date is none
 
   // The class is as it's listed, water time included, apart from where the turn's children are.
   claim result.children.size == (old listed).size
@@ -280,7 +286,14 @@ pub fn resume(
   }
 
   if previous.stage is not :turn(_) {
-    return Lesson { ..previous, settings, children: listed, instructors, stage: :uncounted }
+    return Lesson {
+      ..previous,
+      settings,
+      children: listed,
+      instructors,
+      stage: :uncounted,
+      new_date: none,
+    }
   }
 
   for done, member in previous.children {
@@ -301,7 +314,7 @@ pub fn resume(
     if member.needs_check_out() and listed[at].readiness is :away { listed[at].readiness = :ready }
   }
 
-  Lesson { ..previous, settings, children: listed, instructors }
+  Lesson { ..previous, settings, children: listed, instructors, new_date: none }
 }
 
 pub fn Lesson.turn(self) -> Turn? {
@@ -584,6 +597,21 @@ pub fn Lesson.expire_turn(edit self) {
 
   @end_turn()
   if edit @stage is :turn(turn) { turn.has_expired = true }
+}
+
+// The new date's marks begin at once, though its lesson has to wait for this one to be counted and
+// saved.
+pub fn Lesson.change_date(edit self, today: Date) {
+  claim @new_date == today and @stage is not :counted
+  claim every at, child in @children { child == Child { ..(old @children)[at], readiness: :ready } }
+  claim @instructors.all(one => one.is_here)
+  claim if @stage is :turn(turn) { turn.has_expired and turn.time_left <= 0s }
+
+  @expire_turn()
+  if @stage is :counted { @stage = :uncounted }
+  for edit child in @children { child.readiness = :ready }
+  for edit one in @instructors { one.is_here = true }
+  @new_date = today
 }
 
 // A child who tires in the water stays there until they're checked out.

@@ -16,6 +16,8 @@ pub type Logbook { pub readonly date: Date, other_practice: List<Practice> = [] 
 
 data Saved { saved_at: Moment, logbook: Logbook, lesson: Lesson }
 
+fn Saved.date_of_marks(self) -> Date { @lesson.new_date else @logbook.date }
+
 // A lesson is matched to the lists by name, so it can't be resumed if two children share one.
 pub data NameTwice {}
 
@@ -137,8 +139,9 @@ fn restore(
   // A restart never silences the warning of a wrong head count.
   claim result.1.miscount == (old saved).lesson.miscount
 
-  // Whoever was tired or away still is on the same date. On a new one, everyone is here and rested.
-  claim if (old saved).logbook.date == today {
+  // Whoever was tired or away still is on the date of that mark. On any other, everyone is here and
+  // rested.
+  claim if (old saved).date_of_marks() == today {
     keeps_marks((old saved).lesson.children, result.1.children)
       and keeps_presence((old saved).lesson.instructors, result.1.instructors)
   } else {
@@ -147,7 +150,7 @@ fn restore(
   }
 
   // Later turns go by the lists and the settings as they are now.
-  claim result.0.date == today and result.1.settings == settings
+  claim result.0.date == today and result.1.new_date is none and result.1.settings == settings
   claim lesson.keeps_limits(lists.instructors, result.1.instructors)
   claim every at, listed in lists.children {
     result.1.children.get(at) is some(child)
@@ -159,7 +162,7 @@ fn restore(
 
   var children = lists.children + unlisted_group(saved.lesson, lists.children)
   var instructors = copy lists.instructors
-  if saved.logbook.date == today {
+  if saved.date_of_marks() == today {
     restore_attendance(saved.lesson, edit children, edit instructors)
   }
 

@@ -12,7 +12,7 @@ import ./app { App }
 import ./folder { Unusable }
 import ./lesson { GroupLimit, Lesson, Settings }
 import ./logbook { Logbook }
-import ./people { Limit }
+import ./people { Child, Limit }
 import ./view
 
 type Minutes = Int where it >= 1, "must be at least 1"
@@ -35,7 +35,7 @@ claim never uses files except [files.read, folder.lock, folder.save]
 
 // The screen's claims say which keys count, call, check out and give a minute, so nothing here may
 // go round it.
-claim never uses App.act except [view.show, end_turn_with_its_date]
+claim never uses App.act except [view.show, follow_date]
 claim never uses Lesson.count_heads except [view.show, App.act]
 claim never uses Lesson.call except [view.show, App.act]
 claim never uses Lesson.check_out except [view.show, App.act]
@@ -67,9 +67,10 @@ fn autosave(path: Path, book: Logbook, edit state: App) {
   folder.save(path, book, state.lesson, state.now) catch e { state.save_problem = "{e.unquoted()}" }
 }
 
-// Last week's group mustn't be sent in, or earn time, when the laptop is opened again.
-fn end_turn_with_its_date(local: Zone, now: Moment, edit state: App) {
-  claim before App.act(_, action) { action is :expire_turn }
+// Last week's group mustn't be sent in, or earn time, when the laptop is opened again. Nor do last
+// week's marks and head count stand.
+fn follow_date(local: Zone, now: Moment, edit state: App) {
+  claim before App.act(_, action) { action is :change_date(_) }
 
   // A turn expires just when the date changes, and its group keeps what it had earned by then.
   spec is_new_date = local.to_local(now).date != local.to_local(old state.now).date
@@ -79,8 +80,10 @@ fn end_turn_with_its_date(local: Zone, now: Moment, edit state: App) {
 
   claim if is_new_date {
     every at, before in (old state).lesson.children {
-      state.lesson.children[at]
-        == lesson.caught_up(before, (old state).lesson.stage, now - old state.now)
+      state.lesson.children[at] == Child {
+        ..lesson.caught_up(before, (old state).lesson.stage, now - old state.now),
+        readiness: :ready,
+      }
     }
   }
 
@@ -90,14 +93,16 @@ fn end_turn_with_its_date(local: Zone, now: Moment, edit state: App) {
       and state.lesson.instructors.all(one => one.is_here)
       and state.lesson.stage is not :counted
       and state.digits.is_empty()
+      and state.lesson.new_date == local.to_local(now).date
   } else {
     state == old state
   }
 
-  if local.to_local(now).date == local.to_local(state.now).date { return }
+  today = local.to_local(now).date
+  if today == local.to_local(state.now).date { return }
 
   state.advance_to(now)
-  state.act(:expire_turn)
+  state.act(:change_date(today))
 }
 
 type Outcome = ended(ui.Ending) | new_day
@@ -107,7 +112,7 @@ fn run_on_screen(path: Path, book: Logbook, local: Zone, edit state: App) -> Out
   (ending, received) = terminal.full_screen(time_to_stop, screen => with ScreenIo = screen.io() {
     ui.run(edit state, (edit draft, edit provider) => with ui.View = edit provider {
       now = Clock.now()
-      end_turn_with_its_date(local, now, edit draft)
+      follow_date(local, now, edit draft)
       view.show(edit draft, now)
       autosave(path, book, edit draft)
       ring_at_time(draft)

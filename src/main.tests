@@ -1032,7 +1032,7 @@ fn Diary.follow(edit self, doing: Doing) {
       @pond.signal(:kill)
       @pond = start("HEAD COUNT")
     }
-    :fill_disk => scenarios.set_disk_fault(:full)
+    :fill_disk => scenarios.set_disk_fault(:full, optional: true)
     :free_disk => {
       scenarios.set_disk_fault(:ok)
       expect becomes_true(15s, () => not @press("").contains("NOT SAVED"))

@@ -24,7 +24,7 @@ pub fn show(edit state: App, now: Moment) {
       :call => last ui.is_pressed(key, _, _) returned true and key is :char(' ')
       :check_out => last ui.is_pressed(key, _, _) returned true and key is :char('o')
       :add_minute => last ui.is_pressed(key, _, _) returned true and key is :char('+')
-      :expire_turn => false
+      :change_date(_) => false
       else => true
     }
   }
@@ -36,6 +36,7 @@ pub fn show(edit state: App, now: Moment) {
   claim never uses Lesson.check_out except [App.act, forecast.later_turns]
   claim never uses Lesson.set_readiness except [App.act]
   claim never uses Lesson.add_minute except [App.act]
+  claim never uses Lesson.change_date except [App.act]
 
   _ = ui.every("clock", tick)
   state.advance_to(now)
