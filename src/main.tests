@@ -1072,3 +1072,89 @@ test "through many dates, a mark lasts until it's taken back or its date is over
     keep_diary(List.filled_by(100, _ => likely[rng.below(likely.size)]))
   })
 }
+
+table ListEdit | from: Str          | to: Str {
+  remove_ada   | "Ada,Back float\n" | ""
+  rename_ada   | "Ada,"             | "Adah,"
+}
+
+fn edit_class(change: ListEdit) {
+  listed = saved_file("children.csv").utf8_lossy()
+  write_file("class/children.csv", listed.replace(change.from, change.to))
+}
+
+fn sort_class_backward() {
+  rows = saved_file("children.csv").utf8_lossy().lines()[1..].map(line => "{line}\n")
+  write_file("class/children.csv", "name,skill\n{rows.sorted().reversed().join("")}")
+}
+
+fn quit_in_turn(pond: HostProcess) {
+  pond.type_text("qy")
+  expect pond.wait_for_exit(5s) == 0
+}
+
+// Starts the program, and expects Ada, Ben, Elif and Chidi to be in the water, as numbers 1 to 4.
+fn start_with_four_in() -> HostProcess {
+  pond = start("If someone comes out early", "--groups 2")
+  expect samples.column(screen(pond), 0).replace("  in the water", "")
+    == "Back float, with Maria / 1 Ada / 2 Ben / 3 Elif"
+  expect samples.column(screen(pond), 1) == "Kicking, with Tom / 4 Chidi  in the water"
+  pond
+}
+
+fn check_ada_out_by_number(pond: HostProcess) {
+  press(pond, "1o", "1 Ada  out")
+  for child in ["2 Ben", "3 Elif", "4 Chidi"] {
+    expect screen(pond).contains("{child}  in the water")
+  }
+}
+
+test "a child who's renamed or taken off the list keeps their number" with scenarios {
+  scenarios.run(main, autostart: false, () => {
+    quit_in_turn(four_in_for(0s))
+    edit_class(each(ListEdit.all))
+    quit_in_turn(start_with_four_in())
+    check_ada_out_by_number(start_with_four_in())
+  })
+}
+
+test "sorting the list leaves this turn's numbers, and sets the next one's" with scenarios {
+  scenarios.run(main, autostart: false, () => {
+    quit_in_turn(four_in_for(0s))
+    sort_class_backward()
+    pond = start_with_four_in()
+    scenarios.move_clock(5m)
+    press(pond, "", "TIME!")
+    press(pond, "1o2o3o4o10\r ", "Call these names")
+    expect samples.column(screen(pond), 0)
+      == "Kicking, with Maria / 1 Jun  called / 2 Hugo  called / 3 Femi  called"
+    expect samples.column(screen(pond), 1) == "Back float, with Tom / 4 Ines  called"
+  })
+}
+
+// The program wrote this before it saved numbers. Its times have been changed, and five children on
+// the bank have been left out.
+const unnumbered_logbook = `{"saved_at":"2027-03-01T08:59:00Z",`
+  + `"logbook":{"date":"2027-03-01","other_practice":[]},`
+  + `"lesson":{"settings":{"places":4,"turn_length":300,"most_groups":2},"children":[`
+  + `{"name":"Ada","skill":"Back float","readiness":"ready","place":"water","today":0,"earlier":0,"group":0},`
+  + `{"name":"Ben","skill":"Back float","readiness":"ready","place":"water","today":0,"earlier":0,"group":0},`
+  + `{"name":"Chidi","skill":"Kicking","readiness":"ready","place":"water","today":0,"earlier":0,"group":1},`
+  + `{"name":"Dara","skill":"Blowing bubbles","readiness":"ready","place":"bank","today":0,"earlier":0,"group":0},`
+  + `{"name":"Elif","skill":"Back float","readiness":"ready","place":"water","today":0,"earlier":0,"group":0}],`
+  + `"instructors":[{"name":"Maria","limit":3,"is_here":true},{"name":"Tom","limit":2,"is_here":true}],`
+  + `"stage":{"turn":{"stet_version":2,"groups":[`
+  + `{"instructor":{"name":"Maria","limit":3,"is_here":true},"skill":"Back float"},`
+  + `{"instructor":{"name":"Tom","limit":2,"is_here":true},"skill":"Kicking"}],`
+  + `"time_left":300,"has_started":true,"has_expired":false}},"rota":2}}`
+
+test "a turn that was saved without its numbers has those that it showed" with scenarios {
+  scenarios.run(main, autostart: false, () => {
+    write_class_of_ten()
+    write_file("class/logbook.json", unnumbered_logbook)
+    edit_class(each(ListEdit.all))
+    if each(false, true) { sort_class_backward() }
+    quit_in_turn(start_with_four_in())
+    check_ada_out_by_number(start_with_four_in())
+  })
+}
