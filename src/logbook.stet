@@ -121,6 +121,11 @@ fn restore(
     }
   }
 
+  // Each number still means the same child.
+  claim lesson.in_number_order(result.1).map(who => name_key(result.1.children[who].name))
+    == lesson.in_number_order((old saved).lesson)
+      .map(who => name_key((old saved).lesson.children[who].name))
+
   // Children have time left in the water only on the date of their call, and within the limits as
   // they're now listed. Such a turn loses just the time that has passed.
   claim if (old saved).lesson.stage is :turn(was) and result.1.stage is :turn(turn) {

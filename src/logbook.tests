@@ -301,10 +301,17 @@ fn Clerk.restart(edit self, restart: Restart) {
   }
 
   text = @logbook.to_json(@current, saved_at)
+  called = numbered_pupils(@current)
   @day = restart.day
   settings = if restart.has_two_groups { samples.two_groups } else { samples.settings }
   (@logbook, @current) =
     open(text.bytes, Roster { ..lists(), children }, settings, date_of(@day), saved_at)
+  expect numbered_pupils(@current) == called
+}
+
+// Returns the turn's pupils, from number 1 on.
+fn numbered_pupils(current: Lesson) -> List<Pupil> {
+  current.lineup().map(who => pupil_named(current.children[who].name))
 }
 
 fn Clerk.check(self) {
