@@ -19,6 +19,7 @@
 13. Only `+` gives a turn more time, and each press leaves at most one more minute to run.
 14. `+` checks nobody in or out.
 15. A mark, of tired or away, lasts until the helper takes it back, or until the date on which it was made is over.
+16. While a turn is listed, each number means the same child, through any restarts and edits.
 
 ## Other rules
 - A turn has up to `--groups` groups, or one if that isn't given. They're called together, and share one clock, one bell and one head count. A group that comes out early isn't replaced.
@@ -26,7 +27,7 @@
 - The fenced area's size is a safety limit, so it has no default, and the helper has to give it.
 - A group's children all have the same next skill, even if that leaves places empty.
 - "Least water time" is today's, so that a newcomer doesn't take every turn. Earlier lessons only break ties.
-- Numbers run on from 1 across the turn, group by group in the order that they were started, and in the class list's order within each. A child keeps their number for as long as the turn is listed, even once everyone is out. With no group listed, nobody has a number.
+- At the call, numbers run on from 1 across the turn, group by group in the order that they were started, and in the class list's order within each. A child keeps their number until the turn's head count matches, even once everyone is out. With no group listed, nobody has a number.
 - Until everyone is out, a digit starts a new number, unless the digits before it begin a longer number in the turn. So in a turn of twelve, `1` `2` is 12, `1` `3` is nobody, and `2` `3` is 3.
 - During a head count, the digits typed so far are one number. Enter takes it as the count. `i`, `o`, `t` or `a` takes it as a child's number, and empties the count. If Space or an instructor's `a` empties the count first, the number still stands as a child's.
 - An arrow after a head count's digits chooses a child in their place, and leaves them in the count for Enter.
@@ -46,7 +47,7 @@
 - Once the program finds that the date has changed, at a start or while it runs, that turn's groups earn no more time on any date, even after `i`, another restart, or the clock going back to its date. What they earned up to then, with the gap's share, stays under the turn's date.
 - Names and skills are matched without regard to capitals, to the kind or number of spaces between words, or to invisible characters. Two children, or two instructors, can't share a name. A child who's renamed starts from zero.
 - A child who's taken off the list keeps their saved minutes. If they're in a group, they stay in the class for that run.
-- If a child in a group is renamed, the old name has to be checked out, and both names are in the class for that run. So the head count expects one too many until the old name is marked away.
+- If a child in a group is renamed, the old name keeps the number and has to be checked out, and both names are in the class for that run. So the head count expects one too many until the old name is marked away.
 - At 80 columns by 24 rows, a turn of four groups and twelve children shows whole, with the prompt and a wrong count's warning. Children who don't fit on the screen can still be chosen by number, and hold up the next turn. A small terminal cuts the warnings short too.
 - If a save fails, the lesson goes on under a warning, and the save is retried every 10 seconds. Minutes that still can't be saved are printed at the end. A new date's lesson doesn't begin until a save has worked, so turns until then go under the old date.
 - A damaged list or logbook stops the program from starting, and so does another copy that has the same folder open.

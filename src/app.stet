@@ -78,7 +78,6 @@ pub fn App.advance_to(edit self, now: Moment) {
 
   @lesson.catch_up(now - @now)
   @now = now
-  proof lesson.keeps_numbers(old @lesson, @lesson)
 }
 
 // Applies the action to the lesson, or says why it can't be.
@@ -197,10 +196,9 @@ spec fn choice(state: App) -> Int? {
   if state.unknown_number is none { state.selected_child } else { none }
 }
 
-// Numbers run on from 1 across the whole turn.
 spec fn numbered(current: Lesson, digits: Str) -> Int? {
   number = try parsed_int(digits)
-  lesson.in_number_order(current).get(number - 1)
+  current.children.find_where(child => child.place is not :bank and child.number == number)
 }
 
 spec fn after_letter(child: Child, action: Action) -> Child {
@@ -286,8 +284,9 @@ fn App.choose_number(edit self, number: Str) {
     none => @unknown_number is not none
   }
 
-  lineup = @lesson.lineup()
-  if number.to_int() is some(value) and lineup.get(value - 1) is some(who) {
+  if number.to_int() is some(value)
+      and @lesson.children.find_where(child => child.is_in_group() and child.number == value)
+        is some(who) {
     @choose_child(who)
   } else {
     @unknown_number = number

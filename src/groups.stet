@@ -87,10 +87,69 @@ fn find_room(started: [Group], sizes: [Size], skill: Text) -> Size? {
   none
 }
 
+pub fn give_numbers(edit children: List<Child>) {
+  claim is_numbered(children) and only_numbers(old children, children)
+
+  order = off_the_bank(children).sorted_by(at => children[at].group)
+  for given, who in order {
+    invariant only_numbers(old children, children)
+    invariant every done in 0..given { children[order[done]].number == done + 1 }
+
+    children[who].number = given + 1
+  }
+}
+
+// Returns the positions of the turn's children, in the class list's order.
+pub fn off_the_bank(children: [Child]) -> List<Size> {
+  claim result.size == children.count(child => child.place is not :bank)
+  claim every at in result { at < children.size and children[at].place is not :bank }
+  claim every at, child in children {
+    if child.place is not :bank { result.has(at) }
+  }
+
+  claim every behind in 0..result.size {
+    every ahead in 0..behind { result[ahead] < result[behind] }
+  }
+
+  var found = List<Size>()
+  for at, child in children {
+    if child.is_in_group() { found.push(at) }
+  }
+
+  found
+}
+
+// Numbers run on from 1, group by group, and in the class list's order within each.
+pub spec fn is_numbered(children: [Child]) -> Bool {
+  every first, one in children {
+    if one.place is not :bank {
+      1 <= one.number <= children.count(child => child.place is not :bank)
+        and every second, other in children {
+          if other.place is not :bank
+              and (one.group < other.group or (one.group == other.group and first < second)) {
+            one.number < other.number
+          }
+        }
+    }
+  }
+}
+
+pub spec fn only_numbers(before: [Child], after: [Child]) -> Bool {
+  after.size == before.size and every at, child in after {
+    child
+      == if child.place is :bank {
+        before[at]
+      } else {
+        Child { ..before[at], number: child.number }
+      }
+  }
+}
+
 // Each child is as they were, or has been called to a group.
 pub spec fn only_calls(before: [Child], after: [Child]) -> Bool {
   after.size == before.size and every at, child in after {
-    child == before[at] or child == Child { ..before[at], place: :called, group: child.group }
+    child == before[at]
+      or child == Child { ..before[at], place: :called, group: child.group, number: child.number }
   }
 }
 

@@ -80,7 +80,7 @@ pub type Lesson {
     if @stage is :counted { old @stage is :counted }
   }
 
-  // Nobody changes or leaves a group between the call and the head count.
+  // Nobody changes or leaves a group, or changes their number, between the call and the head count.
   claim every method except [call, count_heads] { keeps_groups(old @children, @children) }
 
   // A head count stands only for as long as the same children are here.
@@ -184,6 +184,7 @@ pub spec fn keeps_groups(before: [Child], after: [Child]) -> Bool {
   after.size == before.size and every at in 0..before.size {
     (after[at].place is :bank) == (before[at].place is :bank)
       and after[at].group == before[at].group
+      and after[at].number == before[at].number
   }
 }
 
@@ -258,6 +259,7 @@ pub fn resume(
       ..(old listed)[at],
       place: child.place,
       group: child.group,
+      number: child.number,
       readiness: child.readiness,
     }
   }
@@ -271,7 +273,7 @@ pub fn resume(
   }
 
   // The turn keeps its own instructors, limits and clock, whatever the lists now say. It doesn't
-  // grow, and each child is back in their own group.
+  // grow, and each child is back in their own group, with their own number.
   claim result.stage == if previous.stage is :counted { Stage.uncounted } else { previous.stage }
   claim result.children.count(child => child.place is not :bank)
     == previous.children.count(child => child.place is not :bank)
@@ -281,6 +283,7 @@ pub fn resume(
         is_same_name(child.name, member.name)
           and child.place == member.place
           and child.group == member.group
+          and child.number == member.number
       }
     }
   }
@@ -309,6 +312,7 @@ pub fn resume(
     ) else panic("everyone in the turn is listed")
     listed[at].place = member.place
     listed[at].group = member.group
+    listed[at].number = member.number
 
     // `listed` says who is tired or away, but can't leave a swimmer out of the head count.
     if member.needs_check_out() and listed[at].readiness is :away { listed[at].readiness = :ready }
@@ -317,58 +321,46 @@ pub fn resume(
   Lesson { ..previous, settings, children: listed, instructors, new_date: none }
 }
 
+// Gives numbers to a turn that was saved without them, as its list's order then did.
+pub fn with_numbers(take saved: Lesson) -> Lesson {
+  claim groups.is_numbered(result.children)
+  claim groups.only_numbers((old saved).children, result.children)
+  claim result == Lesson { ..old saved, children: result.children }
+
+  groups.give_numbers(edit saved.children)
+  saved
+}
+
 pub fn Lesson.turn(self) -> Turn? {
   if @stage is :turn(turn) { turn } else { none }
 }
 
-// Returns the positions of the children in one of this turn's groups.
+// Returns the positions of the children in one of this turn's groups, in the order of their
+// numbers.
 pub fn Lesson.members(self, group: Int) -> List<Size> {
-  claim result.map(at => Int(at)) == members_of(@children, group)
-
-  var members = List<Size>()
-  for at, child in @children {
-    if child.is_member_of(group) { members.push(at) }
+  claim every who in result { @children[who].is_member_of(group) }
+  claim every who, child in @children {
+    if child.is_member_of(group) { result.has(who) }
   }
 
-  members
+  @lineup().filter(who => @children[who].group == group)
 }
 
 // Returns the positions of all this turn's children, in the order of their numbers.
 pub fn Lesson.lineup(self) -> List<Size> {
-  claim result.map(at => Int(at)) == in_number_order(self)
-
-  :turn(turn) = @stage else return []
-  var lineup = List<Size>()
-  for group in 0..turn.groups.size { lineup.append(@members(group)) }
-  lineup
-}
-
-spec fn members_of(children: [Child], group: Int) -> [Int] {
-  range_list(0, children.size)
-    .filter(at => children[at].place is not :bank and children[at].group == group)
-}
-
-// Group by group, and in the class list's order within each.
-pub spec fn in_number_order(current: Lesson) -> [Int] {
-  opaque
-
-  :turn(turn) = current.stage else return []
-  range_list(0, turn.groups.size).flat_map(group => members_of(current.children, group))
-}
-
-pub proof fn keeps_numbers(before: Lesson, after: Lesson) {
-  require keeps_turn(before.stage, after.stage), keeps_groups(before.children, after.children)
-  claim in_number_order(after) == in_number_order(before)
-
-  prove every group: Int {
-    members_of(after.children, group) == members_of(before.children, group)
-  } by {
-    filter_same(
-      range_list(0, after.children.size),
-      at => after.children[at].place is not :bank and after.children[at].group == group,
-      at => before.children[at].place is not :bank and before.children[at].group == group,
-    )
+  claim result.size == @children.count(child => child.place is not :bank)
+  claim every who in result { who < @children.size and @children[who].place is not :bank }
+  claim every who, child in @children {
+    if child.place is not :bank { result.has(who) }
   }
+
+  claim every behind in 0..result.size {
+    every ahead in 0..behind {
+      @children[result[ahead]].number <= @children[result[behind]].number
+    }
+  }
+
+  groups.off_the_bank(@children).sorted_by(who => @children[who].number)
 }
 
 pub fn Lesson.children_here(self) -> Size { @children.count(child => child.readiness is not :away) }
@@ -443,7 +435,7 @@ pub fn Lesson.count_heads(edit self, counted: Int) {
     fail Miscount { counted, expected }
   }
 
-  for edit child in @children { (child.place, child.group) = (:bank, 0) }
+  for edit child in @children { (child.place, child.group, child.number) = (:bank, 0, 0) }
   @stage = :counted
   @miscount = none
 }
@@ -469,6 +461,7 @@ pub fn Lesson.call(edit self) {
       and groups.wastes_no_place(@children, turn.groups, most_groups, @settings.places)
       and groups.is_fair_within_skills(@children)
       and groups.is_fair_among_skills(@children, turn.groups)
+      and groups.is_numbered(@children)
   }
 
   // The groups go to the next instructors in the rota, which moves on to the one after the last.
@@ -519,6 +512,7 @@ pub fn Lesson.call(edit self) {
   on_duty = groups.on_duty(@instructors, @rota)
   leaders = on_duty.first_items(@settings.most_groups).map(at => @instructors[at])
   started = groups.form(edit @children, leaders, @settings.places)
+  groups.give_numbers(edit @children)
 
   // The child who started the first group is the one with the least time.
   prove any first in 0..@children.size { groups.is_first_of(@children, 0, first) }

@@ -26,7 +26,20 @@ NameTwice is Shown {
 }
 
 Logbook is Json
-Saved is Json { is_saved = true }
+
+Saved is Json {
+  is_saved = true
+  version = 2
+
+  fn upgrade(take old: SavedV1) -> Saved {
+    Saved { saved_at: old.saved_at, logbook: old.logbook, lesson: lesson.with_numbers(old.lesson) }
+  }
+}
+
+// As it was saved before the children had their numbers.
+data SavedV1 { saved_at: Moment, logbook: Logbook, lesson: Lesson }
+
+SavedV1 is Json
 
 // Returns the logbook and the lesson for `today`, given what `to_json` last wrote, if anything.
 pub fn open(
@@ -106,7 +119,7 @@ fn restore(
   }
 
   // A turn carries on under the instructors and the limits that it was called with, and with the
-  // same groups. No head count is carried over.
+  // same groups and numbers. No head count is carried over.
   claim lesson.keeps_turn((old saved).lesson.stage, result.1.stage)
     and result.1.stage is not :counted
   claim result.1.children.count(child => child.place is not :bank)
@@ -117,14 +130,10 @@ fn restore(
         name_key(child.name) == name_key(member.name)
           and child.place == member.place
           and child.group == member.group
+          and child.number == member.number
       }
     }
   }
-
-  // Each number still means the same child.
-  claim lesson.in_number_order(result.1).map(who => name_key(result.1.children[who].name))
-    == lesson.in_number_order((old saved).lesson)
-      .map(who => name_key((old saved).lesson.children[who].name))
 
   // Children have time left in the water only on the date of their call, and within the limits as
   // they're now listed. Such a turn loses just the time that has passed.
@@ -188,7 +197,12 @@ fn unlisted_group(previous: Lesson, listed: [Child]) -> List<Child> {
   names = Set.of(listed.map(child => name_key(child.name)))
   previous.children
     .filter(child => child.is_in_group() and not names.has(name_key(child.name)))
-    .map(child => Child { name: child.name, skill: spelling(child.skill, listed), group: 0 })
+    .map(child => Child {
+      name: child.name,
+      skill: spelling(child.skill, listed),
+      group: 0,
+      number: 0,
+    })
 }
 
 // Groups compare skills exactly, so a skill has to be spelled as the list now spells it.

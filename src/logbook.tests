@@ -205,7 +205,7 @@ test "each group keeps its children and its instructor when the lists are reorde
   }
 
   var resumed = reopen(first_logbook(), current, 0s, edited).1
-  expect samples.outline(resumed) == ["Float, Maria: Ben Ada", "Kick, Tom: Eli Cy"]
+  expect samples.outline(resumed) == ["Float, Maria: Ada Ben", "Kick, Tom: Cy Eli"]
   expect resumed.turn() == current.turn()
   expect resumed.set_instructor_here(each(0, 1), false) fails Refusal.is_teaching
 }

@@ -22,6 +22,7 @@ pub data Child {
   today: WaterTime = 0s,
   earlier: WaterTime = 0s,  // in all the lessons before today's
   group: Size = 0,          // a position among the turn's groups, unless they're on the bank
+  number: Size = 0,         // what they were called as, from 1, unless they're on the bank
 }
 
 pub fn Child.is_in_group(self) -> Bool { @place is not :bank }

@@ -173,7 +173,7 @@ fn group_columns(state: App, groups: [Group]) {
 }
 
 fn group_list(state: App, lineup: [Size], group: Int) {
-  for position, who in lineup {
+  for who in lineup {
     child = state.lesson.children[who]
     if child.group != group { continue }
 
@@ -181,7 +181,7 @@ fn group_list(state: App, lineup: [Size], group: Int) {
     is_chosen = who == state.selected_child and state.unknown_number is none
     name_style = Style { bold: true, reverse: is_chosen }
     ui.styled_text([
-      Run { text: " {position + 1} {child.name} ", style: name_style },
+      Run { text: " {child.number} {child.name} ", style: name_style },
       Run { text: " {words}", style },
     ])
   }
