@@ -369,3 +369,23 @@ test "through a long run of restarts, minutes.csv and the class agree with a cle
     })
   }))
 }
+
+test "the rota goes on from the same instructor when their list is edited" {
+  (names, next) = each(
+    ("Anna Maria Tom Uma", "Tom"),
+    ("Tom Uma", "Tom"),
+    ("Uma Tom Maria", "Uma"),
+    ("Marie Tom Uma", "Tom"),
+    ("Maria Thom Uma", "Thom"),
+    ("Anna Uma", "Uma"),
+    ("Anna Bo", "Anna"),
+  )
+
+  // Maria has the first turn, and Tom and Uma follow her on the list.
+  var current = samples.kickers(1)
+  _ = samples.call_next(edit current)
+  instructors = names.words().map(name => Instructor { name, limit: 3 })
+  var resumed = reopen(first_logbook(), current, 0s, Roster { ..lists(), instructors }).1
+  _ = samples.call_next(edit resumed)
+  expect resumed.turn()?.groups[0].instructor.name == next
+}
