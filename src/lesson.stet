@@ -252,6 +252,12 @@ pub fn resume(
   claim result.settings == settings and result.instructors == instructors
   claim result.miscount == previous.miscount and result.new_date is none
 
+  // The rota goes on after the same instructor, wherever they're now listed.
+  claim if previous.instructors.get(previous.rota - 1) is some(last)
+      and instructors.any(one => is_same_name(one.name, last.name)) {
+    instructors.get(result.rota - 1) is some(one) and is_same_name(one.name, last.name)
+  }
+
   // The class is as it's listed, water time included, apart from where the turn's children are.
   claim result.children.size == (old listed).size
   claim every at, child in result.children {
