@@ -33,7 +33,7 @@
 - An arrow after a head count's digits chooses a child in their place, and leaves them in the count for Enter.
 - After a number that nobody has, each of `i`, `o`, `t` and `a` says so, until a child is chosen by number, arrow or mouse. The wheel chooses only if it moves the selection. The arrows go on from the last child chosen. Each start and each new date's lesson begins with the first child chosen.
 - A group is as large as its limits allow, so a child may swim twice running to fill one.
-- Each new group goes to the next instructor in the list who's here, and the next turn goes on from the one after the last who was given a group. One who has a group can't be marked away until the turn's head count matches.
+- Each new group goes to the next instructor in the list who's here, and the next turn goes on from the one after the last who was given a group, wherever an edit has put them. If they've been taken off the list, it goes on from the first still listed who came after them, or else from the top. One who has a group can't be marked away until the turn's head count matches.
 - After a restart, each child is in their own group, with the instructor and the skill that it was called with. A different `--groups` applies from the next call.
 - A restart compares the limits with all who were called, even those who are out, since they can be checked in again. If that ends the turn, the screen names each instructor concerned, and says if the area is over its limit, until everyone is out.
 - A child who was called has to be checked out even if they never went in, and can't be marked away until then. Nobody is called in their place.

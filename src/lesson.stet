@@ -294,6 +294,7 @@ pub fn resume(
     }
   }
 
+  rota = moved_rota(previous, instructors)
   if previous.stage is not :turn(_) {
     return Lesson {
       ..previous,
@@ -301,6 +302,7 @@ pub fn resume(
       children: listed,
       instructors,
       stage: :uncounted,
+      rota,
       new_date: none,
     }
   }
@@ -324,7 +326,20 @@ pub fn resume(
     if member.needs_check_out() and listed[at].readiness is :away { listed[at].readiness = :ready }
   }
 
-  Lesson { ..previous, settings, children: listed, instructors, new_date: none }
+  Lesson { ..previous, settings, children: listed, instructors, rota, new_date: none }
+}
+
+// Finds the rota's place in a list that may have been edited. If the last to be given a group has
+// gone, it's at the first of those who came after them that's still listed.
+fn moved_rota(previous: Lesson, listed: [Instructor]) -> Size {
+  last = previous.instructors.get(previous.rota - 1) else return 0
+  if listed.find_where(one => is_same_name(one.name, last.name)) is some(at) { return at + 1 }
+
+  for next in previous.instructors[previous.rota..] {
+    if listed.find_where(one => is_same_name(one.name, next.name)) is some(at) { return at }
+  }
+
+  0
 }
 
 // Gives numbers to a turn that was saved without them, as its list's order then did.
