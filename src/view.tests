@@ -1002,3 +1002,24 @@ test "the line of keys lists +, and fits in 80 columns" {
   )
   expect screen_after(keys).lines()[23].trim() == listed
 }
+
+// Returns the keys for a click on the first place where the screen has this text.
+fn Helper.click_on(edit self, text: Str) -> Text {
+  lines = @press("").lines()
+  row = lines.find_where(line => line.contains(text)) else panic("it's on the screen")
+  click(lines[row].cut_text(text).0.char_count() + 1, row + 1)
+}
+
+test "a click on a child in the turn chooses them, even after a number that nobody has" {
+  var helper = four_in_for(0s)
+  _ = helper.press("{helper.click_on("Ben  in")}o")
+  expect helper.names_in(:out) == ["Ben"]
+  _ = helper.press("9{helper.click_on("Chidi  in")}o")
+  expect helper.names_in(:out) == ["Ben", "Chidi"]
+}
+
+test "a click on a child in a lone group chooses them" {
+  var helper = three_in_the_water()
+  _ = helper.press("{helper.click_on("Ben  in")}o")
+  expect helper.names_in(:out) == ["Ben"]
+}
