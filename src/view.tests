@@ -1023,3 +1023,72 @@ test "a click on a child in a lone group chooses them" {
   _ = helper.press("{helper.click_on("Ben  in")}o")
   expect helper.names_in(:out) == ["Ben"]
 }
+
+// Returns the name in the turn's list at this cell of an 80-column screen, counting from 0.
+fn listed_at(current: Lesson, line: Str, column: Int) -> Text? {
+  is_lone = current.turn()?.groups.size == 1
+  (from, to) = if is_lone { (18, 78) } else if column < 40 { (2, 39) } else { (41, 78) }
+  if not (from <= column < to) { return none }
+
+  var cell = ""
+  for char in line.char_list()[from..to] { cell.push_char(char) }
+  current.children.first_where(child => cell.starts_with(" {child.number} {child.name}  "))?.name
+}
+
+// A click comes after a number that nobody has, with the focus among the instructors.
+fn click_all_over_the_turn(take helper: Helper) {
+  lines = helper.press("0\t").lines().map(line => "{line}")
+  before = helper.state
+  foot = lines.find_where(line => line.starts_with("╰")) else panic("the panel has a border")
+  for row in 0..=foot {
+    for column in 0..80 {
+      _ = helper.press(click(column + 1, row + 1))
+      name = listed_at(before.lesson, lines[row], column) else {
+        expect helper.state == before and helper.session.focused_name() == "instructors"
+        continue
+      }
+
+      _ = helper.press("t")
+      expect helper.names_marked(:tired) == [name]
+      helper.state = before
+      _ = helper.press("\t")
+    }
+  }
+}
+
+// Sixty children in two groups, which are too long for the screen.
+fn crowd_called() -> Helper {
+  var helper = Helper()
+  helper.state.lesson = Lesson.new(
+    lesson.Settings { ..samples.two_groups, places: 60 },
+    List.filled_by(60, at => Child { name: "Child {at + 1}", skill: "Float" }),
+    ["Maria", "Tom"].map(name => people.Instructor { name, limit: 30 }),
+  )
+
+  _ = helper.press("60\r ")
+  helper
+}
+
+test "a click anywhere in the turn's panel chooses the child who's there, or changes nothing" {
+  set_time_limit(120s)
+  click_all_over_the_turn(match each(0..5) {
+    0 => three_in_the_water()
+    1 => all_out()
+    2 => two_groups_called()
+    3 => four_groups_called()
+    else => crowd_called()
+  })
+}
+
+test "a click on either row of a long name chooses that child" {
+  var helper = helper_with(["Ada", "{"y".repeat(40)} {"z".repeat(40)}"], "Maria")
+  _ = helper.press("t2\r {up}")
+  _ = helper.press("{helper.click_on(each("y".repeat(40), "z".repeat(40)))}i")
+  expect helper.state.lesson.children[1].place is :water
+}
+
+test "a click on the turn chooses nobody in the question about quitting" {
+  var helper = four_in_for(0s)
+  _ = helper.press("q{helper.click_on("Ben  in")}no")
+  expect helper.names_in(:out) == ["Chidi"]
+}
