@@ -30,6 +30,7 @@
 - At the call, numbers run on from 1 across the turn, group by group in the order that they were started, and in the class list's order within each. A child keeps their number until the turn's head count matches, even once everyone is out. With no group listed, nobody has a number.
 - Until everyone is out, a digit starts a new number, unless the digits before it begin a longer number in the turn. So in a turn of twelve, `1` `2` is 12, `1` `3` is nobody, and `2` `3` is 3.
 - During a head count, the digits typed so far are one number. Enter takes it as the count. `i`, `o`, `t` or `a` takes it as a child's number, and empties the count. If Space or an instructor's `a` empties the count first, the number still stands as a child's.
+- A click anywhere along a child's row chooses them, in the class list or in their group's. A click elsewhere in the turn's panel changes nothing.
 - An arrow after a head count's digits chooses a child in their place, and leaves them in the count for Enter.
 - After a number that nobody has, each of `i`, `o`, `t` and `a` says so, until a child is chosen by number, arrow or mouse. The wheel chooses only if it moves the selection. The arrows go on from the last child chosen. Each start and each new date's lesson begins with the first child chosen.
 - A group is as large as its limits allow, so a child may swim twice running to fill one.

@@ -41,7 +41,11 @@ pub fn show(edit state: App, now: Moment) {
   _ = ui.every("clock", tick)
   state.advance_to(now)
 
-  turn_panel(state)
+  if turn_panel(state) is some(who) {
+    state.choose_child(who)
+    ui.focus("class")
+  }
+
   ui.row(() => {
     class_panel(edit state)
     ui.column(width: :percent(37), () => {
@@ -108,7 +112,9 @@ fn quit_keys(edit state: App) {
   }
 }
 
-fn turn_panel(state: App) {
+// Returns the child whom the helper has just clicked, if any.
+fn turn_panel(state: App) -> Size? {
+  var clicked: Size? = none
   current = state.lesson
   groups = current.turn()?.groups else []
   title = match groups {
@@ -127,7 +133,7 @@ fn turn_panel(state: App) {
       })
 
       ui.column(width: :fill, () => {
-        if groups.size == 1 { group_list(state, current.lineup(), 0) }
+        if groups.size == 1 { group_list(state, current.lineup(), 0, edit clicked) }
         if groups.is_empty() {
           ui.label("No group is called.")
           ui.label("The fenced area holds {current.settings.places}.", style: dim)
@@ -135,7 +141,7 @@ fn turn_panel(state: App) {
       })
     })
 
-    if groups.size > 1 { group_columns(state, groups) }
+    if groups.size > 1 { group_columns(state, groups, edit clicked) }
 
     if state.step() is :check_out {
       warnings = current.breaches().map(breach => breach_warning(breach))
@@ -145,6 +151,8 @@ fn turn_panel(state: App) {
     if current.miscount is some(miscount) { ui.text(miscount_warning(miscount), style: alarm) }
     ui.text(prompt(state), style: Style { color, bold: true, reverse: state.step() is :check_out })
   })
+
+  clicked
 }
 
 table step_color(step: Step) -> tui.Color {
@@ -157,7 +165,7 @@ table step_color(step: Step) -> tui.Color {
 fn heading(group: Group) -> Text { "{group.skill}, with {group.instructor.name}" }
 
 // In two columns, four groups leave room on 24 rows for the class and the instructors.
-fn group_columns(state: App, groups: [Group]) {
+fn group_columns(state: App, groups: [Group], edit clicked: Size?) {
   lineup = state.lesson.lineup()
   half = groups.size.ceil_div(2)
   ui.row(gap: 2, () => {
@@ -165,14 +173,14 @@ fn group_columns(state: App, groups: [Group]) {
       ui.column(width: :fill, () => {
         for at in first..end {
           ui.text(heading(groups[at]), style: Style { bold: true, underline: true })
-          group_list(state, lineup, at)
+          group_list(state, lineup, at, edit clicked)
         }
       })
     }
   })
 }
 
-fn group_list(state: App, lineup: [Size], group: Int) {
+fn group_list(state: App, lineup: [Size], group: Int, edit clicked: Size?) {
   for who in lineup {
     child = state.lesson.children[who]
     if child.group != group { continue }
@@ -180,10 +188,14 @@ fn group_list(state: App, lineup: [Size], group: Int) {
     (words, style) = status(child.place, child.readiness)
     is_chosen = who == state.selected_child and state.unknown_number is none
     name_style = Style { bold: true, reverse: is_chosen }
-    ui.styled_text([
-      Run { text: " {child.number} {child.name} ", style: name_style },
-      Run { text: " {words}", style },
-    ])
+    ui.column(() => {
+      ui.styled_text([
+        Run { text: " {child.number} {child.name} ", style: name_style },
+        Run { text: " {words}", style },
+      ])
+
+      if ui.is_clicked() { clicked = who }
+    })
   }
 }
 
