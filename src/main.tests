@@ -1158,3 +1158,25 @@ test "a turn that was saved without its numbers has those that it showed" with s
     check_ada_out_by_number(start_with_four_in())
   })
 }
+
+test "neither a half-typed head count nor a finished one outlasts a sleep" with scenarios {
+  scenarios.run(main, autostart: false, () => {
+    write_class_of_ten()
+    pond = start("HEAD COUNT", "--groups 2")
+    press(pond, "10", "then Enter: 10_")
+
+    // Without this wait, the key is the first that the program knows of the sleep.
+    pause = each(0s, 1s)
+    scenarios.move_clock(70s)
+    if pause > 0s { scenarios.wait(pause) }
+    press(pond, "\r", "Type the number of children")
+    expect screen(pond).contains("then Enter: _") and not screen(pond).contains("should be here")
+    press(pond, " ", "The next group waits")
+
+    press(pond, "10\r", "All 10 are counted")
+    scenarios.move_clock(70s)
+    if pause > 0s { scenarios.wait(pause) }
+    press(pond, " ", "The next group waits")
+    expect screen(pond).contains("No group is called")
+  })
+}

@@ -1092,3 +1092,19 @@ test "a click on the turn chooses nobody in the question about quitting" {
   _ = helper.press("q{helper.click_on("Ben  in")}no")
   expect helper.names_in(:out) == ["Chidi"]
 }
+
+test "a number that a sleep takes out of the head count still stands as a child's" {
+  var helper = four_in_for(0s)
+  _ = helper.press("1o2o3o4o2")
+  helper.now += 70s
+  expect helper.press("").contains("then Enter: _")
+  _ = helper.press("i")
+  expect helper.names_in(:water) == ["Ben"]
+}
+
+test "a gap of just a minute leaves a head count's digits" {
+  var helper = all_out()
+  _ = helper.press("10")
+  helper.now += 1m
+  expect helper.press("\r").contains("All 10 are counted")
+}
