@@ -76,6 +76,10 @@ pub fn App.advance_to(edit self, now: Moment) {
     @lesson.children[at] == lesson.caught_up(before, (old @lesson).stage, now - old @now)
   }
 
+  // No head count, finished or half typed, outlasts a gap of over a minute. Any other digits stay.
+  claim if now - old @now > 1m { @lesson.stage is not :counted }
+  claim @digits == if now - old @now > 1m and @lesson.is_everyone_out() { "" } else { old @digits }
+
   @lesson.catch_up(now - @now)
   @now = now
 }

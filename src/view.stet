@@ -29,6 +29,11 @@ pub fn show(edit state: App, now: Moment) {
     }
   }
 
+  // The lesson is told the time before any key counts, so a key that wakes the computer comes after
+  // the sleep.
+  claim before App.enter_count(_) { App.advance_to(now: now) called }
+  claim before App.act(_, _) { App.advance_to(now: now) called }
+
   // The screen takes these steps only through `act`. A forecast plays on a copy.
   claim never uses Lesson.count_heads except [App.act, forecast.later_turns]
   claim never uses Lesson.call except [App.act, forecast.later_turns]

@@ -549,6 +549,7 @@ type Keystroke =
   | enter
   | backspace
   | plus
+  | sleep
 
 // Keeps track of whom the helper has chosen, from just their keys and the numbers on the screen.
 type Typist {
@@ -664,6 +665,12 @@ fn Typist.press(edit self, key: Keystroke) {
       @begun = ""
       expected.add_minute() catch _ {}
     }
+    :sleep => {
+      if before.lesson.is_everyone_out() { @finish_number() }
+      @helper.now += 61s
+      @screen = @helper.press("")
+      expected.catch_up(61s)
+    }
   }
 
   after = @helper.state
@@ -702,7 +709,7 @@ test "whatever is typed, a letter changes just the child last chosen" (keys: Lis
 // Generated lists are mostly short.
 test "through long runs of typing, a letter changes just the child last chosen" {
   set_time_limit(120s)
-  others: List<Keystroke> = [:tab, :space, :enter, :backspace, :plus]
+  others: List<Keystroke> = [:tab, :space, :enter, :backspace, :plus, :sleep]
   var rng = random.new(1)
   for _ in 0..20 {
     check_typing(List.filled_by(50, _ => match rng.below(6) {
