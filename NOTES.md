@@ -20,6 +20,7 @@
 14. `+` checks nobody in or out.
 15. A mark, of tired or away, lasts until the helper takes it back, or until the date on which it was made is over.
 16. While a turn is listed, each number means the same child, through any restarts and edits.
+17. No head count, finished or half typed, outlasts a sleep of over a minute.
 
 ## Other rules
 - A turn has up to `--groups` groups, or one if that isn't given. They're called together, and share one clock, one bell and one head count. A group that comes out early isn't replaced.
@@ -29,7 +30,7 @@
 - "Least water time" is today's, so that a newcomer doesn't take every turn. Earlier lessons only break ties.
 - At the call, numbers run on from 1 across the turn, group by group in the order that they were started, and in the class list's order within each. A child keeps their number until the turn's head count matches, even once everyone is out. With no group listed, nobody has a number.
 - Until everyone is out, a digit starts a new number, unless the digits before it begin a longer number in the turn. So in a turn of twelve, `1` `2` is 12, `1` `3` is nobody, and `2` `3` is 3.
-- During a head count, the digits typed so far are one number. Enter takes it as the count. `i`, `o`, `t` or `a` takes it as a child's number, and empties the count. If Space or an instructor's `a` empties the count first, the number still stands as a child's.
+- During a head count, the digits typed so far are one number. Enter takes it as the count. `i`, `o`, `t` or `a` takes it as a child's number, and empties the count. If Space, an instructor's `a`, a sleep or a new date empties the count first, the number still stands as a child's.
 - A click anywhere along a child's row chooses them, in the class list or in their group's. A click elsewhere in the turn's panel changes nothing.
 - An arrow after a head count's digits chooses a child in their place, and leaves them in the count for Enter.
 - After a number that nobody has, each of `i`, `o`, `t` and `a` says so, until a child is chosen by number, arrow or mouse. The wheel chooses only if it moves the selection. The arrows go on from the last child chosen. Each start and each new date's lesson begins with the first child chosen.
@@ -43,7 +44,7 @@
 - `+` adds a minute to the time left, or sets the clock to 1:00 if there's none. It doesn't start the clock, has no limit, and is for that turn alone. It's refused, with the reason, if no turn is called, if everyone is checked out, or under rules 3 and 11. If another restart puts the limits right, the turn is still ended, but `+` works again.
 - Like `e`, `+` ends a child's number, so `1` `+` `2` is 2, and leaves a head count's digits as they are.
 - The bell rings every 3 seconds from the end of a turn until the last check-out, or until `+` gives a minute. While anyone is unaccounted for, Ctrl-C asks first and Ctrl-Z does nothing.
-- If the program is stopped or the computer sleeps for over a minute, that time counts only up to the end of the turn, with any extra minutes, and a head count lapses. Setting the clock back doesn't lengthen a turn.
+- If the program is stopped or the computer sleeps for over a minute, that time counts only up to the end of the turn, with any extra minutes. Setting the clock back doesn't lengthen a turn.
 - A lesson is one local date. As soon as the date changes, everyone is here and rested, and a head count lapses, even a half-typed one. A turn ends with its date, and its groups still have to be checked out and counted. The new date's lesson then begins, with the marks made since the change, and asks for its own head count. Its water time starts from zero.
 - Once the program finds that the date has changed, at a start or while it runs, that turn's groups earn no more time on any date, even after `i`, another restart, or the clock going back to its date. What they earned up to then, with the gap's share, stays under the turn's date.
 - Names and skills are matched without regard to capitals, to the kind or number of spaces between words, or to invisible characters. Two children, or two instructors, can't share a name. A child who's renamed starts from zero.

@@ -80,7 +80,9 @@ pub fn App.advance_to(edit self, now: Moment) {
   claim if now - old @now > 1m { @lesson.stage is not :counted }
   claim @digits == if now - old @now > 1m and @lesson.is_everyone_out() { "" } else { old @digits }
 
-  @lesson.catch_up(now - @now)
+  gap = now - @now
+  if gap > lesson.longest_watched_gap and @lesson.is_everyone_out() { @end_digits() }
+  @lesson.catch_up(gap)
   @now = now
 }
 
@@ -174,10 +176,7 @@ pub fn App.act(edit self, action: Action) {
   @notice.clear()
 
   // A keypad has + next to Enter, and that slip mustn't spoil a head count.
-  if action is not :add_minute or not @lesson.is_everyone_out() {
-    if @has_new_digit and not @digits.is_empty() { @choose_number(@digits) }
-    @digits.clear()
-  }
+  if action is not :add_minute or not @lesson.is_everyone_out() { @end_digits() }
 
   @needs_saving = true
   prove choice(self) == choice(old self)
@@ -278,6 +277,12 @@ pub fn App.choose_child(edit self, who: Size) {
   @selected_child = who
   @unknown_number = none
   @has_new_digit = false
+}
+
+// Empties the digits, which still stand as a child's number.
+fn App.end_digits(edit self) {
+  if @has_new_digit and not @digits.is_empty() { @choose_number(@digits) }
+  @digits.clear()
 }
 
 // A turn's children are numbered from 1, until the head count after it.

@@ -690,7 +690,7 @@ pub fn Lesson.pass_time(edit self, elapsed: Duration) {
 
 // The screen looks at the clock several times a second, so a longer gap than this means that the
 // computer was asleep, or the program wasn't running.
-const longest_watched_gap = 1m
+pub const longest_watched_gap = 1m
 
 // Allows for the time since the lesson was last brought up to date. That's negative if the
 // computer's clock has been set back, and the turn then carries on from where it was.
