@@ -375,9 +375,10 @@ type Move =
 
 fn Helper.press_on(edit self, who: Size, key: Str) { _ = @press("\x1b[H{down.repeat(who)}{key}") }
 
-fn Helper.restart(edit self) {
+// The lists are those of `fresh`, which is a lesson that hasn't begun.
+fn Helper.restart(edit self, fresh: Lesson) {
   today = time.date(@now)
-  lists = Roster { children: samples.children(), instructors: samples.instructors() }
+  lists = Roster { children: fresh.children, instructors: fresh.instructors }
   settings = @state.lesson.settings
   (book, _) = logbook.open(none, lists, settings, today, @now)
   saved = book.to_json(@state.lesson, @now)
@@ -471,7 +472,7 @@ fn Observer.follow(edit self, edit helper: Helper, move: Move) {
       if @is_clock_running { @time_left -= 1s * Int(seconds) }
     }
     :restart => {
-      helper.restart()
+      helper.restart(samples.new_lesson())
       @has_counted = false
     }
   }
@@ -1114,4 +1115,17 @@ test "a gap of just a minute leaves a head count's digits" {
   _ = helper.press("10")
   helper.now += 1m
   expect helper.press("\r").contains("All 10 are counted")
+}
+
+test "a tired child who steps away comes back tired, until they're marked rested" {
+  var helper = Helper()
+  helper.state.lesson = samples.class_of_ten(samples.two_groups)
+  expect helper.press("tat").contains("Ada is marked away.")
+  if each(false, true) { helper.restart(samples.class_of_ten()) }
+  expect helper.press("a").contains("Ada        Back float        0:00 resting")
+
+  _ = helper.press("10\r ")
+  expect samples.outline(helper.state.lesson)
+    == ["Back float, Maria: Ben Elif", "Kicking, Tom: Chidi Femi"]
+  expect helper.press("t").contains("Ada        Back float        0:00 ready")
 }
