@@ -972,6 +972,7 @@ test "Space just after midnight calls nobody on the old date's head count" with 
 
 type Doing =
   | tire_ada
+  | toggle_ada
   | toggle_ben
   | toggle_maria
   | count
@@ -988,6 +989,7 @@ type Doings = List<Doing> where it.size <= 12
 type Diary {
   pond: HostProcess,
   is_ada_tired: Bool = false,
+  is_ada_away: Bool = false,
   is_ben_away: Bool = false,
   is_maria_away: Bool = false,
   has_counted: Bool = false,
@@ -1004,7 +1006,11 @@ fn Diary.follow(edit self, doing: Doing) {
   match doing {
     :tire_ada => {
       _ = @press("{arrows_to(0)}t")
-      @is_ada_tired = not @is_ada_tired
+      if not @is_ada_away { @is_ada_tired = not @is_ada_tired }
+    }
+    :toggle_ada => {
+      _ = @press("{arrows_to(0)}a")
+      @is_ada_away = not @is_ada_away
     }
     :toggle_ben => {
       _ = @press("{arrows_to(1)}a")
@@ -1014,7 +1020,7 @@ fn Diary.follow(edit self, doing: Doing) {
       @is_maria_away = not @is_maria_away
     }
     :count => {
-      expect not @press("{3 - Int(@is_ben_away)}\r").contains("should be here")
+      expect not @press("{3 - Int(@is_ada_away) - Int(@is_ben_away)}\r").contains("should be here")
       @has_counted = true
     }
     :turn => if @press(" ").contains("Call these names") {
@@ -1044,10 +1050,14 @@ fn Diary.follow(edit self, doing: Doing) {
 
 fn Diary.check_marks(self) {
   shown = screen(@pond)
-  lines = shown.lines()
-  expect lines.any(line => line.starts_with("│Ada ") and line.contains("resting")) == @is_ada_tired
-  expect lines.any(line => line.starts_with("│Ben ") and line.contains("away")) == @is_ben_away
+  expect is_listed_as(shown, "Ada", "resting") == (@is_ada_tired and not @is_ada_away)
+  expect is_listed_as(shown, "Ada", "away") == @is_ada_away
+  expect is_listed_as(shown, "Ben", "away") == @is_ben_away
   expect shown.contains("Maria, away") == @is_maria_away
+}
+
+fn is_listed_as(shown: Str, name: Str, status: Str) -> Bool {
+  shown.lines().any(line => line.starts_with("│{name} ") and line.contains(status))
 }
 
 fn keep_diary(doings: [Doing]) {
@@ -1068,7 +1078,8 @@ test "through many dates, a mark lasts until it's taken back or its date is over
   set_time_limit(120s)
   scenarios.run(main, autostart: false, () => {
     var rng = random.new(each(1..=4))
-    likely = Doing.all[..] + [Doing.count, :count, :turn, :turn]
+    likely =
+      Doing.all[..] + [Doing.count, :count, :turn, :turn, :tire_ada, :toggle_ada, :toggle_ada]
     keep_diary(List.filled_by(100, _ => likely[rng.below(likely.size)]))
   })
 }
