@@ -39,7 +39,7 @@
 - After a restart, each child is in their own group, with the instructor and the skill that it was called with. A different `--groups` applies from the next call.
 - A restart compares the limits with all who were called, even those who are out, since they can be checked in again. If that ends the turn, the screen names each instructor concerned, and says if the area is over its limit, until everyone is out.
 - A child who was called has to be checked out even if they never went in, and can't be marked away until then. Nobody is called in their place.
-- A check-out can be taken back with `i` until the head count. `i` works even after a turn has ended, so that a child who is in the water can always be recorded. A tired child rests until they're marked rested.
+- A check-out can be taken back with `i` until the head count. `i` works even after a turn has ended, so that a child who is in the water can always be recorded. A tired child rests until they're marked rested, even if they go away and come back. `t` is refused for a child who's away.
 - The head count includes tired children. Its prompt doesn't show the expected number, and a wrong count's warning stays until a right one, even through a restart or a new date.
 - `+` adds a minute to the time left, or sets the clock to 1:00 if there's none. It doesn't start the clock, has no limit, and is for that turn alone. It's refused, with the reason, if no turn is called, if everyone is checked out, or under rules 3 and 11. If another restart puts the limits right, the turn is still ended, but `+` works again.
 - Like `e`, `+` ends a child's number, so `1` `+` `2` is 2, and leaves a head count's digits as they are.

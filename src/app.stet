@@ -111,7 +111,8 @@ pub fn App.act(edit self, action: Action) {
   claim if action is :call | :count_heads(_) {
     lesson.keeps_unconfirmed((old @lesson).children, @lesson.children)
       and lesson.keeps_swimmers((old @lesson).children, @lesson.children)
-      and lesson.keeps_readiness((old @lesson).children, @lesson.children)
+      and lesson.keeps_tiredness((old @lesson).children, @lesson.children)
+      and lesson.keeps_attendance((old @lesson).children, @lesson.children)
   }
 
   claim if action is :end_turn | :add_minute | :toggle_instructor {
@@ -125,7 +126,7 @@ pub fn App.act(edit self, action: Action) {
       and @digits.is_empty()
       and @lesson.instructors.all(one => one.is_here)
       and every at, child in @lesson.children {
-        child == Child { ..(old @lesson).children[at], readiness: :ready }
+        child == lesson.unmarked((old @lesson).children[at])
       }
   }
 
@@ -165,7 +166,7 @@ pub fn App.act(edit self, action: Action) {
   // A head count passes only with everyone out, and with the number that the helper gave.
   claim if action is :count_heads(counted) and @lesson.stage is :counted {
     (old @lesson).children.all(child => child.place is :bank | :out)
-      and counted == (old @lesson).children.count(child => child.readiness is not :away)
+      and counted == (old @lesson).children.count(child => not child.is_away)
   }
 
   // Whatever digits are waiting, no other action passes for a head count.
@@ -205,12 +206,12 @@ spec fn numbered(current: Lesson, digits: Str) -> Int? {
 }
 
 spec fn after_letter(child: Child, action: Action) -> Child {
-  match (action, child.place, child.readiness) {
-    (:check_in, :called | :out, :ready | :tired) => Child { ..child, place: :water }
+  match (action, child.place, child.is_away) {
+    (:check_in, :called | :out, false) => Child { ..child, place: :water }
     (:check_out, :called | :water, _) => Child { ..child, place: :out }
-    (:toggle_tired, _, :ready) => Child { ..child, readiness: :tired }
-    (:toggle_tired, _, :tired) | (:toggle_away, _, :away) => Child { ..child, readiness: :ready }
-    (:toggle_away, :bank | :out, _) => Child { ..child, readiness: :away }
+    (:toggle_tired, _, false) => Child { ..child, is_tired: not child.is_tired }
+    (:toggle_away, _, true) => Child { ..child, is_away: false }
+    (:toggle_away, :bank | :out, false) => Child { ..child, is_away: true }
     else => child
   }
 }
@@ -228,16 +229,11 @@ fn App.apply(edit self, action: Action) {
     :change_date(today) => @lesson.change_date(today)
     :toggle_tired => {
       who = @chosen_child()
-      match @lesson.children[who].readiness {
-        :ready => @lesson.set_readiness(who, :tired)
-        :tired => @lesson.set_readiness(who, :ready)
-        :away => fail Refusal.is_away
-      }
+      @lesson.set_tired(who, not @lesson.children[who].is_tired)
     }
     :toggle_away => {
       who = @chosen_child()
-      is_away = @lesson.children[who].readiness is :away
-      @lesson.set_readiness(who, if is_away { :ready } else { :away })
+      @lesson.set_away(who, not @lesson.children[who].is_away)
     }
     :toggle_instructor => {
       is_here = @lesson.instructors[@selected_instructor].is_here
@@ -328,7 +324,7 @@ fn App.has_begun_longer_number(self) -> Bool {
 
 pub fn App.enter_count(edit self) {
   claim if @lesson.stage is :counted and (old @lesson).stage is not :counted {
-    parsed_int(old @digits) == (old @lesson).children.count(child => child.readiness is not :away)
+    parsed_int(old @digits) == (old @lesson).children.count(child => not child.is_away)
   }
 
   typed = replace(edit @digits, "")

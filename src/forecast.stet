@@ -35,7 +35,7 @@ pub fn later_turns(current: Lesson, count: Size) -> List<LaterTurn> {
 fn finish_turn(edit future: Lesson) {
   lineup = future.lineup()
   for who in lineup {
-    if future.children[who].readiness is not :ready {
+    if not future.children[who].is_ready() {
       future.check_out(who)
     } else if future.children[who].place is :called {
       future.check_in(who)

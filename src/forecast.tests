@@ -29,10 +29,10 @@ test "later turns allow for an extra minute, and have the usual length themselve
 
 test "later turns are reshuffled when someone tires, and again when they've rested" {
   var current = first_turn()
-  current.set_readiness(2, :tired)
+  current.set_tired(2, true)
   expect outline(current, 2) == ["Float, Tom: Ada Ben Di", "Kick, Maria: Eli"]
 
-  current.set_readiness(2, :ready)
+  current.set_tired(2, false)
   expect outline(current, 2) == outline(first_turn(), 2)
 }
 

@@ -7,7 +7,7 @@ pub type NoGroup = no_instructor | nobody_ready
 // `leaders` are the instructors who may be given one, in the order that they're due.
 pub fn form(edit children: List<Child>, leaders: [Instructor], places: Limit) -> List<Group> {
   proved require children.all(child => child.place is :bank)
-  claim succeeds == (leaders.size > 0 and (old children).any(child => child.readiness is :ready))
+  claim succeeds == (leaders.size > 0 and (old children).any(child => child.is_ready()))
   claim if fails { identical(children, old children) }
   claim only_calls(old children, children)
   claim if succeeds {
@@ -163,7 +163,7 @@ pub spec fn is_within_limits(children: [Child], groups: [Group], places: Int) ->
 pub spec fn has_right_skills(children: [Child], groups: [Group]) -> Bool {
   every child in children {
     if child.place is not :bank {
-      child.readiness is :ready
+      not (child.is_tired or child.is_away)
         and child.group < groups.size
         and child.skill == groups[child.group].skill
     }
@@ -217,7 +217,9 @@ pub spec fn is_first_of(children: [Child], group: Int, first: Int) -> Bool {
     }
 }
 
-spec fn is_left(child: Child) -> Bool { child.readiness is :ready and child.place is :bank }
+spec fn is_left(child: Child) -> Bool {
+  not (child.is_tired or child.is_away) and child.place is :bank
+}
 
 // Less water time today goes first, then less in earlier lessons, and then the class list's order.
 pub spec fn goes_before(children: [Child], first: Int, second: Int) -> Bool {
@@ -230,9 +232,9 @@ pub spec fn goes_before(children: [Child], first: Int, second: Int) -> Bool {
 // Returns the positions of the children who are ready, with the least water time first. The sort is
 // stable, so the class list's order breaks the last ties.
 fn queue(children: [Child]) -> List<Size> {
-  claim every at in result { at < children.size and children[at].readiness is :ready }
+  claim every at in result { at < children.size and children[at].is_ready() }
   claim every at in 0..children.size {
-    if children[at].readiness is :ready { result.has(at) }
+    if children[at].is_ready() { result.has(at) }
   }
 
   claim every ahead in 0..result.size {
@@ -245,7 +247,7 @@ fn queue(children: [Child]) -> List<Size> {
       waiting[later] < at and every sooner in 0..later { waiting[sooner] < waiting[later] }
     }
 
-    if child.readiness is :ready { waiting.push(at) }
+    if child.is_ready() { waiting.push(at) }
   }
 
   waiting.sorted_by(at => (children[at].today, children[at].earlier))

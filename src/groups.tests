@@ -1,4 +1,4 @@
-import ./people { Readiness, WaterTime }
+import ./people { WaterTime }
 
 fn child(skill: Str, today: WaterTime = 0s, earlier: WaterTime = 0s) -> Child {
   Child { name: "", skill, today, earlier }
@@ -41,7 +41,8 @@ test "a child who has to wait doesn't hold up those behind them" {
 }
 
 test "a child who is tired or away is passed over" {
-  missing = Child { ..child("kick"), readiness: each(Readiness.tired, Readiness.away) }
+  (is_tired, is_away) = each((true, false), (false, true), (true, true))
+  missing = Child { ..child("kick"), is_tired, is_away }
   expect formed([missing, child("kick", 5m)], [2], 2) == ["kick 1"]
   expect formed([missing], [2], 2) fails NoGroup.nobody_ready
 }

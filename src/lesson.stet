@@ -3,7 +3,7 @@
 import json { Json }
 import time { Date }
 import ./groups
-import ./people { Child, Group, Instructor, Limit, Readiness, group_size, is_same_name, name_key }
+import ./people { Child, Group, Instructor, Limit, group_size, is_same_name, name_key }
 
 pub type GroupLimit = Int where it >= 1, "must be at least 1"
 
@@ -69,7 +69,7 @@ pub type Lesson {
   }
 
   // Nobody can be left out of the head count while they may be in the water.
-  claim @children.all(child => child.readiness is not :away or child.place is :bank | :out)
+  claim @children.all(child => not child.is_away or child.place is :bank | :out)
 
   // Only a check-out confirms that a child is out.
   claim every method except [check_out] { keeps_unconfirmed(old @children, @children) }
@@ -110,9 +110,8 @@ pub type Lesson {
 
   // A child stays tired or away, and an instructor away, until the helper says otherwise or the
   // date changes.
-  claim every method except [set_readiness, change_date] {
-    keeps_readiness(old @children, @children)
-  }
+  claim every method except [set_tired, change_date] { keeps_tiredness(old @children, @children) }
+  claim every method except [set_away, change_date] { keeps_attendance(old @children, @children) }
   claim every method except [set_instructor_here, change_date] { @instructors == old @instructors }
   claim every method except [change_date] { @new_date == old @new_date }
 
@@ -188,10 +187,9 @@ pub spec fn keeps_groups(before: [Child], after: [Child]) -> Bool {
   }
 }
 
-spec fn keeps_attendance(before: [Child], after: [Child]) -> Bool {
-  after.size == before.size and every at in 0..before.size {
-    (before[at].readiness is :away) == (after[at].readiness is :away)
-  }
+pub spec fn keeps_attendance(before: [Child], after: [Child]) -> Bool {
+  after.size == before.size
+    and every at in 0..before.size { after[at].is_away == before[at].is_away }
 }
 
 pub spec fn keeps_water_time(before: [Child], after: [Child]) -> Bool {
@@ -203,9 +201,9 @@ pub spec fn keeps_swimmers(before: [Child], after: [Child]) -> Bool {
     and every at in 0..before.size { (before[at].place is :water) == (after[at].place is :water) }
 }
 
-pub spec fn keeps_readiness(before: [Child], after: [Child]) -> Bool {
+pub spec fn keeps_tiredness(before: [Child], after: [Child]) -> Bool {
   after.size == before.size
-    and every at in 0..before.size { after[at].readiness == before[at].readiness }
+    and every at in 0..before.size { after[at].is_tired == before[at].is_tired }
 }
 
 spec fn keeps_class(before: [Child], after: [Child]) -> Bool {
@@ -266,14 +264,14 @@ pub fn resume(
       place: child.place,
       group: child.group,
       number: child.number,
-      readiness: child.readiness,
+      is_away: child.is_away,
     }
   }
 
   // A child's mark changes only if they're listed as away and haven't been checked out.
   claim every at, child in result.children {
-    child.readiness == (old listed)[at].readiness
-      or ((old listed)[at].readiness is :away and any member in previous.children {
+    child.is_away == (old listed)[at].is_away
+      or ((old listed)[at].is_away and any member in previous.children {
         is_same_name(child.name, member.name) and member.place is :called | :water
       })
   }
@@ -323,7 +321,7 @@ pub fn resume(
     listed[at].number = member.number
 
     // `listed` says who is tired or away, but can't leave a swimmer out of the head count.
-    if member.needs_check_out() and listed[at].readiness is :away { listed[at].readiness = :ready }
+    if member.needs_check_out() { listed[at].is_away = false }
   }
 
   Lesson { ..previous, settings, children: listed, instructors, rota, new_date: none }
@@ -384,7 +382,7 @@ pub fn Lesson.lineup(self) -> List<Size> {
   groups.off_the_bank(@children).sorted_by(who => @children[who].number)
 }
 
-pub fn Lesson.children_here(self) -> Size { @children.count(child => child.readiness is not :away) }
+pub fn Lesson.children_here(self) -> Size { @children.count(child => not child.is_away) }
 
 pub fn Lesson.is_everyone_out(self) -> Bool { not @children.any(child => child.needs_check_out()) }
 
@@ -430,7 +428,7 @@ spec fn can_lead(current: Lesson, group: Group, at: Int) -> Bool {
 pub fn Lesson.count_heads(edit self, counted: Int) {
   claim succeeds
     == ((old @children).all(child => child.place is :bank | :out)
-      and counted == (old @children).count(child => child.readiness is :ready | :tired))
+      and counted == (old @children).count(child => not child.is_away))
   claim if succeeds { @stage is :counted }
   claim if fails {
     @children == old @children
@@ -442,7 +440,7 @@ pub fn Lesson.count_heads(edit self, counted: Int) {
     == if succeeds {
       none
     } else if @children.all(child => child.place is :bank | :out) {
-      Miscount { counted, expected: @children.count(child => child.readiness is not :away) }
+      Miscount { counted, expected: @children.count(child => not child.is_away) }
     } else {
       old @miscount
     }
@@ -465,7 +463,7 @@ pub fn Lesson.call(edit self) {
   claim succeeds
     == (old @stage is :counted
       and (old @instructors).any(one => one.is_here)
-      and (old @children).any(child => child.readiness is :ready))
+      and (old @children).any(child => child.is_ready()))
   claim if fails { identical(self, old self) }
   claim @instructors == old @instructors and @settings == old @settings
   claim groups.only_calls(old @children, @children)
@@ -511,7 +509,7 @@ pub fn Lesson.call(edit self) {
       every left in @children {
         if chosen.place is not :bank
             and left.place is :bank
-            and left.readiness is :ready
+            and left.is_ready()
             and left.skill == chosen.skill {
           chosen.today <= left.today
         }
@@ -523,7 +521,7 @@ pub fn Lesson.call(edit self) {
   claim if succeeds {
     any first in @children {
       first.place is :called and every child in @children {
-        if child.readiness is :ready { first.today <= child.today }
+        if child.is_ready() { first.today <= child.today }
       }
     }
   }
@@ -546,13 +544,13 @@ pub fn Lesson.call(edit self) {
 // checked out can be checked in again until the head count, in case that was a slip.
 pub fn Lesson.check_in(edit self, who: Size) {
   require who < @children.size
-  claim fails == ((old @children)[who].place is :bank or (old @children)[who].readiness is :away)
+  claim fails == ((old @children)[who].place is :bank or (old @children)[who].is_away)
   claim if fails { identical(self, old self) } else { @children[who].place is :water }
   claim if succeeds { @stage is :turn(turn) and turn.has_started }
   claim keeps_others(old @children, @children, who)
 
   if not @children[who].is_in_group() { fail Refusal.not_in_group }
-  if @children[who].readiness is :away { fail Refusal.is_away }
+  if @children[who].is_away { fail Refusal.is_away }
 
   @children[who].place = :water
   if edit @stage is :turn(turn) { turn.has_started = true }
@@ -618,34 +616,50 @@ pub fn Lesson.expire_turn(edit self) {
 // saved.
 pub fn Lesson.change_date(edit self, today: Date) {
   claim @new_date == today and @stage is not :counted
-  claim every at, child in @children { child == Child { ..(old @children)[at], readiness: :ready } }
+  claim every at, child in @children { child == unmarked((old @children)[at]) }
   claim @instructors.all(one => one.is_here)
   claim if @stage is :turn(turn) { turn.has_expired and turn.time_left <= 0s }
 
   @expire_turn()
   if @stage is :counted { @stage = :uncounted }
-  for edit child in @children { child.readiness = :ready }
+  for edit child in @children { (child.is_tired, child.is_away) = (false, false) }
   for edit one in @instructors { one.is_here = true }
   @new_date = today
 }
 
+pub spec fn unmarked(child: Child) -> Child { Child { ..child, is_tired: false, is_away: false } }
+
 // A child who tires in the water stays there until they're checked out.
-pub fn Lesson.set_readiness(edit self, who: Size, readiness: Readiness) {
+pub fn Lesson.set_tired(edit self, who: Size, is_tired: Bool) {
   require who < @children.size
-  claim fails == (readiness is :away and (old @children)[who].place is :called | :water)
+  claim fails == (old @children)[who].is_away
   claim if fails {
     identical(self, old self)
   } else {
-    @children[who] == Child { ..(old @children)[who], readiness }
+    @children[who] == Child { ..(old @children)[who], is_tired }
   }
 
   claim keeps_others(old @children, @children, who)
 
-  if readiness is :away and @children[who].needs_check_out() { fail Refusal.not_out }
+  if @children[who].is_away { fail Refusal.is_away }
+  @children[who].is_tired = is_tired
+}
 
-  changes_attendance = (readiness is :away) != (@children[who].readiness is :away)
-  if changes_attendance and @stage is :counted { @stage = :uncounted }
-  @children[who].readiness = readiness
+pub fn Lesson.set_away(edit self, who: Size, is_away: Bool) {
+  require who < @children.size
+  claim fails == (is_away and (old @children)[who].place is :called | :water)
+  claim if fails {
+    identical(self, old self)
+  } else {
+    @children[who] == Child { ..(old @children)[who], is_away }
+  }
+
+  claim keeps_others(old @children, @children, who)
+
+  if is_away and @children[who].needs_check_out() { fail Refusal.not_out }
+
+  if is_away != @children[who].is_away and @stage is :counted { @stage = :uncounted }
+  @children[who].is_away = is_away
 }
 
 pub fn Lesson.set_instructor_here(edit self, who: Size, is_here: Bool) {

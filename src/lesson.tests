@@ -114,17 +114,17 @@ test "an extra minute needs a turn of today's, with someone who isn't out" {
 test "a tired child is still in the water, and is still counted" {
   var current = first_turn()
   current.check_in(0)
-  current.set_readiness(0, :tired)
+  current.set_tired(0, true)
   expect current.children[0].place is :water and current.children_here() == 5
 }
 
 test "a child can't be marked away in place of a check-out" {
   var current = first_turn()
   current.check_in(0)
-  expect current.set_readiness(each(0, 1), :away) fails Refusal.not_out
+  expect current.set_away(each(0, 1), true) fails Refusal.not_out
 
   current.check_out(0)
-  current.set_readiness(0, :away)
+  current.set_away(0, true)
   expect current.check_in(0) fails Refusal.is_away
   expect current.children_here() == 4
 }
@@ -132,13 +132,13 @@ test "a child can't be marked away in place of a check-out" {
 test "heads are counted again when a child leaves or arrives" {
   var current = new_lesson()
   current.count_heads(5)
-  current.set_readiness(0, :tired)
+  current.set_tired(0, true)
   expect current.stage is :counted
 
-  current.set_readiness(0, :away)
+  current.set_away(0, true)
   expect current.call() fails Refusal.not_counted
   current.count_heads(4)
-  current.set_readiness(0, :ready)
+  current.set_away(0, false)
   expect current.call() fails Refusal.not_counted
 }
 
@@ -178,7 +178,7 @@ test "a turn's groups share the area, and a tired child's place goes to the next
   expect current.lineup() == [0, 1, 4, 2]
 
   current = class_of_ten(two_groups)
-  current.set_readiness(1, :tired)
+  current.set_tired(1, true)
   expect call_next(edit current) == ["Back float, Maria: Ada Elif", "Kicking, Tom: Chidi Femi"]
 }
 
@@ -237,7 +237,7 @@ fn model_call(current: Lesson) -> (List<ModelGroup>, Int) {
   instructors = current.instructors
   var turn = List<ModelGroup>(), rota = Int(current.rota)
   var untried = List.filled_by(children.size, at => Int(at))
-  untried.retain(at => children[at].readiness is :ready)
+  untried.retain(at => children[at].is_ready())
   while turn.sum(group => group.members.size) < current.settings.places {
     who = untried.min_by(at => (children[at].today, children[at].earlier, at)) else break
     untried.retain(at => at != who)
@@ -265,7 +265,7 @@ fn compare_with_model(pupils: [Pupil], teachers: [Teacher], settings: Settings, 
   children = List.filled_by(pupils.size, at => Child {
     name: "{at}",
     skill: "{pupils[at].skill}",
-    readiness: if pupils[at].is_tired { :tired } else { :ready },
+    is_tired: pupils[at].is_tired,
     today: 1m * pupils[at].today,
     earlier: 1m * pupils[at].earlier,
   })

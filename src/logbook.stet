@@ -159,8 +159,7 @@ fn restore(
     keeps_marks((old saved).lesson.children, result.1.children)
       and keeps_presence((old saved).lesson.instructors, result.1.instructors)
   } else {
-    result.1.children.all(child => child.readiness is :ready)
-      and result.1.instructors == lists.instructors
+    result.1.children.all(child => child.is_ready()) and result.1.instructors == lists.instructors
   }
 
   // Later turns go by the lists and the settings as they are now.
@@ -220,12 +219,13 @@ fn restore_attendance(
     and keeps_presence(previous.instructors, instructors)
   claim lesson.keeps_limits(old instructors, instructors) and children.size == (old children).size
   claim every at, child in children {
-    child == Child { ..(old children)[at], readiness: child.readiness }
+    child == Child { ..(old children)[at], is_tired: child.is_tired, is_away: child.is_away }
   }
 
-  readiness = Map.of(previous.children, child => (name_key(child.name), child.readiness))
+  marks =
+    Map.of(previous.children, child => (name_key(child.name), (child.is_tired, child.is_away)))
   for edit child in children {
-    if readiness.get(name_key(child.name)) is some(before) { child.readiness = before }
+    if marks.get(name_key(child.name)) is some(before) { (child.is_tired, child.is_away) = before }
   }
 
   presence = Map.of(previous.instructors, one => (name_key(one.name), one.is_here))
@@ -335,7 +335,9 @@ pub fn Logbook.to_csv(self, current: Lesson) -> Text { minutes.to_csv(@rows(curr
 spec fn keeps_marks(before: [Child], after: [Child]) -> Bool {
   every was in before {
     every child in after {
-      if name_key(child.name) == name_key(was.name) { child.readiness == was.readiness }
+      if name_key(child.name) == name_key(was.name) {
+        child.is_tired == was.is_tired and child.is_away == was.is_away
+      }
     }
   }
 }

@@ -65,8 +65,8 @@ test "a turn that breaks a limit gets no extra minute until the list is put righ
 
 test "a restart needs a new head count, and keeps the rota and who is away" {
   var current = after_turn()
-  current.set_readiness(2, :tired)
-  current.set_readiness(4, :away)
+  current.set_tired(2, true)
+  current.set_away(4, true)
   current.set_instructor_here(0, false)
   current.count_heads(4)
 
@@ -78,7 +78,7 @@ test "a restart needs a new head count, and keeps the rota and who is away" {
 
 test "on a new day everyone is here again, and the last lesson's time is kept apart" {
   var current = after_turn()
-  current.set_readiness(0, :away)
+  current.set_away(0, true)
   current.set_instructor_here(0, false)
   (logbook, next_week) = reopen(first_logbook(), current, 24h * 7, lists())
   expect next_week.children[0] == Child { name: "Ada", skill: "Float", earlier: 90s }
@@ -161,11 +161,19 @@ test "a turn that was saved with one instructor stays expired" {
   expect resumed.turn()?.has_expired == true
 }
 
+test "a child who was saved with one mark still has it" {
+  mark = each("tired", "away")
+  text = first_layout.replace(`"ready","place":"bank"`, "\"{mark}\",\"place\":\"bank\"")
+  (_, resumed) = open(text.bytes, lists(), samples.settings, time.date(saved_at), saved_at)
+  expect resumed.children[2]
+    == Child { name: "Cy", skill: "Kick", is_tired: mark == "tired", is_away: mark == "away" }
+}
+
 test "a saved lesson that breaks a rule is refused" {
   text = first_logbook().to_json(mid_turn(), saved_at)
   (from, to) = each(
     (`"limit":2`, `"limit":1`),
-    (`"ready"`, `"away"`),
+    (`"is_away":false`, `"is_away":true`),
     (`"today":90`, `"today":-90`),
     (`"group":0`, `"group":1`),
   )
@@ -213,9 +221,9 @@ test "each group keeps its children and its instructor when the lists are reorde
 // Ada is tired and still in the water. Ben was checked out, and has gone home.
 fn unfinished_turn() -> Lesson {
   var current = mid_turn()
-  current.set_readiness(0, :tired)
+  current.set_tired(0, true)
   current.check_out(1)
-  current.set_readiness(1, :away)
+  current.set_away(1, true)
   current
 }
 
@@ -227,8 +235,8 @@ test "an unfinished group is still tired or away on the same date, even off the 
 
 test "an unfinished group is here and rested on a new date" {
   (_, next_week) = reopen(first_logbook(), unfinished_turn(), 24h * 7, lists())
-  expect next_week.children[..2].map(child => (child.place, child.readiness))
-    == [(:water, :ready), (:out, :ready)]
+  expect next_week.children[..2].map(child => (child.place, child.is_ready()))
+    == [(:water, true), (:out, true)]
   expect next_week.children_here() == 5
 }
 

@@ -12,7 +12,7 @@ import ./app { App }
 import ./folder { Unusable }
 import ./lesson { GroupLimit, Lesson, Settings }
 import ./logbook { Logbook }
-import ./people { Child, Limit }
+import ./people { Limit }
 import ./view
 
 type Minutes = Int where it >= 1, "must be at least 1"
@@ -80,16 +80,14 @@ fn follow_date(local: Zone, now: Moment, edit state: App) {
 
   claim if is_new_date {
     every at, before in (old state).lesson.children {
-      state.lesson.children[at] == Child {
-        ..lesson.caught_up(before, (old state).lesson.stage, now - old state.now),
-        readiness: :ready,
-      }
+      state.lesson.children[at]
+        == lesson.unmarked(lesson.caught_up(before, (old state).lesson.stage, now - old state.now))
     }
   }
 
   // No mark and no head count outlasts its date, and on the same date this changes nothing.
   claim if is_new_date {
-    state.lesson.children.all(child => child.readiness is :ready)
+    state.lesson.children.all(child => child.is_ready())
       and state.lesson.instructors.all(one => one.is_here)
       and state.lesson.stage is not :counted
       and state.digits.is_empty()

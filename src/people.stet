@@ -1,4 +1,5 @@
 // The children, the instructors and the groups that they form.
+import json { Json }
 import time
 import unicode
 
@@ -7,9 +8,6 @@ pub type Limit = Int where it >= 1, "must be at least 1"
 
 pub type WaterTime = time.Seconds where it >= 0s
 
-// A tired child is still at the pond, and is counted. One who is away isn't.
-pub type Readiness = ready | tired | away
-
 // A child in the group goes from `called` to `water` to `out`, and back to `bank` at the head
 // count.
 pub type Place = bank | called | water | out
@@ -17,13 +15,50 @@ pub type Place = bank | called | water | out
 pub data Child {
   name: Text,
   skill: Text,
-  readiness: Readiness = :ready,
+  is_tired: Bool = false,  // They aren't called, but are still counted.
+  is_away: Bool = false,   // They're neither called nor counted.
   place: Place = :bank,
   today: WaterTime = 0s,
   earlier: WaterTime = 0s,  // in all the lessons before today's
   group: Size = 0,          // a position among the turn's groups, unless they're on the bank
   number: Size = 0,         // what they were called as, from 1, unless they're on the bank
 }
+
+pub Child is Json {
+  version = 2
+
+  fn upgrade(take old: ChildV1) -> Child {
+    Child {
+      name: old.name,
+      skill: old.skill,
+      is_tired: old.readiness is :tired,
+      is_away: old.readiness is :away,
+      place: old.place,
+      today: old.today,
+      earlier: old.earlier,
+      group: old.group,
+      number: old.number,
+    }
+  }
+}
+
+// A child as they were saved when they could have only one mark.
+data ChildV1 {
+  name: Text,
+  skill: Text,
+  readiness: Readiness = :ready,
+  place: Place = :bank,
+  today: WaterTime = 0s,
+  earlier: WaterTime = 0s,
+  group: Size = 0,
+  number: Size = 0,
+}
+
+type Readiness = ready | tired | away
+
+pub ChildV1 is Json
+
+pub fn Child.is_ready(self) -> Bool { not @is_tired and not @is_away }
 
 pub fn Child.is_in_group(self) -> Bool { @place is not :bank }
 

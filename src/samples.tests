@@ -57,7 +57,7 @@ pub fn large_group() -> Lesson {
     [Instructor { name: "Maria", limit: 12 }],
   )
 
-  current.set_readiness(0, :tired)
+  current.set_tired(0, true)
   current.count_heads(13)
   current.call()
   current

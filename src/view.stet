@@ -6,7 +6,7 @@ import ./app { App, Step }
 import ./clock_face
 import ./forecast
 import ./lesson { Breach, Lesson, Miscount }
-import ./people { Child, Group, Place, Readiness }
+import ./people { Child, Group, Place }
 
 const tick = 200ms
 
@@ -39,7 +39,8 @@ pub fn show(edit state: App, now: Moment) {
   claim never uses Lesson.call except [App.act, forecast.later_turns]
   claim never uses Lesson.check_in except [App.act, forecast.later_turns]
   claim never uses Lesson.check_out except [App.act, forecast.later_turns]
-  claim never uses Lesson.set_readiness except [App.act]
+  claim never uses Lesson.set_tired except [App.act]
+  claim never uses Lesson.set_away except [App.act]
   claim never uses Lesson.add_minute except [App.act]
   claim never uses Lesson.change_date except [App.act]
 
@@ -190,7 +191,7 @@ fn group_list(state: App, lineup: [Size], group: Int, edit clicked: Size?) {
     child = state.lesson.children[who]
     if child.group != group { continue }
 
-    (words, style) = status(child.place, child.readiness)
+    (words, style) = status(child.place, child.is_tired, child.is_away)
     is_chosen = who == state.selected_child and state.unknown_number is none
     name_style = Style { bold: true, reverse: is_chosen }
     ui.column(() => {
@@ -234,15 +235,15 @@ fn miscount_warning(miscount: Miscount) -> Text {
   "You counted {miscount.counted}, but {miscount.expected} should be here. {advice}"
 }
 
-table status(place: Place, readiness: Readiness) -> (Str, Style) {
-  _       | :away  => ("away", dim)
-  :bank   | :ready => ("ready", Style {})
-  :bank   | :tired => ("resting", Style { color: :magenta })
-  :called | :ready => ("called", Style { color: :yellow })
-  :water  | :ready => ("in the water", Style { color: :cyan, bold: true })
-  :out    | :ready => ("out", Style { color: :green })
-  :out    | :tired => ("out, resting", Style { color: :green })
-  _       | :tired => ("TIRED: get out", alarm)
+table status(place: Place, is_tired: Bool, is_away: Bool) -> (Str, Style) {
+  _       | _     | true => ("away", dim)
+  :bank   | false | _    => ("ready", Style {})
+  :bank   | true  | _    => ("resting", Style { color: :magenta })
+  :called | false | _    => ("called", Style { color: :yellow })
+  :water  | false | _    => ("in the water", Style { color: :cyan, bold: true })
+  :out    | false | _    => ("out", Style { color: :green })
+  :out    | true  | _    => ("out, resting", Style { color: :green })
+  _       | true  | _    => ("TIRED: get out", alarm)
 }
 
 fn class_panel(edit state: App) {
@@ -279,7 +280,7 @@ fn class_list(children: [Child], selected: Size) -> Size? {
 
   moved_to = ui.list("class", children.size, selected, row => {
     child = children[row]
-    (words, style) = status(child.place, child.readiness)
+    (words, style) = status(child.place, child.is_tired, child.is_away)
     today = clock_face.minutes_and_seconds(child.today)
     class_row(name_share, [child.name, child.skill, today, words], style)
     if row == selected and ui.is_clicked() {

@@ -176,8 +176,12 @@ fn Helper.names_in(self, place: Place) -> List<Text> {
   @state.lesson.children.filter(child => child.place == place).map(child => child.name)
 }
 
-fn Helper.names_marked(self, readiness: Readiness) -> List<Text> {
-  @state.lesson.children.filter(child => child.readiness == readiness).map(child => child.name)
+type Mark = tired | away
+
+fn Helper.names_marked(self, mark: Mark) -> List<Text> {
+  @state.lesson.children
+    .filter(child => if mark is :tired { child.is_tired } else { child.is_away })
+    .map(child => child.name)
 }
 
 test "after a number that nobody has, letters change nobody until the next number" {
@@ -397,10 +401,9 @@ fn Observer.check_call(edit self, current: Lesson) {
     members = current.members(at)
     expect 1 <= members.size <= (if group.instructor.name == "Maria" { 2 } else { 3 })
     for who in members {
-      expect current.children[who].readiness is :ready
-        and current.children[who].skill == group.skill
+      expect current.children[who].is_ready() and current.children[who].skill == group.skill
       for other, child in current.children {
-        if child.readiness is :ready and child.skill == group.skill and not lineup.has(other) {
+        if child.is_ready() and child.skill == group.skill and not lineup.has(other) {
           expect @water_time[who] <= @water_time[other]
         }
       }
@@ -432,7 +435,7 @@ fn Observer.follow(edit self, edit helper: Helper, move: Move) {
     :count(error) => {
       // Most counts are right, so that the lesson gets somewhere.
       missed = if error == 4 { 1 } else { 0 }
-      here = before.children.count(child => child.readiness is not :away)
+      here = before.children.count(child => not child.is_away)
       _ = helper.press("{here + missed}\r")
       if @unconfirmed.is_empty() {
         (@has_counted, @was_count_wrong) = (missed == 0, missed != 0)
@@ -583,13 +586,11 @@ fn Typist.finish_number(edit self) {
 // What the lesson should be after the letter. It stays as it was if it refuses the change.
 fn after_letter(take current: Lesson, letter: Letter, who: Size) -> Lesson {
   {
-    match (letter, current.children[who].readiness) {
-      (:i, _) => current.check_in(who)
-      (:o, _) => current.check_out(who)
-      (:t, :ready) => current.set_readiness(who, :tired)
-      (:t, :tired) | (:a, :away) => current.set_readiness(who, :ready)
-      (:t, :away) => {}
-      (:a, _) => current.set_readiness(who, :away)
+    match letter {
+      :i => current.check_in(who)
+      :o => current.check_out(who)
+      :t => current.set_tired(who, not current.children[who].is_tired)
+      :a => current.set_away(who, not current.children[who].is_away)
     }
   } catch _ {}
 
@@ -854,7 +855,7 @@ test "four groups show whole however twelve children are shared among them" {
   expect current.count_heads(11) fails Miscount { .. }
   for who in 0..12 {
     current.check_in(who)
-    current.set_readiness(who, :tired)
+    current.set_tired(who, true)
   }
 
   var helper = Helper()
