@@ -397,3 +397,18 @@ test "the rota goes on from the same instructor when their list is edited" {
   _ = samples.call_next(edit resumed)
   expect resumed.turn()?.groups[0].instructor.name == next
 }
+
+test "marks last while their owners are off the lists, until the date is over" {
+  var current = samples.new_lesson()
+  current.set_tired(0, true)
+  current.set_away(1, true)
+  current.set_instructor_here(0, false)
+  shorter = Roster {
+    children: copy samples.children()[2..],
+    instructors: copy samples.instructors()[1..],
+  }
+
+  (logbook, without) = reopen(first_logbook(), current, 0s, shorter)
+  expect reopen(logbook, without, 0s, lists()).1 == current
+  expect reopen(logbook, without, 24h, lists()).1 == samples.new_lesson()
+}
