@@ -980,6 +980,7 @@ type Doing =
   | next_date
   | previous_date
   | restart
+  | edit_lists
   | fill_disk
   | free_disk
 
@@ -1000,6 +1001,11 @@ fn Diary.press(self, keys: Str) -> Text {
   @pond.type_text(keys)
   scenarios.wait(500ms)
   screen(@pond)
+}
+
+fn Diary.restart(edit self) {
+  @pond.signal(:kill)
+  @pond = start("HEAD COUNT")
 }
 
 fn Diary.follow(edit self, doing: Doing) {
@@ -1035,8 +1041,17 @@ fn Diary.follow(edit self, doing: Doing) {
     }
     :restart => {
       @follow(:free_disk)
-      @pond.signal(:kill)
-      @pond = start("HEAD COUNT")
+      @restart()
+    }
+    :edit_lists => {
+      // For one start, the lists have nobody who can be marked.
+      @follow(:free_disk)
+      @follow(:count)
+      write_file("class/children.csv", "name,skill\nCy,Kick\n")
+      write_file("class/instructors.csv", "name,limit\nTom,2\n")
+      @restart()
+      write_class()
+      @restart()
     }
     :fill_disk => scenarios.set_disk_fault(:full, optional: true)
     :free_disk => {
