@@ -48,6 +48,7 @@
 - A lesson is one local date. As soon as the date changes, everyone is here and rested, and a head count lapses, even a half-typed one. A turn ends with its date, and its groups still have to be checked out and counted. The new date's lesson then begins, with the marks made since the change, and asks for its own head count. Its water time starts from zero.
 - Once the program finds that the date has changed, at a start or while it runs, that turn's groups earn no more time on any date, even after `i`, another restart, or the clock going back to its date. What they earned up to then, with the gap's share, stays under the turn's date.
 - Names and skills are matched without regard to capitals, to the kind or number of spaces between words, or to invisible characters. Two children, or two instructors, can't share a name. A child who's renamed starts from zero.
+- Anyone who's taken off a list and put back on the same date still has their marks.
 - A child who's taken off the list keeps their saved minutes. If they're in a group, they stay in the class for that run.
 - If a child in a group is renamed, the old name keeps the number and has to be checked out, and both names are in the class for that run. So the head count expects one too many until the old name is marked away.
 - At 80 columns by 24 rows, a turn of four groups and twelve children shows whole, with the prompt and a wrong count's warning. Children who don't fit on the screen can still be chosen by number, and hold up the next turn. A small terminal cuts the warnings short too.

@@ -10,9 +10,17 @@ import ./roster { Roster }
 
 data Practice { date: Date, name: Text, seconds: WaterTime }
 
+// Each list has the `name_key` of those who have that mark.
+data Marks { tired: List<Text> = [], away: List<Text> = [], away_instructors: List<Text> = [] }
+
 // `other_practice` is all that today's lesson doesn't hold itself: earlier dates, and today's time
-// for a child who has been taken off the list.
-pub type Logbook { pub readonly date: Date, other_practice: List<Practice> = [] }
+// for a child who has been taken off the list. `marks` is as the lesson was opened, and so is kept
+// for anyone who's off the lists.
+pub type Logbook {
+  pub readonly date: Date,
+  other_practice: List<Practice> = [],
+  marks: Marks = Marks {},
+}
 
 data Saved { saved_at: Moment, logbook: Logbook, lesson: Lesson }
 
@@ -175,11 +183,17 @@ fn restore(
 
   var children = lists.children + unlisted_group(saved.lesson, lists.children)
   var instructors = copy lists.instructors
-  if saved.date_of_marks() == today {
-    restore_attendance(saved.lesson, edit children, edit instructors)
+  var logbook = Logbook {
+    date: today,
+    other_practice: saved.logbook.practice(saved.lesson),
+    marks: Marks {},
   }
 
-  var logbook = Logbook { date: today, other_practice: saved.logbook.practice(saved.lesson) }
+  if saved.date_of_marks() == today {
+    logbook.marks = saved.marks()
+    logbook.marks.apply(edit children, edit instructors)
+  }
+
   logbook.hand_out(edit children)
   var resumed = lesson.resume(saved.lesson, settings, children, instructors)
   if saved.logbook.date != today { resumed.expire_turn() }
@@ -209,29 +223,58 @@ fn spelling(skill: Text, listed: [Child]) -> Text {
   listed.first_where(child => is_same_name(child.skill, skill))?.skill else skill
 }
 
-fn restore_attendance(
-  previous: Lesson,
-  edit children: List<Child>,
-  edit instructors: List<Instructor>,
-) {
-  proved require previous.children.all_distinct(child => name_key(child.name))
-  claim keeps_marks(previous.children, children)
-    and keeps_presence(previous.instructors, instructors)
-  claim lesson.keeps_limits(old instructors, instructors) and children.size == (old children).size
+// Returns the marks of everyone in the saved lesson, and of those who were off its lists.
+fn Saved.marks(self) -> Marks {
+  proved require @lesson.children.all_distinct(child => name_key(child.name))
+  claim every child in @lesson.children {
+    result.tired.has(name_key(child.name)) == child.is_tired
+      and result.away.has(name_key(child.name)) == child.is_away
+  }
+
+  claim if @lesson.instructors.all_distinct(one => name_key(one.name)) {
+    every one in @lesson.instructors {
+      result.away_instructors.has(name_key(one.name)) == not one.is_here
+    }
+  }
+
+  // Once the date has changed, the logbook's marks are over.
+  var marks = if @lesson.new_date is none { @logbook.marks } else { Marks {} }
+  for child in @lesson.children {
+    key = name_key(child.name)
+    set_mark(edit marks.tired, key, child.is_tired)
+    set_mark(edit marks.away, key, child.is_away)
+  }
+
+  for one in @lesson.instructors {
+    set_mark(edit marks.away_instructors, name_key(one.name), not one.is_here)
+  }
+
+  marks
+}
+
+fn set_mark(edit marked: List<Text>, key: Text, is_marked: Bool) {
+  marked.retain(other => other != key)
+  if is_marked { marked.push(key) }
+}
+
+fn Marks.apply(self, edit children: List<Child>, edit instructors: List<Instructor>) {
+  claim children.size == (old children).size and lesson.keeps_limits(old instructors, instructors)
   claim every at, child in children {
-    child == Child { ..(old children)[at], is_tired: child.is_tired, is_away: child.is_away }
+    child == Child {
+      ..(old children)[at],
+      is_tired: @tired.has(name_key(child.name)),
+      is_away: @away.has(name_key(child.name)),
+    }
   }
 
-  marks =
-    Map.of(previous.children, child => (name_key(child.name), (child.is_tired, child.is_away)))
+  claim every one in instructors { one.is_here == not @away_instructors.has(name_key(one.name)) }
+
   for edit child in children {
-    if marks.get(name_key(child.name)) is some(before) { (child.is_tired, child.is_away) = before }
+    key = name_key(child.name)
+    (child.is_tired, child.is_away) = (@tired.has(key), @away.has(key))
   }
 
-  presence = Map.of(previous.instructors, one => (name_key(one.name), one.is_here))
-  for edit one in instructors {
-    if presence.get(name_key(one.name)) is some(before) { one.is_here = before }
-  }
+  for edit one in instructors { one.is_here = not @away_instructors.has(name_key(one.name)) }
 }
 
 // Tells each child how much practice they've had. Today's moves from the logbook to the child.
