@@ -362,7 +362,12 @@ pub fn Lesson.members(self, group: Int) -> List<Size> {
     if child.is_member_of(group) { result.has(who) }
   }
 
-  @lineup().filter(who => @children[who].group == group)
+  var members = List<Size>()
+  for at, child in @children {
+    if child.is_member_of(group) { members.push(at) }
+  }
+
+  members.sorted_by(who => @children[who].number)
 }
 
 // Returns the positions of all this turn's children, in the order of their numbers.
