@@ -1206,3 +1206,22 @@ test "neither a half-typed head count nor a finished one outlasts a sleep" with 
     expect screen(pond).contains("No group is called")
   })
 }
+
+test "between turns, a mark lasts even if its key is the first of a new date" with scenarios {
+  scenarios.run(main, autostart: false, () => {
+    write_class_of_ten()
+    pond = start("HEAD COUNT")
+    press(pond, "{arrows_to(7)}t{arrows_to(2)}", "Hugo       Kicking           0:00 resting")
+    scenarios.wait(1s)
+
+    // On waking, the key is waiting and the screen's timer is due.
+    pond.signal(:stop)
+    scenarios.wait(1s)
+    scenarios.move_clock(24h)
+    pond.type_text("t")
+    pond.signal(:cont)
+    scenarios.wait(1s)
+    expect is_listed_as(screen(pond), "Chidi", "resting")
+    expect is_listed_as(screen(pond), "Hugo", "ready")
+  })
+}
