@@ -970,6 +970,16 @@ test "Space just after midnight calls nobody on the old date's head count" with 
   })
 }
 
+// When the program wakes, the keys are waiting and the screen's timer is due.
+fn wake_with(pond: HostProcess, keys: Str, gap: Duration) {
+  pond.signal(:stop)
+  scenarios.wait(1s)
+  scenarios.move_clock(gap)
+  pond.type_text(keys)
+  pond.signal(:cont)
+  scenarios.wait(1s)
+}
+
 type Doing =
   | tire_ada
   | toggle_ada
@@ -979,6 +989,7 @@ type Doing =
   | turn
   | next_date
   | previous_date
+  | wake_to_mark
   | restart
   | edit_lists
   | fill_disk
@@ -1038,6 +1049,11 @@ fn Diary.follow(edit self, doing: Doing) {
       scenarios.move_clock(if doing is :next_date { 24h } else { -24h })
       self = Diary { pond: @pond }
       _ = @press("")
+    }
+    :wake_to_mark => {
+      _ = @press(arrows_to(1))
+      wake_with(@pond, "a", 24h)
+      self = Diary { pond: @pond, is_ben_away: true }
     }
     :restart => {
       @follow(:free_disk)
@@ -1212,15 +1228,7 @@ test "between turns, a mark lasts even if its key is the first of a new date" wi
     write_class_of_ten()
     pond = start("HEAD COUNT")
     press(pond, "{arrows_to(7)}t{arrows_to(2)}", "Hugo       Kicking           0:00 resting")
-    scenarios.wait(1s)
-
-    // On waking, the key is waiting and the screen's timer is due.
-    pond.signal(:stop)
-    scenarios.wait(1s)
-    scenarios.move_clock(24h)
-    pond.type_text("t")
-    pond.signal(:cont)
-    scenarios.wait(1s)
+    wake_with(pond, "t", 24h)
     expect is_listed_as(screen(pond), "Chidi", "resting")
     expect is_listed_as(screen(pond), "Hugo", "ready")
   })
