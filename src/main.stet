@@ -103,6 +103,12 @@ fn follow_date(local: Zone, now: Moment, edit state: App) {
   state.act(:change_date(today))
 }
 
+// Closing drops any keys that are waiting, so a mark that woke the computer gets a moment to
+// arrive. After a head count it can't wait, or Space would call a turn under the old date.
+fn is_time_to_close(state: App) -> Bool {
+  state.can_close_day() and (state.lesson.stage is :counted or ui.after("close day", 50ms))
+}
+
 type Outcome = ended(ui.Ending) | new_day
 
 // Takes over the terminal, runs the view until it ends, and then puts the terminal back.
@@ -116,7 +122,7 @@ fn run_on_screen(path: Path, book: Logbook, local: Zone, edit state: App) -> Out
       ring_at_time(draft)
 
       // A laptop may be shut after one lesson and opened at the next, with this still running.
-      if local.to_local(draft.now).date != book.date and draft.can_close_day() {
+      if local.to_local(draft.now).date != book.date and is_time_to_close(draft) {
         draft.is_day_over = true
         ui.quit()
       }

@@ -1223,6 +1223,15 @@ test "neither a half-typed head count nor a finished one outlasts a sleep" with 
   })
 }
 
+test "a Space that's typed ahead calls no turn under the old date" with scenarios {
+  scenarios.run(main, autostart: false, () => {
+    pond = skip_last_count()
+    if each(false, true) { press(pond, "10\r", "All 10 are counted") }
+    wake_with(pond, "10\r ", 24h)
+    expect screen(pond).contains("No group is called") and screen(pond).contains("HEAD COUNT")
+  })
+}
+
 test "between turns, a mark lasts even if its key is the first of a new date" with scenarios {
   scenarios.run(main, autostart: false, () => {
     write_class_of_ten()
