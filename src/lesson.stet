@@ -357,10 +357,13 @@ pub fn Lesson.turn(self) -> Turn? {
 // Returns the positions of the children in one of this turn's groups, in the order of their
 // numbers.
 pub fn Lesson.members(self, group: Int) -> List<Size> {
+  claim result.size == group_size(@children, group)
   claim every who in result { @children[who].is_member_of(group) }
   claim every who, child in @children {
     if child.is_member_of(group) { result.has(who) }
   }
+
+  claim is_in_number_order(@children, result)
 
   var members = List<Size>()
   for at, child in @children {
@@ -378,13 +381,19 @@ pub fn Lesson.lineup(self) -> List<Size> {
     if child.place is not :bank { result.has(who) }
   }
 
-  claim every behind in 0..result.size {
-    every ahead in 0..behind {
-      @children[result[ahead]].number <= @children[result[behind]].number
-    }
-  }
+  claim is_in_number_order(@children, result)
 
   groups.off_the_bank(@children).sorted_by(who => @children[who].number)
+}
+
+spec fn is_in_number_order(children: [Child], positions: [Size]) -> Bool {
+  every behind in 0..positions.size {
+    every ahead in 0..behind {
+      children.get(positions[ahead]) is some(first)
+        and children.get(positions[behind]) is some(second)
+        and first.number <= second.number
+    }
+  }
 }
 
 pub fn Lesson.children_here(self) -> Size { @children.count(child => not child.is_away) }

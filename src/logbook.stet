@@ -24,8 +24,6 @@ pub type Logbook {
 
 data Saved { saved_at: Moment, logbook: Logbook, lesson: Lesson }
 
-fn Saved.date_of_marks(self) -> Date { @lesson.new_date else @logbook.date }
-
 // A lesson is matched to the lists by name, so it can't be resumed if two children share one.
 pub data NameTwice {}
 
@@ -163,7 +161,7 @@ fn restore(
 
   // Whoever was tired or away still is on the date of that mark. On any other, everyone is here and
   // rested.
-  claim if (old saved).date_of_marks() == today {
+  claim if ((old saved).lesson.new_date else (old saved).logbook.date) == today {
     keeps_marks((old saved).lesson.children, result.1.children)
       and keeps_presence((old saved).lesson.instructors, result.1.instructors)
   } else {
@@ -189,7 +187,7 @@ fn restore(
     marks: Marks {},
   }
 
-  if saved.date_of_marks() == today {
+  if (saved.lesson.new_date else saved.logbook.date) == today {
     logbook.marks = saved.marks()
     logbook.marks.apply(edit children, edit instructors)
   }
