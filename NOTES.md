@@ -1,7 +1,7 @@
 # Notes
 
 ## Open question
-- Should `+` count down after an `e` that came before the first check-in? The ticket says that it counts down after `e`, and that it doesn't start the clock before a check-in. Since `e` has already started the clock, it now goes to 1:00 and counts down.
+- Should a mark follow a name that's corrected? A mark lasts for its date, but the program can't tell a correction from a new child or instructor. So the mark stays with the old name, as the number and the minutes do, and the new name starts here and rested.
 
 ## Rules that must always hold
 1. No group is called until everyone from every group of the last turn is confirmed out, by name. Neither the clock nor a restart checks anyone out.
@@ -41,7 +41,7 @@
 - A child who was called has to be checked out even if they never went in, and can't be marked away until then. Nobody is called in their place.
 - A check-out can be taken back with `i` until the head count. `i` works even after a turn has ended, so that a child who is in the water can always be recorded. A tired child rests until they're marked rested, even if they go away and come back. `t` is refused for a child who's away.
 - The head count includes tired children. Its prompt doesn't show the expected number, and a wrong count's warning stays until a right one, even through a restart or a new date.
-- `+` adds a minute to the time left, or sets the clock to 1:00 if there's none. It doesn't start the clock, has no limit, and is for that turn alone. It's refused, with the reason, if no turn is called, if everyone is checked out, or under rules 3 and 11. If another restart puts the limits right, the turn is still ended, but `+` works again.
+- `+` adds a minute to the time left, or sets the clock to 1:00 if there's none. It doesn't start the clock, has no limit, and is for that turn alone. `e` does start the clock, so after an `e` that came before any check-in, `+` counts down from 1:00. It's refused, with the reason, if no turn is called, if everyone is checked out, or under rules 3 and 11. If another restart puts the limits right, the turn is still ended, but `+` works again.
 - Like `e`, `+` ends a child's number, so `1` `+` `2` is 2, and leaves a head count's digits as they are.
 - The bell rings every 3 seconds from the end of a turn until the last check-out, or until `+` gives a minute. While anyone is unaccounted for, Ctrl-C asks first and Ctrl-Z does nothing.
 - If the program is stopped or the computer sleeps for over a minute, that time counts only up to the end of the turn, with any extra minutes. Setting the clock back doesn't lengthen a turn.
