@@ -1,8 +1,5 @@
 # Notes
 
-## Open question
-- Should a mark follow a name that's corrected? A mark lasts for its date, but the program can't tell a correction from a new child or instructor. So the mark stays with the old name, as the number and the minutes do, and the new name starts here and rested.
-
 ## Rules that must always hold
 1. No group is called until everyone from every group of the last turn is confirmed out, by name. Neither the clock nor a restart checks anyone out.
 2. No group is called without a new head count, on that date, that matches the children who are here.

@@ -70,6 +70,7 @@ To add a child or change a skill or a limit, quit, edit the list and start again
 - The class, the instructors and the later turns get the rows that are left. A later turn takes two rows for each group, and with `--groups` above 1 there's a line between turns. If the next turn doesn't fit, its last row says how many groups are left out. At 24 rows, a turn of four groups and twelve children leaves later turns a row at most, so make the window taller to see them before the head count.
 - A logbook from an earlier version still opens, and its turn carries on. Once this version has saved it, an earlier one can't open it.
 - A child in a group who is renamed or taken off the list is still expected in the head count until they're marked away.
+- When a name is corrected, a mark stays with the old name, because the program can't tell a correction from a new child or instructor.
 
 ## What's proved
 
