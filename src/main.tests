@@ -10,9 +10,17 @@ import ./samples
 const arguments = "class --places 4"
 const leave_full_screen = "\x1b[?1049l"
 
-fn write_class() {
+fn write_class_of_three() {
   write_file("class/children.csv", "name,skill\nAda,Float\nBen,Float\nCy,Kick\n")
   write_file("class/instructors.csv", "name,limit\nMaria,2\n")
+}
+
+// The class in sample/.
+fn write_class_of_ten() {
+  sample = samples.class_of_ten()
+  children = sample.children.map(child => "{child.name},{child.skill}\n")
+  write_file("class/children.csv", "name,skill\n{children.join("")}")
+  write_file("class/instructors.csv", "name,limit\nMaria,3\nTom,2\n")
 }
 
 fn screen(pond: HostProcess) -> Text {
@@ -29,42 +37,63 @@ fn press(pond: HostProcess, keys: Str, expected: Str) {
 
 fn bells(pond: HostProcess) -> Int { pond.terminal_output().count("\x07") }
 
-fn start(expected: Str, options: Str = "") -> HostProcess {
-  pond = start_command("{arguments} {options}", has_terminal: true)
+// Starts the program, and waits for the screen to show the text.
+fn start(expected: Str, options: Str = "", places: Int = 4) -> HostProcess {
+  pond = start_command("class --places {places} {options}", has_terminal: true)
   press(pond, "", expected)
   pond
 }
 
-// Returns once Ada and Ben are in the water.
-fn start_first_turn(options: Str = "") -> HostProcess {
-  write_class()
-  pond = start("HEAD COUNT", options)
-  press(pond, "3\r 1i2i", "2 Ben  in the water")
+// How far a new class's first turn has got. Maria has Ada and Ben in the class of three. In the
+// class of ten she has Elif too, and with two groups Tom has Chidi, and then Femi.
+table FirstTurn | heads: Int | places: Int | options: Str | keys: Str    | shown: Str {
+  two_called    | 3          | 4           | ""           | ""           | "2 Ben  called"
+  two_in        | 3          | 4           | ""           | "1i2i"       | "2 Ben  in the water"
+  three_in      | 10         | 4           | ""           | "1i2i3i"     | "3 Elif  in the water"
+  four_in       | 10         | 4           | "--groups 2" | "1i2i3i4i"   | "4 Chidi  in the water"
+  five_in       | 10         | 5           | "--groups 2" | "1i2i3i4i5i" | "5 Femi  in the water"
+}
+
+fn start_turn(turn: FirstTurn, options: Str = "") -> HostProcess {
+  if turn.heads == 3 { write_class_of_three() } else { write_class_of_ten() }
+  pond = start("HEAD COUNT", "{turn.options} {options}", turn.places)
+  press(pond, "{turn.heads}\r {turn.keys}", turn.shown)
   pond
 }
 
-// Returns the rows of minutes.csv, without their dates.
-fn saved_minutes() -> List<Text> {
-  text = read_file("class/minutes.csv") else return []
-  text.lines()[1..].map(line => "{line.cut(',').1 else line}")
+// In the middle of a turn, the keys have to answer the question too.
+fn quit(pond: HostProcess, keys: Str = "q") {
+  pond.type_text(keys)
+  expect pond.wait_for_exit(5s) == 0
 }
+
+fn saved_file(name: Str) -> List<u8> {
+  read_file_bytes("class/{name}") else panic("the program has saved")
+}
+
+// Returns the rows of minutes.csv, below its headings.
+fn saved_rows() -> List<Text> {
+  saved_file("minutes.csv").utf8_lossy().lines()[1..].map(line => "{line}")
+}
+
+// Puts a date in front of each row. A scene begins on 2027-03-01, just after 09:00.
+fn dated(rows: [Str], date: Str = "2027-03-01") -> List<Text> { rows.map(row => "{date},{row}") }
 
 test "a turn is timed, and each child's minutes are saved" with scenarios {
   scenarios.run(main, autostart: false, () => {
-    pond = start_first_turn()
+    pond = start_turn(:two_in)
     scenarios.wait(30s)
     press(pond, "1o", "1 Ada  out")
     scenarios.wait(30s)
     press(pond, "2o3\r", "All 3 are counted")
-    pond.type_text("q")
-    expect pond.wait_for_exit(5s) == 0
-    expect saved_minutes() == ["Ada,0.5", "Ben,1.0"]
+    quit(pond)
+    expect saved_rows() == dated(["Ada,0.5", "Ben,1.0"])
   })
 }
 
 test "after a kill, a signal or a power cut, the group is still in the water" with scenarios {
   scenarios.run(main, autostart: false, () => {
-    first = start_first_turn()
+    first = start_turn(:two_in)
     scenarios.wait(15s)
     match each(0..3) {
       0 => first.signal(:kill)
@@ -76,13 +105,13 @@ test "after a kill, a signal or a power cut, the group is still in the water" wi
     second = start("2 Ben  in the water")
     press(second, " ", "The next group waits")
     press(second, "1o2o3\r ", "Kick, with Maria ─")
-    expect saved_minutes() == ["Ada,0.5", "Ben,0.5"]
+    expect saved_rows() == dated(["Ada,0.5", "Ben,0.5"])
   })
 }
 
 test "a short count's alarm is still there after a kill" with scenarios {
   scenarios.run(main, autostart: false, () => {
-    write_class()
+    write_class_of_three()
     first = start("HEAD COUNT")
     press(first, "2\r", "CHECK THE WATER NOW")
     first.signal(:kill)
@@ -97,21 +126,21 @@ test "a short count's alarm is still there after a kill" with scenarios {
 
 test "overtime is saved as it passes, with no key pressed" with scenarios {
   scenarios.run(main, autostart: false, () => {
-    first = start_first_turn("--minutes 1")
+    first = start_turn(:two_in, "--minutes 1")
     scenarios.wait(91s)
     first.signal(:kill)
 
     // None of this gap counts, so the time can only have come from a save.
     scenarios.wait(5m)
     _ = start("TIME!", "--minutes 1")
-    expect saved_minutes() == ["Ada,1.5", "Ben,1.5"]
+    expect saved_rows() == dated(["Ada,1.5", "Ben,1.5"])
   })
 }
 
 test "after the lists are edited, the turn keeps its group, and the next has the new limit"
     with scenarios {
   scenarios.run(main, autostart: false, () => {
-    first = start_first_turn()
+    first = start_turn(:two_in)
     scenarios.wait(30s)
     press(first, "2o", "2 Ben  out")
     scenarios.wait(30s)
@@ -122,16 +151,8 @@ test "after the lists are edited, the turn keeps its group, and the next has the
     second = start("╭ Float, with Maria")
     press(second, "1o2\r ", "╭ Float, with Tom")
     expect screen(second).contains("1 Ben  called") and not screen(second).contains("ADA  called")
-    expect saved_minutes() == ["ADA,1.0", "Ben,0.5"]
+    expect saved_rows() == dated(["ADA,1.0", "Ben,0.5"])
   })
-}
-
-// Returns once Ada and Ben have been called, and before either has gone in.
-fn call_first_group() -> HostProcess {
-  write_class()
-  pond = start("HEAD COUNT")
-  press(pond, "3\r ", "2 Ben  called")
-  pond
 }
 
 test "a group isn't sent in once its limit is lowered, or its instructor has gone" with scenarios {
@@ -141,11 +162,10 @@ test "a group isn't sent in once its limit is lowered, or its instructor has gon
       ("Maria,2", 1, "The fenced area is over its limit."),
       ("Tom,2", 4, "Maria is no longer on the list."),
     )
-    call_first_group().signal(:kill)
+    start_turn(:two_called).signal(:kill)
     write_file("class/instructors.csv", "name,limit\n{instructor}\n")
 
-    second = start_command("class --places {places}", has_terminal: true)
-    press(second, "", "2 Ben  called")
+    second = start("2 Ben  called", places: places)
     expect not screen(second).contains("Call these names") and screen(second).contains("TIME!")
     expect screen(second).contains(warning)
     press(second, " ", "The next group waits")
@@ -155,7 +175,7 @@ test "a group isn't sent in once its limit is lowered, or its instructor has gon
 
 test "last week's group isn't sent in, whether the program was stopped or asleep" with scenarios {
   scenarios.run(main, autostart: false, () => {
-    var pond = call_first_group()
+    var pond = start_turn(:two_called)
     is_stopped = each(true, false)
     if is_stopped { pond.signal(:kill) }
     scenarios.move_clock(24h * 7)
@@ -169,9 +189,8 @@ test "last week's group isn't sent in, whether the program was stopped or asleep
 
 test "--places limits a group, though the instructor could take more" with scenarios {
   scenarios.run(main, autostart: false, () => {
-    write_class()
-    pond = start_command("class --places 1", has_terminal: true)
-    press(pond, "", "HEAD COUNT")
+    write_class_of_three()
+    pond = start("HEAD COUNT", places: 1)
     press(pond, "3\r ", "1 Ada  called")
     expect not screen(pond).contains("Ben  called")
   })
@@ -179,7 +198,7 @@ test "--places limits a group, though the instructor could take more" with scena
 
 test "a second copy can't open the same class" with scenarios {
   scenarios.run(main, autostart: false, () => {
-    first = start_first_turn()
+    first = start_turn(:two_in)
     expect run_command(arguments) == CommandResult {
       exit_code: 1,
       stderr: "pond: this class is already open in another window\n",
@@ -191,7 +210,7 @@ test "a second copy can't open the same class" with scenarios {
 
 test "the lesson goes on while the disk is full, and is saved once there's room" with scenarios {
   scenarios.run(main, autostart: false, () => {
-    pond = start_first_turn()
+    pond = start_turn(:two_in)
     scenarios.set_disk_fault(:full)
     scenarios.wait(30s)
     press(pond, "1o2o3\r", "All 3 are counted")
@@ -199,13 +218,13 @@ test "the lesson goes on while the disk is full, and is saved once there's room"
 
     scenarios.set_disk_fault(:ok)
     expect becomes_true(15s, () => not screen(pond).contains("NOT SAVED"))
-    expect saved_minutes() == ["Ada,0.5", "Ben,0.5"]
+    expect saved_rows() == dated(["Ada,0.5", "Ben,0.5"])
   })
 }
 
 test "minutes that can't be saved are printed at the end" with scenarios {
   scenarios.run(main, autostart: false, () => {
-    pond = start_first_turn()
+    pond = start_turn(:two_in)
     scenarios.set_disk_fault(:full)
     scenarios.wait(30s)
     pond.type_text("1o2o3\rq")
@@ -215,7 +234,7 @@ test "minutes that can't be saved are printed at the end" with scenarios {
 
 test "a damaged logbook is left alone" with scenarios {
   scenarios.run(main, autostart: false, () => {
-    write_class()
+    write_class_of_three()
     write_file("class/logbook.json", "shopping list")
     result = run_command(arguments)
     expect result.exit_code == 1 and result.stderr.contains("logbook.json is damaged")
@@ -225,7 +244,7 @@ test "a damaged logbook is left alone" with scenarios {
 
 test "a logbook or a list that can't be read stops the program" with scenarios {
   scenarios.run(main, autostart: false, () => {
-    write_class()
+    write_class_of_three()
     write_file("class/logbook.json", "unread")
     path = each("class/logbook.json", "class/children.csv", "class/instructors.csv")
     scenarios.main_host().edit_disk(disk => disk.denied = [path])
@@ -237,11 +256,11 @@ test "a logbook or a list that can't be read stops the program" with scenarios {
 
 test "minutes.csv isn't overwritten once its logbook has gone" with scenarios {
   scenarios.run(main, autostart: false, () => {
-    write_class()
+    write_class_of_three()
     write_file("class/minutes.csv", "date,name,minutes\n2026-12-31,Ada,5.0\n")
     pond = start_command(arguments, has_terminal: true)
     scenarios.wait(5s)
-    expect saved_minutes() == ["Ada,5.0"]
+    expect saved_rows() == ["2026-12-31,Ada,5.0"]
     expect pond.wait_for_exit(5s) == 1
     expect pond.terminal_output().contains("logbook.json is missing")
   })
@@ -249,7 +268,7 @@ test "minutes.csv isn't overwritten once its logbook has gone" with scenarios {
 
 test "the terminal is put back after q, Ctrl-C or SIGTERM" with scenarios {
   scenarios.run(main, autostart: false, () => {
-    write_class()
+    write_class_of_three()
     pond = start("HEAD COUNT")
     exit_code = each(0, 130, 143)
     match exit_code {
@@ -268,7 +287,7 @@ test "it says why it can't start" with scenarios {
     expect run_command(arguments)
       == CommandResult { exit_code: 1, stderr: "pond: class: no such file or folder\n" }
 
-    write_class()
+    write_class_of_three()
     expect run_command(each("class", "class --places 0", "{arguments} --minutes 0")).exit_code == 2
     for groups in ["0", "two", "-1", "1.5"] {
       refusal = run_command("{arguments} --groups {groups}")
@@ -288,7 +307,7 @@ test "it says why it can't start" with scenarios {
 
 test "the bell rings from the end of the turn until the last check-out" with scenarios {
   scenarios.run(main, autostart: false, () => {
-    pond = start_first_turn("--minutes 1")
+    pond = start_turn(:two_in, "--minutes 1")
     scenarios.wait(58s)
     expect bells(pond) == 0
     scenarios.wait(3s)
@@ -307,9 +326,8 @@ test "the bell rings from the end of the turn until the last check-out" with sce
 
 test "leaving in the middle of a turn prints who is still in" with scenarios {
   scenarios.run(main, autostart: false, () => {
-    pond = start_first_turn()
-    pond.type_text("1oqy")
-    expect pond.wait_for_exit(5s) == 0
+    pond = start_turn(:two_in)
+    quit(pond, "1oqy")
     expect pond.terminal_output().contains("CHECK THE WATER. Not checked out: Ben.")
   })
 }
@@ -317,7 +335,7 @@ test "leaving in the middle of a turn prints who is still in" with scenarios {
 test "if it's left running, a new lesson begins once the last one's heads are counted"
     with scenarios {
   scenarios.run(main, autostart: false, () => {
-    pond = start_first_turn()
+    pond = start_turn(:two_in)
     scenarios.move_clock(24h * 7)
     press(pond, "", "TIME!")
     pond.type_text("1o2o3\r")
@@ -326,17 +344,13 @@ test "if it's left running, a new lesson begins once the last one's heads are co
     press(pond, "3\r 1i", "1 Cy  in the water")
     scenarios.wait(30s)
     press(pond, "o", "HEAD COUNT")
-    expect saved_minutes() == ["Ada,5.0", "Ben,5.0", "Cy,0.5"]
-
-    rows = (read_file("class/minutes.csv") else panic("it was just read")).lines()
-      .map(row => "{row.cut(',').0}")
-    expect rows[1] == rows[2] and rows[2] < rows[3]
+    expect saved_rows() == dated(["Ada,5.0", "Ben,5.0"]) + ["2027-03-08,Cy,0.5"]
   })
 }
 
 test "while saves fail, turns still run on a new date, under the last one's" with scenarios {
   scenarios.run(main, autostart: false, () => {
-    pond = start_first_turn()
+    pond = start_turn(:two_in)
     scenarios.set_disk_fault(:full)
     scenarios.move_clock(24h * 7)
     press(pond, "1o2o3\r 1i", "1 Cy  in the water")
@@ -345,14 +359,14 @@ test "while saves fail, turns still run on a new date, under the last one's" wit
 
     scenarios.set_disk_fault(:ok)
     press(pond, "o3\r", "Ada        Float             0:00 ready")
-    expect saved_minutes() == ["Ada,5.0", "Ben,5.0", "Cy,0.5"]
+    expect saved_rows() == dated(["Ada,5.0", "Ben,5.0", "Cy,0.5"])
   })
 }
 
 test "whatever fails during a save, what the screen has shown isn't lost" with scenarios {
   set_time_limit(120s)
   scenarios.run(main, autostart: false, () => {
-    first = start_first_turn()
+    first = start_turn(:two_in)
     scenarios.wait(30s)
     press(first, "1o2o3\r", "All 3 are counted")
 
@@ -364,34 +378,13 @@ test "whatever fails during a save, what the screen has shown isn't lost" with s
     shown = screen(first)
     first.signal(:kill)
     second = start("Class")
-    expect saved_minutes() == ["Ada,0.5", "Ben,0.5"]
+    expect saved_rows() == dated(["Ada,0.5", "Ben,0.5"])
     if shown.contains("1 Cy  called") and not shown.contains("NOT SAVED") {
       expect screen(second).contains("1 Cy  called")
     } else {
       expect screen(second).contains("1 Cy  called") or screen(second).contains("HEAD COUNT")
     }
   })
-}
-
-// The class in sample/. A scene begins on 2027-03-01, just after 09:00.
-fn write_class_of_ten() {
-  sample = samples.class_of_ten()
-  children = sample.children.map(child => "{child.name},{child.skill}\n")
-  write_file("class/children.csv", "name,skill\n{children.join("")}")
-  write_file("class/instructors.csv", "name,limit\nMaria,3\nTom,2\n")
-}
-
-fn saved_file(name: Str) -> List<u8> {
-  read_file_bytes("class/{name}") else panic("the program has saved")
-}
-
-fn saved_rows() -> List<Text> {
-  saved_file("minutes.csv").utf8_lossy().lines()[1..].map(line => "{line}")
-}
-
-fn quit(pond: HostProcess) {
-  pond.type_text("q")
-  expect pond.wait_for_exit(5s) == 0
 }
 
 // Expects the program to refuse this row of minutes.csv, and to change neither file.
@@ -480,14 +473,6 @@ test "a row that's ahead of the logbook, or can't be read, is refused" with scen
   })
 }
 
-// Returns once Ada, Ben and Elif are in the water.
-fn start_three() -> HostProcess {
-  write_class_of_ten()
-  pond = start("HEAD COUNT")
-  press(pond, "10\r 1i2i3i", "3 Elif  in the water")
-  pond
-}
-
 fn expect_three_to_show(pond: HostProcess, today: Str) {
   for name in ["Ada", "Ben", "Elif"] {
     press(pond, "", "{name.pad_end(10)} Back float        {today} ready")
@@ -496,7 +481,7 @@ fn expect_three_to_show(pond: HostProcess, today: Str) {
 
 test "last week's group earns no time after a restart, even if checked in again" with scenarios {
   scenarios.run(main, autostart: false, () => {
-    start_three().signal(:kill)
+    start_turn(:three_in).signal(:kill)
     scenarios.move_clock(24h * 7)
     pond = start("TIME!")
     press(pond, " ", "The next group waits")
@@ -513,7 +498,7 @@ test "last week's group earns no time after a restart, even if checked in again"
 
 test "last week's group earns no time after the computer wakes" with scenarios {
   scenarios.run(main, autostart: false, () => {
-    pond = start_three()
+    pond = start_turn(:three_in)
     scenarios.move_clock(24h * 7)
     press(pond, "", "TIME!")
     scenarios.wait(20s)
@@ -525,12 +510,12 @@ test "last week's group earns no time after the computer wakes" with scenarios {
 
 test "overtime on the turn's own date counts" with scenarios {
   scenarios.run(main, autostart: false, () => {
-    pond = start_three()
+    pond = start_turn(:three_in)
     scenarios.move_clock(5m)
     press(pond, "", "TIME!")
     scenarios.wait(30s)
     press(pond, "1o2o3o10\r", "All 10 are counted")
-    expect saved_minutes() == ["Ada,5.5", "Ben,5.5", "Elif,5.5"]
+    expect saved_rows() == dated(["Ada,5.5", "Ben,5.5", "Elif,5.5"])
     expect_three_to_show(pond, "5:30")
   })
 }
@@ -549,7 +534,7 @@ type Afterwards = List<Afterward> where it.size <= 8
 
 fn check_nothing_earned(crossing: Crossing, is_stopped: Bool, steps: [Afterward]) {
   scenarios.move_clock(15h - 31s)
-  var pond = start_first_turn()
+  var pond = start_turn(:two_in)
   scenarios.move_clock(12s)
   press(pond, "i", "0:12")
   if is_stopped { pond.signal(:kill) }
@@ -580,7 +565,7 @@ fn check_nothing_earned(crossing: Crossing, is_stopped: Bool, steps: [Afterward]
   }
 
   press(pond, "1o2o3\r", "No group is called")
-  expect saved_rows() == ["2027-03-01,Ada,{crossing.minutes}", "2027-03-01,Ben,{crossing.minutes}"]
+  expect saved_rows() == dated(["Ada,{crossing.minutes}", "Ben,{crossing.minutes}"])
 }
 
 test "whatever follows the end of its date, a group keeps just what it had earned" (
@@ -619,7 +604,7 @@ test "a new class starts after its first save is cut off between the two files" 
 test "the group is still in the water after a save is cut off between the two files"
     with scenarios {
   scenarios.run(main, autostart: false, () => {
-    first = start_three()
+    first = start_turn(:three_in)
     scenarios.move_clock(5m)
     press(first, "i", "TIME!")
     before = (saved_file("logbook.json"), saved_file("minutes.csv"))
@@ -633,7 +618,7 @@ test "the group is still in the water after a save is cut off between the two fi
     scenarios.move_clock(2m)
     shown = screen(start("TIME!"))
     expect ["1 Ada", "2 Ben", "3 Elif"].all(child => shown.contains("{child}  in the water"))
-    expect saved_minutes() == ["Ada,5.5", "Ben,5.5", "Elif,5.5"]
+    expect saved_rows() == dated(["Ada,5.5", "Ben,5.5", "Elif,5.5"])
   })
 }
 
@@ -657,9 +642,7 @@ test "--groups calls several groups at once, and without it there's one" with sc
 test "the bell rings until the last group is out, and each child has their own minutes"
     with scenarios {
   scenarios.run(main, autostart: false, () => {
-    write_class_of_ten()
-    pond = start("HEAD COUNT", "--groups 2")
-    press(pond, "10\r 1i2i3i4i", "4 Chidi  in the water")
+    pond = start_turn(:four_in)
     scenarios.move_clock(2m)
     press(pond, "1o2o3o", "3 Elif  out")
     expect bells(pond) == 0
@@ -671,18 +654,8 @@ test "the bell rings until the last group is out, and each child has their own m
     expect bells(pond) == 1
 
     press(pond, "10\r", "All 10 are counted")
-    expect saved_minutes() == ["Ada,2.0", "Ben,2.0", "Chidi,5.0", "Elif,2.0"]
+    expect saved_rows() == dated(["Ada,2.0", "Ben,2.0", "Chidi,5.0", "Elif,2.0"])
   })
-}
-
-// Kills the program with Ada, Ben and Elif in the water with Maria, and Chidi and Femi with Tom.
-fn kill_with_five_in() {
-  write_class_of_ten()
-  pond = start_command("class --places 5 --groups 2", has_terminal: true)
-  press(pond, "", "HEAD COUNT")
-  press(pond, "10\r 1i2i3i4i5i", "5 Femi  in the water")
-  pond.signal(:kill)
-  scenarios.move_clock(1m)
 }
 
 // Returns once the five are out and counted, having checked that each of them holds up the count.
@@ -699,12 +672,12 @@ fn check_five_out(pond: HostProcess) {
 test "a restart keeps each child in their group, though their skill and --groups have changed"
     with scenarios {
   scenarios.run(main, autostart: false, () => {
-    kill_with_five_in()
+    start_turn(:five_in).signal(:kill)
+    scenarios.move_clock(1m)
     listed = saved_file("children.csv").utf8_lossy()
     write_file("class/children.csv", listed.replace("Chidi,Kicking", "Chidi,Back float"))
 
-    pond = start_command("class --places 5", has_terminal: true)
-    press(pond, "", "If someone comes out early")
+    pond = start("If someone comes out early", places: 5)
     scenarios.move_clock(4m - 5s)
     scenarios.wait(1s)
     expect bells(pond) == 0
@@ -725,10 +698,10 @@ test "a restart ends the whole turn if any part is over a limit, and says which"
       ("Maria,2", 5, "Maria's group is over its limit. Tom is no longer on the list."),
     )
 
-    kill_with_five_in()
+    start_turn(:five_in).signal(:kill)
+    scenarios.move_clock(1m)
     write_file("class/instructors.csv", "name,limit\n{instructors}\n")
-    pond = start_command("class --places {places}", has_terminal: true)
-    press(pond, "", "TIME!")
+    pond = start("TIME!", places: places)
     expect becomes_true(1s, () => bells(pond) == 1)
     expect screen(pond).contains("│ {warning}  ")
     check_five_out(pond)
@@ -765,17 +738,8 @@ test "a turn that was saved before --groups carries on, and nobody joins it" wit
     expect samples.column(screen(pond), 0) == "Kicking, with Tom / 1 Chidi  called / 2 Femi  called"
     expect samples.column(screen(pond), 1)
       == "Blowing bubbles, with Maria / 3 Dara  called / 4 Greta  called"
-    expect saved_minutes() == ["Ada,1.0", "Ben,1.0", "Elif,1.0"]
+    expect saved_rows() == dated(["Ada,1.0", "Ben,1.0", "Elif,1.0"])
   })
-}
-
-// Returns once Ada, Ben, Elif and Chidi have been in the water for this long.
-fn four_in_for(time: Duration) -> HostProcess {
-  write_class_of_ten()
-  pond = start("HEAD COUNT", "--groups 2")
-  press(pond, "10\r 1i2i3i4i", "4 Chidi  in the water")
-  scenarios.move_clock(time)
-  pond
 }
 
 // Types the keys, and reads the clock before it has run down any further.
@@ -796,7 +760,8 @@ fn expect_bell_after(pond: HostProcess, time: Duration) {
 
 test "each + adds a minute, for this turn alone" with scenarios {
   scenarios.run(main, autostart: false, () => {
-    pond = four_in_for(3m)
+    pond = start_turn(:four_in)
+    scenarios.move_clock(3m)
     press_for_clock(pond, "1", "2:00")
     press_for_clock(pond, "+", "3:00")
     press_for_clock(pond, "+", "4:00")
@@ -804,7 +769,7 @@ test "each + adds a minute, for this turn alone" with scenarios {
     expect bells(pond) == 1
 
     press(pond, "1o2o3o4o10\r", "All 10 are counted")
-    expect saved_minutes() == ["Ada,7.0", "Ben,7.0", "Chidi,7.0", "Elif,7.0"]
+    expect saved_rows() == dated(["Ada,7.0", "Ben,7.0", "Chidi,7.0", "Elif,7.0"])
     press(pond, " ", "1 Dara  called")
     expect samples.shows_clock(screen(pond), "5:00")
   })
@@ -812,7 +777,8 @@ test "each + adds a minute, for this turn alone" with scenarios {
 
 test "+ stops the bell for a minute, and whoever is out stays out" with scenarios {
   scenarios.run(main, autostart: false, () => {
-    pond = four_in_for(5m)
+    pond = start_turn(:four_in)
+    scenarios.move_clock(5m)
     scenarios.wait(30s)
     expect bells(pond) >= 10
     press_for_clock(pond, "1o+", "1:00")
@@ -821,13 +787,14 @@ test "+ stops the bell for a minute, and whoever is out stays out" with scenario
     expect_bell_after(pond, 1m)
 
     press(pond, "2o3o4o10\r", "All 10 are counted")
-    expect saved_minutes() == ["Ada,5.5", "Ben,6.5", "Chidi,6.5", "Elif,6.5"]
+    expect saved_rows() == dated(["Ada,5.5", "Ben,6.5", "Chidi,6.5", "Elif,6.5"])
   })
 }
 
 test "+ after e gives one minute, and e rings the bell again at once" with scenarios {
   scenarios.run(main, autostart: false, () => {
-    pond = four_in_for(1m)
+    pond = start_turn(:four_in)
+    scenarios.move_clock(1m)
     press_for_clock(pond, "e", "0:00")
     expect bells(pond) == 1
 
@@ -842,7 +809,8 @@ test "+ after e gives one minute, and e rings the bell again at once" with scena
 
 test "the extra minute is still there after a kill or a power cut" with scenarios {
   scenarios.run(main, autostart: false, () => {
-    first = four_in_for(3m)
+    first = start_turn(:four_in)
+    scenarios.move_clock(3m)
     press_for_clock(first, "+", "3:00")
     if each(true, false) { first.signal(:kill) } else { scenarios.power_loss() }
     scenarios.move_clock(30s)
@@ -868,10 +836,10 @@ test "+ doesn't stop the bell of a turn that's over a limit" with scenarios {
       ("Maria,3\nTom,2", 4, "The fenced area is over its limit."),
     )
 
-    kill_with_five_in()
+    start_turn(:five_in).signal(:kill)
+    scenarios.move_clock(1m)
     write_file("class/instructors.csv", "name,limit\n{instructors}\n")
-    pond = start_command("class --places {places}", has_terminal: true)
-    press(pond, "", "TIME!")
+    pond = start("TIME!", places: places)
     expect_no_minute(pond, "this turn is over a limit, or without an instructor")
     expect screen(pond).contains(warning)
   })
@@ -879,7 +847,7 @@ test "+ doesn't stop the bell of a turn that's over a limit" with scenarios {
 
 test "+ doesn't stop the bell of last week's turn" with scenarios {
   scenarios.run(main, autostart: false, () => {
-    var pond = start_three()
+    var pond = start_turn(:three_in)
     is_stopped = each(true, false)
     if is_stopped { pond.signal(:kill) }
     scenarios.move_clock(24h * 7)
@@ -898,7 +866,7 @@ fn arrows_to(position: Int) -> Text { "\x1b[H{down.repeat(position)}" }
 
 // Ada, Ben and Elif swim for five minutes and are checked out, but heads aren't counted.
 fn skip_last_count() -> HostProcess {
-  pond = start_three()
+  pond = start_turn(:three_in)
   scenarios.move_clock(5m)
   press(pond, "1o2o3o", "HEAD COUNT")
   pond
@@ -1066,7 +1034,7 @@ fn Diary.follow(edit self, doing: Doing) {
       write_file("class/children.csv", "name,skill\nCy,Kick\n")
       write_file("class/instructors.csv", "name,limit\nTom,2\n")
       @restart()
-      write_class()
+      write_class_of_three()
       @restart()
     }
     :fill_disk => scenarios.set_disk_fault(:full, optional: true)
@@ -1092,7 +1060,7 @@ fn is_listed_as(shown: Str, name: Str, status: Str) -> Bool {
 }
 
 fn keep_diary(doings: [Doing]) {
-  write_class()
+  write_class_of_three()
   var diary = Diary { pond: start("HEAD COUNT") }
   for doing in [Doing.count, :turn] { diary.follow(doing) }
   for doing in doings { diary.follow(doing) }
@@ -1130,13 +1098,8 @@ fn sort_class_backward() {
   write_file("class/children.csv", "name,skill\n{rows.sorted().reversed().join("")}")
 }
 
-fn quit_in_turn(pond: HostProcess) {
-  pond.type_text("qy")
-  expect pond.wait_for_exit(5s) == 0
-}
-
 // Starts the program, and expects Ada, Ben, Elif and Chidi to be in the water, as numbers 1 to 4.
-fn start_with_four_in() -> HostProcess {
+fn restart_with_four_in() -> HostProcess {
   pond = start("If someone comes out early", "--groups 2")
   expect samples.column(screen(pond), 0).replace("  in the water", "")
     == "Back float, with Maria / 1 Ada / 2 Ben / 3 Elif"
@@ -1153,18 +1116,18 @@ fn check_ada_out_by_number(pond: HostProcess) {
 
 test "a child who's renamed or taken off the list keeps their number" with scenarios {
   scenarios.run(main, autostart: false, () => {
-    quit_in_turn(four_in_for(0s))
+    quit(start_turn(:four_in), "qy")
     edit_class(each(ListEdit.all))
-    quit_in_turn(start_with_four_in())
-    check_ada_out_by_number(start_with_four_in())
+    quit(restart_with_four_in(), "qy")
+    check_ada_out_by_number(restart_with_four_in())
   })
 }
 
 test "sorting the list leaves this turn's numbers, and sets the next one's" with scenarios {
   scenarios.run(main, autostart: false, () => {
-    quit_in_turn(four_in_for(0s))
+    quit(start_turn(:four_in), "qy")
     sort_class_backward()
-    pond = start_with_four_in()
+    pond = restart_with_four_in()
     scenarios.move_clock(5m)
     press(pond, "", "TIME!")
     press(pond, "1o2o3o4o10\r ", "Call these names")
@@ -1196,8 +1159,8 @@ test "a turn that was saved without its numbers has those that it showed" with s
     write_file("class/logbook.json", unnumbered_logbook)
     edit_class(each(ListEdit.all))
     if each(false, true) { sort_class_backward() }
-    quit_in_turn(start_with_four_in())
-    check_ada_out_by_number(start_with_four_in())
+    quit(restart_with_four_in(), "qy")
+    check_ada_out_by_number(restart_with_four_in())
   })
 }
 
