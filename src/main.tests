@@ -7,30 +7,31 @@ import server/scenarios {
 }
 import ./samples
 
-const arguments = "class --places 4"
-const leave_full_screen = "\x1b[?1049l"
+pub const arguments = "class --places 4"
 
-fn write_class_of_three() {
+pub fn run_scene(scene: fn()) { scenarios.run(main, autostart: false, scene) }
+
+pub fn write_class_of_three() {
   write_file("class/children.csv", "name,skill\nAda,Float\nBen,Float\nCy,Kick\n")
   write_file("class/instructors.csv", "name,limit\nMaria,2\n")
 }
 
 // The class in sample/.
-fn write_class_of_ten() {
+pub fn write_class_of_ten() {
   sample = samples.class_of_ten()
   children = sample.children.map(child => "{child.name},{child.skill}\n")
   write_file("class/children.csv", "name,skill\n{children.join("")}")
   write_file("class/instructors.csv", "name,limit\nMaria,3\nTom,2\n")
 }
 
-fn screen(pond: HostProcess) -> Text {
+pub fn screen(pond: HostProcess) -> Text {
   var pane = tui.Pane.new(80, 24, 0)
   _ = pane.push(pond.terminal_output().bytes)
   pane.frame(0).text()
 }
 
 // Types the keys, and waits for the screen to show the text.
-fn press(pond: HostProcess, keys: Str, expected: Str) {
+pub fn press(pond: HostProcess, keys: Str, expected: Str) {
   pond.type_text(keys)
   expect becomes_true(5s, () => screen(pond).contains(expected))
 }
@@ -38,7 +39,7 @@ fn press(pond: HostProcess, keys: Str, expected: Str) {
 fn bells(pond: HostProcess) -> Int { pond.terminal_output().count("\x07") }
 
 // Starts the program, and waits for the screen to show the text.
-fn start(expected: Str, options: Str = "", places: Int = 4) -> HostProcess {
+pub fn start(expected: Str, options: Str = "", places: Int = 4) -> HostProcess {
   pond = start_command("class --places {places} {options}", has_terminal: true)
   press(pond, "", expected)
   pond
@@ -46,15 +47,15 @@ fn start(expected: Str, options: Str = "", places: Int = 4) -> HostProcess {
 
 // How far a new class's first turn has got. Maria has Ada and Ben in the class of three. In the
 // class of ten she has Elif too, and with two groups Tom has Chidi, and then Femi.
-table FirstTurn | heads: Int | places: Int | options: Str | keys: Str    | shown: Str {
-  two_called    | 3          | 4           | ""           | ""           | "2 Ben  called"
-  two_in        | 3          | 4           | ""           | "1i2i"       | "2 Ben  in the water"
-  three_in      | 10         | 4           | ""           | "1i2i3i"     | "3 Elif  in the water"
-  four_in       | 10         | 4           | "--groups 2" | "1i2i3i4i"   | "4 Chidi  in the water"
-  five_in       | 10         | 5           | "--groups 2" | "1i2i3i4i5i" | "5 Femi  in the water"
+pub table FirstTurn | heads: Int | places: Int | options: Str | keys: Str    | shown: Str {
+  two_called        | 3          | 4           | ""           | ""           | "2 Ben  called"
+  two_in            | 3          | 4           | ""           | "1i2i"       | "2 Ben  in the water"
+  three_in          | 10         | 4           | ""           | "1i2i3i"     | "3 Elif  in the water"
+  four_in           | 10         | 4           | "--groups 2" | "1i2i3i4i"   | "4 Chidi  in the water"
+  five_in           | 10         | 5           | "--groups 2" | "1i2i3i4i5i" | "5 Femi  in the water"
 }
 
-fn start_turn(turn: FirstTurn, options: Str = "") -> HostProcess {
+pub fn start_turn(turn: FirstTurn, options: Str = "") -> HostProcess {
   if turn.heads == 3 { write_class_of_three() } else { write_class_of_ten() }
   pond = start("HEAD COUNT", "{turn.options} {options}", turn.places)
   press(pond, "{turn.heads}\r {turn.keys}", turn.shown)
@@ -62,7 +63,7 @@ fn start_turn(turn: FirstTurn, options: Str = "") -> HostProcess {
 }
 
 // In the middle of a turn, the keys have to answer the question too.
-fn quit(pond: HostProcess, keys: Str = "q") {
+pub fn quit(pond: HostProcess, keys: Str = "q") {
   pond.type_text(keys)
   expect pond.wait_for_exit(5s) == 0
 }
@@ -80,7 +81,7 @@ fn saved_rows() -> List<Text> {
 fn dated(rows: [Str], date: Str = "2027-03-01") -> List<Text> { rows.map(row => "{date},{row}") }
 
 test "a turn is timed, and each child's minutes are saved" with scenarios {
-  scenarios.run(main, autostart: false, () => {
+  run_scene(() => {
     pond = start_turn(:two_in)
     scenarios.wait(30s)
     press(pond, "1o", "1 Ada  out")
@@ -92,7 +93,7 @@ test "a turn is timed, and each child's minutes are saved" with scenarios {
 }
 
 test "after a kill, a signal or a power cut, the group is still in the water" with scenarios {
-  scenarios.run(main, autostart: false, () => {
+  run_scene(() => {
     first = start_turn(:two_in)
     scenarios.wait(15s)
     match each(0..3) {
@@ -110,7 +111,7 @@ test "after a kill, a signal or a power cut, the group is still in the water" wi
 }
 
 test "a short count's alarm is still there after a kill" with scenarios {
-  scenarios.run(main, autostart: false, () => {
+  run_scene(() => {
     write_class_of_three()
     first = start("HEAD COUNT")
     press(first, "2\r", "CHECK THE WATER NOW")
@@ -125,7 +126,7 @@ test "a short count's alarm is still there after a kill" with scenarios {
 }
 
 test "overtime is saved as it passes, with no key pressed" with scenarios {
-  scenarios.run(main, autostart: false, () => {
+  run_scene(() => {
     first = start_turn(:two_in, "--minutes 1")
     scenarios.wait(91s)
     first.signal(:kill)
@@ -139,7 +140,7 @@ test "overtime is saved as it passes, with no key pressed" with scenarios {
 
 test "after the lists are edited, the turn keeps its group, and the next has the new limit"
     with scenarios {
-  scenarios.run(main, autostart: false, () => {
+  run_scene(() => {
     first = start_turn(:two_in)
     scenarios.wait(30s)
     press(first, "2o", "2 Ben  out")
@@ -156,7 +157,7 @@ test "after the lists are edited, the turn keeps its group, and the next has the
 }
 
 test "a group isn't sent in once its limit is lowered, or its instructor has gone" with scenarios {
-  scenarios.run(main, autostart: false, () => {
+  run_scene(() => {
     (instructor, places, warning) = each(
       ("Maria,1", 4, "Maria's group is over its limit."),
       ("Maria,2", 1, "The fenced area is over its limit."),
@@ -174,7 +175,7 @@ test "a group isn't sent in once its limit is lowered, or its instructor has gon
 }
 
 test "last week's group isn't sent in, whether the program was stopped or asleep" with scenarios {
-  scenarios.run(main, autostart: false, () => {
+  run_scene(() => {
     var pond = start_turn(:two_called)
     is_stopped = each(true, false)
     if is_stopped { pond.signal(:kill) }
@@ -187,29 +188,8 @@ test "last week's group isn't sent in, whether the program was stopped or asleep
   })
 }
 
-test "--places limits a group, though the instructor could take more" with scenarios {
-  scenarios.run(main, autostart: false, () => {
-    write_class_of_three()
-    pond = start("HEAD COUNT", places: 1)
-    press(pond, "3\r ", "1 Ada  called")
-    expect not screen(pond).contains("Ben  called")
-  })
-}
-
-test "a second copy can't open the same class" with scenarios {
-  scenarios.run(main, autostart: false, () => {
-    first = start_turn(:two_in)
-    expect run_command(arguments) == CommandResult {
-      exit_code: 1,
-      stderr: "pond: this class is already open in another window\n",
-    }
-
-    press(first, "1o", "1 Ada  out")
-  })
-}
-
 test "the lesson goes on while the disk is full, and is saved once there's room" with scenarios {
-  scenarios.run(main, autostart: false, () => {
+  run_scene(() => {
     pond = start_turn(:two_in)
     scenarios.set_disk_fault(:full)
     scenarios.wait(30s)
@@ -223,7 +203,7 @@ test "the lesson goes on while the disk is full, and is saved once there's room"
 }
 
 test "minutes that can't be saved are printed at the end" with scenarios {
-  scenarios.run(main, autostart: false, () => {
+  run_scene(() => {
     pond = start_turn(:two_in)
     scenarios.set_disk_fault(:full)
     scenarios.wait(30s)
@@ -232,30 +212,8 @@ test "minutes that can't be saved are printed at the end" with scenarios {
   })
 }
 
-test "a damaged logbook is left alone" with scenarios {
-  scenarios.run(main, autostart: false, () => {
-    write_class_of_three()
-    write_file("class/logbook.json", "shopping list")
-    result = run_command(arguments)
-    expect result.exit_code == 1 and result.stderr.contains("logbook.json is damaged")
-    expect read_file("class/logbook.json") == "shopping list"
-  })
-}
-
-test "a logbook or a list that can't be read stops the program" with scenarios {
-  scenarios.run(main, autostart: false, () => {
-    write_class_of_three()
-    write_file("class/logbook.json", "unread")
-    path = each("class/logbook.json", "class/children.csv", "class/instructors.csv")
-    scenarios.main_host().edit_disk(disk => disk.denied = [path])
-    result = run_command(arguments)
-    expect result == CommandResult { exit_code: 1, stderr: "pond: {path}: access is denied\n" }
-    expect read_file("class/minutes.csv") is none
-  })
-}
-
 test "minutes.csv isn't overwritten once its logbook has gone" with scenarios {
-  scenarios.run(main, autostart: false, () => {
+  run_scene(() => {
     write_class_of_three()
     write_file("class/minutes.csv", "date,name,minutes\n2026-12-31,Ada,5.0\n")
     pond = start_command(arguments, has_terminal: true)
@@ -266,47 +224,8 @@ test "minutes.csv isn't overwritten once its logbook has gone" with scenarios {
   })
 }
 
-test "the terminal is put back after q, Ctrl-C or SIGTERM" with scenarios {
-  scenarios.run(main, autostart: false, () => {
-    write_class_of_three()
-    pond = start("HEAD COUNT")
-    exit_code = each(0, 130, 143)
-    match exit_code {
-      0 => pond.type_text("q")
-      130 => pond.type_text("\x03")
-      else => pond.signal(:term)
-    }
-
-    expect pond.wait_for_exit(5s) == exit_code
-      and pond.terminal_output().contains(leave_full_screen)
-  })
-}
-
-test "it says why it can't start" with scenarios {
-  scenarios.run(main, autostart: false, () => {
-    expect run_command(arguments)
-      == CommandResult { exit_code: 1, stderr: "pond: class: no such file or folder\n" }
-
-    write_class_of_three()
-    expect run_command(each("class", "class --places 0", "{arguments} --minutes 0")).exit_code == 2
-    for groups in ["0", "two", "-1", "1.5"] {
-      refusal = run_command("{arguments} --groups {groups}")
-      expect refusal.exit_code == 2 and refusal.stderr.contains("--groups")
-    }
-
-    result = run_command(arguments)
-    expect result.exit_code == 1 and result.stderr.contains("can't use the terminal")
-
-    write_file("class/instructors.csv", "name,limit\nMaria,0\n")
-    expect run_command(arguments) == CommandResult {
-      exit_code: 1,
-      stderr: "pond: instructors.csv: limit: must be at least 1, on line 2\n",
-    }
-  })
-}
-
 test "the bell rings from the end of the turn until the last check-out" with scenarios {
-  scenarios.run(main, autostart: false, () => {
+  run_scene(() => {
     pond = start_turn(:two_in, "--minutes 1")
     scenarios.wait(58s)
     expect bells(pond) == 0
@@ -324,17 +243,9 @@ test "the bell rings from the end of the turn until the last check-out" with sce
   })
 }
 
-test "leaving in the middle of a turn prints who is still in" with scenarios {
-  scenarios.run(main, autostart: false, () => {
-    pond = start_turn(:two_in)
-    quit(pond, "1oqy")
-    expect pond.terminal_output().contains("CHECK THE WATER. Not checked out: Ben.")
-  })
-}
-
 test "if it's left running, a new lesson begins once the last one's heads are counted"
     with scenarios {
-  scenarios.run(main, autostart: false, () => {
+  run_scene(() => {
     pond = start_turn(:two_in)
     scenarios.move_clock(24h * 7)
     press(pond, "", "TIME!")
@@ -349,7 +260,7 @@ test "if it's left running, a new lesson begins once the last one's heads are co
 }
 
 test "while saves fail, turns still run on a new date, under the last one's" with scenarios {
-  scenarios.run(main, autostart: false, () => {
+  run_scene(() => {
     pond = start_turn(:two_in)
     scenarios.set_disk_fault(:full)
     scenarios.move_clock(24h * 7)
@@ -365,7 +276,7 @@ test "while saves fail, turns still run on a new date, under the last one's" wit
 
 test "whatever fails during a save, what the screen has shown isn't lost" with scenarios {
   set_time_limit(120s)
-  scenarios.run(main, autostart: false, () => {
+  run_scene(() => {
     first = start_turn(:two_in)
     scenarios.wait(30s)
     press(first, "1o2o3\r", "All 3 are counted")
@@ -415,7 +326,7 @@ fn run_one_turn(check_ins: Str) -> List<u8> {
 
 test "an older logbook is refused until minutes.csv is moved or the newer one is back"
     with scenarios {
-  scenarios.run(main, autostart: false, () => {
+  run_scene(() => {
     write_class_of_ten()
     older = run_one_turn("1i2i3i")
     scenarios.move_clock(24h * 7)
@@ -449,7 +360,7 @@ fn write_adas_minutes(sheet: Str) {
 }
 
 test "a minutes.csv that's empty, or not ahead of the logbook, is written again" with scenarios {
-  scenarios.run(main, autostart: false, () => {
+  run_scene(() => {
     write_adas_minutes(
       each(
         "date,name,minutes\n2027-03-01,Ada,5.0\n",
@@ -466,7 +377,7 @@ test "a minutes.csv that's empty, or not ahead of the logbook, is written again"
 }
 
 test "a row that's ahead of the logbook, or can't be read, is refused" with scenarios {
-  scenarios.run(main, autostart: false, () => {
+  run_scene(() => {
     row = each("2027-03-01,Ada,5.1", "2027-03-01,Ada,five", "7/1/2027,Ada,5.0")
     write_adas_minutes("date,name,minutes\n{row}\n")
     expect_refusal(row)
@@ -480,7 +391,7 @@ fn expect_three_to_show(pond: HostProcess, today: Str) {
 }
 
 test "last week's group earns no time after a restart, even if checked in again" with scenarios {
-  scenarios.run(main, autostart: false, () => {
+  run_scene(() => {
     start_turn(:three_in).signal(:kill)
     scenarios.move_clock(24h * 7)
     pond = start("TIME!")
@@ -497,7 +408,7 @@ test "last week's group earns no time after a restart, even if checked in again"
 }
 
 test "last week's group earns no time after the computer wakes" with scenarios {
-  scenarios.run(main, autostart: false, () => {
+  run_scene(() => {
     pond = start_turn(:three_in)
     scenarios.move_clock(24h * 7)
     press(pond, "", "TIME!")
@@ -509,7 +420,7 @@ test "last week's group earns no time after the computer wakes" with scenarios {
 }
 
 test "overtime on the turn's own date counts" with scenarios {
-  scenarios.run(main, autostart: false, () => {
+  run_scene(() => {
     pond = start_turn(:three_in)
     scenarios.move_clock(5m)
     press(pond, "", "TIME!")
@@ -574,13 +485,13 @@ test "whatever follows the end of its date, a group keeps just what it had earne
   steps: Afterwards,
 ) with scenarios {
   set_time_limit(120s)
-  scenarios.run(main, autostart: false, () => check_nothing_earned(crossing, is_stopped, steps))
+  run_scene(() => check_nothing_earned(crossing, is_stopped, steps))
 }
 
 // Generated lists are mostly short, so this has time pass after each kind of step.
 test "however its date ends, a group keeps just what it had earned" with scenarios {
   set_time_limit(120s)
-  scenarios.run(main, autostart: false, () => {
+  run_scene(() => {
     steps = Afterward.all.flat_map(step => [step, :wait]) + [:restart, :all_in, :wait]
     check_nothing_earned(each(Crossing.all), each(true, false), steps)
   })
@@ -590,7 +501,7 @@ test "however its date ends, a group keeps just what it had earned" with scenari
 const after_one_file = scenarios.DiskFault.error_after(2)
 
 test "a new class starts after its first save is cut off between the two files" with scenarios {
-  scenarios.run(main, autostart: false, () => {
+  run_scene(() => {
     write_class_of_ten()
     scenarios.set_disk_fault(after_one_file)
     start("NOT SAVED").signal(:kill)
@@ -603,7 +514,7 @@ test "a new class starts after its first save is cut off between the two files" 
 
 test "the group is still in the water after a save is cut off between the two files"
     with scenarios {
-  scenarios.run(main, autostart: false, () => {
+  run_scene(() => {
     first = start_turn(:three_in)
     scenarios.move_clock(5m)
     press(first, "i", "TIME!")
@@ -622,26 +533,9 @@ test "the group is still in the water after a save is cut off between the two fi
   })
 }
 
-test "--groups calls several groups at once, and without it there's one" with scenarios {
-  scenarios.run(main, autostart: false, () => {
-    write_class_of_ten()
-    options = each("--groups 2", "")
-    pond = start("HEAD COUNT", options)
-    press(pond, "10\r ", "3 Elif  called")
-    shown = screen(pond)
-    if options.is_empty() {
-      expect shown.contains("╭ Back float, with Maria") and not shown.contains("Chidi  called")
-    } else {
-      expect samples.column(shown, 0)
-        == "Back float, with Maria / 1 Ada  called / 2 Ben  called / 3 Elif  called"
-      expect samples.column(shown, 1) == "Kicking, with Tom / 4 Chidi  called"
-    }
-  })
-}
-
 test "the bell rings until the last group is out, and each child has their own minutes"
     with scenarios {
-  scenarios.run(main, autostart: false, () => {
+  run_scene(() => {
     pond = start_turn(:four_in)
     scenarios.move_clock(2m)
     press(pond, "1o2o3o", "3 Elif  out")
@@ -671,7 +565,7 @@ fn check_five_out(pond: HostProcess) {
 
 test "a restart keeps each child in their group, though their skill and --groups have changed"
     with scenarios {
-  scenarios.run(main, autostart: false, () => {
+  run_scene(() => {
     start_turn(:five_in).signal(:kill)
     scenarios.move_clock(1m)
     listed = saved_file("children.csv").utf8_lossy()
@@ -690,7 +584,7 @@ test "a restart keeps each child in their group, though their skill and --groups
 }
 
 test "a restart ends the whole turn if any part is over a limit, and says which" with scenarios {
-  scenarios.run(main, autostart: false, () => {
+  run_scene(() => {
     (instructors, places, warning) = each(
       ("Maria,3\nTom,1", 5, "Tom's group is over its limit."),
       ("Maria,3", 5, "Tom is no longer on the list."),
@@ -727,7 +621,7 @@ const one_group_logbook = `{"saved_at":"2027-03-01T08:59:00Z",`
   + `"skill":"Back float","time_left":300,"has_started":true,"has_expired":false}},"rota":1}}`
 
 test "a turn that was saved before --groups carries on, and nobody joins it" with scenarios {
-  scenarios.run(main, autostart: false, () => {
+  run_scene(() => {
     write_class_of_ten()
     write_file("class/logbook.json", one_group_logbook)
     pond = start("If someone comes out early", "--groups 2")
@@ -759,7 +653,7 @@ fn expect_bell_after(pond: HostProcess, time: Duration) {
 }
 
 test "each + adds a minute, for this turn alone" with scenarios {
-  scenarios.run(main, autostart: false, () => {
+  run_scene(() => {
     pond = start_turn(:four_in)
     scenarios.move_clock(3m)
     press_for_clock(pond, "1", "2:00")
@@ -776,7 +670,7 @@ test "each + adds a minute, for this turn alone" with scenarios {
 }
 
 test "+ stops the bell for a minute, and whoever is out stays out" with scenarios {
-  scenarios.run(main, autostart: false, () => {
+  run_scene(() => {
     pond = start_turn(:four_in)
     scenarios.move_clock(5m)
     scenarios.wait(30s)
@@ -792,7 +686,7 @@ test "+ stops the bell for a minute, and whoever is out stays out" with scenario
 }
 
 test "+ after e gives one minute, and e rings the bell again at once" with scenarios {
-  scenarios.run(main, autostart: false, () => {
+  run_scene(() => {
     pond = start_turn(:four_in)
     scenarios.move_clock(1m)
     press_for_clock(pond, "e", "0:00")
@@ -808,7 +702,7 @@ test "+ after e gives one minute, and e rings the bell again at once" with scena
 }
 
 test "the extra minute is still there after a kill or a power cut" with scenarios {
-  scenarios.run(main, autostart: false, () => {
+  run_scene(() => {
     first = start_turn(:four_in)
     scenarios.move_clock(3m)
     press_for_clock(first, "+", "3:00")
@@ -829,7 +723,7 @@ fn expect_no_minute(pond: HostProcess, reason: Str) {
 }
 
 test "+ doesn't stop the bell of a turn that's over a limit" with scenarios {
-  scenarios.run(main, autostart: false, () => {
+  run_scene(() => {
     (instructors, places, warning) = each(
       ("Maria,3\nTom,1", 5, "Tom's group is over its limit."),
       ("Maria,3", 5, "Tom is no longer on the list."),
@@ -846,7 +740,7 @@ test "+ doesn't stop the bell of a turn that's over a limit" with scenarios {
 }
 
 test "+ doesn't stop the bell of last week's turn" with scenarios {
-  scenarios.run(main, autostart: false, () => {
+  run_scene(() => {
     var pond = start_turn(:three_in)
     is_stopped = each(true, false)
     if is_stopped { pond.signal(:kill) }
@@ -880,7 +774,7 @@ fn count_twice(pond: HostProcess, heads: Int) {
 }
 
 test "marks made on a new date outlast the old turn's head count, and a restart" with scenarios {
-  scenarios.run(main, autostart: false, () => {
+  run_scene(() => {
     var pond = skip_last_count()
     scenarios.move_clock(24h * 7)
     press(pond, "{arrows_to(2)}t\t{down}a", "Tom, away")
@@ -901,7 +795,7 @@ test "marks made on a new date outlast the old turn's head count, and a restart"
 
 test "the old date's marks go at once, and an absence on the new one raises no alarm"
     with scenarios {
-  scenarios.run(main, autostart: false, () => {
+  run_scene(() => {
     pond = skip_last_count()
     press(pond, "{arrows_to(7)}t{arrows_to(8)}a", "Ines       Back float        0:00 away")
     scenarios.move_clock(24h * 7)
@@ -919,7 +813,7 @@ test "the old date's marks go at once, and an absence on the new one raises no a
 }
 
 test "Space just after midnight calls nobody on the old date's head count" with scenarios {
-  scenarios.run(main, autostart: false, () => {
+  run_scene(() => {
     write_class_of_ten()
     scenarios.move_clock(15h - 30s)
     pond = start("HEAD COUNT")
@@ -1069,13 +963,13 @@ fn keep_diary(doings: [Doing]) {
 test "whatever happens, a mark lasts until it's taken back or its date is over" (doings: Doings)
     with scenarios {
   set_time_limit(120s)
-  scenarios.run(main, autostart: false, () => keep_diary(doings))
+  run_scene(() => keep_diary(doings))
 }
 
 // Generated lists are mostly short.
 test "through many dates, a mark lasts until it's taken back or its date is over" with scenarios {
   set_time_limit(120s)
-  scenarios.run(main, autostart: false, () => {
+  run_scene(() => {
     var rng = random.new(each(1..=4))
     likely =
       Doing.all[..] + [Doing.count, :count, :turn, :turn, :tire_ada, :toggle_ada, :toggle_ada]
@@ -1115,7 +1009,7 @@ fn check_ada_out_by_number(pond: HostProcess) {
 }
 
 test "a child who's renamed or taken off the list keeps their number" with scenarios {
-  scenarios.run(main, autostart: false, () => {
+  run_scene(() => {
     quit(start_turn(:four_in), "qy")
     edit_class(each(ListEdit.all))
     quit(restart_with_four_in(), "qy")
@@ -1124,7 +1018,7 @@ test "a child who's renamed or taken off the list keeps their number" with scena
 }
 
 test "sorting the list leaves this turn's numbers, and sets the next one's" with scenarios {
-  scenarios.run(main, autostart: false, () => {
+  run_scene(() => {
     quit(start_turn(:four_in), "qy")
     sort_class_backward()
     pond = restart_with_four_in()
@@ -1154,7 +1048,7 @@ const unnumbered_logbook = `{"saved_at":"2027-03-01T08:59:00Z",`
   + `"time_left":300,"has_started":true,"has_expired":false}},"rota":2}}`
 
 test "a turn that was saved without its numbers has those that it showed" with scenarios {
-  scenarios.run(main, autostart: false, () => {
+  run_scene(() => {
     write_class_of_ten()
     write_file("class/logbook.json", unnumbered_logbook)
     edit_class(each(ListEdit.all))
@@ -1165,7 +1059,7 @@ test "a turn that was saved without its numbers has those that it showed" with s
 }
 
 test "neither a half-typed head count nor a finished one outlasts a sleep" with scenarios {
-  scenarios.run(main, autostart: false, () => {
+  run_scene(() => {
     write_class_of_ten()
     pond = start("HEAD COUNT", "--groups 2")
     press(pond, "10", "then Enter: 10_")
@@ -1187,7 +1081,7 @@ test "neither a half-typed head count nor a finished one outlasts a sleep" with 
 }
 
 test "a Space that's typed ahead calls no turn under the old date" with scenarios {
-  scenarios.run(main, autostart: false, () => {
+  run_scene(() => {
     pond = skip_last_count()
     if each(false, true) { press(pond, "10\r", "All 10 are counted") }
     wake_with(pond, "10\r ", 24h)
@@ -1196,7 +1090,7 @@ test "a Space that's typed ahead calls no turn under the old date" with scenario
 }
 
 test "between turns, a mark lasts even if its key is the first of a new date" with scenarios {
-  scenarios.run(main, autostart: false, () => {
+  run_scene(() => {
     write_class_of_ten()
     pond = start("HEAD COUNT")
     press(pond, "{arrows_to(7)}t{arrows_to(2)}", "Hugo       Kicking           0:00 resting")
