@@ -36,7 +36,7 @@ pub fn press(pond: HostProcess, keys: Str, expected: Str) {
   expect becomes_true(5s, () => screen(pond).contains(expected))
 }
 
-fn bells(pond: HostProcess) -> Int { pond.terminal_output().count("\x07") }
+pub fn bells(pond: HostProcess) -> Int { pond.terminal_output().count("\x07") }
 
 // Starts the program, and waits for the screen to show the text.
 pub fn start(expected: Str, options: Str = "", places: Int = 4) -> HostProcess {
@@ -73,23 +73,13 @@ fn saved_file(name: Str) -> List<u8> {
 }
 
 // Returns the rows of minutes.csv, below its headings.
-fn saved_rows() -> List<Text> {
+pub fn saved_rows() -> List<Text> {
   saved_file("minutes.csv").utf8_lossy().lines()[1..].map(line => "{line}")
 }
 
 // Puts a date in front of each row. A scene begins on 2027-03-01, just after 09:00.
-fn dated(rows: [Str], date: Str = "2027-03-01") -> List<Text> { rows.map(row => "{date},{row}") }
-
-test "a turn is timed, and each child's minutes are saved" with scenarios {
-  run_scene(() => {
-    pond = start_turn(:two_in)
-    scenarios.wait(30s)
-    press(pond, "1o", "1 Ada  out")
-    scenarios.wait(30s)
-    press(pond, "2o3\r", "All 3 are counted")
-    quit(pond)
-    expect saved_rows() == dated(["Ada,0.5", "Ben,1.0"])
-  })
+pub fn dated(rows: [Str], date: Str = "2027-03-01") -> List<Text> {
+  rows.map(row => "{date},{row}")
 }
 
 test "after a kill, a signal or a power cut, the group is still in the water" with scenarios {
@@ -224,25 +214,6 @@ test "minutes.csv isn't overwritten once its logbook has gone" with scenarios {
   })
 }
 
-test "the bell rings from the end of the turn until the last check-out" with scenarios {
-  run_scene(() => {
-    pond = start_turn(:two_in, "--minutes 1")
-    scenarios.wait(58s)
-    expect bells(pond) == 0
-    scenarios.wait(3s)
-    expect bells(pond) == 1
-
-    // Ctrl-Z doesn't stop it.
-    press(pond, "\x1a1o", "1 Ada  out")
-    scenarios.wait(6s)
-    expect bells(pond) == 3
-
-    press(pond, "2o", "HEAD COUNT")
-    scenarios.wait(10s)
-    expect bells(pond) == 3
-  })
-}
-
 test "if it's left running, a new lesson begins once the last one's heads are counted"
     with scenarios {
   run_scene(() => {
@@ -311,7 +282,9 @@ fn expect_refusal(row: Str) {
   expect message.contains("Put back a newer logbook.json, or move minutes.csv away")
 }
 
-const first_week: List<Text> = ["2027-03-01,Ada,5.0", "2027-03-01,Ben,5.0", "2027-03-01,Elif,5.0"]
+pub const first_week: List<Text> = [
+  "2027-03-01,Ada,5.0", "2027-03-01,Ben,5.0", "2027-03-01,Elif,5.0",
+]
 
 // Runs the program for one turn of five minutes, and returns the logbook that it leaves.
 fn run_one_turn(check_ins: Str) -> List<u8> {
@@ -533,25 +506,6 @@ test "the group is still in the water after a save is cut off between the two fi
   })
 }
 
-test "the bell rings until the last group is out, and each child has their own minutes"
-    with scenarios {
-  run_scene(() => {
-    pond = start_turn(:four_in)
-    scenarios.move_clock(2m)
-    press(pond, "1o2o3o", "3 Elif  out")
-    expect bells(pond) == 0
-
-    scenarios.move_clock(3m)
-    press(pond, "", "TIME!")
-    press(pond, "4o", "HEAD COUNT")
-    scenarios.wait(10s)
-    expect bells(pond) == 1
-
-    press(pond, "10\r", "All 10 are counted")
-    expect saved_rows() == dated(["Ada,2.0", "Ben,2.0", "Chidi,5.0", "Elif,2.0"])
-  })
-}
-
 // Returns once the five are out and counted, having checked that each of them holds up the count.
 fn check_five_out(pond: HostProcess) {
   expect samples.column(screen(pond), 0).replace("  in the water", "")
@@ -633,123 +587,6 @@ test "a turn that was saved before --groups carries on, and nobody joins it" wit
     expect samples.column(screen(pond), 1)
       == "Blowing bubbles, with Maria / 3 Dara  called / 4 Greta  called"
     expect saved_rows() == dated(["Ada,1.0", "Ben,1.0", "Elif,1.0"])
-  })
-}
-
-// Types the keys, and reads the clock before it has run down any further.
-fn press_for_clock(pond: HostProcess, keys: Str, time: Str) {
-  pond.type_text(keys)
-  scenarios.wait(50ms)
-  expect samples.shows_clock(screen(pond), time)
-}
-
-// Expects silence for nearly this long, and then one bell.
-fn expect_bell_after(pond: HostProcess, time: Duration) {
-  before = bells(pond)
-  scenarios.wait(time - 1s)
-  expect bells(pond) == before and not screen(pond).contains("TIME!")
-  scenarios.wait(1500ms)
-  expect bells(pond) == before + 1 and screen(pond).contains("TIME!")
-}
-
-test "each + adds a minute, for this turn alone" with scenarios {
-  run_scene(() => {
-    pond = start_turn(:four_in)
-    scenarios.move_clock(3m)
-    press_for_clock(pond, "1", "2:00")
-    press_for_clock(pond, "+", "3:00")
-    press_for_clock(pond, "+", "4:00")
-    expect_bell_after(pond, 4m)
-    expect bells(pond) == 1
-
-    press(pond, "1o2o3o4o10\r", "All 10 are counted")
-    expect saved_rows() == dated(["Ada,7.0", "Ben,7.0", "Chidi,7.0", "Elif,7.0"])
-    press(pond, " ", "1 Dara  called")
-    expect samples.shows_clock(screen(pond), "5:00")
-  })
-}
-
-test "+ stops the bell for a minute, and whoever is out stays out" with scenarios {
-  run_scene(() => {
-    pond = start_turn(:four_in)
-    scenarios.move_clock(5m)
-    scenarios.wait(30s)
-    expect bells(pond) >= 10
-    press_for_clock(pond, "1o+", "1:00")
-    expect screen(pond).contains("If someone comes out early")
-      and screen(pond).contains("1 Ada  out")
-    expect_bell_after(pond, 1m)
-
-    press(pond, "2o3o4o10\r", "All 10 are counted")
-    expect saved_rows() == dated(["Ada,5.5", "Ben,6.5", "Chidi,6.5", "Elif,6.5"])
-  })
-}
-
-test "+ after e gives one minute, and e rings the bell again at once" with scenarios {
-  run_scene(() => {
-    pond = start_turn(:four_in)
-    scenarios.move_clock(1m)
-    press_for_clock(pond, "e", "0:00")
-    expect bells(pond) == 1
-
-    press_for_clock(pond, "+", "1:00")
-    scenarios.wait(each(0s, 10s))
-    expect bells(pond) == 1
-
-    press_for_clock(pond, "e", "0:00")
-    expect bells(pond) == 2
-  })
-}
-
-test "the extra minute is still there after a kill or a power cut" with scenarios {
-  run_scene(() => {
-    first = start_turn(:four_in)
-    scenarios.move_clock(3m)
-    press_for_clock(first, "+", "3:00")
-    if each(true, false) { first.signal(:kill) } else { scenarios.power_loss() }
-    scenarios.move_clock(30s)
-
-    shown = screen(start("4 Chidi  in the water", "--groups 2"))
-    expect samples.shows_clock(shown, "2:30") and shown.count("3:30 in the water") == 4
-  })
-}
-
-// Expects + to give this reason, and the bell to go on.
-fn expect_no_minute(pond: HostProcess, reason: Str) {
-  press(pond, "+", "No extra minute: {reason}.")
-  before = bells(pond)
-  scenarios.wait(4s)
-  expect bells(pond) > before and screen(pond).contains("TIME!")
-}
-
-test "+ doesn't stop the bell of a turn that's over a limit" with scenarios {
-  run_scene(() => {
-    (instructors, places, warning) = each(
-      ("Maria,3\nTom,1", 5, "Tom's group is over its limit."),
-      ("Maria,3", 5, "Tom is no longer on the list."),
-      ("Maria,3\nTom,2", 4, "The fenced area is over its limit."),
-    )
-
-    start_turn(:five_in).signal(:kill)
-    scenarios.move_clock(1m)
-    write_file("class/instructors.csv", "name,limit\n{instructors}\n")
-    pond = start("TIME!", places: places)
-    expect_no_minute(pond, "this turn is over a limit, or without an instructor")
-    expect screen(pond).contains(warning)
-  })
-}
-
-test "+ doesn't stop the bell of last week's turn" with scenarios {
-  run_scene(() => {
-    var pond = start_turn(:three_in)
-    is_stopped = each(true, false)
-    if is_stopped { pond.signal(:kill) }
-    scenarios.move_clock(24h * 7)
-    if is_stopped { pond = start("TIME!") }
-
-    expect_no_minute(pond, "this turn ended when the date changed")
-    press(pond, "1o2o3o10\r", "No group is called")
-    expect saved_rows() == first_week
   })
 }
 
@@ -1055,28 +892,6 @@ test "a turn that was saved without its numbers has those that it showed" with s
     if each(false, true) { sort_class_backward() }
     quit(restart_with_four_in(), "qy")
     check_ada_out_by_number(restart_with_four_in())
-  })
-}
-
-test "neither a half-typed head count nor a finished one outlasts a sleep" with scenarios {
-  run_scene(() => {
-    write_class_of_ten()
-    pond = start("HEAD COUNT", "--groups 2")
-    press(pond, "10", "then Enter: 10_")
-
-    // Without this wait, the key is the first that the program knows of the sleep.
-    pause = each(0s, 1s)
-    scenarios.move_clock(70s)
-    if pause > 0s { scenarios.wait(pause) }
-    press(pond, "\r", "Type the number of children")
-    expect screen(pond).contains("then Enter: _") and not screen(pond).contains("should be here")
-    press(pond, " ", "The next group waits")
-
-    press(pond, "10\r", "All 10 are counted")
-    scenarios.move_clock(70s)
-    if pause > 0s { scenarios.wait(pause) }
-    press(pond, " ", "The next group waits")
-    expect screen(pond).contains("No group is called")
   })
 }
 
