@@ -2,9 +2,9 @@ import random
 import ./lesson { NoMinute, Refusal }
 import ./samples { first_turn }
 
-const saved_at = Moment.from_seconds(1_799_316_000)  // 2027-01-07, at 10:00
+pub const saved_at = Moment.from_seconds(1_799_316_000)  // 2027-01-07, at 10:00
 
-fn lists() -> Roster {
+pub fn lists() -> Roster {
   Roster { children: samples.children(), instructors: samples.instructors() }
 }
 
@@ -134,39 +134,6 @@ test "minutes are rounded, and a name can't run as a formula" {
   ]
   expect first_logbook().to_csv(Lesson.new(samples.settings, children, []))
     == "\u{feff}date,name,minutes\r\n\"2027-01-07\",\"'=Al\",\"0.0\"\r\n2027-01-07,\"Ng, Bo\",10.0\r\n"
-}
-
-// The program wrote this before it saved a wrong head count.
-const first_layout = `{"saved_at":"2027-01-07T13:38:34.872100Z",`
-  + `"logbook":{"date":"2027-01-07","other_practice":[]},`
-  + `"lesson":{"settings":{"places":4,"turn_length":300},"children":[`
-  + `{"name":"Ada","skill":"Float","readiness":"ready","place":"water","today":0.399761,"earlier":0},`
-  + `{"name":"Ben","skill":"Float","readiness":"ready","place":"called","today":0,"earlier":0},`
-  + `{"name":"Cy","skill":"Kick","readiness":"ready","place":"bank","today":0,"earlier":0}],`
-  + `"instructors":[{"name":"Maria","limit":2,"is_here":true}],`
-  + `"stage":{"turn":{"instructor":{"name":"Maria","limit":2,"is_here":true},`
-  + `"skill":"Float","time_left":299.600239,"has_started":true}},"rota":1}}`
-
-test "a logbook in the first layout is still read" {
-  (_, resumed) = open(first_layout.bytes, lists(), samples.settings, time.date(saved_at), saved_at)
-  var expected = first_turn()
-  expected.check_in(0)
-  expected.pass_time(399761us)
-  expect resumed == expected
-}
-
-test "a turn that was saved with one instructor stays expired" {
-  text = first_layout.replace(`"has_started":true`, `"has_started":true,"has_expired":true`)
-  (_, resumed) = open(text.bytes, lists(), samples.settings, time.date(saved_at), saved_at)
-  expect resumed.turn()?.has_expired == true
-}
-
-test "a child who was saved with one mark still has it" {
-  mark = each("tired", "away")
-  text = first_layout.replace(`"ready","place":"bank"`, "\"{mark}\",\"place\":\"bank\"")
-  (_, resumed) = open(text.bytes, lists(), samples.settings, time.date(saved_at), saved_at)
-  expect resumed.children[2]
-    == Child { name: "Cy", skill: "Kick", is_tired: mark == "tired", is_away: mark == "away" }
 }
 
 test "a saved lesson that breaks a rule is refused" {
