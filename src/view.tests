@@ -15,20 +15,20 @@ const both_in = "5\r 1i2i"
 
 type Helper { state: App, session: ui.Session, now: Moment = Moment.epoch() }
 
-fn Helper.new(size: (Int, Int) = (80, 24)) -> Helper {
-  Helper {
-    state: App { lesson: samples.new_lesson(), now: Moment.epoch() },
-    session: ui.Session.new(size),
-  }
+fn Helper.new(take current: Lesson = samples.new_lesson(), size: (Int, Int) = (80, 24)) -> Helper {
+  Helper { state: App { lesson: current, now: Moment.epoch() }, session: ui.Session.new(size) }
+}
+
+fn Helper.render(edit self, keys: Str) -> tui.Frame {
+  @session.send_keys(keys)
+  @session.render((edit provider) => with ui.View = edit provider { show(edit @state, @now) })
 }
 
 // Types the keys, and returns the text on the screen.
-fn Helper.press(edit self, keys: Str) -> Text {
-  @session.send_keys(keys)
-  frame =
-    @session.render((edit provider) => with ui.View = edit provider { show(edit @state, @now) })
-  frame.text()
-}
+fn Helper.press(edit self, keys: Str) -> Text { @render(keys).text() }
+
+// Types the keys, and returns the text of the rows that are selected.
+fn Helper.highlighted(edit self, keys: Str) -> Text { ui.highlighted_text(@render(keys)) }
 
 // Lets time pass a second at a time, as it does in front of the helper.
 fn Helper.wait(edit self, time: Duration) -> Text {
@@ -98,8 +98,8 @@ test "setting the computer's clock back doesn't lengthen the turn" {
 }
 
 test "a screen of any size can be drawn" (columns: u8, rows: u8) {
-  var helper = Helper((Int(columns), Int(rows)))
-  helper.state.lesson = samples.new_lesson(each(samples.settings, samples.two_groups))
+  current = samples.new_lesson(each(samples.settings, samples.two_groups))
+  var helper = Helper(current, (Int(columns), Int(rows)))
   for keys in ["4\r", both_in, "e"] { _ = helper.press(keys) }
 }
 
@@ -165,8 +165,7 @@ test "q quits at once after a head count" {
 
 // Ada, Ben and Elif are in the water, as numbers 1 to 3, and Elif was the last to be chosen.
 fn three_in_the_water() -> Helper {
-  var helper = Helper()
-  helper.state.lesson = samples.class_of_ten()
+  var helper = Helper(samples.class_of_ten())
   _ = helper.press("10\r 1i2i3i")
   _ = helper.wait(10s)
   helper
@@ -213,12 +212,7 @@ test "after a number that nobody has, an arrow chooses a child even at the end o
 test "after a number that nobody has, the group's list highlights nobody" {
   (keys, is_highlighted) = each(("3", true), ("4", false))
   var helper = three_in_the_water()
-  helper.session.send_keys(keys)
-  frame = helper.session.render((edit provider) => with ui.View = edit provider {
-    show(edit helper.state, helper.now)
-  })
-
-  expect ui.highlighted_text(frame).contains("3 Elif") == is_highlighted
+  expect helper.highlighted(keys).contains("3 Elif") == is_highlighted
 }
 
 fn click(column: Int, row: Int) -> Text { "\x1b[<0;{column};{row}M\x1b[<0;{column};{row}m" }
@@ -325,11 +319,7 @@ test "Tab and then a acts on the instructor, even after a number" {
   expect helper.names_marked(:away).is_empty()
 }
 
-fn twelve_called() -> Helper {
-  var helper = Helper((80, 30))
-  helper.state.lesson = samples.large_group()
-  helper
-}
+fn twelve_called() -> Helper { Helper(samples.large_group(), (80, 30)) }
 
 test "in a group of twelve, each child's number acts on that child" {
   number = each(1..=12)
@@ -495,8 +485,8 @@ fn Observer.follow(edit self, edit helper: Helper, move: Move) {
 // Random moves alone would seldom finish a turn, so they're put between the moves of ordinary ones.
 fn observe(interruptions: [Move?]) {
   routine: List<Move> = [:count(0), :call, :go_in(0), :go_in(2), :go_in(3), :wait(200), :all_out]
-  var helper = Helper(), observer = Observer {}
-  helper.state.lesson = samples.new_lesson(each(samples.settings, samples.two_groups))
+  var helper = Helper(samples.new_lesson(each(samples.settings, samples.two_groups)))
+  var observer = Observer {}
   for position, interruption in interruptions {
     observer.follow(edit helper, routine[position % routine.size])
     if interruption is some(move) { observer.follow(edit helper, move) }
@@ -724,22 +714,11 @@ test "through long runs of typing, a letter changes just the child last chosen" 
 }
 
 fn helper_with(names: [Text], instructor: Str, size: (Int, Int) = (80, 24)) -> Helper {
-  var helper = Helper(size)
-  helper.state.lesson = Lesson.new(
-    samples.settings,
-    names.map(name => Child { name, skill: "Back float" }),
-    [people.Instructor { name: instructor, limit: 1 }],
-  )
+  current = Lesson.new(samples.settings, names.map(name => Child { name, skill: "Back float" }), [
+    people.Instructor { name: instructor, limit: 1 },
+  ])
 
-  helper
-}
-
-// Returns the text of the rows that are selected.
-fn Helper.highlighted(edit self, keys: Str) -> Text {
-  @session.send_keys(keys)
-  ui.highlighted_text(@session.render((edit provider) => with ui.View = edit provider {
-    show(edit @state, @now)
-  }))
+  Helper(current, size)
 }
 
 test "the class list shows the initial that tells two children apart" {
@@ -773,8 +752,7 @@ test "a name of any length is shown whole, with its status" (first: WordLength, 
 
 // Maria has Ada, Ben and Elif, and Tom has Chidi.
 fn two_groups_called() -> Helper {
-  var helper = Helper()
-  helper.state.lesson = samples.class_of_ten(samples.two_groups)
+  var helper = Helper(samples.class_of_ten(samples.two_groups))
   _ = helper.press("10\r ")
   helper
 }
@@ -803,8 +781,7 @@ test "a group that comes out early waits for the other, and then both are replac
 }
 
 fn four_groups_called() -> Helper {
-  var helper = Helper()
-  helper.state.lesson = samples.four_groups()
+  var helper = Helper(samples.four_groups())
   _ = helper.press("12\r ")
   helper
 }
@@ -858,8 +835,7 @@ test "four groups show whole however twelve children are shared among them" {
     current.set_tired(who, true)
   }
 
-  var helper = Helper()
-  helper.state.lesson = current
+  var helper = Helper(current)
   screen = helper.press(" ")
   for number in 1..=12 {
     expect screen.contains(" {number} {"{number}".pad_end(17, 'z')}  TIRED: get out")
@@ -870,8 +846,7 @@ test "four groups show whole however twelve children are shared among them" {
 }
 
 test "of three groups, the first two share a column" {
-  var helper = Helper()
-  helper.state.lesson = samples.kickers(9)
+  var helper = Helper(samples.kickers(9))
   screen = helper.press("7\r ")
   expect samples.column(screen, 0)
     .ends_with("3 Chidi  called / Kicking, with Tom / 4 Dara  called / 5 Elif  called")
@@ -917,8 +892,7 @@ test "a later turn that's cut short says so" {
     == ["Skill 1, with Maria", "Child 1, Child 5, Child 9", "+ 3 groups in this turn"]
 
   // Between turns there's room for all four.
-  helper.state.lesson = samples.four_groups()
-  helper.session = ui.Session.new((80, 24))
+  helper = Helper(samples.four_groups())
   expect later_rows(helper.press("")).count(row => row.contains(", with ")) == 4
 }
 
@@ -932,8 +906,7 @@ test "a turn that's too large for the screen leaves the clock, the warning and t
 
   _ = samples.call_next(edit current)
   for who in 0..60 { current.check_out(who) }
-  var helper = Helper()
-  helper.state.lesson = current
+  var helper = Helper(current)
   screen = helper.press("59\r")
   expect clock_face.large("5:00").all(row => screen.contains(row))
   expect screen.contains("You counted 59") and screen.contains("HEAD COUNT")
@@ -970,8 +943,7 @@ test "+ works in the class and among the instructors, and doesn't move the choic
 }
 
 test "+ says why there's no minute before a call, or once everyone is out" {
-  var helper = Helper()
-  helper.state.lesson = samples.class_of_ten(samples.two_groups)
+  var helper = Helper(samples.class_of_ten(samples.two_groups))
   for keys in ["+", "10\r+"] {
     expect helper.press(keys).contains("No extra minute: no group is called.")
   }
@@ -1067,13 +1039,13 @@ fn click_all_over_the_turn(take helper: Helper) {
 
 // Sixty children in two groups, which are too long for the screen.
 fn crowd_called() -> Helper {
-  var helper = Helper()
-  helper.state.lesson = Lesson.new(
+  current = Lesson.new(
     lesson.Settings { ..samples.two_groups, places: 60 },
     List.filled_by(60, at => Child { name: "Child {at + 1}", skill: "Float" }),
     ["Maria", "Tom"].map(name => people.Instructor { name, limit: 30 }),
   )
 
+  var helper = Helper(current)
   _ = helper.press("60\r ")
   helper
 }
@@ -1119,8 +1091,7 @@ test "a gap of just a minute leaves a head count's digits" {
 }
 
 test "a tired child who steps away comes back tired, until they're marked rested" {
-  var helper = Helper()
-  helper.state.lesson = samples.class_of_ten(samples.two_groups)
+  var helper = Helper(samples.class_of_ten(samples.two_groups))
   expect helper.press("tat").contains("Ada is marked away.")
   if each(false, true) { helper.restart(samples.class_of_ten()) }
   expect helper.press("a").contains("Ada        Back float        0:00 resting")
