@@ -1,10 +1,7 @@
 // Helpers for the tests in main_tests/, which run the real main on a simulated machine, where
 // waiting takes no time.
 import extra/tui
-import server/scenarios {
-  CommandResult, HostProcess, becomes_true, read_file, read_file_bytes, run_command, start_command,
-  write_file,
-}
+import server/scenarios { HostProcess, becomes_true, read_file_bytes, start_command, write_file }
 import ./samples
 
 pub const arguments = "class --places 4"

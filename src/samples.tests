@@ -1,11 +1,11 @@
-// A small class for the tests.
-import ./clock_face
+// The classes that the tests share, and a way to play their turns.
 import ./lesson { GroupLimit, Lesson, Settings }
 import ./people { Child, Instructor }
 
 pub const settings = Settings { places: 4, turn_length: 5m }
 pub const two_groups = Settings { ..settings, most_groups: 2 }
 
+// Five children with two skills. This class is the usual one in a test.
 pub fn children() -> List<Child> {
   [("Ada", "Float"), ("Ben", "Float"), ("Cy", "Kick"), ("Di", "Float"), ("Eli", "Kick")].map(
     ((name, skill)) => Child { name, skill }
@@ -73,6 +73,15 @@ pub fn kickers(most_groups: GroupLimit) -> Lesson {
   )
 }
 
+// Twelve children with four skills in rotation, and four instructors who can take them all at once.
+pub fn four_groups() -> Lesson {
+  Lesson.new(
+    Settings { ..settings, places: 12, most_groups: 4 },
+    List.filled_by(12, at => Child { name: "Child {at + 1}", skill: "Skill {at % 4 + 1}" }),
+    ["Maria", "Tom", "Uma", "Vic"].map(name => Instructor { name, limit: 3 }),
+  )
+}
+
 // Checks everyone out, counts heads and calls a turn. Returns its groups, as `outline` does.
 pub fn call_next(edit current: Lesson) -> List<Text> {
   for who in current.lineup() { current.check_out(who) }
@@ -88,33 +97,4 @@ pub fn outline(current: Lesson) -> List<Text> {
     names = current.members(at).map(who => current.children[who].name)
     "{turn.groups[at].skill}, {turn.groups[at].instructor.name}: {names.join(" ")}"
   })
-}
-
-// Twelve children with four skills in rotation, and four instructors who can take them all at once.
-pub fn four_groups() -> Lesson {
-  Lesson.new(
-    Settings { ..settings, places: 12, most_groups: 4 },
-    List.filled_by(12, at => Child { name: "Child {at + 1}", skill: "Skill {at % 4 + 1}" }),
-    ["Maria", "Tom", "Uma", "Vic"].map(name => Instructor { name, limit: 3 }),
-  )
-}
-
-// Reads the left (0) or right (1) column of groups on an 80-column screen, down to the first gap.
-pub fn column(screen: Str, side: Int) -> Text {
-  var cells = List<Text>()
-  for line in screen.lines()[4..] {
-    var cell = ""
-    for char in line.char_list()[2 + 39 * side..39 + 39 * side] { cell.push_char(char) }
-    is_child = cell.starts_with(" ") and cell.trim().get(0) is some('1'..='9')
-    if not is_child and not cell.contains(", with ") { break }
-    cells.push(cell.trim())
-  }
-
-  cells.join(" / ")
-}
-
-// Whether the large clock, at the top left of the screen, shows just this time.
-pub fn shows_clock(screen: Str, time: Str) -> Bool {
-  rows = clock_face.large(time)
-  [0, 1, 2].all(at => screen.lines()[at + 1].starts_with("│ {rows[at]}   "))
 }

@@ -4,7 +4,8 @@ import time
 import ./logbook
 import ./people
 import ./roster { Roster }
-import ./samples { shows_clock }
+import ./samples
+import ./screens { shows_clock }
 
 const up = "\x1b[A"
 const down = "\x1b[B"
@@ -772,9 +773,9 @@ test "a group that comes out early waits for the other, and then both are replac
   expect helper.state.lesson.children[..5].map(child => child.today) == [2m, 2m, 5m, 0s, 2m]
 
   screen = helper.press(" 2i")
-  expect samples.column(screen, 0)
+  expect screens.column(screen, 0)
     == "Blowing bubbles, with Maria / 1 Dara  called / 2 Greta  in the water"
-  expect samples.column(screen, 1) == "Kicking, with Tom / 3 Femi  called / 4 Hugo  called"
+  expect screens.column(screen, 1) == "Kicking, with Tom / 3 Femi  called / 4 Hugo  called"
 
   before = helper.state.lesson
   expect helper.press("5i").contains("Nobody has the number 5.") and helper.state.lesson == before
@@ -787,10 +788,10 @@ fn four_groups_called() -> Helper {
 }
 
 fn expect_four_groups(screen: Str, status: Str) {
-  expect samples.column(screen, 0).replace("  {status}", "")
+  expect screens.column(screen, 0).replace("  {status}", "")
     == "Skill 1, with Maria / 1 Child 1 / 2 Child 5 / 3 Child 9 / "
       + "Skill 2, with Tom / 4 Child 2 / 5 Child 6 / 6 Child 10"
-  expect samples.column(screen, 1).replace("  {status}", "")
+  expect screens.column(screen, 1).replace("  {status}", "")
     == "Skill 3, with Uma / 7 Child 3 / 8 Child 7 / 9 Child 11 / "
       + "Skill 4, with Vic / 10 Child 4 / 11 Child 8 / 12 Child 12"
 }
@@ -848,9 +849,9 @@ test "four groups show whole however twelve children are shared among them" {
 test "of three groups, the first two share a column" {
   var helper = Helper(samples.kickers(9))
   screen = helper.press("7\r ")
-  expect samples.column(screen, 0)
+  expect screens.column(screen, 0)
     .ends_with("3 Chidi  called / Kicking, with Tom / 4 Dara  called / 5 Elif  called")
-  expect samples.column(screen, 1) == "Kicking, with Uma / 6 Femi  called"
+  expect screens.column(screen, 1) == "Kicking, with Uma / 6 Femi  called"
 }
 
 // Returns the rows of the panel of later turns that aren't blank, with "-" for a line across it.

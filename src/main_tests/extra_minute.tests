@@ -1,13 +1,13 @@
 // What + does to the clock and the bell.
 import server/scenarios { HostProcess, write_file }
 import ../main { bells, dated, first_week, press, run_scene, saved_rows, screen, start, start_turn }
-import ../samples
+import ../screens
 
 // Types the keys, and reads the clock before it has run down any further.
 fn press_for_clock(pond: HostProcess, keys: Str, time: Str) {
   pond.type_text(keys)
   scenarios.wait(50ms)
-  expect samples.shows_clock(screen(pond), time)
+  expect screens.shows_clock(screen(pond), time)
 }
 
 // Expects silence for nearly this long, and then one bell.
@@ -40,7 +40,7 @@ test "each + adds a minute, for this turn alone" with scenarios {
     press(pond, "1o2o3o4o10\r", "All 10 are counted")
     expect saved_rows() == dated(["Ada,7.0", "Ben,7.0", "Chidi,7.0", "Elif,7.0"])
     press(pond, " ", "1 Dara  called")
-    expect samples.shows_clock(screen(pond), "5:00")
+    expect screens.shows_clock(screen(pond), "5:00")
   })
 }
 
@@ -85,7 +85,7 @@ test "the extra minute is still there after a kill or a power cut" with scenario
     scenarios.move_clock(30s)
 
     shown = screen(start("4 Chidi  in the water", "--groups 2"))
-    expect samples.shows_clock(shown, "2:30") and shown.count("3:30 in the water") == 4
+    expect screens.shows_clock(shown, "2:30") and shown.count("3:30 in the water") == 4
   })
 }
 

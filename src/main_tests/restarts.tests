@@ -4,7 +4,7 @@ import ../main {
   bells, dated, press, quit, run_scene, saved_file, saved_rows, screen, start, start_turn,
   write_class_of_three,
 }
-import ../samples
+import ../screens
 
 pub table ListEdit | from: Str          | to: Str {
   remove_ada       | "Ada,Back float\n" | ""
@@ -24,9 +24,9 @@ pub fn sort_class_backward() {
 // Starts the program, and expects Ada, Ben, Elif and Chidi to be in the water, as numbers 1 to 4.
 pub fn restart_with_four_in() -> HostProcess {
   pond = start("If someone comes out early", "--groups 2")
-  expect samples.column(screen(pond), 0).replace("  in the water", "")
+  expect screens.column(screen(pond), 0).replace("  in the water", "")
     == "Back float, with Maria / 1 Ada / 2 Ben / 3 Elif"
-  expect samples.column(screen(pond), 1) == "Kicking, with Tom / 4 Chidi  in the water"
+  expect screens.column(screen(pond), 1) == "Kicking, with Tom / 4 Chidi  in the water"
   pond
 }
 
@@ -39,9 +39,9 @@ pub fn check_ada_out_by_number(pond: HostProcess) {
 
 // Returns once the five are out and counted, having checked that each of them holds up the count.
 fn check_five_out(pond: HostProcess) {
-  expect samples.column(screen(pond), 0).replace("  in the water", "")
+  expect screens.column(screen(pond), 0).replace("  in the water", "")
     == "Back float, with Maria / 1 Ada / 2 Ben / 3 Elif"
-  expect samples.column(screen(pond), 1).replace("  in the water", "")
+  expect screens.column(screen(pond), 1).replace("  in the water", "")
     == "Kicking, with Tom / 4 Chidi / 5 Femi"
   press(pond, "1o2o3o4o ", "The next group waits")
   expect not screen(pond).contains("HEAD COUNT")
@@ -173,8 +173,8 @@ test "sorting the list leaves this turn's numbers, and sets the next one's" with
     scenarios.move_clock(5m)
     press(pond, "", "TIME!")
     press(pond, "1o2o3o4o10\r ", "Call these names")
-    expect samples.column(screen(pond), 0)
+    expect screens.column(screen(pond), 0)
       == "Kicking, with Maria / 1 Jun  called / 2 Hugo  called / 3 Femi  called"
-    expect samples.column(screen(pond), 1) == "Back float, with Tom / 4 Ines  called"
+    expect screens.column(screen(pond), 1) == "Back float, with Tom / 4 Ines  called"
   })
 }

@@ -4,7 +4,7 @@ import ../main {
   arguments, press, quit, run_scene, screen, start, start_turn, write_class_of_ten,
   write_class_of_three,
 }
-import ../samples
+import ../screens
 
 const leave_full_screen = "\x1b[?1049l"
 
@@ -50,9 +50,9 @@ test "--groups calls several groups at once, and without it there's one" with sc
     if options.is_empty() {
       expect shown.contains("╭ Back float, with Maria") and not shown.contains("Chidi  called")
     } else {
-      expect samples.column(shown, 0)
+      expect screens.column(shown, 0)
         == "Back float, with Maria / 1 Ada  called / 2 Ben  called / 3 Elif  called"
-      expect samples.column(shown, 1) == "Kicking, with Tom / 4 Chidi  called"
+      expect screens.column(shown, 1) == "Kicking, with Tom / 4 Chidi  called"
     }
   })
 }

@@ -8,6 +8,7 @@ import ../main_tests/restarts {
 }
 import ../people { Child }
 import ../samples { first_turn }
+import ../screens
 
 // The program wrote this before it saved a wrong head count.
 const first_layout = `{"saved_at":"2027-01-07T13:38:34.872100Z",`
@@ -69,8 +70,8 @@ test "a turn that was saved before --groups carries on, and nobody joins it" wit
     press(pond, "4i", "Nobody has the number 4.")
 
     press(pond, "1o2o3o10\r ", "Call these names")
-    expect samples.column(screen(pond), 0) == "Kicking, with Tom / 1 Chidi  called / 2 Femi  called"
-    expect samples.column(screen(pond), 1)
+    expect screens.column(screen(pond), 0) == "Kicking, with Tom / 1 Chidi  called / 2 Femi  called"
+    expect screens.column(screen(pond), 1)
       == "Blowing bubbles, with Maria / 3 Dara  called / 4 Greta  called"
     expect saved_rows() == dated(["Ada,1.0", "Ben,1.0", "Elif,1.0"])
   })
