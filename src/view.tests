@@ -6,12 +6,12 @@ import ./roster { Roster }
 import ./samples
 import ./screens { shows_clock }
 
-const up = "\x1b[A"
+pub const up = "\x1b[A"
 pub const down = "\x1b[B"
 
 // The keys for the first head count and call, and for checking Ada and Ben in.
-const call_first = "5\r "
-const both_in = "5\r 1i2i"
+pub const call_first = "5\r "
+pub const both_in = "5\r 1i2i"
 
 // The person at the keyboard.
 pub data Helper { state: App, session: ui.Session, now: Moment = Moment.epoch() }
@@ -32,7 +32,7 @@ fn Helper.render(edit self, keys: Str) -> tui.Frame {
 pub fn Helper.press(edit self, keys: Str) -> Text { @render(keys).text() }
 
 // Types the keys, and returns the text of the rows that are selected.
-fn Helper.highlighted(edit self, keys: Str) -> Text { ui.highlighted_text(@render(keys)) }
+pub fn Helper.highlighted(edit self, keys: Str) -> Text { ui.highlighted_text(@render(keys)) }
 
 // Lets time pass a second at a time, as it does in front of the helper.
 pub fn Helper.wait(edit self, time: Duration) -> Text {
@@ -44,7 +44,7 @@ pub fn Helper.wait(edit self, time: Duration) -> Text {
   @press("")
 }
 
-fn screen_after(keys: Str) -> Text {
+pub fn screen_after(keys: Str) -> Text {
   var helper = Helper()
   helper.press(keys)
 }
@@ -77,17 +77,6 @@ test "a short count raises an alarm, which stays until a count is right" {
 test "a count can be corrected, and Enter alone doesn't pass for one" {
   expect screen_after("56\x7f\r").contains("All 5 are counted")
   expect screen_after(each("\r", "99999999999999999999\r")).contains("Type the number of children")
-}
-
-test "a key that's pressed twice or held affects only one child" {
-  expect screen_after("{both_in}11ooo").contains("2 Ben  in the water")
-  expect screen_after("{call_first}11ii").contains("1 Ada  in the water")
-}
-
-test "the arrows choose a child too, but only the group can go in" {
-  expect screen_after("{call_first}{down}i").contains("2 Ben  in the water")
-  expect screen_after("{call_first}2{down}i").contains("Cy hasn't been called.")
-  expect screen_after("{call_first}3").contains("Nobody has the number 3.")
 }
 
 test "e ends the turn early" { expect screen_after("{both_in}e").contains("TIME!") }
@@ -135,10 +124,6 @@ test "an instructor who's away leads no turn" {
   expect screen_after("{call_first}\ta").contains("The instructor stays")
 }
 
-test "a child's number works from the instructors' list too" {
-  expect screen_after("{call_first}\t2i").contains("2 Ben  in the water")
-}
-
 test "it says so if everyone is tired" {
   expect screen_after("t{down}".repeat(5) + call_first).contains("No child is ready.")
 }
@@ -175,175 +160,25 @@ pub fn three_in_the_water() -> Helper {
   helper
 }
 
-fn Helper.names_in(self, place: Place) -> List<Text> {
+pub fn Helper.names_in(self, place: Place) -> List<Text> {
   @state.lesson.children.filter(child => child.place == place).map(child => child.name)
 }
 
-type Mark = tired | away
+pub type Mark = tired | away
 
-fn Helper.names_marked(self, mark: Mark) -> List<Text> {
+pub fn Helper.names_marked(self, mark: Mark) -> List<Text> {
   @state.lesson.children
     .filter(child => if mark is :tired { child.is_tired } else { child.is_away })
     .map(child => child.name)
 }
 
-test "after a number that nobody has, letters change nobody until the next number" {
-  var helper = three_in_the_water()
-  for keys in ["4o", "o"] {
-    expect helper.press(keys).contains("Nobody has the number 4.")
-    expect helper.names_in(:water) == ["Ada", "Ben", "Elif"]
-  }
-
-  expect helper.wait(30s).contains("Nobody has the number 4.")
-  expect not helper.press("2o").contains("Nobody has")
-  expect helper.names_in(:out) == ["Ben"] and helper.names_in(:water) == ["Ada", "Elif"]
-}
-
-test "after a number that nobody has, an arrow goes on from the last child" {
-  var helper = three_in_the_water()
-  expect helper.press("0t").contains("Nobody has the number 0.")
-  expect helper.names_marked(:tired).is_empty()
-  _ = helper.press("{up}t")
-  expect helper.names_marked(:tired) == ["Dara"]
-}
-
-test "after a number that nobody has, an arrow chooses a child even at the end of the list" {
-  var helper = three_in_the_water()
-  _ = helper.press("14{each(up, "\x1b[H", "\x1b[5~")}o")
-  expect helper.names_in(:out) == ["Ada"]
-}
-
-test "after a number that nobody has, the group's list highlights nobody" {
-  (keys, is_highlighted) = each(("3", true), ("4", false))
-  var helper = three_in_the_water()
-  expect helper.highlighted(keys).contains("3 Elif") == is_highlighted
-}
-
-fn click(column: Int, row: Int) -> Text { "\x1b[<0;{column};{row}M\x1b[<0;{column};{row}m" }
-
-test "after a number that nobody has, a click chooses a child, even the selected one" {
-  (screen_row, name) = each((10, "Ben"), (13, "Elif"))
-  column = each(2, 13, 48)
-  var helper = three_in_the_water()
-  _ = helper.press("4{each("", "\t")}{click(column, screen_row)}o")
-  expect helper.names_in(:out) == [name]
-}
-
-test "no child is chosen among the instructors, in the question about quitting or below the list" {
-  var helper = three_in_the_water()
-  keys = each("\t{down}\t", "q{down}n", click(2, 21))
-  expect helper.press("4{keys}o").contains("Nobody has the number 4.")
-  expect helper.names_in(:out).is_empty()
-}
-
-fn all_out() -> Helper {
+pub fn all_out() -> Helper {
   var helper = three_in_the_water()
   _ = helper.press("1o2o3o")
   helper
 }
 
-test "once everyone is out, a number and t marks that child, and leaves the head count empty" {
-  var helper = all_out()
-  screen = helper.press("1t")
-  expect screen.contains("1 Ada  out, resting") and screen.contains("then Enter: _")
-  expect helper.names_marked(:tired) == ["Ada"] and helper.names_in(:out) == ["Ada", "Ben", "Elif"]
-  expect helper.press("10\r").contains("All 10 are counted.")
-}
-
-test "in a head count, a click between the selected row's cells chooses that child" {
-  var helper = all_out()
-  _ = helper.press("1{click(12, 13)}t")
-  expect helper.names_marked(:tired) == ["Elif"]
-}
-
-test "a click anywhere along a child's row chooses them, whatever was typed before" {
-  (screen_row, name) = each((10, "Ben"), (13, "Elif"))
-  typed = each("", "1", "4", "4t", "1\t")
-  for column in 2..=49 {
-    var helper = all_out()
-    _ = helper.press("{typed}{click(column, screen_row)}t")
-    expect helper.names_marked(:tired) == [name]
-  }
-}
-
-test "once everyone is out, a number and i puts that child back in" {
-  var helper = all_out()
-  _ = helper.press("1i")
-  expect helper.names_in(:water) == ["Ada"] and helper.names_in(:out) == ["Ben", "Elif"]
-  expect helper.press(" ").contains("The next group waits") and helper.names_in(:called).is_empty()
-}
-
-test "once everyone is out, a number and a marks that child away" {
-  var helper = all_out()
-  _ = helper.press("2a")
-  expect helper.names_marked(:away) == ["Ben"]
-  expect helper.press("9\r").contains("All 9 are counted.")
-}
-
-test "a head count's digits are one number, which a letter doesn't take as the count" {
-  number = each("10", "04", "99999999999999999999")
-  var helper = all_out()
-  screen = helper.press("{number}t")
-  expect screen.contains("Nobody has the number {number}.") and screen.contains("then Enter: _")
-  expect helper.names_marked(:tired).is_empty() and helper.state.lesson.stage is :turn(_)
-  expect helper.press("10\r").contains("All 10 are counted.")
-}
-
-test "with no group listed, nobody has a number, and the count stands" {
-  var helper = all_out()
-  expect helper.press("10\r1t").contains("Nobody has the number 1.")
-  expect helper.names_marked(:tired).is_empty()
-  expect helper.press(" ").contains("╭ Kicking, with Tom")
-  expect helper.names_in(:called) == ["Chidi", "Femi"]
-}
-
-test "in a head count, a letter goes to whichever came last, the number or the arrow" {
-  (keys, name) = each(
-    ("1{up}", "Dara"),
-    ("{up}1", "Ada"),
-    ("02", "Ben"),
-    ("12\x7f", "Ada"),
-    ("1\x7f", "Elif"),
-    ("1 ", "Ada"),
-    ("10\r", "Elif"),
-  )
-  var helper = all_out()
-  _ = helper.press("{keys}t")
-  expect helper.names_marked(:tired) == [name]
-}
-
-test "an arrow leaves a head count's digits for Enter" {
-  var helper = all_out()
-  expect helper.press("1{up}0{up}\r").contains("All 10 are counted.")
-}
-
-test "Tab and then a acts on the instructor, even after a number" {
-  var helper = all_out()
-  expect helper.press("{each("1", "4", "4t")}\t{down}a").contains("Tom, away")
-  expect helper.names_marked(:away).is_empty()
-}
-
 pub fn twelve_called() -> Helper { Helper(samples.large_group(), (80, 30)) }
-
-test "in a group of twelve, each child's number acts on that child" {
-  number = each(1..=12)
-  var helper = twelve_called()
-  expect helper.press("{number}i").contains(" {number} Child {number}  in the water")
-  expect helper.names_in(:water) == ["Child {number}"]
-}
-
-test "in a group of twelve, 13 isn't taken for 3" {
-  var helper = twelve_called()
-  expect helper.press("13o").contains("Nobody has the number 13.")
-  expect helper.names_in(:out).is_empty()
-}
-
-test "in a turn, a digit starts a new number unless the last could begin a child's" {
-  (keys, number) = each(("22", 2), ("03", 3), ("132", 2), ("1t2", 2), ("1{down}2", 2), ("1212", 12))
-  var helper = twelve_called()
-  _ = helper.press("{keys}o")
-  expect helper.names_in(:out) == ["Child {number}"]
-}
 
 // The lists are those of `fresh`, which is a lesson that hasn't begun.
 pub fn Helper.restart(edit self, fresh: Lesson) {
@@ -357,7 +192,7 @@ pub fn Helper.restart(edit self, fresh: Lesson) {
   @session = ui.Session.new((80, 24))
 }
 
-fn helper_with(names: [Text], instructor: Str, size: (Int, Int) = (80, 24)) -> Helper {
+pub fn helper_with(names: [Text], instructor: Str, size: (Int, Int) = (80, 24)) -> Helper {
   current = Lesson.new(samples.settings, names.map(name => Child { name, skill: "Back float" }), [
     people.Instructor { name: instructor, limit: 1 },
   ])
@@ -395,7 +230,7 @@ test "a name of any length is shown whole, with its status" (first: WordLength, 
 }
 
 // Maria has Ada, Ben and Elif, and Tom has Chidi.
-fn two_groups_called() -> Helper {
+pub fn two_groups_called() -> Helper {
   var helper = Helper(samples.class_of_ten(samples.two_groups))
   _ = helper.press("10\r ")
   helper
@@ -561,7 +396,7 @@ test "a turn that's too large for the screen leaves the clock, the warning and t
 }
 
 // Ada, Ben, Elif and Chidi went in together, this long ago.
-fn four_in_for(time: Duration) -> Helper {
+pub fn four_in_for(time: Duration) -> Helper {
   var helper = two_groups_called()
   _ = helper.press("1i2i3i4i")
   _ = helper.wait(time)
@@ -626,112 +461,6 @@ test "the line of keys lists +, and fits in 80 columns" {
     ("{both_in}\t", "a away/here  e end turn  + minute  q quit"),
   )
   expect screen_after(keys).lines()[23].trim() == listed
-}
-
-// Returns the keys for a click on the first place where the screen has this text.
-fn Helper.click_on(edit self, text: Str) -> Text {
-  lines = @press("").lines()
-  row = lines.find_where(line => line.contains(text)) else panic("it's on the screen")
-  click(lines[row].cut_text(text).0.char_count() + 1, row + 1)
-}
-
-test "a click on a child in the turn chooses them, even after a number that nobody has" {
-  var helper = four_in_for(0s)
-  _ = helper.press("{helper.click_on("Ben  in")}o")
-  expect helper.names_in(:out) == ["Ben"]
-  _ = helper.press("9{helper.click_on("Chidi  in")}o")
-  expect helper.names_in(:out) == ["Ben", "Chidi"]
-}
-
-test "a click on a child in a lone group chooses them" {
-  var helper = three_in_the_water()
-  _ = helper.press("{helper.click_on("Ben  in")}o")
-  expect helper.names_in(:out) == ["Ben"]
-}
-
-// Returns the name in the turn's list at this cell of an 80-column screen, counting from 0.
-fn listed_at(current: Lesson, line: Str, column: Int) -> Text? {
-  is_lone = current.turn()?.groups.size == 1
-  (from, to) = if is_lone { (18, 78) } else if column < 40 { (2, 39) } else { (41, 78) }
-  if not (from <= column < to) { return none }
-
-  var cell = ""
-  for char in line.char_list()[from..to] { cell.push_char(char) }
-  current.children.first_where(child => cell.starts_with(" {child.number} {child.name}  "))?.name
-}
-
-// A click comes after a number that nobody has, with the focus among the instructors.
-fn click_all_over_the_turn(take helper: Helper) {
-  lines = helper.press("0\t").lines().map(line => "{line}")
-  before = helper.state
-  foot = lines.find_where(line => line.starts_with("╰")) else panic("the panel has a border")
-  for row in 0..=foot {
-    for column in 0..80 {
-      _ = helper.press(click(column + 1, row + 1))
-      name = listed_at(before.lesson, lines[row], column) else {
-        expect helper.state == before and helper.session.focused_name() == "instructors"
-        continue
-      }
-
-      _ = helper.press("t")
-      expect helper.names_marked(:tired) == [name]
-      helper.state = before
-      _ = helper.press("\t")
-    }
-  }
-}
-
-// Sixty children in two groups, which are too long for the screen.
-fn crowd_called() -> Helper {
-  current = Lesson.new(
-    lesson.Settings { ..samples.two_groups, places: 60 },
-    List.filled_by(60, at => Child { name: "Child {at + 1}", skill: "Float" }),
-    ["Maria", "Tom"].map(name => people.Instructor { name, limit: 30 }),
-  )
-
-  var helper = Helper(current)
-  _ = helper.press("60\r ")
-  helper
-}
-
-test "a click anywhere in the turn's panel chooses the child who's there, or changes nothing" {
-  set_time_limit(120s)
-  click_all_over_the_turn(match each(0..5) {
-    0 => three_in_the_water()
-    1 => all_out()
-    2 => two_groups_called()
-    3 => four_groups_called()
-    else => crowd_called()
-  })
-}
-
-test "a click on either row of a long name chooses that child" {
-  var helper = helper_with(["Ada", "{"y".repeat(40)} {"z".repeat(40)}"], "Maria")
-  _ = helper.press("t2\r {up}")
-  _ = helper.press("{helper.click_on(each("y".repeat(40), "z".repeat(40)))}i")
-  expect helper.state.lesson.children[1].place is :water
-}
-
-test "a click on the turn chooses nobody in the question about quitting" {
-  var helper = four_in_for(0s)
-  _ = helper.press("q{helper.click_on("Ben  in")}no")
-  expect helper.names_in(:out) == ["Chidi"]
-}
-
-test "a number that a sleep takes out of the head count still stands as a child's" {
-  var helper = four_in_for(0s)
-  _ = helper.press("1o2o3o4o2")
-  helper.now += 70s
-  expect helper.press("").contains("then Enter: _")
-  _ = helper.press("i")
-  expect helper.names_in(:water) == ["Ben"]
-}
-
-test "a gap of just a minute leaves a head count's digits" {
-  var helper = all_out()
-  _ = helper.press("10")
-  helper.now += 1m
-  expect helper.press("\r").contains("All 10 are counted")
 }
 
 test "a tired child who steps away comes back tired, until they're marked rested" {
