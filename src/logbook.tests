@@ -378,4 +378,10 @@ test "marks last while their owners are off the lists, until the date is over" {
   (logbook, without) = reopen(first_logbook(), current, 0s, shorter)
   expect reopen(logbook, without, 0s, lists()).1 == current
   expect reopen(logbook, without, 24h, lists()).1 == samples.new_lesson()
+
+  // Setting the clock back to their date doesn't bring them back.
+  var moved = without
+  for gap in [24h, 0s] { moved.change_date(time.date(saved_at + gap)) }
+  expect reopen(logbook, moved, 0s, lists()).1.children == samples.children()
+  expect reopen(logbook, moved, 0s, lists()).1.instructors == samples.instructors()
 }

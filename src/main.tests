@@ -69,6 +69,10 @@ pub fn saved_file(name: Str) -> List<u8> {
   read_file_bytes("class/{name}") else panic("the program has saved")
 }
 
+pub fn edit_list(name: Str, from: Str, to: Str) {
+  write_file("class/{name}", saved_file(name).utf8_lossy().replace(from, to))
+}
+
 // Returns the rows of minutes.csv, below its headings.
 pub fn saved_rows() -> List<Text> {
   saved_file("minutes.csv").utf8_lossy().lines()[1..].map(line => "{line}")

@@ -2,8 +2,8 @@
 import random
 import server/scenarios { HostProcess, becomes_true, write_file }
 import ../main {
-  first_week, press, run_scene, saved_rows, screen, skip_last_count, start, wake_with,
-  write_class_of_ten, write_class_of_three,
+  edit_list, first_week, press, quit, run_scene, saved_rows, screen, skip_last_count, start,
+  wake_with, write_class_of_ten, write_class_of_three,
 }
 
 const down = "\x1b[B"
@@ -69,6 +69,24 @@ test "between turns, a mark lasts even if its key is the first of a new date" wi
     wake_with(pond, "t", 24h)
     expect is_listed_as(screen(pond), "Chidi", "resting")
     expect is_listed_as(screen(pond), "Hugo", "ready")
+  })
+}
+
+test "a mark stays with the old name when a name is corrected" with scenarios {
+  run_scene(() => {
+    write_class_of_ten()
+    var pond = start("HEAD COUNT", "--groups 2")
+    press(pond, "t\t{down}a", "Tom, away")
+    quit(pond)
+
+    edit_list("children.csv", "Ada,", "Adah,")
+    edit_list("instructors.csv", "Tom,", "Thom,")
+    pond = start("Thom, up to 2", "--groups 2")
+    expect is_listed_as(screen(pond), "Adah", "ready")
+    quit(pond)
+
+    write_class_of_ten()
+    expect is_listed_as(screen(start("Tom, away", "--groups 2")), "Ada", "resting")
   })
 }
 

@@ -1,8 +1,8 @@
 // A turn carries on through a restart, however the lists and the options have been changed.
 import server/scenarios { HostProcess, becomes_true, write_file }
 import ../main {
-  bells, dated, press, quit, run_scene, saved_file, saved_rows, screen, start, start_turn,
-  write_class_of_three,
+  bells, dated, edit_list, press, quit, run_scene, saved_file, saved_rows, screen, start,
+  start_turn, write_class_of_ten, write_class_of_three,
 }
 import ../screens
 
@@ -11,10 +11,7 @@ pub table ListEdit | from: Str          | to: Str {
   rename_ada       | "Ada,"             | "Adah,"
 }
 
-pub fn edit_class(change: ListEdit) {
-  listed = saved_file("children.csv").utf8_lossy()
-  write_file("class/children.csv", listed.replace(change.from, change.to))
-}
+pub fn edit_class(change: ListEdit) { edit_list("children.csv", change.from, change.to) }
 
 pub fn sort_class_backward() {
   rows = saved_file("children.csv").utf8_lossy().lines()[1..].map(line => "{line}\n")
@@ -66,6 +63,19 @@ test "after a kill, a signal or a power cut, the group is still in the water" wi
   })
 }
 
+test "after a restart, a letter with no number goes to the first child" with scenarios {
+  run_scene(() => {
+    first = start_turn(:four_in)
+    first.type_text("3")
+    scenarios.wait(1s)
+    first.signal(:kill)
+
+    second = restart_with_four_in()
+    press(second, "o", "1 Ada  out")
+    expect screen(second).count("  in the water") == 3
+  })
+}
+
 test "a short count's alarm is still there after a kill" with scenarios {
   run_scene(() => {
     write_class_of_three()
@@ -104,8 +114,7 @@ test "a restart keeps each child in their group, though their skill and --groups
   run_scene(() => {
     start_turn(:five_in).signal(:kill)
     scenarios.move_clock(1m)
-    listed = saved_file("children.csv").utf8_lossy()
-    write_file("class/children.csv", listed.replace("Chidi,Kicking", "Chidi,Back float"))
+    edit_list("children.csv", "Chidi,Kicking", "Chidi,Back float")
 
     pond = start("If someone comes out early", places: 5)
     scenarios.move_clock(4m - 5s)
@@ -176,5 +185,34 @@ test "sorting the list leaves this turn's numbers, and sets the next one's" with
     expect screens.column(screen(pond), 0)
       == "Kicking, with Maria / 1 Jun  called / 2 Hugo  called / 3 Femi  called"
     expect screens.column(screen(pond), 1) == "Back float, with Tom / 4 Ines  called"
+  })
+}
+
+test "a name that's corrected in mid-turn is counted until the old one is marked away"
+    with scenarios {
+  run_scene(() => {
+    quit(start_turn(:four_in), "qy")
+    edit_class(:rename_ada)
+    pond = restart_with_four_in()
+    press(pond, "1o2o3o4o10\r", "You counted 10, but 11 should be here. CHECK THE WATER NOW.")
+    press(pond, "1a10\r", "All 10 are counted")
+    expect screen(pond).contains("Adah       Back float        0:00 ready")
+  })
+}
+
+test "if the last to be given a group has gone, the rota goes on from the next" with scenarios {
+  run_scene(() => {
+    write_class_of_ten()
+    write_file("class/instructors.csv", "name,limit\nMaria,3\nTom,2\nUma,4\n")
+    first = start("HEAD COUNT", "--groups 2")
+    press(first, "10\r 1o2o3o4o10\r", "All 10 are counted")
+    quit(first)
+
+    write_file("class/instructors.csv", "name,limit\nAnna,3\nMaria,3\nUma,4\n")
+    second = start("HEAD COUNT", "--groups 2")
+    press(second, "10\r ", "Call these names")
+    expect screens.column(screen(second), 0)
+      == "Back float, with Uma / 1 Ada  called / 2 Ben  called / 3 Elif  called"
+    expect screens.column(screen(second), 1) == "Kicking, with Anna / 4 Chidi  called"
   })
 }

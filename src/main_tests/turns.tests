@@ -1,8 +1,10 @@
 // A turn from one head count to the next, with its bell and its minutes.
 import server/scenarios
 import ../main {
-  bells, dated, press, quit, run_scene, saved_rows, screen, start, start_turn, write_class_of_ten,
+  bells, dated, first_week, press, quit, run_scene, saved_rows, screen, start, start_turn,
+  write_class_of_ten,
 }
+import ../screens
 
 test "a turn is timed, and each child's minutes are saved" with scenarios {
   run_scene(() => {
@@ -13,6 +15,22 @@ test "a turn is timed, and each child's minutes are saved" with scenarios {
     press(pond, "2o3\r", "All 3 are counted")
     quit(pond)
     expect saved_rows() == dated(["Ada,0.5", "Ben,1.0"])
+  })
+}
+
+test "a child who never goes in earns nothing, and is called again" with scenarios {
+  run_scene(() => {
+    write_class_of_ten()
+    pond = start("HEAD COUNT", "--groups 2")
+    press(pond, "10\r 1i2i3i", "3 Elif  in the water")
+    scenarios.move_clock(5m)
+    press(pond, "", "TIME!")
+    press(pond, "1o2o3o4o10\r ", "Call these names")
+    expect screens.column(screen(pond), 0)
+      == "Kicking, with Maria / 1 Chidi  called / 2 Femi  called"
+    expect screens.column(screen(pond), 1)
+      == "Blowing bubbles, with Tom / 3 Dara  called / 4 Greta  called"
+    expect saved_rows() == first_week
   })
 }
 

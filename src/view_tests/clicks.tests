@@ -74,6 +74,12 @@ test "a click on the turn chooses nobody in the question about quitting" {
   expect helper.names_in(:out) == ["Chidi"]
 }
 
+test "a click on a name in a later turn chooses nobody" {
+  var helper = four_in_for(0s)
+  _ = helper.press("{click_on(edit helper, "Femi, Hugo")}t")
+  expect helper.names_marked(:tired) == ["Chidi"]
+}
+
 // Returns the name in the turn's list at this cell of an 80-column screen, counting from 0.
 fn listed_at(current: Lesson, line: Str, column: Int) -> Text? {
   is_lone = current.turn()?.groups.size == 1

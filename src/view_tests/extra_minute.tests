@@ -1,5 +1,4 @@
 // When + gives a minute, and what it leaves alone.
-import ../lesson
 import ../samples
 import ../screens { shows_clock }
 import ../view { Helper, all_out, four_in_for, twelve_called, two_groups_called }

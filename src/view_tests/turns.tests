@@ -1,7 +1,6 @@
 // A turn from one head count to the next, and quitting in the middle of one.
-import ../lesson
 import ../screens
-import ../view { Helper, both_in, down, screen_after, two_groups_called }
+import ../view { Helper, both_in, down, four_in_for, screen_after, two_groups_called }
 
 test "a whole turn, from one head count to the next" {
   var helper = Helper()
@@ -89,4 +88,13 @@ test "q quits at once after a head count" {
   var helper = Helper()
   _ = helper.press("{both_in}1o2o5\rq")
   expect helper.session.has_quit()
+}
+
+test "Escape closes the question about quitting, and keys under it change nobody" {
+  var helper = four_in_for(0s)
+  expect helper.press("q").contains("Not checked out: Ada, Ben, Chidi, Elif.")
+  expect not helper.press("1o\x1b").contains("Not checked out") and not helper.session.has_quit()
+  expect helper.names_in(:water) == ["Ada", "Ben", "Chidi", "Elif"]
+  _ = helper.press("o")
+  expect helper.names_in(:out) == ["Chidi"]
 }
