@@ -246,7 +246,7 @@ fn explain(refusal: Refusal, name: Str) -> Text {
   match refusal {
     :not_counted => "The next group waits until everyone is out and heads are counted."
     :not_all_out => "Check everyone out before you count heads."
-    :not_in_group => "{name} hasn't been called."
+    :not_in_turn => "{name} hasn't been called."
     :is_away => "{name} is marked away."
     :not_out => "Check {name} out first."
     :is_teaching => "The instructor stays until the head count after their turn."
@@ -290,7 +290,7 @@ fn App.choose_number(edit self, number: Str) {
   }
 
   if number.to_int() is some(value)
-      and @lesson.children.find_where(child => child.is_in_group() and child.number == value)
+      and @lesson.children.find_where(child => child.is_in_turn() and child.number == value)
         is some(who) {
     @choose_child(who)
   } else {

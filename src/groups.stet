@@ -15,7 +15,7 @@ pub fn form(edit children: List<Child>, leaders: [Instructor], places: Limit) ->
       and every at, group in result { group.instructor == leaders[at] }
   }
 
-  claim if succeeds { is_within_limits(children, result, places) }
+  claim if succeeds { has_right_sizes(children, result, places) }
   claim if succeeds { has_right_skills(children, result) }
   claim if succeeds { wastes_no_place(children, result, leaders.size, places) }
   claim if succeeds { is_fair_within_skills(children) }
@@ -90,7 +90,7 @@ fn find_room(started: [Group], sizes: [Size], skill: Text) -> Size? {
 pub fn give_numbers(edit children: List<Child>) {
   claim is_numbered(children) and only_numbers(old children, children)
 
-  order = off_the_bank(children).sorted_by(at => children[at].group)
+  order = positions_in_turn(children).sorted_by(at => children[at].group)
   for given, who in order {
     invariant only_numbers(old children, children)
     invariant every done in 0..given { children[order[done]].number == done + 1 }
@@ -100,7 +100,7 @@ pub fn give_numbers(edit children: List<Child>) {
 }
 
 // Returns the positions of the turn's children, in the class list's order.
-pub fn off_the_bank(children: [Child]) -> List<Size> {
+pub fn positions_in_turn(children: [Child]) -> List<Size> {
   claim result.size == children.count(child => child.place is not :bank)
   claim every at in result { at < children.size and children[at].place is not :bank }
   claim every at, child in children {
@@ -113,7 +113,7 @@ pub fn off_the_bank(children: [Child]) -> List<Size> {
 
   var found = List<Size>()
   for at, child in children {
-    if child.is_in_group() { found.push(at) }
+    if child.is_in_turn() { found.push(at) }
   }
 
   found
@@ -154,7 +154,7 @@ pub spec fn only_calls(before: [Child], after: [Child]) -> Bool {
 }
 
 // No group is empty or over its instructor's limit, and together they fit the area.
-pub spec fn is_within_limits(children: [Child], groups: [Group], places: Int) -> Bool {
+pub spec fn has_right_sizes(children: [Child], groups: [Group], places: Int) -> Bool {
   1 <= children.count(child => child.place is not :bank) <= places
     and every at, group in groups { 1 <= group_size(children, at) <= group.instructor.limit }
 }

@@ -5,9 +5,10 @@ import time { Date }
 import ./groups
 import ./people { Child, Group, Instructor, Limit, group_size, is_same_name, name_key }
 
-pub type GroupLimit = Int where it >= 1, "must be at least 1"
+// A number of groups that may share the area.
+pub type GroupCount = Int where it >= 1, "must be at least 1"
 
-pub data Settings { places: Limit, turn_length: time.Seconds, most_groups: GroupLimit = 1 }
+pub data Settings { places: Limit, turn_length: time.Seconds, most_groups: GroupCount = 1 }
 
 // A turn lasts until the head count after it matches. `time_left` is negative in overtime.
 pub data Turn {
@@ -59,8 +60,8 @@ pub type Lesson {
   // The date that the marks belong to, if the date has changed since this lesson was opened.
   pub readonly new_date: Date? = none,
 }
-  // Every child off the bank is in one of the turn's groups, and no group has more than its
-  // instructor may take.
+  // Every child in the turn is in one of its groups, and no group has more than its instructor may
+  // take.
   claim if @stage is :turn(turn) {
     @children.all(child => child.place is :bank or child.group < turn.groups.size)
       and every at, group in turn.groups { group_size(@children, at) <= group.instructor.limit }
@@ -129,7 +130,7 @@ pub type Lesson {
 
   // A turn whose date is over, or that breaks a limit, never gets more time in the water.
   claim every method {
-    if old @stage is :turn(was) and (was.has_expired or not is_within_limits(old self, was)) {
+    if old @stage is :turn(was) and (was.has_expired or not fits_listed_limits(old self, was)) {
       gains_no_time(old @stage, @stage)
     }
   }
@@ -223,7 +224,7 @@ pub spec fn keeps_others(before: [Child], after: [Child], who: Int) -> Bool {
 // Why a turn can't carry on after a restart. The name is an instructor's.
 pub type Breach = area | over_limit(name: Text) | unlisted(name: Text)
 
-pub type Refusal = not_counted | not_all_out | not_in_group | is_away | not_out | is_teaching
+pub type Refusal = not_counted | not_all_out | not_in_turn | is_away | not_out | is_teaching
 
 // Why there's no extra minute.
 pub type NoMinute = no_turn | all_out | expired | breaks_limit
@@ -312,9 +313,9 @@ pub fn resume(
       group_size(listed, group) == group_size(previous.children[..done], group)
     }
 
-    if not member.is_in_group() { continue }
+    if not member.is_in_turn() { continue }
     at = listed.find_where(
-      child => not child.is_in_group() and is_same_name(child.name, member.name)
+      child => not child.is_in_turn() and is_same_name(child.name, member.name)
     ) else panic("everyone in the turn is listed")
     listed[at].place = member.place
     listed[at].group = member.group
@@ -383,7 +384,7 @@ pub fn Lesson.lineup(self) -> List<Size> {
 
   claim is_in_number_order(@children, result)
 
-  groups.off_the_bank(@children).sorted_by(who => @children[who].number)
+  groups.positions_in_turn(@children).sorted_by(who => @children[who].number)
 }
 
 spec fn is_in_number_order(children: [Child], positions: [Size]) -> Bool {
@@ -402,11 +403,12 @@ pub fn Lesson.is_everyone_out(self) -> Bool { not @children.any(child => child.n
 
 // A restart can lower a limit in the middle of a turn, or take an instructor off the list.
 pub fn Lesson.breaches(self) -> List<Breach> {
-  claim result.is_empty() == if @stage is :turn(turn) { is_within_limits(self, turn) } else { true }
+  claim result.is_empty()
+    == if @stage is :turn(turn) { fits_listed_limits(self, turn) } else { true }
 
   :turn(turn) = @stage else return []
   var found = List<Breach>()
-  if @children.count(child => child.is_in_group()) > @settings.places { found.push(:area) }
+  if @children.count(child => child.is_in_turn()) > @settings.places { found.push(:area) }
   for at, group in turn.groups {
     invariant found.is_empty()
       == (@children.count(child => child.place is not :bank) <= @settings.places
@@ -426,7 +428,7 @@ pub fn Lesson.breaches(self) -> List<Breach> {
 }
 
 // Whether the turn keeps to the limits as they're now listed.
-pub spec fn is_within_limits(current: Lesson, turn: Turn) -> Bool {
+pub spec fn fits_listed_limits(current: Lesson, turn: Turn) -> Bool {
   current.children.count(child => child.place is not :bank) <= current.settings.places
     and every at, group in turn.groups { can_lead(current, group, at) }
 }
@@ -489,7 +491,7 @@ pub fn Lesson.call(edit self) {
   spec most_groups = min((old @settings).most_groups, (old @instructors).count(one => one.is_here))
   claim if succeeds and @stage is :turn(turn) {
     1 <= turn.groups.size <= most_groups
-      and groups.is_within_limits(@children, turn.groups, @settings.places)
+      and groups.has_right_sizes(@children, turn.groups, @settings.places)
       and groups.has_right_skills(@children, turn.groups)
       and groups.wastes_no_place(@children, turn.groups, most_groups, @settings.places)
       and groups.is_fair_within_skills(@children)
@@ -563,7 +565,7 @@ pub fn Lesson.check_in(edit self, who: Size) {
   claim if succeeds { @stage is :turn(turn) and turn.has_started }
   claim keeps_others(old @children, @children, who)
 
-  if not @children[who].is_in_group() { fail Refusal.not_in_group }
+  if not @children[who].is_in_turn() { fail Refusal.not_in_turn }
   if @children[who].is_away { fail Refusal.is_away }
 
   @children[who].place = :water
@@ -575,7 +577,7 @@ pub fn Lesson.check_out(edit self, who: Size) {
   claim if (old @children)[who].place is not :bank { succeeds and @children[who].place is :out }
   claim keeps_others(old @children, @children, who)
 
-  if not @children[who].is_in_group() { fail Refusal.not_in_group }
+  if not @children[who].is_in_turn() { fail Refusal.not_in_turn }
   @children[who].place = :out
 }
 
@@ -609,7 +611,7 @@ pub spec fn can_have_minute(current: Lesson) -> Bool {
   current.stage is :turn(turn)
     and current.children.any(child => child.place is :called | :water)
     and not turn.has_expired
-    and is_within_limits(current, turn)
+    and fits_listed_limits(current, turn)
 }
 
 pub spec fn with_minute(turn: Turn) -> Turn {

@@ -51,8 +51,8 @@ test "the clock starts at the first check-in, and each child is timed by their o
 
 test "only a child who was called can be checked in or out" {
   var current = first_turn()
-  expect current.check_in(2) fails Refusal.not_in_group
-  expect current.check_out(2) fails Refusal.not_in_group
+  expect current.check_in(2) fails Refusal.not_in_turn
+  expect current.check_out(2) fails Refusal.not_in_turn
 }
 
 test "a check-out can be taken back until the head count" {
@@ -63,7 +63,7 @@ test "a check-out can be taken back until the head count" {
 
   current.check_out(1)
   current.count_heads(5)
-  expect current.check_in(1) fails Refusal.not_in_group
+  expect current.check_in(1) fails Refusal.not_in_turn
 }
 
 test "ending a turn early checks nobody out" {
@@ -231,7 +231,7 @@ data Pupil { skill: Few, today: Few, earlier: Few, is_tired: Bool }
 data Teacher { spare: Few, is_away: Bool }
 data ModelGroup { leader: Int, skill: Text, members: List<Int> }
 
-// A slow model of a call, from the ticket's words. Returns the groups and the new rota.
+// A slow model of a call, from the rule in NOTES.md. Returns the groups and the new rota.
 fn model_call(current: Lesson) -> (List<ModelGroup>, Int) {
   children = current.children
   instructors = current.instructors
@@ -302,7 +302,7 @@ test "calls agree with a slow model" (
   pupils: List<Pupil>,
   teachers: List<Teacher>,
   places: Limit,
-  most_groups: GroupLimit,
+  most_groups: GroupCount,
   rota: Few,
 ) {
   settings = Settings { places, turn_length: 1m, most_groups }

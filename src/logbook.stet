@@ -144,7 +144,7 @@ fn restore(
   // Children have time left in the water only on the date of their call, and within the limits as
   // they're now listed. Such a turn loses just the time that has passed.
   claim if (old saved).lesson.stage is :turn(was) and result.1.stage is :turn(turn) {
-    if (old saved).logbook.date == today and lesson.is_within_limits(result.1, turn) {
+    if (old saved).logbook.date == today and lesson.fits_listed_limits(result.1, turn) {
       turn == lesson.run_down(was, now - (old saved).saved_at)
     } else {
       turn.time_left <= 0s
@@ -179,7 +179,7 @@ fn restore(
 
   saved.lesson.catch_up(now - saved.saved_at)
 
-  var children = lists.children + unlisted_group(saved.lesson, lists.children)
+  var children = lists.children + unlisted_in_turn(saved.lesson, lists.children)
   var instructors = copy lists.instructors
   var logbook = Logbook {
     date: today,
@@ -200,14 +200,14 @@ fn restore(
 }
 
 // Taking a child off the list doesn't get them out of the water.
-fn unlisted_group(previous: Lesson, listed: [Child]) -> List<Child> {
+fn unlisted_in_turn(previous: Lesson, listed: [Child]) -> List<Child> {
   proved require is_fresh_class(listed)
   proved require previous.children.all_distinct(child => name_key(child.name))
   claim is_fresh_class(listed + result)
 
   names = Set.of(listed.map(child => name_key(child.name)))
   previous.children
-    .filter(child => child.is_in_group() and not names.has(name_key(child.name)))
+    .filter(child => child.is_in_turn() and not names.has(name_key(child.name)))
     .map(child => Child {
       name: child.name,
       skill: spelling(child.skill, listed),

@@ -10,20 +10,20 @@ import zone { Zone }
 import extra/term_ui as ui
 import ./app { App }
 import ./folder { Unusable }
-import ./lesson { GroupLimit, Lesson, Settings }
+import ./lesson { GroupCount, Lesson, Settings }
 import ./logbook { Logbook }
 import ./people { Limit }
 import ./view
 
-type Minutes = Int where it >= 1, "must be at least 1"
+type TurnMinutes = Int where it >= 1, "must be at least 1"
 
 // Shares out a swimming lesson's water time. FOLDER has children.csv, with the columns name and
 // skill, and instructors.csv, with name and limit. Practice is saved there in minutes.csv.
 data Options {
   folder: cli.File,
-  places: Limit,           // how many children the fenced area holds
-  minutes: Minutes = 5,    // the length of a turn
-  groups: GroupLimit = 1,  // the most groups that may share the area in one turn
+  places: Limit,             // how many children the fenced area holds
+  minutes: TurnMinutes = 5,  // the length of a turn
+  groups: GroupCount = 1,    // the most groups that may share the area in one turn
 }
 
 Options is cli.Cli { folder as "FOLDER" }

@@ -4,9 +4,9 @@ import time { Date }
 import ./people { name_key }
 
 pub type Tenths = Decimal(1)
-pub type Minutes = Tenths where it >= 0
+pub type PracticeMinutes = Tenths where it >= 0
 
-pub data Row { date: Date, name: Text, minutes: Minutes }
+pub data Row { date: Date, name: Text, minutes: PracticeMinutes }
 
 // A row as it's found in the file. `row` is none if it can't be read.
 pub data Line { number: Size, text: Text, row: Row? }
@@ -47,7 +47,11 @@ pub fn from_csv(contents: [u8]) -> List<Line> {
 
 fn to_row(cells: [Text]) -> Row? {
   [date, name, minutes] = cells else return none
-  Row { date: try Date.parse(date), name, minutes: try Minutes.of(try Tenths.read(minutes)) }
+  Row {
+    date: try Date.parse(date),
+    name,
+    minutes: try PracticeMinutes.of(try Tenths.read(minutes)),
+  }
 }
 
 // Returns the position of the first line that can't be read, or that would be removed or lowered if

@@ -1,4 +1,4 @@
-fn kept(name: Str, minutes: Minutes) -> Row {
+fn kept(name: Str, minutes: PracticeMinutes) -> Row {
   Row { date: Date.of(2027, 1, 7) else panic("that's a date"), name, minutes }
 }
 

@@ -8,8 +8,8 @@ pub type Limit = Int where it >= 1, "must be at least 1"
 
 pub type WaterTime = time.Seconds where it >= 0s
 
-// A child in the group goes from `called` to `water` to `out`, and back to `bank` at the head
-// count.
+// A child who's in the turn goes from `called` to `water` to `out`. At its head count they leave
+// it, and go back to `bank`.
 pub type Place = bank | called | water | out
 
 pub data Child {
@@ -60,7 +60,7 @@ pub ChildV1 is Json
 
 pub fn Child.is_ready(self) -> Bool { not @is_tired and not @is_away }
 
-pub fn Child.is_in_group(self) -> Bool { @place is not :bank }
+pub fn Child.is_in_turn(self) -> Bool { @place is not :bank }
 
 pub fn Child.is_member_of(self, group: Int) -> Bool { @place is not :bank and @group == group }
 

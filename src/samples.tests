@@ -1,5 +1,5 @@
 // The classes that the tests share, and a way to play their turns.
-import ./lesson { GroupLimit, Lesson, Settings }
+import ./lesson { GroupCount, Lesson, Settings }
 import ./people { Child, Instructor }
 
 pub const settings = Settings { places: 4, turn_length: 5m }
@@ -64,7 +64,7 @@ pub fn large_group() -> Lesson {
 }
 
 // Seven children who all need Kicking, with six places and three instructors.
-pub fn kickers(most_groups: GroupLimit) -> Lesson {
+pub fn kickers(most_groups: GroupCount) -> Lesson {
   names = ["Ada", "Ben", "Chidi", "Dara", "Elif", "Femi", "Greta"]
   Lesson.new(
     Settings { ..settings, places: 6, most_groups },
