@@ -19,10 +19,11 @@ pub fn later_turns(current: Lesson, count: Size) -> List<LaterTurn> {
     }
 
     called = future.turn()?.groups else panic("a turn was just called")
+    members = future.members()
     groups = List.filled_by(called.size, at => LaterGroup {
       skill: called[at].skill,
       instructor: called[at].instructor.name,
-      names: future.members(at).map(who => future.children[who].name),
+      names: members[at].map(who => future.children[who].name),
     })
 
     turns.push(LaterTurn { groups })

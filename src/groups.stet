@@ -107,6 +107,10 @@ pub fn positions_in_turn(children: [Child]) -> List<Size> {
     if child.place is not :bank { result.has(at) }
   }
 
+  claim every group: Int {
+    result.count(at => children[at].group == group) == group_size(children, group)
+  }
+
   claim every behind in 0..result.size {
     every ahead in 0..behind { result[ahead] < result[behind] }
   }

@@ -355,25 +355,6 @@ pub fn Lesson.turn(self) -> Turn? {
   if @stage is :turn(turn) { turn } else { none }
 }
 
-// Returns the positions of the children in one of this turn's groups, in the order of their
-// numbers.
-pub fn Lesson.members(self, group: Int) -> List<Size> {
-  claim result.size == group_size(@children, group)
-  claim every who in result { @children[who].is_member_of(group) }
-  claim every who, child in @children {
-    if child.is_member_of(group) { result.has(who) }
-  }
-
-  claim is_in_number_order(@children, result)
-
-  var members = List<Size>()
-  for at, child in @children {
-    if child.is_member_of(group) { members.push(at) }
-  }
-
-  members.sorted_by(who => @children[who].number)
-}
-
 // Returns the positions of all this turn's children, in the order of their numbers.
 pub fn Lesson.lineup(self) -> List<Size> {
   claim result.size == @children.count(child => child.place is not :bank)
@@ -382,9 +363,42 @@ pub fn Lesson.lineup(self) -> List<Size> {
     if child.place is not :bank { result.has(who) }
   }
 
+  claim every group: Int {
+    result.count(who => @children[who].group == group) == group_size(@children, group)
+  }
+
   claim is_in_number_order(@children, result)
 
   groups.positions_in_turn(@children).sorted_by(who => @children[who].number)
+}
+
+// Returns the lineup, split into a list for each of the turn's groups.
+pub fn Lesson.members(self) -> List<List<Size>> {
+  claim result.size == if @stage is :turn(turn) { turn.groups.size } else { 0 }
+  claim every group, listed in result { listed.size == group_size(@children, group) }
+  claim every group, listed in result {
+    every who in listed { who < @children.size and @children[who].is_member_of(group) }
+  }
+
+  claim every who, child in @children {
+    if child.place is not :bank { result[child.group].has(who) }
+  }
+
+  claim every listed in result { is_in_number_order(@children, listed) }
+
+  :turn(turn) = @stage else return []
+  lineup = @lineup()
+  var members = List.filled(turn.groups.size, List<Size>())
+  for done, who in lineup {
+    invariant members.size == turn.groups.size
+    invariant every group, listed in members {
+      listed == lineup[..done].filter(at => @children[at].group == group)
+    }
+
+    members[@children[who].group].push(who)
+  }
+
+  members
 }
 
 spec fn is_in_number_order(children: [Child], positions: [Size]) -> Bool {

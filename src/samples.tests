@@ -94,7 +94,7 @@ pub fn call_next(edit current: Lesson) -> List<Text> {
 pub fn outline(current: Lesson) -> List<Text> {
   turn = current.turn() else return []
   List.filled_by(turn.groups.size, at => {
-    names = current.members(at).map(who => current.children[who].name)
+    names = current.members()[at].map(who => current.children[who].name)
     "{turn.groups[at].skill}, {turn.groups[at].instructor.name}: {names.join(" ")}"
   })
 }

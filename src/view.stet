@@ -139,7 +139,7 @@ fn turn_panel(state: App) -> Size? {
       })
 
       ui.column(width: :fill, () => {
-        if groups.size == 1 { group_list(state, current.lineup(), 0, edit clicked) }
+        if groups.size == 1 { group_list(state, current.members()[0], edit clicked) }
         if groups.is_empty() {
           ui.label("No group is called.")
           ui.label("The fenced area holds {current.settings.places}.", style: dim)
@@ -172,25 +172,23 @@ fn heading(group: Group) -> Text { "{group.skill}, with {group.instructor.name}"
 
 // In two columns, four groups leave room on 24 rows for the class and the instructors.
 fn group_columns(state: App, groups: [Group], edit clicked: Size?) {
-  lineup = state.lesson.lineup()
+  members = state.lesson.members()
   half = groups.size.ceil_div(2)
   ui.row(gap: 2, () => {
     for (first, end) in [(0, half), (half, groups.size)] {
       ui.column(width: :fill, () => {
         for at in first..end {
           ui.text(heading(groups[at]), style: Style { bold: true, underline: true })
-          group_list(state, lineup, at, edit clicked)
+          group_list(state, members[at], edit clicked)
         }
       })
     }
   })
 }
 
-fn group_list(state: App, lineup: [Size], group: Int, edit clicked: Size?) {
-  for who in lineup {
+fn group_list(state: App, members: [Size], edit clicked: Size?) {
+  for who in members {
     child = state.lesson.children[who]
-    if child.group != group { continue }
-
     (words, style) = status(child.place, child.is_tired, child.is_away)
     is_chosen = who == state.selected_child and state.unknown_number is none
     name_style = Style { bold: true, reverse: is_chosen }

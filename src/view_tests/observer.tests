@@ -41,7 +41,7 @@ fn Observer.check_call(edit self, current: Lesson) {
   expect 1 <= groups.size <= current.settings.most_groups and lineup.size <= 4
   expect Set.of(groups.map(group => group.instructor.name)).size == groups.size
   for at, group in groups {
-    members = current.members(at)
+    members = current.members()[at]
     expect 1 <= members.size <= (if group.instructor.name == "Maria" { 2 } else { 3 })
     for who in members {
       expect current.children[who].is_ready() and current.children[who].skill == group.skill
