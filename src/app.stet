@@ -1,6 +1,7 @@
 // The state of the interface, and what the helper can do to it. There are no ports here, so the
 // caller says what time it is.
 import time { Date }
+import ./choice { Choice, UnknownNumber }
 import ./groups { NoGroup }
 import ./lesson { Lesson, Miscount, NoMinute, Refusal }
 import ./people { Child }
@@ -9,16 +10,8 @@ pub data App {
   lesson: Lesson,
   // The time that the lesson has been brought up to.
   now: Moment,
-  // The class list's row, which the arrows move from. To change a child, ask `chosen_child`.
-  selected_child: Size = 0,
-  // The last number that the helper gave, if nobody had it and no child has been chosen since.
-  unknown_number: Text? = none,
+  choice: Choice = Choice.new(),
   selected_instructor: Size = 0,
-  // In a head count, Enter takes these as the count. Any other action but an extra minute takes
-  // them as a child's number.
-  digits: Text = "",
-  // Whether the last digit came after the last arrow or click. If not, that choice stands.
-  has_new_digit: Bool = false,
   // Why the last key did nothing.
   notice: Text = "",
   is_confirming_quit: Bool = false,
@@ -43,7 +36,11 @@ pub type Action =
   | toggle_away
   | toggle_instructor
 
-type UnknownNumber { number: Text }
+// Whether an action abandons a head count that's being typed.
+table interrupts_count(action: Action) -> Bool {
+  :add_minute => false  // A keypad has + next to Enter, and that slip mustn't spoil a count.
+  else        => true
+}
 
 pub fn App.step(self) -> Step {
   // While anyone may be in the water with no time left, the only step is to get them out.
@@ -52,7 +49,7 @@ pub fn App.step(self) -> Step {
       and turn.time_left <= 0s
       and @lesson.children.any(child => child.place is :called | :water))
 
-  if @lesson.stage is :counted and @digits.is_empty() { return :call }
+  if @lesson.stage is :counted and @choice.typed_count.is_empty() { return :call }
   turn = @lesson.turn() else return :count_heads
   if @lesson.is_everyone_out() { return :count_heads }
   if turn.time_left <= 0s { return :check_out }
@@ -71,17 +68,18 @@ pub fn App.unfinished_business(self) -> Text? {
 pub fn App.can_close_day(self) -> Bool { @unfinished_business() is none and @save_problem is none }
 
 pub fn App.advance_to(edit self, now: Moment) {
-  claim @now == now and choice(self) == choice(old self)
+  claim @now == now and chosen(self) == chosen(old self)
   claim every at, before in (old @lesson).children {
     @lesson.children[at] == lesson.caught_up(before, (old @lesson).stage, now - old @now)
   }
 
   // No head count, finished or half typed, outlasts a gap of over a minute. Any other digits stay.
   claim if now - old @now > 1m { @lesson.stage is not :counted }
-  claim @digits == if now - old @now > 1m and @lesson.is_everyone_out() { "" } else { old @digits }
+  claim @choice.typed_count == (if now - old @now > 1m { "" } else { (old @choice).typed_count })
+    and @choice.begun_number == (old @choice).begun_number
 
   gap = now - @now
-  if gap > lesson.longest_watched_gap and @lesson.is_everyone_out() { @end_digits() }
+  if gap > lesson.longest_watched_gap { @choice.abandon_count(@lesson) }
   @lesson.catch_up(gap)
   @now = now
 }
@@ -91,7 +89,7 @@ pub fn App.act(edit self, action: Action) {
   // A letter changes no child but the one who was chosen before it, and nobody after a number that
   // nobody has.
   claim if action is :check_in | :check_out | :toggle_tired | :toggle_away {
-    if choice(old self) is some(who) {
+    if chosen(old self) is some(who) {
       lesson.keeps_others((old @lesson).children, @lesson.children, who)
     } else {
       @lesson == old @lesson
@@ -100,12 +98,12 @@ pub fn App.act(edit self, action: Action) {
 
   // It does to that child what it says, unless the lesson's rules forbid that.
   claim if action is :check_in | :check_out | :toggle_tired | :toggle_away
-      and choice(old self) is some(who) {
+      and chosen(old self) is some(who) {
     @lesson.children.get(who) == after_letter((old @lesson).children[who], action)
   }
 
   // No action moves the choice, so a second letter can't fall on another child.
-  claim choice(self) == choice(old self)
+  claim chosen(self) == chosen(old self)
 
   // No other action checks a child in or out, or marks them.
   claim if action is :call | :count_heads(_) {
@@ -123,7 +121,8 @@ pub fn App.act(edit self, action: Action) {
   claim if action is :change_date(today) {
     @lesson.new_date == today
       and @lesson.stage is not :counted
-      and @digits.is_empty()
+      and @choice.typed_count.is_empty()
+      and @choice.begun_number.is_empty()
       and @lesson.instructors.all(one => one.is_here)
       and every at, child in @lesson.children {
         child == lesson.unmarked((old @lesson).children[at])
@@ -175,16 +174,15 @@ pub fn App.act(edit self, action: Action) {
   }
 
   @notice.clear()
-
-  // A keypad has + next to Enter, and that slip mustn't spoil a head count.
-  if action is not :add_minute or not @lesson.is_everyone_out() { @end_digits() }
+  @choice.end_number()
+  if interrupts_count(action) { @choice.abandon_count(@lesson) }
 
   @needs_saving = true
-  prove choice(self) == choice(old self)
+  prove chosen(self) == chosen(old self)
   @apply(action) catch e {
     match e {
       Miscount(_) => {}  // The lesson keeps this, and it's shown until a count is right.
-      Refusal(refusal) => @notice = explain(refusal, @lesson.children[@selected_child].name)
+      Refusal(refusal) => @notice = explain(refusal, @lesson.children[@choice.row].name)
       NoMinute(reason) => @notice = "No extra minute: {why_no_minute(reason)}."
       UnknownNumber(unknown) => @notice = nobody_has(unknown.number)
       NoGroup(:no_instructor) => @notice = "No instructor is here."
@@ -194,16 +192,7 @@ pub fn App.act(edit self, action: Action) {
 }
 
 // The child whom the helper has chosen, or none after a number that nobody has.
-spec fn choice(state: App) -> Int? {
-  if state.has_new_digit and state.digits.size > 0 { return numbered(state.lesson, state.digits) }
-
-  if state.unknown_number is none { state.selected_child } else { none }
-}
-
-spec fn numbered(current: Lesson, digits: Str) -> Int? {
-  number = try parsed_int(digits)
-  current.children.find_where(child => child.place is not :bank and child.number == number)
-}
+spec fn chosen(state: App) -> Int? { state.choice.meant(state.lesson) }
 
 spec fn after_letter(child: Child, action: Action) -> Child {
   match (action, child.place, child.is_away) {
@@ -222,17 +211,17 @@ fn App.apply(edit self, action: Action) {
   match action {
     :count_heads(counted) => @lesson.count_heads(counted)
     :call => @lesson.call()
-    :check_in => @lesson.check_in(@chosen_child())
-    :check_out => @lesson.check_out(@chosen_child())
+    :check_in => @lesson.check_in(@choice.child())
+    :check_out => @lesson.check_out(@choice.child())
     :end_turn => @lesson.end_turn()
     :add_minute => @lesson.add_minute()
     :change_date(today) => @lesson.change_date(today)
     :toggle_tired => {
-      who = @chosen_child()
+      who = @choice.child()
       @lesson.set_tired(who, not @lesson.children[who].is_tired)
     }
     :toggle_away => {
-      who = @chosen_child()
+      who = @choice.child()
       @lesson.set_away(who, not @lesson.children[who].is_away)
     }
     :toggle_instructor => {
@@ -262,72 +251,24 @@ table why_no_minute(reason: NoMinute) -> Str {
 
 fn nobody_has(number: Str) -> Text { "Nobody has the number {number}." }
 
-fn App.chosen_child(self) -> Size {
-  if @unknown_number is some(number) { fail UnknownNumber { number } }
-  @selected_child
-}
-
-pub fn App.choose_child(edit self, who: Size) {
-  claim choice(self) == who and @lesson == old @lesson
-
-  @selected_child = who
-  @unknown_number = none
-  @has_new_digit = false
-}
-
-// Empties the digits, which still stand as a child's number.
-fn App.end_digits(edit self) {
-  if @has_new_digit and not @digits.is_empty() { @choose_number(@digits) }
-  @digits.clear()
-}
-
-// A turn's children are numbered from 1, until the head count after it.
-fn App.choose_number(edit self, number: Str) {
-  claim @lesson == old @lesson and @digits == old @digits
-  claim match numbered(@lesson, number) {
-    some(who) => @selected_child == who and @unknown_number is none
-    none => @unknown_number is not none
-  }
-
-  if number.to_int() is some(value)
-      and @lesson.children.find_where(child => child.is_in_turn() and child.number == value)
-        is some(who) {
-    @choose_child(who)
-  } else {
-    @unknown_number = number
-  }
-}
-
-// If everyone is out, the next key decides what the digits are for. Otherwise they pick a child of
-// the turn at once.
+// Until everyone is out, a digit chooses a child at once, so a number that nobody has is reported
+// at once too.
 pub fn App.press_digit(edit self, digit: Int) {
   claim @lesson == old @lesson
-  claim choice(self) == numbered(@lesson, @digits)
-  claim @digits == signed_decimal(digit) or @digits == old @digits + signed_decimal(digit)
 
   @notice.clear()
-  is_counting = @lesson.is_everyone_out()
-  if not is_counting and not @has_begun_longer_number() { @digits.clear() }
-  @digits.add_int(digit)
-  if not is_counting {
-    @choose_number(@digits)
-    if @unknown_number is some(number) { @notice = nobody_has(number) }
+  @choice.add_digit(digit, @lesson)
+  if not @lesson.is_everyone_out() and @choice.unknown_number is some(number) {
+    @notice = nobody_has(number)
   }
-
-  @has_new_digit = true
-}
-
-// In a turn of twelve, 1 may be the start of 12, but 2 is a whole number.
-fn App.has_begun_longer_number(self) -> Bool {
-  @has_new_digit and @digits.to_int() is some(value) and 1 <= value <= @lesson.lineup().size / 10
 }
 
 pub fn App.enter_count(edit self) {
   claim if @lesson.stage is :counted and (old @lesson).stage is not :counted {
-    parsed_int(old @digits) == (old @lesson).children.count(child => not child.is_away)
+    parsed_int((old @choice).typed_count)
+      == (old @lesson).children.count(child => not child.is_away)
   }
 
-  typed = replace(edit @digits, "")
-  if typed.to_int() is some(counted) { return @act(:count_heads(counted)) }
+  if @choice.take_count() is some(counted) { return @act(:count_heads(counted)) }
   @notice = "Type the number of children that you see on the bank."
 }

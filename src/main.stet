@@ -90,7 +90,8 @@ fn follow_date(local: Zone, now: Moment, edit state: App) {
     state.lesson.children.all(child => child.is_ready())
       and state.lesson.instructors.all(one => one.is_here)
       and state.lesson.stage is not :counted
-      and state.digits.is_empty()
+      and state.choice.typed_count.is_empty()
+      and state.choice.begun_number.is_empty()
       and state.lesson.new_date == local.to_local(now).date
   } else {
     state == old state

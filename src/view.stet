@@ -48,7 +48,7 @@ pub fn show(edit state: App, now: Moment) {
   state.advance_to(now)
 
   if turn_panel(state) is some(who) {
-    state.choose_child(who)
+    state.choice.pick(who)
     ui.focus("class")
   }
 
@@ -80,7 +80,7 @@ fn lesson_keys(edit state: App) {
   }
 
   if step is :count_heads {
-    if ui.is_pressed(:backspace) { _ = state.digits.pop() }
+    if ui.is_pressed(:backspace) { state.choice.erase_count_digit() }
     if ui.is_pressed(:enter) { state.enter_count() }
   }
 
@@ -190,8 +190,7 @@ fn group_list(state: App, members: [Size], edit clicked: Size?) {
   for who in members {
     child = state.lesson.children[who]
     (words, style) = status(child.place, child.is_tired, child.is_away)
-    is_chosen = who == state.selected_child and state.unknown_number is none
-    name_style = Style { bold: true, reverse: is_chosen }
+    name_style = Style { bold: true, reverse: state.choice.is_child(who) }
     ui.column(() => {
       ui.styled_text([
         Run { text: " {child.number} {child.name} ", style: name_style },
@@ -207,7 +206,7 @@ fn group_list(state: App, members: [Size], edit clicked: Size?) {
 fn prompt(state: App) -> Text {
   match state.step() {
     :count_heads =>
-      "HEAD COUNT. Type how many children are on the bank, then Enter: {state.digits}_"
+      "HEAD COUNT. Type how many children are on the bank, then Enter: {state.choice.typed_count}_"
     :call => "All {state.lesson.children_here()} are counted. Press Space to call the next group."
     :check_in => "Call these names. As each goes in, press their number and then i."
     :watch => "If someone comes out early, press their number and then o."
@@ -246,9 +245,7 @@ table status(place: Place, is_tired: Bool, is_away: Bool) -> (Str, Style) {
 
 fn class_panel(edit state: App) {
   ui.panel("Class (↑ ↓)", () => {
-    if class_list(state.lesson.children, state.selected_child) is some(who) {
-      state.choose_child(who)
-    }
+    if class_list(state.lesson.children, state.choice.row) is some(who) { state.choice.pick(who) }
 
     if ui.is_pressed(:char('i'), help: "in") { state.act(:check_in) }
     if ui.is_pressed(:char('o'), help: "out") { state.act(:check_out) }
