@@ -15,7 +15,8 @@ pub data App {
   // Why the last key did nothing.
   notice: Text = "",
   is_confirming_quit: Bool = false,
-  is_day_over: Bool = false,
+  // Whether the screen was closed for a new date, as dates.stet describes, and not by the helper.
+  needs_new_lesson: Bool = false,
   // It's true at the start, so that a folder that can't be written to is noticed at once.
   needs_saving: Bool = true,
   save_problem: Text? = none,
@@ -64,8 +65,6 @@ pub fn App.unfinished_business(self) -> Text? {
   if @lesson.turn() is not none { return "Heads haven't been counted since the last turn." }
   none
 }
-
-pub fn App.can_close_day(self) -> Bool { @unfinished_business() is none and @save_problem is none }
 
 pub fn App.advance_to(edit self, now: Moment) {
   claim @now == now and chosen(self) == chosen(old self)

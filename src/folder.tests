@@ -26,11 +26,11 @@ fn call_group_in(edit current: Lesson) {
   for who in current.lineup() { current.check_in(who) }
 }
 
-type Day = Int where 0 <= it < 3
-type Event = lesson(Day, seconds: u8) | copy_logbook | put_copy_back | move_minutes_away
+type DateIndex = Int where 0 <= it < 3
+type Event = lesson(DateIndex, seconds: u8) | copy_logbook | put_copy_back | move_minutes_away
 
-// Each child's seconds on each day, by their place in the class list.
-type Tally = Map<(Day, Int), Int>
+// Each child's seconds on each date, by their place in the class list.
+type Tally = Map<(DateIndex, Int), Int>
 
 // Keeps a tally of what went into each file.
 type Archivist {
@@ -48,8 +48,8 @@ fn Archivist.would_lose_minutes(self) -> Bool {
   })
 }
 
-fn Archivist.give_lesson(edit self, day: Day, seconds: Int) {
-  now = first_morning + 24h * day
+fn Archivist.give_lesson(edit self, date: DateIndex, seconds: Int) {
+  now = first_morning + 24h * date
   (book, opened) = load_at(now) catch Unusable(_) {
     expect @would_lose_minutes()
     return
@@ -61,7 +61,7 @@ fn Archivist.give_lesson(edit self, day: Day, seconds: Int) {
   current.pass_time(1s * seconds)
   for who in current.lineup() {
     current.check_out(who)
-    if seconds > 0 { @in_logbook.get_or_insert((day, who), 0) += seconds }
+    if seconds > 0 { @in_logbook.get_or_insert((date, who), 0) += seconds }
   }
 
   current.count_heads(current.children.size)
@@ -74,7 +74,7 @@ fn keep_archive(names: [Text], events: [Event]) {
   var archivist = Archivist {}
   for event in events {
     match event {
-      :lesson(day, seconds) => archivist.give_lesson(day, seconds)
+      :lesson(date, seconds) => archivist.give_lesson(date, seconds)
       :copy_logbook => if Fs.files.get("class/logbook.json") is some(contents) {
         archivist.backup = (contents, archivist.in_logbook)
       }

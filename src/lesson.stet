@@ -57,7 +57,7 @@ pub type Lesson {
   pub readonly miscount: Miscount? = none,
   // The position of the instructor who leads the next group, if they're here.
   rota: Size = 0,
-  // The date that the marks belong to, if the date has changed since this lesson was opened.
+  // The date that the marks are for, if it has changed since this lesson was opened (dates.stet).
   pub readonly new_date: Date? = none,
 }
   // Every child in the turn is in one of its groups, and no group has more than its instructor may

@@ -76,7 +76,7 @@ test "a restart needs a new head count, and keeps the rota and who is away" {
   expect resumed == current
 }
 
-test "on a new day everyone is here again, and the last lesson's time is kept apart" {
+test "on a new date everyone is here again, and the last lesson's time is kept apart" {
   var current = after_turn()
   current.set_away(0, true)
   current.set_instructor_here(0, false)
@@ -219,12 +219,12 @@ test "a saved lesson in which two children share a name is refused" {
 }
 
 type Pupil = Int where 0 <= it < 5
-type Day = Int where 0 <= it < 3
+type DateIndex = Int where 0 <= it < 3
 
 // A restart may be on any date, since the computer's clock can be wrong, and with any of the pupils
 // left off the list.
 data Restart {
-  day: Day,
+  date: DateIndex,
   unlisted: List<Pupil>,
   is_reversed: Bool,
   is_in_capitals: Bool,
@@ -233,15 +233,15 @@ data Restart {
 
 type Event = turn(tenths: u8) | start_turn(tenths: u8) | restart(Restart)
 
-// Keeps a tally of each pupil's tenths of a minute on each day, by watching the water.
+// Keeps a tally of each pupil's tenths of a minute on each date, by watching the water.
 type Clerk {
   logbook: Logbook,
   current: Lesson,
-  day: Day = 0,
-  tenths: Map<(Day, Pupil), Int> = Map(),
+  date: DateIndex = 0,
+  tenths: Map<(DateIndex, Pupil), Int> = Map(),
 }
 
-fn date_of(day: Day) -> Date { time.date(saved_at + 24h * day) }
+fn nth_date(date: DateIndex) -> Date { time.date(saved_at + 24h * date) }
 
 fn pupil_named(name: Str) -> Pupil {
   samples.children().find_where(child => child.name.equals_no_case_ascii(name))
@@ -258,7 +258,7 @@ fn Clerk.start_turn(edit self, tenths: Int) {
   @current.call()
   for who in @current.lineup() {
     @current.check_in(who)
-    @tenths.get_or_insert((@day, pupil_named(@current.children[who].name)), 0) += tenths
+    @tenths.get_or_insert((@date, pupil_named(@current.children[who].name)), 0) += tenths
   }
 
   @current.pass_time(6s * tenths)
@@ -277,10 +277,10 @@ fn Clerk.restart(edit self, restart: Restart) {
 
   text = @logbook.to_json(@current, saved_at)
   called = numbered_pupils(@current)
-  @day = restart.day
+  @date = restart.date
   settings = if restart.has_two_groups { samples.two_groups } else { samples.settings }
   (@logbook, @current) =
-    open(text.bytes, Roster { ..lists(), children }, settings, date_of(@day), saved_at)
+    open(text.bytes, Roster { ..lists(), children }, settings, nth_date(@date), saved_at)
   expect numbered_pupils(@current) == called
 }
 
@@ -291,18 +291,18 @@ fn numbered_pupils(current: Lesson) -> List<Pupil> {
 
 fn Clerk.check(self) {
   for child in @current.children {
-    times = [0, 1, 2].map(day => 6s * (@tenths.get((day, pupil_named(child.name))) else 0))
-    expect child.today == times[@day]
+    times = [0, 1, 2].map(date => 6s * (@tenths.get((date, pupil_named(child.name))) else 0))
+    expect child.today == times[@date]
     expect child.today + child.earlier == times[0] + times[1] + times[2]
   }
 
   expect Set.of(@current.children.map(child => child.skill)).size <= 2
 
   var expected = List<Text>()
-  for (day, pupil), tenths in @tenths {
+  for (date, pupil), tenths in @tenths {
     name = samples.children()[pupil].name.lower_ascii()
     if tenths > 0 {
-      expected.push("{date_of(day)},{name},{tenths / 10}.{tenths % 10}")
+      expected.push("{nth_date(date)},{name},{tenths / 10}.{tenths % 10}")
     }
   }
 
@@ -336,7 +336,7 @@ test "through a long run of restarts, minutes.csv and the class agree with a cle
     0 => Event.turn(u8(rng.below(60)))
     1 => Event.start_turn(u8(rng.below(60)))
     else => Event.restart(Restart {
-      day: rng.below(3),
+      date: rng.below(3),
       unlisted: List.filled_by(rng.below(5), _ => rng.below(5)),
       is_reversed: rng.below(2) == 0,
       is_in_capitals: rng.below(2) == 0,

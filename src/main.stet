@@ -9,6 +9,7 @@ import terminal
 import zone { Zone }
 import extra/term_ui as ui
 import ./app { App }
+import ./dates
 import ./folder { Unusable }
 import ./lesson { GroupCount, Lesson, Settings }
 import ./logbook { Logbook }
@@ -30,12 +31,12 @@ Options is cli.Cli { folder as "FOLDER" }
 
 // Nothing is saved without the folder's lock, or over a logbook that couldn't be read.
 claim before folder.save(_, _, _, _) { folder.lock returned _ }
-claim before folder.save(_, _, _, _) inside run_day { folder.load returned _ }
+claim before folder.save(_, _, _, _) inside run_lesson { folder.load returned _ }
 claim never uses files except [files.read, folder.lock, folder.save]
 
 // The screen's claims say which keys count, call, check out and give a minute, so nothing here may
 // go round it.
-claim never uses App.act except [view.show, follow_date]
+claim never uses App.act except [view.show, dates.follow]
 claim never uses Lesson.count_heads except [view.show, App.act]
 claim never uses Lesson.call except [view.show, App.act]
 claim never uses Lesson.check_out except [view.show, App.act]
@@ -67,66 +68,18 @@ fn autosave(path: Path, book: Logbook, edit state: App) {
   folder.save(path, book, state.lesson, state.now) catch e { state.save_problem = "{e.unquoted()}" }
 }
 
-// Last week's group mustn't be sent in, or earn time, when the laptop is opened again. Nor do last
-// week's marks and head count stand.
-fn follow_date(local: Zone, now: Moment, edit state: App) {
-  claim before App.act(_, action) { action is :change_date(_) }
-
-  // A turn expires just when the date changes, and its group keeps what it had earned by then.
-  spec is_new_date = local.to_local(now).date != local.to_local(old state.now).date
-  claim if (old state).lesson.stage is :turn(was) {
-    lesson.is_expired(state.lesson.stage) == (was.has_expired or is_new_date)
-  }
-
-  claim if is_new_date {
-    every at, before in (old state).lesson.children {
-      state.lesson.children[at]
-        == lesson.unmarked(lesson.caught_up(before, (old state).lesson.stage, now - old state.now))
-    }
-  }
-
-  // No mark and no head count outlasts its date, and on the same date this changes nothing.
-  claim if is_new_date {
-    state.lesson.children.all(child => child.is_ready())
-      and state.lesson.instructors.all(one => one.is_here)
-      and state.lesson.stage is not :counted
-      and state.choice.typed_count.is_empty()
-      and state.choice.begun_number.is_empty()
-      and state.lesson.new_date == local.to_local(now).date
-  } else {
-    state == old state
-  }
-
-  today = local.to_local(now).date
-  if today == local.to_local(state.now).date { return }
-
-  state.advance_to(now)
-  state.act(:change_date(today))
-}
-
-// Closing drops any keys that are waiting, so a mark that woke the computer gets a moment to
-// arrive. After a head count it can't wait, or Space would call a turn under the old date.
-fn is_time_to_close(state: App) -> Bool {
-  state.can_close_day() and (state.lesson.stage is :counted or ui.after("close day", 50ms))
-}
-
-type Outcome = ended(ui.Ending) | new_day
+type Outcome = ended(ui.Ending) | new_lesson
 
 // Takes over the terminal, runs the view until it ends, and then puts the terminal back.
 fn run_on_screen(path: Path, book: Logbook, local: Zone, edit state: App) -> Outcome {
   (ending, received) = terminal.full_screen(time_to_stop, screen => with ScreenIo = screen.io() {
     ui.run(edit state, (edit draft, edit provider) => with ui.View = edit provider {
       now = Clock.now()
-      follow_date(local, now, edit draft)
+      dates.follow(local, now, edit draft)
       view.show(edit draft, now)
       autosave(path, book, edit draft)
       ring_at_time(draft)
-
-      // A laptop may be shut after one lesson and opened at the next, with this still running.
-      if local.to_local(draft.now).date != book.date and is_time_to_close(draft) {
-        draft.is_day_over = true
-        ui.quit()
-      }
+      dates.end_old_lesson(local, book.date, edit draft)
     })
   }) catch e {
     fail Unusable { message: "can't use the terminal: {e}" }
@@ -134,10 +87,10 @@ fn run_on_screen(path: Path, book: Logbook, local: Zone, edit state: App) -> Out
 
   // If a signal stopped the program, it exits by that signal once main has returned.
   if received is some(signal) { Signals.exit_with_signal(signal) }
-  if state.is_day_over and received is none { :new_day } else { :ended(ending) }
+  if state.needs_new_lesson and received is none { :new_lesson } else { :ended(ending) }
 }
 
-fn run_day(path: Path, settings: Settings, local: Zone) -> Outcome {
+fn run_lesson(path: Path, settings: Settings, local: Zone) -> Outcome {
   now = Clock.now()
   (book, current) = folder.load(path, settings, local.to_local(now).date, now)
   var state = App { lesson: current, now }
@@ -156,7 +109,7 @@ fn run(path: Path, settings: Settings) -> ui.Ending {
   _lock = folder.lock(path)
   local = zone.local(system.time_zone()) catch e { fail Unusable { message: "{e}" } }
   loop {
-    if run_day(path, settings, local) is :ended(ending) { return ending }
+    if run_lesson(path, settings, local) is :ended(ending) { return ending }
   }
 }
 
