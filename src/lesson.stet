@@ -1,5 +1,7 @@
 // The course of a lesson: count heads, call a turn's groups, check them in, time them, check them
 // out, and count again. Children are named by their positions in `children`.
+part old_layouts/lesson
+
 import json { Json }
 import time { Date }
 import ./groups
@@ -11,6 +13,7 @@ pub type GroupCount = Int where it >= 1, "must be at least 1"
 pub data Settings { places: Limit, turn_length: time.Seconds, most_groups: GroupCount = 1 }
 
 // A turn lasts until the head count after it matches. `time_left` is negative in overtime.
+// This is saved. Its version, and those before it, are in old_layouts/lesson.stet.
 pub data Turn {
   groups: List<Group>,
   time_left: time.Seconds,
@@ -18,31 +21,6 @@ pub data Turn {
   // Whether its date has been found to be over. Its groups then earn no more water time.
   has_expired: Bool = false,
 }
-
-pub Turn is Json {
-  version = 2
-
-  // A child who was saved without a group is read as being in the first.
-  fn upgrade(take old: TurnV1) -> Turn {
-    Turn {
-      groups: [Group { instructor: old.instructor, skill: old.skill }],
-      time_left: old.time_left,
-      has_started: old.has_started,
-      has_expired: old.has_expired,
-    }
-  }
-}
-
-// A turn as it was saved when it could have only one group.
-data TurnV1 {
-  instructor: Instructor,
-  skill: Text,
-  time_left: time.Seconds,
-  has_started: Bool = false,
-  has_expired: Bool = false,
-}
-
-pub TurnV1 is Json
 
 pub type Stage = uncounted | counted | turn(Turn)
 
@@ -339,16 +317,6 @@ fn moved_rota(previous: Lesson, listed: [Instructor]) -> Size {
   }
 
   0
-}
-
-// Gives numbers to a turn that was saved without them, as its list's order then did.
-pub fn with_numbers(take saved: Lesson) -> Lesson {
-  claim groups.is_numbered(result.children)
-  claim groups.only_numbers((old saved).children, result.children)
-  claim result == Lesson { ..old saved, children: result.children }
-
-  groups.give_numbers(edit saved.children)
-  saved
 }
 
 pub fn Lesson.turn(self) -> Turn? {

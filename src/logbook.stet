@@ -1,4 +1,6 @@
 // What's kept from one run to the next: the lesson as it stood, and everyone's practice by date.
+part old_layouts/logbook
+
 import json { Json }
 import time { Date }
 import ./lesson { Lesson, Settings }
@@ -22,6 +24,7 @@ pub type Logbook {
   marks: Marks = Marks {},
 }
 
+// All of logbook.json. Its version, and those before it, are in old_layouts/logbook.stet.
 data Saved { saved_at: Moment, logbook: Logbook, lesson: Lesson }
 
 // A lesson is matched to the lists by name, so it can't be resumed if two children share one.
@@ -32,20 +35,6 @@ NameTwice is Shown {
 }
 
 Logbook is Json
-
-Saved is Json {
-  is_saved = true
-  version = 2
-
-  fn upgrade(take old: SavedV1) -> Saved {
-    Saved { saved_at: old.saved_at, logbook: old.logbook, lesson: lesson.with_numbers(old.lesson) }
-  }
-}
-
-// As it was saved before the children had their numbers.
-data SavedV1 { saved_at: Moment, logbook: Logbook, lesson: Lesson }
-
-SavedV1 is Json
 
 // Returns the logbook and the lesson for `today`, given what `to_json` last wrote, if anything.
 pub fn open(

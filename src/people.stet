@@ -1,4 +1,6 @@
 // The children, the instructors and the groups that they form.
+part old_layouts/people
+
 import json { Json }
 import time
 import unicode
@@ -12,6 +14,7 @@ pub type WaterTime = time.Seconds where it >= 0s
 // it, and go back to `bank`.
 pub type Place = bank | called | water | out
 
+// This is saved. Its version, and those before it, are in old_layouts/people.stet.
 pub data Child {
   name: Text,
   skill: Text,
@@ -23,40 +26,6 @@ pub data Child {
   group: Size = 0,          // a position among the turn's groups, unless they're on the bank
   number: Size = 0,         // what they were called as, from 1, unless they're on the bank
 }
-
-pub Child is Json {
-  version = 2
-
-  fn upgrade(take old: ChildV1) -> Child {
-    Child {
-      name: old.name,
-      skill: old.skill,
-      is_tired: old.readiness is :tired,
-      is_away: old.readiness is :away,
-      place: old.place,
-      today: old.today,
-      earlier: old.earlier,
-      group: old.group,
-      number: old.number,
-    }
-  }
-}
-
-// A child as they were saved when they could have only one mark.
-data ChildV1 {
-  name: Text,
-  skill: Text,
-  readiness: Readiness = :ready,
-  place: Place = :bank,
-  today: WaterTime = 0s,
-  earlier: WaterTime = 0s,
-  group: Size = 0,
-  number: Size = 0,
-}
-
-type Readiness = ready | tired | away
-
-pub ChildV1 is Json
 
 pub fn Child.is_ready(self) -> Bool { not @is_tired and not @is_away }
 
