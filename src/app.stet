@@ -122,7 +122,7 @@ pub fn App.act(edit self, action: Action) {
       and @lesson.stage is not :counted
       and @choice.typed_count.is_empty()
       and @choice.begun_number.is_empty()
-      and @lesson.instructors.all(one => one.is_here)
+      and @lesson.instructors.all(one => not one.is_away)
       and every at, child in @lesson.children {
         child == lesson.unmarked((old @lesson).children[at])
       }
@@ -224,8 +224,8 @@ fn App.apply(edit self, action: Action) {
       @lesson.set_away(who, not @lesson.children[who].is_away)
     }
     :toggle_instructor => {
-      is_here = @lesson.instructors[@selected_instructor].is_here
-      @lesson.set_instructor_here(@selected_instructor, not is_here)
+      is_away = @lesson.instructors[@selected_instructor].is_away
+      @lesson.set_instructor_away(@selected_instructor, not is_away)
     }
   }
 }

@@ -39,7 +39,7 @@ pub fn follow(local: Zone, now: Moment, edit state: App) {
   // No mark and no head count outlasts its date, and on the same date this changes nothing.
   claim if is_new_date {
     state.lesson.children.all(child => child.is_ready())
-      and state.lesson.instructors.all(one => one.is_here)
+      and state.lesson.instructors.all(one => not one.is_away)
       and state.lesson.stage is not :counted
       and state.choice.typed_count.is_empty()
       and state.choice.begun_number.is_empty()

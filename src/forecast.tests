@@ -47,7 +47,7 @@ test "a later turn has all the groups that will be called" {
 
 test "there are no later turns without an instructor" {
   var current = new_lesson()
-  for who in [0, 1] { current.set_instructor_here(who, false) }
+  for who in [0, 1] { current.set_instructor_away(who, true) }
   expect outline(current, 3) == []
 }
 

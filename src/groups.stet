@@ -259,10 +259,10 @@ fn queue(children: [Child]) -> List<Size> {
 
 // Returns the positions of the instructors who are here, going once round the list from `rota`.
 pub fn on_duty(instructors: [Instructor], rota: Size) -> List<Size> {
-  claim result.size == instructors.count(one => one.is_here)
-  claim every at in result { at < instructors.size and instructors[at].is_here }
+  claim result.size == instructors.count(one => not one.is_away)
+  claim every at in result { at < instructors.size and not instructors[at].is_away }
   claim every at, one in instructors {
-    if one.is_here { result.has(at) }
+    if not one.is_away { result.has(at) }
   }
 
   claim every behind in 0..result.size {
@@ -271,7 +271,7 @@ pub fn on_duty(instructors: [Instructor], rota: Size) -> List<Size> {
 
   var due = List<Size>(), passed = List<Size>()
   for at, one in instructors {
-    if not one.is_here { continue }
+    if one.is_away { continue }
     if at >= rota { due.push(at) } else { passed.push(at) }
   }
 

@@ -4,8 +4,8 @@ fn child(skill: Str, today: WaterTime = 0s, earlier: WaterTime = 0s) -> Child {
   Child { name: "", skill, today, earlier }
 }
 
-fn instructor(limit: Limit, is_here: Bool = true) -> Instructor {
-  Instructor { name: "", limit, is_here }
+fn instructor(limit: Limit, is_away: Bool = false) -> Instructor {
+  Instructor { name: "", limit, is_away }
 }
 
 // Returns the skill and the children's positions of each group, given its instructor's limit.
@@ -48,9 +48,9 @@ test "a child who is tired or away is passed over" {
 }
 
 test "the rota goes round the instructors who are here" {
-  instructors = [instructor(1), instructor(1, false), instructor(1)]
+  instructors = [instructor(1), instructor(1, true), instructor(1)]
   expect [0, 1, 2, 3].map(rota => on_duty(instructors, rota)) == [[0, 2], [2, 0], [2, 0], [0, 2]]
-  expect on_duty([instructor(1, false)], 0).is_empty()
+  expect on_duty([instructor(1, true)], 0).is_empty()
 }
 
 test "empty lists make no group" {

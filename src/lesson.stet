@@ -91,7 +91,7 @@ pub type Lesson {
   // date changes.
   claim every method except [set_tired, change_date] { keeps_tiredness(old @children, @children) }
   claim every method except [set_away, change_date] { keeps_attendance(old @children, @children) }
-  claim every method except [set_instructor_here, change_date] { @instructors == old @instructors }
+  claim every method except [set_instructor_away, change_date] { @instructors == old @instructors }
   claim every method except [change_date] { @new_date == old @new_date }
 
   // Nothing changes who is in the class, what they need, or their practice in earlier lessons.
@@ -460,7 +460,7 @@ pub fn Lesson.count_heads(edit self, counted: Int) {
 pub fn Lesson.call(edit self) {
   claim succeeds
     == (old @stage is :counted
-      and (old @instructors).any(one => one.is_here)
+      and (old @instructors).any(one => not one.is_away)
       and (old @children).any(child => child.is_ready()))
   claim if fails { identical(self, old self) }
   claim @instructors == old @instructors and @settings == old @settings
@@ -470,7 +470,8 @@ pub fn Lesson.call(edit self) {
     @stage is :turn(turn) and turn.time_left == @settings.turn_length and not turn.has_started
   }
 
-  spec most_groups = min((old @settings).most_groups, (old @instructors).count(one => one.is_here))
+  spec most_groups =
+    min((old @settings).most_groups, (old @instructors).count(one => not one.is_away))
   claim if succeeds and @stage is :turn(turn) {
     1 <= turn.groups.size <= most_groups
       and groups.has_right_sizes(@children, turn.groups, @settings.places)
@@ -491,7 +492,7 @@ pub fn Lesson.call(edit self) {
   // Nobody is given a group while they're away, or two groups at once.
   claim if succeeds and @stage is :turn(turn) {
     every group in turn.groups {
-      group.instructor.is_here and @instructors.has(group.instructor)
+      not group.instructor.is_away and @instructors.has(group.instructor)
     }
   }
 
@@ -615,13 +616,13 @@ pub fn Lesson.expire_turn(edit self) {
 pub fn Lesson.change_date(edit self, today: Date) {
   claim @new_date == today and @stage is not :counted
   claim every at, child in @children { child == unmarked((old @children)[at]) }
-  claim @instructors.all(one => one.is_here)
+  claim @instructors.all(one => not one.is_away)
   claim if @stage is :turn(turn) { turn.has_expired and turn.time_left <= 0s }
 
   @expire_turn()
   if @stage is :counted { @stage = :uncounted }
   for edit child in @children { (child.is_tired, child.is_away) = (false, false) }
-  for edit one in @instructors { one.is_here = true }
+  for edit one in @instructors { one.is_away = false }
   @new_date = today
 }
 
@@ -660,27 +661,27 @@ pub fn Lesson.set_away(edit self, who: Size, is_away: Bool) {
   @children[who].is_away = is_away
 }
 
-pub fn Lesson.set_instructor_here(edit self, who: Size, is_here: Bool) {
+pub fn Lesson.set_instructor_away(edit self, who: Size, is_away: Bool) {
   require who < @instructors.size
 
   // The one refusal is for an instructor who has a group, and so can't leave.
   claim fails
-    == (not is_here and old @stage is :turn(turn) and any group in turn.groups {
+    == (is_away and old @stage is :turn(turn) and any group in turn.groups {
       is_same_name(group.instructor.name, (old @instructors)[who].name)
     })
 
-  claim if fails { identical(self, old self) } else { @instructors[who].is_here == is_here }
+  claim if fails { identical(self, old self) } else { @instructors[who].is_away == is_away }
   claim every at in 0..@instructors.size {
     if at != who { @instructors[at] == (old @instructors)[at] }
   }
 
-  if not is_here
+  if is_away
       and @stage is :turn(turn)
       and turn.groups.any(group => is_same_name(group.instructor.name, @instructors[who].name)) {
     fail Refusal.is_teaching
   }
 
-  @instructors[who].is_here = is_here
+  @instructors[who].is_away = is_away
 }
 
 pub fn Lesson.pass_time(edit self, elapsed: Duration) {

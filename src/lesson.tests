@@ -144,9 +144,9 @@ test "heads are counted again when a child leaves or arrives" {
 
 test "an instructor can't leave during their own turn" {
   var current = first_turn()
-  expect current.set_instructor_here(0, false) fails Refusal.is_teaching
-  current.set_instructor_here(1, false)
-  expect not current.instructors[1].is_here
+  expect current.set_instructor_away(0, true) fails Refusal.is_teaching
+  current.set_instructor_away(1, true)
+  expect current.instructors[1].is_away
 }
 
 test "time that nobody watched counts only to the end of the turn" {
@@ -184,15 +184,15 @@ test "a turn's groups share the area, and a tired child's place goes to the next
 
 test "with one instructor here, a turn has one group, and a place stays empty" {
   var current = class_of_ten(two_groups)
-  current.set_instructor_here(1, false)
+  current.set_instructor_away(1, true)
   expect call_next(edit current) == ["Back float, Maria: Ada Ben Elif"]
 }
 
 test "two groups may have one skill, and the rota goes on from the last who was given a group" {
   var current = kickers(2)
   expect call_next(edit current) == ["Kicking, Maria: Ada Ben Chidi", "Kicking, Tom: Dara Elif"]
-  expect current.set_instructor_here(each(0, 1), false) fails Refusal.is_teaching
-  for is_here in [false, true] { current.set_instructor_here(2, is_here) }
+  expect current.set_instructor_away(each(0, 1), true) fails Refusal.is_teaching
+  for is_away in [true, false] { current.set_instructor_away(2, is_away) }
 
   for who in current.lineup() { current.check_in(who) }
   current.pass_time(5m)
@@ -250,7 +250,7 @@ fn model_call(current: Lesson) -> (List<ModelGroup>, Int) {
       from = if rota < instructors.size { rota } else { 0 }
       round = List.filled_by(instructors.size, step => (from + step) % instructors.size)
       leader = round.first_where(
-        at => instructors[at].is_here and not turn.any(group => group.leader == at)
+        at => not instructors[at].is_away and not turn.any(group => group.leader == at)
       ) else continue
       turn.push(ModelGroup { leader, skill: children[who].skill, members: [who] })
       rota = leader + 1
@@ -273,7 +273,7 @@ fn compare_with_model(pupils: [Pupil], teachers: [Teacher], settings: Settings, 
   instructors = List.filled_by(teachers.size, at => Instructor {
     name: "{at}",
     limit: teachers[at].spare + 1,
-    is_here: not teachers[at].is_away,
+    is_away: teachers[at].is_away,
   })
 
   var current = Lesson { settings, children, instructors, rota }

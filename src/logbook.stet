@@ -220,7 +220,7 @@ fn Saved.marks(self) -> Marks {
 
   claim if @lesson.instructors.all_distinct(one => name_key(one.name)) {
     every one in @lesson.instructors {
-      result.away_instructors.has(name_key(one.name)) == not one.is_here
+      result.away_instructors.has(name_key(one.name)) == one.is_away
     }
   }
 
@@ -233,7 +233,7 @@ fn Saved.marks(self) -> Marks {
   }
 
   for one in @lesson.instructors {
-    set_mark(edit marks.away_instructors, name_key(one.name), not one.is_here)
+    set_mark(edit marks.away_instructors, name_key(one.name), one.is_away)
   }
 
   marks
@@ -254,14 +254,14 @@ fn Marks.apply(self, edit children: List<Child>, edit instructors: List<Instruct
     }
   }
 
-  claim every one in instructors { one.is_here == not @away_instructors.has(name_key(one.name)) }
+  claim every one in instructors { one.is_away == @away_instructors.has(name_key(one.name)) }
 
   for edit child in children {
     key = name_key(child.name)
     (child.is_tired, child.is_away) = (@tired.has(key), @away.has(key))
   }
 
-  for edit one in instructors { one.is_here = not @away_instructors.has(name_key(one.name)) }
+  for edit one in instructors { one.is_away = @away_instructors.has(name_key(one.name)) }
 }
 
 // Tells each child how much practice they've had. Today's moves from the logbook to the child.
@@ -376,7 +376,7 @@ spec fn keeps_marks(before: [Child], after: [Child]) -> Bool {
 spec fn keeps_presence(before: [Instructor], after: [Instructor]) -> Bool {
   not before.all_distinct(one => name_key(one.name)) or every was in before {
     every one in after {
-      if name_key(one.name) == name_key(was.name) { one.is_here == was.is_here }
+      if name_key(one.name) == name_key(was.name) { one.is_away == was.is_away }
     }
   }
 }

@@ -67,7 +67,7 @@ test "a restart needs a new head count, and keeps the rota and who is away" {
   var current = after_turn()
   current.set_tired(2, true)
   current.set_away(4, true)
-  current.set_instructor_here(0, false)
+  current.set_instructor_away(0, true)
   current.count_heads(4)
 
   var resumed = reopen(first_logbook(), current, 1s, lists()).1
@@ -79,7 +79,7 @@ test "a restart needs a new head count, and keeps the rota and who is away" {
 test "on a new date everyone is here again, and the last lesson's time is kept apart" {
   var current = after_turn()
   current.set_away(0, true)
-  current.set_instructor_here(0, false)
+  current.set_instructor_away(0, true)
   (logbook, next_week) = reopen(first_logbook(), current, 24h * 7, lists())
   expect next_week.children[0] == Child { name: "Ada", skill: "Float", earlier: 90s }
   expect next_week.instructors == samples.instructors()
@@ -156,7 +156,7 @@ test "a saved lesson that breaks a rule is refused" {
 test "an instructor can't leave their turn because their name's capitals were edited" {
   edited = Roster { ..lists(), instructors: [Instructor { name: "MARIA", limit: 2 }] }
   var resumed = reopen(first_logbook(), mid_turn(), 0s, edited).1
-  expect resumed.set_instructor_here(0, false) fails Refusal.is_teaching
+  expect resumed.set_instructor_away(0, true) fails Refusal.is_teaching
 }
 
 test "a child who's off the list keeps their place in the queue when the skill's capitals change" {
@@ -182,7 +182,7 @@ test "each group keeps its children and its instructor when the lists are reorde
   var resumed = reopen(first_logbook(), current, 0s, edited).1
   expect samples.outline(resumed) == ["Float, Maria: Ada Ben", "Kick, Tom: Cy Eli"]
   expect resumed.turn() == current.turn()
-  expect resumed.set_instructor_here(each(0, 1), false) fails Refusal.is_teaching
+  expect resumed.set_instructor_away(each(0, 1), true) fails Refusal.is_teaching
 }
 
 // Ada is tired and still in the water. Ben was checked out, and has gone home.
@@ -369,7 +369,7 @@ test "marks last while their owners are off the lists, until the date is over" {
   var current = samples.new_lesson()
   current.set_tired(0, true)
   current.set_away(1, true)
-  current.set_instructor_here(0, false)
+  current.set_instructor_away(0, true)
   shorter = Roster {
     children: copy samples.children()[2..],
     instructors: copy samples.instructors()[1..],

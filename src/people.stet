@@ -36,7 +36,8 @@ pub fn Child.is_member_of(self, group: Int) -> Bool { @place is not :bank and @g
 // A child who was called may have gone in unseen, so they have to be checked out too.
 pub fn Child.needs_check_out(self) -> Bool { @place is :called | :water }
 
-pub data Instructor { name: Text, limit: Limit, is_here: Bool = true }
+// This is saved in its old layout, by old_layouts/people.stet.
+pub data Instructor { name: Text, limit: Limit, is_away: Bool = false }
 
 // This is as it was at the call, however the lists have been edited since. Each child records which
 // group they're in, so nobody can be in two.

@@ -343,8 +343,8 @@ fn instructor_panel(edit state: App) {
       height: :at_most(4),
       row => {
         instructor = instructors[row]
-        detail = if instructor.is_here { "up to {instructor.limit}" } else { "away" }
-        ui.text("{instructor.name}, {detail}", style: Style { dim: not instructor.is_here })
+        detail = if instructor.is_away { "away" } else { "up to {instructor.limit}" }
+        ui.text("{instructor.name}, {detail}", style: Style { dim: instructor.is_away })
       },
     )
 

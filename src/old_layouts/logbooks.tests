@@ -43,6 +43,15 @@ test "a child who was saved with one mark still has it" {
     == Child { name: "Cy", skill: "Kick", is_tired: mark == "tired", is_away: mark == "away" }
 }
 
+test "an instructor who's away is read and saved as they always were" {
+  away = `{"name":"Maria","limit":2,"is_here":false}`
+  text = first_layout.replace(`[{"name":"Maria","limit":2,"is_here":true}]`, "[{away}]")
+  (book, resumed) = open(text.bytes, lists(), samples.settings, time.date(saved_at), saved_at)
+  expect resumed.instructors.map(one => one.is_away) == [true, false]
+  expect book.to_json(resumed, saved_at)
+    .contains("[{away}," + `{"name":"Tom","limit":3,"is_here":true}]`)
+}
+
 // The program wrote this when a turn had one group. Only its times have been changed.
 const one_group_logbook = `{"saved_at":"2027-03-01T08:59:00Z",`
   + `"logbook":{"date":"2027-03-01","other_practice":[]},`

@@ -1,4 +1,4 @@
-// How earlier versions saved a child.
+// How earlier versions saved a child and an instructor.
 part of people
 
 pub Child is Json {
@@ -34,3 +34,18 @@ data ChildV1 {
 type Readiness = ready | tired | away
 
 pub ChildV1 is Json
+
+// An instructor is still saved with `is_here`, so that the file's layout needn't change.
+pub Instructor is StandIn {
+  fn stand_in(self) -> SavedInstructor {
+    SavedInstructor { name: @name, limit: @limit, is_here: not @is_away }
+  }
+
+  fn from_stand_in(take saved: SavedInstructor) -> Instructor? {
+    Instructor { name: saved.name, limit: saved.limit, is_away: not saved.is_here }
+  }
+}
+
+data SavedInstructor { name: Text, limit: Limit, is_here: Bool = true }
+
+pub SavedInstructor is Json

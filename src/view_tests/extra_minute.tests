@@ -15,7 +15,7 @@ test "+ works in the class and among the instructors, and doesn't move the choic
   var helper = four_in_for(3m)
   expect shows_clock(helper.press("2+o"), "3:00") and helper.names_in(:out) == ["Ben"]
   expect shows_clock(helper.press("\t+"), "4:00")
-  expect helper.state.lesson.instructors.all(one => one.is_here)
+  expect helper.state.lesson.instructors.all(one => not one.is_away)
 
   expect helper.press("\t9+o").contains("Nobody has the number 9.")
   expect helper.names_in(:out) == ["Ben"]
