@@ -4,6 +4,7 @@ part old_layouts/logbook
 import json { Json }
 import time { Date }
 import ./lesson { Lesson, Settings }
+import ./marks { Marks }
 import ./minutes { Row, Tenths }
 import ./people {
   Child, Instructor, WaterTime, has_distinct_names, is_fresh_class, is_same_name, name_key,
@@ -12,16 +13,13 @@ import ./roster { Roster }
 
 data Practice { date: Date, name: Text, seconds: WaterTime }
 
-// Each list has the `name_key` of those who have that mark.
-data Marks { tired: List<Text> = [], away: List<Text> = [], away_instructors: List<Text> = [] }
-
-// `other_practice` is all that today's lesson doesn't hold itself: earlier dates, and today's time
-// for a child who has been taken off the list. `marks` is as the lesson was opened, and so is kept
-// for anyone who's off the lists.
+// All that the lesson doesn't hold itself. `other_practice` is that of earlier dates, and today's
+// for a child who has been taken off the list. `other_marks` are those of anyone who's off the
+// lists.
 pub type Logbook {
   pub readonly date: Date,
   other_practice: List<Practice> = [],
-  marks: Marks = Marks {},
+  other_marks: Marks = Marks {},
 }
 
 // All of logbook.json. Its version, and those before it, are in old_layouts/logbook.stet.
@@ -34,7 +32,7 @@ NameTwice is Shown {
   fn text(self) -> LogLine { "two children have the same name" }
 }
 
-Logbook is Json
+Logbook is Json { other_marks as "marks" }
 
 // Returns the logbook and the lesson for `today`, given what `to_json` last wrote, if anything.
 pub fn open(
@@ -170,15 +168,9 @@ fn restore(
 
   var children = lists.children + unlisted_in_turn(saved.lesson, lists.children)
   var instructors = copy lists.instructors
-  var logbook = Logbook {
-    date: today,
-    other_practice: saved.logbook.practice(saved.lesson),
-    marks: Marks {},
-  }
-
-  if (saved.lesson.new_date else saved.logbook.date) == today {
-    logbook.marks = saved.marks()
-    logbook.marks.apply(edit children, edit instructors)
+  var logbook = Logbook { date: today, other_practice: saved.logbook.practice(saved.lesson) }
+  if saved.marks_for(today) is some(all) {
+    logbook.other_marks = all.hand_out(edit children, edit instructors)
   }
 
   logbook.hand_out(edit children)
@@ -197,12 +189,7 @@ fn unlisted_in_turn(previous: Lesson, listed: [Child]) -> List<Child> {
   names = Set.of(listed.map(child => name_key(child.name)))
   previous.children
     .filter(child => child.is_in_turn() and not names.has(name_key(child.name)))
-    .map(child => Child {
-      name: child.name,
-      skill: spelling(child.skill, listed),
-      group: 0,
-      number: 0,
-    })
+    .map(child => Child { name: child.name, skill: spelling(child.skill, listed) })
 }
 
 // Groups compare skills exactly, so a skill has to be spelled as the list now spells it.
@@ -210,58 +197,16 @@ fn spelling(skill: Text, listed: [Child]) -> Text {
   listed.first_where(child => is_same_name(child.skill, skill))?.skill else skill
 }
 
-// Returns the marks of everyone in the saved lesson, and of those who were off its lists.
-fn Saved.marks(self) -> Marks {
+// Returns everyone's marks, or none if they were made on another date.
+fn Saved.marks_for(self, today: Date) -> Marks? {
   proved require @lesson.children.all_distinct(child => name_key(child.name))
-  claim every child in @lesson.children {
-    result.tired.has(name_key(child.name)) == child.is_tired
-      and result.away.has(name_key(child.name)) == child.is_away
+
+  match @lesson.new_date {
+    none if @logbook.date == today => @logbook.other_marks.collect(@lesson)
+    // The change of date ended the logbook's marks, even if the clock has gone back since.
+    some(new_date) if new_date == today => Marks {}.collect(@lesson)
+    else => none
   }
-
-  claim if @lesson.instructors.all_distinct(one => name_key(one.name)) {
-    every one in @lesson.instructors {
-      result.away_instructors.has(name_key(one.name)) == one.is_away
-    }
-  }
-
-  // Once the date has changed, the logbook's marks are over.
-  var marks = if @lesson.new_date is none { @logbook.marks } else { Marks {} }
-  for child in @lesson.children {
-    key = name_key(child.name)
-    set_mark(edit marks.tired, key, child.is_tired)
-    set_mark(edit marks.away, key, child.is_away)
-  }
-
-  for one in @lesson.instructors {
-    set_mark(edit marks.away_instructors, name_key(one.name), one.is_away)
-  }
-
-  marks
-}
-
-fn set_mark(edit marked: List<Text>, key: Text, is_marked: Bool) {
-  marked.retain(other => other != key)
-  if is_marked { marked.push(key) }
-}
-
-fn Marks.apply(self, edit children: List<Child>, edit instructors: List<Instructor>) {
-  claim children.size == (old children).size and lesson.keeps_limits(old instructors, instructors)
-  claim every at, child in children {
-    child == Child {
-      ..(old children)[at],
-      is_tired: @tired.has(name_key(child.name)),
-      is_away: @away.has(name_key(child.name)),
-    }
-  }
-
-  claim every one in instructors { one.is_away == @away_instructors.has(name_key(one.name)) }
-
-  for edit child in children {
-    key = name_key(child.name)
-    (child.is_tired, child.is_away) = (@tired.has(key), @away.has(key))
-  }
-
-  for edit one in instructors { one.is_away = @away_instructors.has(name_key(one.name)) }
 }
 
 // Tells each child how much practice they've had. Today's moves from the logbook to the child.

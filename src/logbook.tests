@@ -376,7 +376,7 @@ test "marks last while their owners are off the lists, until the date is over" {
   }
 
   (logbook, without) = reopen(first_logbook(), current, 0s, shorter)
-  expect reopen(logbook, without, 0s, lists()).1 == current
+  expect reopen(logbook, without, 0s, lists()) == (first_logbook(), current)
   expect reopen(logbook, without, 24h, lists()).1 == samples.new_lesson()
 
   // Setting the clock back to their date doesn't bring them back.

@@ -52,6 +52,14 @@ test "an instructor who's away is read and saved as they always were" {
     .contains("[{away}," + `{"name":"Tom","limit":3,"is_here":true}]`)
 }
 
+test "a mark that an earlier version left in the logbook doesn't outrank the lesson's" {
+  marks = `"marks":{"tired":["cy","di"],"away":["cy"],"away_instructors":["maria","tom"]}`
+  text = first_layout.replace(`"other_practice":[]`, marks)
+  (_, resumed) = open(text.bytes, lists(), samples.settings, time.date(saved_at), saved_at)
+  expect resumed.children.filter(child => not child.is_ready()).map(child => child.name) == ["Di"]
+  expect resumed.instructors.map(one => one.is_away) == [false, true]
+}
+
 // The program wrote this when a turn had one group. Only its times have been changed.
 const one_group_logbook = `{"saved_at":"2027-03-01T08:59:00Z",`
   + `"logbook":{"date":"2027-03-01","other_practice":[]},`
