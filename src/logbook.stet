@@ -6,12 +6,9 @@ import time { Date }
 import ./lesson { Lesson, Settings }
 import ./marks { Marks }
 import ./minutes { Row, Tenths }
-import ./people {
-  Child, Instructor, WaterTime, has_distinct_names, is_fresh_class, is_same_name, name_key,
-}
+import ./people { Child, Instructor, has_distinct_names, is_fresh_class, is_same_name, name_key }
+import ./practice { Practice, capped, has_child, logged, logged_on_other_dates, swum }
 import ./roster { Roster }
-
-data Practice { date: Date, name: Text, seconds: WaterTime }
 
 // All that the lesson doesn't hold itself. `other_practice` is that of earlier dates, and today's
 // for a child who has been taken off the list. `other_marks` are those of anyone who's off the
@@ -168,12 +165,14 @@ fn restore(
 
   var children = lists.children + unlisted_in_turn(saved.lesson, lists.children)
   var instructors = copy lists.instructors
-  var logbook = Logbook { date: today, other_practice: saved.logbook.practice(saved.lesson) }
+  var logbook = Logbook { date: today }
   if saved.marks_for(today) is some(all) {
     logbook.other_marks = all.hand_out(edit children, edit instructors)
   }
 
-  logbook.hand_out(edit children)
+  entries = saved.logbook.all_practice(saved.lesson)
+  logbook.other_practice = practice.hand_out(entries, today, edit children)
+
   var resumed = lesson.resume(saved.lesson, settings, children, instructors)
   if saved.logbook.date != today { resumed.expire_turn() }
   if not resumed.breaches().is_empty() { resumed.end_turn() }
@@ -209,86 +208,8 @@ fn Saved.marks_for(self, today: Date) -> Marks? {
   }
 }
 
-// Tells each child how much practice they've had. Today's moves from the logbook to the child.
-fn Logbook.hand_out(edit self, edit children: List<Child>) {
-  proved require children.all_distinct(child => name_key(child.name))
-  claim @date == old @date and children.size == (old children).size
-  claim every at, child in children {
-    child == Child { ..(old children)[at], today: child.today, earlier: child.earlier }
-  }
-
-  claim every at, child in children {
-    has_been_given((old children)[at], child, old @other_practice, @date)
-  }
-
-  claim every key: Text {
-    every date: Date {
-      logged(@other_practice, key, date)
-        == if date == @date and has_child(children, key) {
-          0
-        } else {
-          logged(old @other_practice, key, date)
-        }
-    }
-  }
-
-  var positions = Map<Text, Size>(), kept = List<Practice>()
-  for at, child in children {
-    invariant every done in 0..at { positions.get(name_key(children[done].name)) == done }
-    invariant every key, done in positions { done < at and name_key(children[done].name) == key }
-
-    positions[name_key(child.name)] = at
-  }
-
-  for done, entry in @other_practice {
-    invariant children.size == (old children).size
-    invariant every at, child in children {
-      child == Child { ..(old children)[at], today: child.today, earlier: child.earlier }
-    }
-
-    invariant every at, child in children {
-      has_been_given((old children)[at], child, @other_practice[..done], @date)
-    }
-
-    invariant every key: Text {
-      every date: Date {
-        logged(kept, key, date)
-          == if date == @date and positions.has(key) {
-            0
-          } else {
-            logged(@other_practice[..done], key, date)
-          }
-      }
-    }
-
-    match positions.get(name_key(entry.name)) {
-      some(at) if entry.date == @date => children[at].today += entry.seconds
-      some(at) => {
-        children[at].earlier += entry.seconds
-        kept.push(entry)
-      }
-      none => kept.push(entry)
-    }
-  }
-
-  @other_practice = kept
-}
-
-fn Logbook.practice(self, current: Lesson) -> List<Practice> {
-  claim every key: Text {
-    every date: Date {
-      logged(result, key, date)
-          == logged(@other_practice, key, date)
-            + (if date == @date { swum(current.children, key) } else { 0 })
-        and logged_on_other_dates(result, key, date)
-          == logged_on_other_dates(@other_practice, key, date)
-            + (if date != @date { swum(current.children, key) } else { 0 })
-    }
-  }
-
-  swimmers = current.children.filter(child => child.today > 0s)
-  @other_practice
-    + swimmers.map(child => Practice { date: @date, name: child.name, seconds: child.today })
+fn Logbook.all_practice(self, current: Lesson) -> List<Practice> {
+  practice.collect(@other_practice, @date, current.children)
 }
 
 pub fn Logbook.to_json(self, current: Lesson, now: Moment) -> Text {
@@ -299,7 +220,7 @@ pub fn Logbook.to_json(self, current: Lesson, now: Moment) -> Text {
 
 // A row for each child and date, to the nearest tenth of a minute.
 pub fn Logbook.rows(self, current: Lesson) -> List<Row> {
-  @practice(current).map(entry => {
+  @all_practice(current).map(entry => {
     tenths = (entry.seconds + 3s) / 6s
     Row { date: entry.date, name: entry.name, minutes: Tenths.units(tenths) }
   })
@@ -326,34 +247,8 @@ spec fn keeps_presence(before: [Instructor], after: [Instructor]) -> Bool {
   }
 }
 
-// The times below are in microseconds, and `key` is a name's `name_key`.
-spec fn logged(entries: [Practice], key: Text, date: Date) -> Int {
-  claim result >= 0
-
-  entries.sum(entry => if name_key(entry.name) == key and entry.date == date {
-    entry.seconds.micros()
-  } else {
-    0
-  })
-}
-
-spec fn logged_on_other_dates(entries: [Practice], key: Text, date: Date) -> Int {
-  claim result >= 0
-
-  entries.sum(entry => if name_key(entry.name) == key and entry.date != date {
-    entry.seconds.micros()
-  } else {
-    0
-  })
-}
-
-spec fn swum(children: [Child], key: Text) -> Int {
-  claim result >= 0
-
-  children.sum(child => if name_key(child.name) == key { child.today.micros() } else { 0 })
-}
-
-// The saved lesson's own time, with what a child who was in the water has had since.
+// The times below are in microseconds, and `key` is a name's `name_key`. This one is the saved
+// lesson's own time, with what a child who was in the water has had since.
 spec fn swum_by(saved: Saved, now: Moment, key: Text) -> Int {
   swum(
     saved.lesson.children.map(
@@ -371,18 +266,4 @@ spec fn time_due(saved: Saved, now: Moment, key: Text, date: Date) -> Int {
 spec fn time_due_on_other_dates(saved: Saved, now: Moment, key: Text, date: Date) -> Int {
   logged_on_other_dates(saved.logbook.other_practice, key, date)
     + if date != saved.logbook.date { swum_by(saved, now, key) } else { 0 }
-}
-
-// A Duration stops at about 36,000 years.
-spec fn capped(micros: Int) -> Int { min(micros, 1 << 60) }
-
-spec fn has_child(children: [Child], key: Text) -> Bool {
-  any child in children { name_key(child.name) == key }
-}
-
-spec fn has_been_given(before: Child, after: Child, entries: [Practice], today: Date) -> Bool {
-  key = name_key(before.name)
-  after.today.micros() == capped(before.today.micros() + logged(entries, key, today))
-    and after.earlier.micros()
-      == capped(before.earlier.micros() + logged_on_other_dates(entries, key, today))
 }
