@@ -7,7 +7,7 @@
 // 2. The old lesson goes on until everyone is out and counted, and the last save has worked.
 // 3. `end_old_lesson` then closes the screen. Main saves, and loads the folder as it does at a
 //    start.
-// 4. `restore`, in logbook.stet, begins the new date's lesson. Water time starts from zero, and the
+// 4. `restore`, in restart.stet, begins the new date's lesson. Water time starts from zero, and the
 //    marks are kept if they're for this date.
 //
 // If the date changes while the program isn't running, there's only step 4. That then expires any
