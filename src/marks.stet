@@ -9,8 +9,8 @@ pub data Marks { tired: List<Text> = [], away: List<Text> = [], away_instructors
 
 pub Marks is Json
 
-// Returns these marks together with the lesson's. For anyone who's in the lesson, only its marks
-// count, since an earlier version also saved those that they began it with.
+// Returns these marks together with the lesson's. The lesson decides for anyone who's in it, since
+// an older logbook may have a mark of theirs that has been taken back.
 pub fn Marks.collect(self, current: Lesson) -> Marks {
   proved require current.children.all_distinct(child => name_key(child.name))
   claim every child in current.children {

@@ -7,20 +7,22 @@ pub data Practice { date: Date, name: Text, seconds: WaterTime }
 
 pub Practice is Json
 
-// Returns the entries, followed by one for each child who has been in the water today.
-pub fn collect(entries: [Practice], today: Date, children: [Child]) -> List<Practice> {
+// Returns the entries, followed by one for each child who has been in the water in this lesson.
+pub fn collect(entries: [Practice], lesson_date: Date, children: [Child]) -> List<Practice> {
   claim every key: Text {
     every date: Date {
       logged(result, key, date)
-          == logged(entries, key, date) + (if date == today { swum(children, key) } else { 0 })
+          == logged(entries, key, date)
+            + (if date == lesson_date { swum(children, key) } else { 0 })
         and logged_on_other_dates(result, key, date)
           == logged_on_other_dates(entries, key, date)
-            + (if date != today { swum(children, key) } else { 0 })
+            + (if date != lesson_date { swum(children, key) } else { 0 })
     }
   }
 
   swimmers = children.filter(child => child.today > 0s)
-  entries + swimmers.map(child => Practice { date: today, name: child.name, seconds: child.today })
+  entries
+    + swimmers.map(child => Practice { date: lesson_date, name: child.name, seconds: child.today })
 }
 
 // Tells each child how much practice they've had. Today's moves to the child, so this returns the
