@@ -85,91 +85,37 @@ pub fn App.advance_to(edit self, now: Moment) {
 
 // Applies the action to the lesson, or says why it can't be.
 pub fn App.act(edit self, action: Action) {
-  // A letter changes no child but the one who was chosen before it, and nobody after a number that
-  // nobody has.
-  claim if action is :check_in | :check_out | :toggle_tired | :toggle_away {
-    if chosen(old self) is some(who) {
-      lesson.keeps_others((old @lesson).children, @lesson.children, who)
-    } else {
-      @lesson == old @lesson
-    }
+  spec before = old @lesson
+
+  // No action changes anyone's water time. Nor does one move the choice, so a second letter can't
+  // fall on another child.
+  claim lesson.keeps_water_time(before.children, @lesson.children)
+    and chosen(self) == chosen(old self)
+
+  // Only a call begins a turn, and only a head count ends it. Nothing else passes for a head count,
+  // whatever digits are waiting.
+  claim if action is not :call | :count_heads(_) { lesson.keeps_turn(before.stage, @lesson.stage) }
+  claim if action is not :count_heads(_) and @lesson.stage is :counted { before.stage is :counted }
+
+  // Only an extra minute gives a turn more time, and it leaves at most one more minute to run.
+  claim if before.stage is :turn(was) and @lesson.stage is :turn(turn) {
+    turn.time_left
+      <= if action is :add_minute { max(was.time_left, 0s) + 1m } else { was.time_left }
   }
 
-  // It does to that child what it says, unless the lesson's rules forbid that.
-  claim if action is :check_in | :check_out | :toggle_tired | :toggle_away
-      and chosen(old self) is some(who) {
-    @lesson.children.get(who) == after_letter((old @lesson).children[who], action)
-  }
-
-  // No action moves the choice, so a second letter can't fall on another child.
-  claim chosen(self) == chosen(old self)
-
-  // No other action checks a child in or out, or marks them.
-  claim if action is :call | :count_heads(_) {
-    lesson.keeps_unconfirmed((old @lesson).children, @lesson.children)
-      and lesson.keeps_swimmers((old @lesson).children, @lesson.children)
-      and lesson.keeps_tiredness((old @lesson).children, @lesson.children)
-      and lesson.keeps_attendance((old @lesson).children, @lesson.children)
-  }
-
-  claim if action is :end_turn | :add_minute | :toggle_instructor {
-    @lesson.children == (old @lesson).children
-  }
-
-  // On a new date everyone is here and rested, and is where they were.
-  claim if action is :change_date(today) {
-    @lesson.new_date == today
-      and @lesson.stage is not :counted
-      and @choice.typed_count.is_empty()
-      and @choice.begun_number.is_empty()
-      and @lesson.instructors.all(one => not one.is_away)
-      and every at, child in @lesson.children {
-        child == lesson.unmarked((old @lesson).children[at])
-      }
-  }
-
-  // One action gives a turn more time, and it leaves at most one more minute to run.
-  claim if action is not :add_minute { lesson.gains_no_time((old @lesson).stage, @lesson.stage) }
-  claim if (old @lesson).stage is :turn(was) and @lesson.stage is :turn(turn) {
-    turn.time_left <= max(was.time_left, 0s) + 1m
-  }
-
-  // It gives that minute whenever the lesson's rules allow, and otherwise says why not.
-  claim if action is :add_minute {
-    if lesson.can_have_minute(old @lesson) and (old @lesson).stage is :turn(was) {
-      @lesson.stage == :turn(lesson.with_minute(was)) and @needs_saving
-    } else {
-      @lesson == old @lesson and not @notice.is_empty()
-    }
-  }
-
-  // One action makes a turn expire, and it stays so until its head count.
+  // Only a change of date makes a turn expire, and it stays so until its head count.
   claim if @lesson.stage is :turn(turn) {
-    turn.has_expired == (action is :change_date(_) or lesson.is_expired((old @lesson).stage))
+    turn.has_expired == (action is :change_date(_) or lesson.is_expired(before.stage))
   }
 
-  // No action changes anyone's water time, or a turn's instructor, or calls a group uncounted.
-  claim lesson.keeps_water_time((old @lesson).children, @lesson.children)
-  claim if action is not :call | :count_heads(_) {
-    lesson.keeps_turn((old @lesson).stage, @lesson.stage)
-  }
-
-  claim if action is :count_heads(_) and @lesson.stage is not :counted {
-    lesson.keeps_turn((old @lesson).stage, @lesson.stage)
-      and @lesson.children == (old @lesson).children
-  }
-
-  claim if action is :call and (old @lesson).stage is not :counted { @lesson == old @lesson }
-
-  // A head count passes only with everyone out, and with the number that the helper gave.
-  claim if action is :count_heads(counted) and @lesson.stage is :counted {
-    (old @lesson).children.all(child => child.place is :bank | :out)
-      and counted == (old @lesson).children.count(child => not child.is_away)
-  }
-
-  // Whatever digits are waiting, no other action passes for a head count.
-  claim if action is not :count_heads(_) and @lesson.stage is :counted {
-    (old @lesson).stage is :counted
+  // The rest is what each action does, and what it leaves alone.
+  claim match action {
+    :check_in | :check_out | :toggle_tired | :toggle_away => obeys_letter(old self, self, action)
+    :count_heads(counted) => obeys_count(before, @lesson, counted)
+    :call => obeys_call(before, @lesson)
+    :add_minute => obeys_extra_minute(before, self)
+    :change_date(today) => obeys_new_date(before, self, today)
+    :end_turn | :toggle_instructor => @lesson.children == before.children
   }
 
   @notice.clear()
@@ -187,20 +133,6 @@ pub fn App.act(edit self, action: Action) {
       NoGroup(:no_instructor) => @notice = "No instructor is here."
       NoGroup(:nobody_ready) => @notice = "No child is ready."
     }
-  }
-}
-
-// The child whom the helper has chosen, or none after a number that nobody has.
-spec fn chosen(state: App) -> Int? { state.choice.meant(state.lesson) }
-
-spec fn after_letter(child: Child, action: Action) -> Child {
-  match (action, child.place, child.is_away) {
-    (:check_in, :called | :out, false) => Child { ..child, place: :water }
-    (:check_out, :called | :water, _) => Child { ..child, place: :out }
-    (:toggle_tired, _, false) => Child { ..child, is_tired: not child.is_tired }
-    (:toggle_away, _, true) => Child { ..child, is_away: false }
-    (:toggle_away, :bank | :out, false) => Child { ..child, is_away: true }
-    else => child
   }
 }
 
@@ -270,4 +202,76 @@ pub fn App.enter_count(edit self) {
 
   if @choice.take_count() is some(counted) { return @act(:count_heads(counted)) }
   @notice = "Type the number of children that you see on the bank."
+}
+
+// The rest of this file spells out the claims on `App.act`, one action at a time.
+// The child whom the helper has chosen, or none after a number that nobody has.
+spec fn chosen(state: App) -> Int? { state.choice.meant(state.lesson) }
+
+// A letter does what it says to the chosen child, and changes no other. After a number that nobody
+// has, it changes nothing.
+spec fn obeys_letter(before: App, after: App, action: Action) -> Bool {
+  who = chosen(before) else return after.lesson == before.lesson
+  child = before.lesson.children.get(who) else return false
+  after.lesson.children.get(who) == after_letter(child, action)
+    and lesson.keeps_others(before.lesson.children, after.lesson.children, who)
+}
+
+// The last row is for a letter that the lesson's rules forbid.
+spec fn after_letter(child: Child, action: Action) -> Child {
+  match (action, child.place, child.is_away) {
+    (:check_in, :called | :out, false) => Child { ..child, place: :water }
+    (:check_out, :called | :water, _) => Child { ..child, place: :out }
+    (:toggle_tired, _, false) => Child { ..child, is_tired: not child.is_tired }
+    (:toggle_away, _, true) => Child { ..child, is_away: false }
+    (:toggle_away, :bank | :out, false) => Child { ..child, is_away: true }
+    else => child
+  }
+}
+
+// A head count passes only with everyone out, and with the number that the helper gave. One that
+// doesn't pass leaves the turn and its children as they were.
+spec fn obeys_count(before: Lesson, after: Lesson, counted: Int) -> Bool {
+  checks_and_marks_nobody(before.children, after.children)
+    and if after.stage is :counted {
+      before.children.all(child => child.place is :bank | :out)
+        and counted == before.children.count(child => not child.is_away)
+    } else {
+      lesson.keeps_turn(before.stage, after.stage) and after.children == before.children
+    }
+}
+
+// Without a head count, a call does nothing.
+spec fn obeys_call(before: Lesson, after: Lesson) -> Bool {
+  checks_and_marks_nobody(before.children, after.children)
+    and (before.stage is :counted or after == before)
+}
+
+spec fn checks_and_marks_nobody(before: [Child], after: [Child]) -> Bool {
+  lesson.keeps_unconfirmed(before, after)
+    and lesson.keeps_swimmers(before, after)
+    and lesson.keeps_tiredness(before, after)
+    and lesson.keeps_attendance(before, after)
+}
+
+// The minute is given whenever the lesson's rules allow. Otherwise a notice says why not.
+spec fn obeys_extra_minute(before: Lesson, after: App) -> Bool {
+  if lesson.can_have_minute(before) and before.stage is :turn(was) {
+    after.lesson.stage == :turn(lesson.with_minute(was))
+      and after.lesson.children == before.children
+      and after.needs_saving
+  } else {
+    after.lesson == before and not after.notice.is_empty()
+  }
+}
+
+// Everyone is here and rested, and is where they were. No head count stands, and nothing is typed.
+spec fn obeys_new_date(before: Lesson, after: App, today: Date) -> Bool {
+  after.lesson.new_date == today
+    and after.lesson.stage is not :counted
+    and after.choice.typed_count.is_empty()
+    and after.choice.begun_number.is_empty()
+    and after.lesson.instructors.all(one => not one.is_away)
+    and after.lesson.children.size == before.children.size
+    and every at, child in after.lesson.children { child == lesson.unmarked(before.children[at]) }
 }
