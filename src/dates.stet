@@ -23,22 +23,21 @@ import ./lesson
 pub fn follow(local: Zone, now: Moment, edit state: App) {
   claim before App.act(_, action) { action is :change_date(_) }
 
-  // A turn expires just when the date changes, and its children keep what they had earned by then.
+  // A turn expires just when the date changes.
   spec is_new_date = local.to_local(now).date != local.to_local(old state.now).date
-  claim if (old state).lesson.stage is :turn(was) {
+  spec before = (old state).lesson
+  claim if before.stage is :turn(was) {
     lesson.is_expired(state.lesson.stage) == (was.has_expired or is_new_date)
   }
 
+  // Each child keeps what they had earned by then, but no mark and no head count outlasts its date.
+  // On the same date this changes nothing.
   claim if is_new_date {
-    every at, before in (old state).lesson.children {
-      state.lesson.children[at]
-        == lesson.unmarked(lesson.caught_up(before, (old state).lesson.stage, now - old state.now))
-    }
-  }
-
-  // No mark and no head count outlasts its date, and on the same date this changes nothing.
-  claim if is_new_date {
-    state.lesson.children.all(child => child.is_ready())
+    state.lesson.children.size == before.children.size
+      and every at, child in before.children {
+        state.lesson.children[at]
+          == lesson.unmarked(lesson.caught_up(child, before.stage, now - old state.now))
+      }
       and state.lesson.instructors.all(one => not one.is_away)
       and state.lesson.stage is not :counted
       and state.choice.typed_count.is_empty()

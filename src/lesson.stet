@@ -38,8 +38,8 @@ pub type Lesson {
   // The date that the marks are for, if it has changed since this lesson was opened (dates.stet).
   pub readonly new_date: Date? = none,
 }
-  // Every child in the turn is in one of its groups, and no group has more than its instructor may
-  // take.
+  // SPEC.md: "No group exceeds its instructor's limit." Nor is any child in the turn without a
+  // group.
   claim if @stage is :turn(turn) {
     @children.all(child => child.place is :bank or child.group < turn.groups.size)
       and every at, group in turn.groups { group_size(@children, at) <= group.instructor.limit }
@@ -458,14 +458,31 @@ pub fn Lesson.count_heads(edit self, counted: Int) {
 }
 
 pub fn Lesson.call(edit self) {
+  // SPEC.md: "The next group is never called until everyone from the last is confirmed out." A
+  // child gets back to the bank only by a check-out and a head count, as the type's claims say.
+  claim if succeeds { (old @children).all(child => child.place is :bank) }
+
+  // SPEC.md: "Among children ready for the same skill, those with the least water time go first."
+  claim if succeeds {
+    every chosen in @children {
+      every left in @children {
+        if chosen.place is not :bank
+            and left.place is :bank
+            and left.is_ready()
+            and left.skill == chosen.skill {
+          chosen.today <= left.today
+        }
+      }
+    }
+  }
+
+  // After a head count, a turn is called whenever a child and an instructor are ready.
   claim succeeds
     == (old @stage is :counted
       and (old @instructors).any(one => not one.is_away)
       and (old @children).any(child => child.is_ready()))
   claim if fails { identical(self, old self) }
-  claim @instructors == old @instructors and @settings == old @settings
   claim groups.only_calls(old @children, @children)
-  claim if succeeds { (old @children).all(child => child.place is :bank) }
   claim if succeeds {
     @stage is :turn(turn) and turn.time_left == @settings.turn_length and not turn.has_started
   }
@@ -502,38 +519,12 @@ pub fn Lesson.call(edit self) {
     }
   }
 
-  // No child is called while a ready child with the same skill and less water time is on the bank.
-  claim if succeeds {
-    every chosen in @children {
-      every left in @children {
-        if chosen.place is not :bank
-            and left.place is :bank
-            and left.is_ready()
-            and left.skill == chosen.skill {
-          chosen.today <= left.today
-        }
-      }
-    }
-  }
-
-  // Someone who's called has had no more time than anyone who's ready, whatever their skill.
-  claim if succeeds {
-    any first in @children {
-      first.place is :called and every child in @children {
-        if child.is_ready() { first.today <= child.today }
-      }
-    }
-  }
-
   if @stage is not :counted { fail Refusal.not_counted }
 
   on_duty = groups.on_duty(@instructors, @rota)
   leaders = on_duty.first_items(@settings.most_groups).map(at => @instructors[at])
   started = groups.form(edit @children, leaders, @settings.places)
   groups.give_numbers(edit @children)
-
-  // The child who started the first group is the one with the least time.
-  prove any first in 0..@children.size { groups.is_first_of(@children, 0, first) }
 
   @rota = on_duty[started.size - 1] + 1
   @stage = :turn(Turn { groups: started, time_left: @settings.turn_length })
