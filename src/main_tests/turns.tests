@@ -6,6 +6,32 @@ import ../main {
 }
 import ../screens
 
+const readme_panel = """
+  ╭ 2 groups ────────────────────────────────────────────────────────────────────╮
+  │ ┏━╸ ╻ ┏━┓ ┏━┓                                                                │
+  │ ┗━┓   ┃ ┃ ┃ ┃                                                                │
+  │ ╺━┛ ╹ ┗━┛ ┗━┛                                                                │
+  │ Back float, with Maria                 Kicking, with Tom                     │
+  │  1 Ada  called                          4 Chidi  called                      │
+  │  2 Ben  called                                                               │
+  │  3 Elif  called                                                              │
+  │ Call these names. As each goes in, press their number and then i.            │
+  ╰──────────────────────────────────────────────────────────────────────────────╯
+  """
+
+test "README.md's example runs as shown" with scenarios {
+  run_scene(() => {
+    write_class_of_ten()
+    pond = start("HEAD COUNT", "--minutes 5 --groups 2")
+    press(pond, "10\r ", readme_panel)
+    press(pond, "1i2i3i4i", "4 Chidi  in the water")
+    scenarios.wait(30s)
+    press(pond, "e1o2o3o4o10\r", "All 10 are counted")
+    quit(pond)
+    expect saved_rows() == dated(["Ada,0.5", "Ben,0.5", "Chidi,0.5", "Elif,0.5"])
+  })
+}
+
 test "a turn is timed, and each child's minutes are saved" with scenarios {
   run_scene(() => {
     pond = start_turn(:two_in)
