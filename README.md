@@ -95,7 +95,7 @@ On the screen:
 
 `stet prove` proves these rules for every class, though it doesn't rule out a crash:
 
-- After a turn, no group is called until all its children have been checked out and a head count has matched. A count lapses after a restart, a sleep or a change of date, and when a child arrives or leaves.
+- After a turn, no group is called until all its children have been checked out and a head count has matched. A count lapses after a restart, a change of date or a sleep of over a minute, and when a child arrives or leaves.
 - No group is called that's over its instructor's limit, and no turn that's too large for the area. A turn ends if a restart finds it over a limit.
 - Nobody who's tired or away is called. Nor is any child while another who's ready for the same skill, and has had less water time, stays on the bank.
 - Each child keeps their group and their number until the head count, even through a restart.
